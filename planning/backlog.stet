@@ -1,0 +1,126 @@
+// The proposed changes, gathered into the groups that have to travel together.
+
+import ./combination { Combination, GroupId }
+
+// What it's worth to release a change. Priorities add up, so two of 3 outweigh one of 5.
+pub type Priority = u32 where it >= 1
+
+// The estimated chance that a change is faulty.
+pub type Risk = F64 where 0.0 <= it <= 1.0
+
+pub data Change { id: Text, priority: Priority, risk: Risk }
+
+pub type BacklogError = duplicate_change(Text) | unknown_change(Text)
+
+BacklogError is Shown {
+  fn text(self) -> Text {
+    match self {
+      :duplicate_change(id) => "two changes have the id {id}"
+      :unknown_change(id) => "{id} is declared inseparable, but isn't among the changes"
+    }
+  }
+}
+
+// A group's priority is the total of its changes', and its risk is the chance that any is faulty.
+pub data Group { priority: Int = 0, risk: F64 = 0.0 }
+
+pub data Entry { id: Text, group: GroupId }
+
+pub type Backlog { pub readonly entries: List<Entry>, pub readonly groups: List<Group> }
+  claim every entry in @entries { entry.group < @groups.size }
+
+// Each list in `inseparable` names changes that travel together. Lists that share a change join up.
+pub fn Backlog.new(changes: [Change], inseparable: [List<Text>]) -> Backlog {
+  claim if succeeds { result.lists(changes) }
+  claim if succeeds {
+    every ids in inseparable { result.keeps_together(ids) }
+  }
+
+  positions = positions_by_id(changes)
+  var labels = List.filled_by(changes.size, at => at)
+  for done, ids in inseparable {
+    invariant labels.size == changes.size
+    invariant every earlier in inseparable[..done] { share_a_label(earlier, changes, labels) }
+
+    if ids.first_where(id => not positions.has(id)) is some(unknown) {
+      fail BacklogError.unknown_change(unknown)
+    }
+
+    labels = joined(labels, ids.map(id => labels[positions[id]]))
+  }
+
+  var entries = List<Entry>(), groups = List<Group>(), group_by_label = Map<Int, GroupId>()
+  for at, change in changes {
+    invariant entries.size == at
+    invariant every _, group in group_by_label { group < groups.size }
+    invariant every i in 0..at {
+      entries[i].id == changes[i].id and group_by_label.get(labels[i]) == entries[i].group
+    }
+
+    if not group_by_label.has(labels[at]) {
+      group_by_label[labels[at]] = groups.size
+      groups.push(Group {})
+    }
+
+    group = group_by_label[labels[at]]
+    groups[group].add(change)
+    entries.push(Entry { id: change.id, group })
+  }
+
+  Backlog { entries, groups }
+}
+
+pub spec fn Backlog.lists(self, changes: [Change]) -> Bool {
+  @entries.size == changes.size and every i in 0..changes.size { @entries[i].id == changes[i].id }
+}
+
+pub spec fn Backlog.keeps_together(self, ids: [Text]) -> Bool {
+  every a in @entries {
+    every b in @entries {
+      if ids.has(a.id) and ids.has(b.id) { a.group == b.group }
+    }
+  }
+}
+
+spec fn share_a_label(ids: [Text], changes: [Change], labels: [Int]) -> Bool {
+  labels.size == changes.size and every i in 0..changes.size {
+    every j in 0..changes.size {
+      if ids.has(changes[i].id) and ids.has(changes[j].id) { labels[i] == labels[j] }
+    }
+  }
+}
+
+fn positions_by_id(changes: [Change]) -> Map<Text, Size> {
+  claim if succeeds {
+    every i in 0..changes.size { result.get(changes[i].id) == i }
+  }
+
+  var positions = Map<Text, Size>()
+  for at, change in changes {
+    invariant every i in 0..at { positions.get(changes[i].id) == i }
+
+    if positions.has(change.id) { fail BacklogError.duplicate_change(change.id) }
+    positions[change.id] = at
+  }
+
+  positions
+}
+
+// Replaces each label that's in `merging` with the first of them.
+fn joined(labels: [Int], merging: [Int]) -> List<Int> {
+  labels.map(label => if merging.has(label) { merging[0] } else { label })
+}
+
+fn Group.add(edit self, change: Change) {
+  @priority += change.priority
+  @risk += (1.0 - @risk) * change.risk
+}
+
+pub fn Backlog.combine(self, groups: [GroupId]) -> Combination {
+  Combination.of(groups, @groups.size)
+}
+
+// Returns the ids of a combination's changes, in the order that they were proposed.
+pub fn Backlog.ids_in(self, combination: Combination) -> List<Text> {
+  @entries.filter(entry => combination.has(entry.group)).map(entry => entry.id)
+}

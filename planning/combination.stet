@@ -1,0 +1,16 @@
+// A set of groups, which is what a rig tests. Since it can't name a single change, nothing that's
+// built from it can part changes that are inseparable.
+
+// The position of a group of inseparable changes in the backlog. Most groups have just one change.
+pub type GroupId = Size
+
+// The combinations of one backlog all have a flag for each of its groups, so `==` compares them.
+pub type Combination { includes: List<Bool> }
+
+pub fn Combination.of(groups: [GroupId], group_count: Size) -> Combination {
+  var includes = List.filled(group_count, false)
+  for group in groups { includes[group] = true }
+  Combination { includes }
+}
+
+pub fn Combination.has(self, group: GroupId) -> Bool { group < @includes.size and @includes[group] }
