@@ -1,0 +1,79 @@
+// The record of every trial, and the best combination that has passed. The search only proposes
+// trials. What's released, and what's said of the rest, is read from here.
+
+import ./combination { Combination }
+
+// Trials are numbered from 0, in the order that they're handed out.
+pub type TrialId = Size
+
+pub type Outcome =
+  | passed
+  // The software failed its tests, or didn't build.
+  | failed
+  // The trial gave no answer, because the rig misbehaved or the result was lost.
+  | rig_fault
+
+// Why a trial was asked for.
+pub type Purpose =
+  // To see that the software passes with no changes.
+  | baseline
+  // To add changes to the release.
+  | batch
+
+pub type TrialError = unknown_trial(TrialId) | already_recorded(TrialId) | rig_busy(TrialId)
+
+TrialError is Shown {
+  fn text(self) -> Text {
+    match self {
+      :unknown_trial(id) => "trial {id} was never handed out"
+      :already_recorded(id) => "trial {id} already has an outcome"
+      :rig_busy(id) => "the rig is still running trial {id}"
+    }
+  }
+}
+
+pub data Run {
+  rig: Text,
+  purpose: Purpose,
+  combination: Combination,
+  // The total priority of the combination's changes.
+  priority: Int,
+  // This is none while the trial is running.
+  outcome: Outcome? = none,
+}
+
+pub type Ledger { pub readonly runs: List<Run> = [], pub readonly held: TrialId? = none }
+  // What's held has passed, and nothing better has.
+  claim if @held is some(id) { id < @runs.size and @runs[id].outcome == :passed }
+  claim every run in @runs {
+    if run.outcome == :passed { @held is some(id) and run.priority <= @runs[id].priority }
+  }
+
+pub fn Ledger.new() -> Ledger { Ledger {} }
+
+pub fn Ledger.start(edit self, take run: Run) -> TrialId {
+  require run.outcome is none
+  claim result == old @runs.size and @runs == old @runs + [run] and @held == old @held
+
+  @runs.push(run)
+  @runs.size - 1
+}
+
+pub fn Ledger.record(edit self, id: TrialId, outcome: Outcome) fails TrialError {
+  claim succeeds == (id < @runs.size and old @runs[id].outcome is none)
+  claim if fails { identical(self, old self) }
+  claim @runs.size == old @runs.size
+  claim if succeeds { @runs[id] == Run { ..old @runs[id], outcome } }
+  claim every other in 0..@runs.size { other == id or @runs[other] == old @runs[other] }
+
+  if id >= @runs.size { fail :unknown_trial(id) }
+  if @runs[id].outcome is not none { fail :already_recorded(id) }
+
+  is_best = @held is none or @held is some(held) and @runs[id].priority > @runs[held].priority
+  @runs[id].outcome = outcome
+  if outcome == :passed and is_best { @held = id }
+}
+
+pub fn Ledger.running_on(self, rig: Str) -> TrialId? {
+  @runs.find_last_where(run => run.outcome is none and run.rig == rig)
+}
