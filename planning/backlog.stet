@@ -124,3 +124,9 @@ pub fn Backlog.combine(self, groups: [GroupId]) -> Combination {
 pub fn Backlog.ids_in(self, combination: Combination) -> List<Text> {
   @entries.filter(entry => combination.has(entry.group)).map(entry => entry.id)
 }
+
+pub fn Backlog.group_ids(self) -> List<GroupId> { List<GroupId>.filled_by(@groups.size, at => at) }
+
+pub fn Backlog.priority_of(self, combination: Combination) -> Int {
+  combination.groups().sum(group => @groups[group].priority)
+}

@@ -14,3 +14,12 @@ pub fn Combination.of(groups: [GroupId], group_count: Size) -> Combination {
 }
 
 pub fn Combination.has(self, group: GroupId) -> Bool { group < @includes.size and @includes[group] }
+
+pub fn Combination.groups(self) -> List<GroupId> {
+  var groups = List<GroupId>()
+  for group, is_included in @includes {
+    if is_included { groups.push(group) }
+  }
+
+  groups
+}

@@ -1,0 +1,32 @@
+// Chooses the changes to try next, from those that are waiting.
+
+import ./backlog { Group }
+import ./combination { GroupId }
+
+// A trial tells the most when it's as likely to pass as to fail.
+const least_chance_to_pass = 0.5
+
+// No change is certain to work, whatever its estimate says.
+pub const least_risk = 0.001
+
+// Returns the groups that bring the most priority for their risk, best first. It's always at least
+// one, if any are waiting.
+pub fn choose(waiting: [GroupId], groups: [Group]) -> List<GroupId> {
+  var chosen = List<GroupId>(), chance_to_pass = 1.0
+  for group in waiting.sorted_by(group => -promise(groups[group])) {
+    chance_with_it = chance_to_pass * (1.0 - risk_of(groups[group]))
+    if chosen.is_empty() or chance_with_it >= least_chance_to_pass {
+      chosen.push(group)
+      chance_to_pass = chance_with_it
+    }
+  }
+
+  chosen
+}
+
+pub fn risk_of(group: Group) -> F64 { max(group.risk, least_risk) }
+
+// The priority that a group is expected to deliver, for each failure that it's expected to cause.
+fn promise(group: Group) -> F64 {
+  F64(group.priority) * (1.0 - risk_of(group)) / risk_of(group)
+}

@@ -1,0 +1,26 @@
+fn chosen(estimates: [(Int, F64)]) -> List<GroupId> {
+  groups = estimates.map(((priority, risk)) => Group { priority, risk })
+  choose(List<GroupId>.filled_by(groups.size, at => at), groups)
+}
+
+test "at equal risk, higher priority goes first" {
+  expect chosen([(1, 0.25), (9, 0.25), (5, 0.25)]) == [1, 2]
+}
+
+test "at equal priority, lower risk goes first" {
+  expect chosen([(1, 0.4), (1, 0.1), (1, 0.2)]) == [1, 2]
+}
+
+test "ties keep the order that they were proposed in" {
+  expect chosen([(1, 0.0), (1, 0.0), (1, 0.0)]) == [0, 1, 2]
+}
+
+test "a safe change fills the room that a risky one can't use" {
+  expect chosen([(100, 0.4), (90, 0.4), (1, 0.1)]) == [0, 2]
+}
+
+test "a change that will probably fail is tried by itself" {
+  expect chosen([(100, 0.9), (1, 0.2)]) == [0]
+  expect chosen([(1, 1.0), (1, 1.0)]) == [0]
+  expect chosen([]) == []
+}

@@ -1,0 +1,57 @@
+fn planner_for(ids: Str, risk: Risk, inseparable: [List<Text>] = []) -> Planner {
+  Planner.new(ids.words().map(id => Change { id, priority: 1, risk }), inseparable)
+}
+
+// Starts a trial, and checks which changes it has.
+fn Planner.start(edit self, rig: Str, changes: Str) -> TrialId {
+  trial = @next_trial(rig) else panic("{rig} should have been given {changes}")
+  expect trial.changes.join(" ") == changes
+  trial.id
+}
+
+fn Planner.run(edit self, rig: Str, changes: Str, outcome: Outcome) {
+  id = @start(rig, changes)
+  @record(id, outcome)
+}
+
+fn Planner.released(self) -> Text? { @release().map(release => release.changes.join(" ")) }
+
+test "the baseline goes first, and each batch builds on what's held" {
+  var planner = planner_for("a b c", 0.25)
+  expect planner.release() is none
+  planner.run("r1", "", :passed)
+  expect planner.released() == ""
+  planner.run("r1", "a b", :passed)
+  planner.run("r1", "a b c", :passed)
+  expect planner.next_trial("r1") is none
+  expect planner.release() == Release { changes: ["a", "b", "c"], priority: 3, trial: 2 }
+}
+
+test "passes on two rigs aren't released together until they have passed together" {
+  var planner = planner_for("a b c d", 0.25)
+  planner.run("r1", "", :passed)
+  first = planner.start("r1", "a b")
+  second = planner.start("r2", "c d")
+  planner.record(second, :passed)
+  planner.record(first, :passed)
+  merge = planner.start("r1", "a b c d")
+  expect planner.next_trial("r2") is none
+  expect planner.released() == "c d"
+  planner.record(merge, :passed)
+  expect planner.released() == "a b c d"
+}
+
+test "inseparable changes share a batch, however risky that makes it" {
+  var planner = planner_for("a b c", 0.4, [["a", "c"]])
+  planner.run("r1", "", :passed)
+  planner.run("r1", "b", :passed)
+  planner.run("r1", "a b c", :failed)
+  expect planner.released() == "b"
+}
+
+test "a rig runs one trial at a time" {
+  var planner = planner_for("a", 0.1)
+  id = planner.start("r1", "")
+  expect planner.next_trial("r1") fails :rig_busy(0)
+  expect planner.trial(id)?.rig == "r1" and planner.trial(id + 1) is none
+}
