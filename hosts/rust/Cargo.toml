@@ -1,0 +1,7 @@
+[package]
+name = "coordinator"
+version = "0.1.0"
+edition = "2021"
+
+[dependencies]
+stet_release_planner = { path = "../../dist/rust" }

@@ -1,0 +1,39 @@
+//! A small coordinator. It keeps the rigs and a simulated clock, and the planner decides the rest.
+use std::error::Error;
+use stet_release_planner::{Outcome, Planner, Trial};
+
+pub struct Rig {
+    pub name: &'static str,
+    pub minutes_per_trial: u32,
+}
+
+/// Keeps the rigs busy until the cutoff, or until there's nothing left to test.
+/// `test` stands for building a trial's changes and running them on its rig.
+pub fn run_until(
+    cutoff_minutes: u32,
+    planner: &mut Planner,
+    rigs: &[Rig],
+    mut test: impl FnMut(&Trial) -> Outcome,
+) -> Result<(), Box<dyn Error>> {
+    // For each rig, the minute at which its trial ends, and the trial.
+    let mut running: Vec<Option<(u32, Trial)>> = vec![None; rigs.len()];
+    let mut now = 0;
+    loop {
+        for (rig, slot) in rigs.iter().zip(&mut running) {
+            let end = now + rig.minutes_per_trial;
+            if slot.is_none() && end <= cutoff_minutes {
+                *slot = planner.next_trial(rig.name)?.map(|trial| (end, trial));
+            }
+        }
+
+        let Some(next_end) = running.iter().flatten().map(|(end, _)| *end).min() else {
+            return Ok(());
+        };
+        now = next_end;
+        for slot in &mut running {
+            if let Some((_, trial)) = slot.take_if(|(end, _)| *end == now) {
+                planner.record(trial.id, test(&trial))?;
+            }
+        }
+    }
+}
