@@ -19,6 +19,10 @@ pub type Purpose =
   | baseline
   // To add changes to the release.
   | batch
+  // To repeat a trial whose failure may have been the rig's.
+  | retry
+  // To see whether a rig can still pass good software.
+  | rig_check
 
 pub type TrialError = unknown_trial(TrialId) | already_recorded(TrialId) | rig_busy(TrialId)
 

@@ -1,0 +1,14 @@
+// Lets a test write out a history of trials.
+
+import ./combination { Combination, GroupId }
+import ./ledger { Outcome, Run }
+
+pub fn set_of(groups: [GroupId]) -> Combination { Combination.of(groups, 8) }
+
+pub fn ran(rig: Str, groups: [GroupId], outcome: Outcome?) -> Run {
+  Run { rig, purpose: :batch, combination: set_of(groups), priority: groups.size, outcome }
+}
+
+pub fn checked(rig: Str, outcome: Outcome) -> Run {
+  Run { ..ran(rig, [], outcome), purpose: :rig_check }
+}

@@ -1,0 +1,116 @@
+// How far to believe a trial that didn't pass. A broken rig fails good software, so a failure only
+// counts against changes once its rig has shown that it still works.
+
+import ./combination { Combination }
+import ./ledger { Run, TrialId }
+
+// A failure or a rig fault is unchecked until its rig either passes something, which upholds it, or
+// doesn't pass a rig check, which discounts it.
+pub type Credit = unchecked | upheld | discounted
+
+pub fn credit_of(runs: [Run], id: TrialId) -> Credit {
+  require id < runs.size
+  claim (result == :upheld) == is_upheld(runs, id)
+
+  for later in id + 1..runs.size {
+    invariant every between in id + 1..later { not tests_rig(runs[between], runs[id].rig) }
+
+    run = runs[later]
+    if run.rig != runs[id].rig or run.outcome is none { continue }
+    if run.outcome == :passed { return :upheld }
+    if run.purpose == :rig_check { return :discounted }
+  }
+
+  :unchecked
+}
+
+spec fn tests_rig(run: Run, rig: Str) -> Bool {
+  run.rig == rig
+    and run.outcome is not none
+    and (run.outcome == :passed or run.purpose == :rig_check)
+}
+
+spec fn is_upheld(runs: [Run], id: Int) -> Bool {
+  0 <= id < runs.size and any later in id + 1..runs.size {
+    runs[later].rig == runs[id].rig
+      and runs[later].outcome == :passed
+      and every between in id + 1..later { not tests_rig(runs[between], runs[id].rig) }
+  }
+}
+
+// Two failures of the same set that no single spell of rig trouble explains. They were on different
+// rigs, or the rig passed something in between, and each rig passed something afterward.
+pub data Confirmation { first: TrialId, second: TrialId }
+
+pub spec fn confirms(runs: [Run], failures: Confirmation, combination: Combination) -> Bool {
+  failures.first < failures.second
+    and is_upheld_failure(runs, failures.first, combination)
+    and is_upheld_failure(runs, failures.second, combination)
+    and (runs[failures.first].rig != runs[failures.second].rig
+      or any between in failures.first..failures.second {
+        runs[between].rig == runs[failures.first].rig and runs[between].outcome == :passed
+      })
+}
+
+spec fn is_upheld_failure(runs: [Run], id: Int, combination: Combination) -> Bool {
+  is_upheld(runs, id) and runs[id].combination == combination and runs[id].outcome == :failed
+}
+
+pub fn confirmation(runs: [Run], combination: Combination) -> Confirmation? {
+  claim if result is some(failures) { confirms(runs, failures, combination) }
+  claim if result is none {
+    every failures: Confirmation { not confirms(runs, failures, combination) }
+  }
+
+  for second in 0..runs.size {
+    invariant every failures: Confirmation {
+      if failures.second < second { not confirms(runs, failures, combination) }
+    }
+
+    if not counts_against(runs, second, combination) { continue }
+    for first in 0..second {
+      invariant every earlier in 0..first {
+        not confirms(runs, Confirmation { first: earlier, second }, combination)
+      }
+
+      if counts_against(runs, first, combination) and are_independent(runs, first, second) {
+        return Confirmation { first, second }
+      }
+    }
+  }
+
+  none
+}
+
+fn counts_against(runs: [Run], id: TrialId, combination: Combination) -> Bool {
+  runs[id].outcome == :failed
+    and runs[id].combination == combination
+    and credit_of(runs, id) == :upheld
+}
+
+fn are_independent(runs: [Run], first: TrialId, second: TrialId) -> Bool {
+  rig = runs[first].rig
+  runs[second].rig != rig
+    or runs[first..second].any(run => run.rig == rig and run.outcome == :passed)
+}
+
+pub fn first_pass(runs: [Run], combination: Combination) -> TrialId? {
+  runs.find_where(run => run.outcome == :passed and run.combination == combination)
+}
+
+// Returns the trials that a rig has finished since it last passed one, newest first.
+pub fn setbacks_of(runs: [Run], rig: Str) -> List<TrialId> {
+  var setbacks = List<TrialId>()
+  for id, run in reverse runs {
+    if run.rig != rig or run.outcome is none { continue }
+    if run.outcome == :passed { break }
+    setbacks.push(id)
+  }
+
+  setbacks
+}
+
+// A rig is out of order from when it doesn't pass a rig check until it passes one.
+pub fn is_out_of_order(runs: [Run], rig: Str) -> Bool {
+  setbacks_of(runs, rig).any(id => runs[id].purpose == :rig_check)
+}

@@ -1,0 +1,40 @@
+import ./history { checked, ran, set_of }
+
+test "a failure is upheld by its own rig's next pass" {
+  failure = ran("r1", [0], :failed)
+  expect credit_of([failure, ran("r2", [1], :passed), ran("r1", [2], none)], 0) == :unchecked
+  expect credit_of([failure, ran("r1", [1], :failed), ran("r1", [2], :passed)], 0) == :upheld
+}
+
+test "a failure stays discounted after its rig is mended" {
+  runs = [ran("r1", [0], :failed), checked("r1", each(:failed, :rig_fault)), checked("r1", :passed)]
+  expect is_out_of_order(runs[..2], "r1") and not is_out_of_order(runs[..2], "r2")
+  expect not is_out_of_order(runs, "r1")
+  expect credit_of(runs, 0) == :discounted
+}
+
+test "failures on two rigs confirm each other once both rigs have passed" {
+  runs = [
+    ran("r1", [0], :failed),
+    ran("r2", [0], :failed),
+    ran("r1", [1], :passed),
+    ran("r2", [2], :passed),
+  ]
+
+  expect confirmation(runs[..3], set_of([0])) is none
+  expect confirmation(runs, set_of([0])) == Confirmation { first: 0, second: 1 }
+  expect confirmation(runs, set_of([0, 1])) is none
+}
+
+test "one rig has to pass between its two failures" {
+  failure = ran("r1", [0], :failed)
+  pass = checked("r1", :passed)
+  expect confirmation([failure, failure, pass], set_of([0])) is none
+  expect confirmation([failure, pass, failure, pass], set_of([0])) is not none
+}
+
+test "rig faults confirm nothing" {
+  fault = ran("r1", [0], :rig_fault)
+  pass = checked("r1", :passed)
+  expect confirmation([fault, pass, fault, pass], set_of([0])) is none
+}
