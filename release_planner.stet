@@ -60,7 +60,8 @@ export fn Planner.new(changes: [Change], inseparable: [List<Text>]) -> Planner f
     every ids in inseparable { result.backlog.keeps_together(ids) }
   }
 
-  Planner { backlog: Backlog.new(changes, inseparable), ledger: Ledger.new(), search: Search.new() }
+  proposed = Backlog.new(changes, inseparable)
+  Planner { backlog: proposed, ledger: Ledger.new(), search: Search.new(proposed) }
 }
 
 // Hands a free rig its next trial. If there's none for it now, ask again after the next `record`.
@@ -79,7 +80,7 @@ export fn Planner.next_trial(edit self, rig: Str) -> Trial? fails TrialError {
   }
 
   if @ledger.running_on(rig) is some(id) { fail TrialError.rig_busy(id) }
-  request = try @search.next_request(@backlog, @ledger)
+  request = try @search.next_request(rig, @backlog, @ledger)
   id = @ledger.start(Run {
     rig,
     purpose: request.purpose,
@@ -102,7 +103,7 @@ export fn Planner.record(edit self, id: TrialId, outcome: Outcome) fails TrialEr
   }
 
   @ledger.record(id, outcome)
-  @search.learn(@ledger.runs[id], @backlog)
+  @search.learn(@ledger.runs[id], @backlog, @ledger)
 }
 
 // Looks up a trial that was handed out.

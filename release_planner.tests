@@ -55,3 +55,43 @@ test "a rig runs one trial at a time" {
   expect planner.next_trial("r1") fails :rig_busy(0)
   expect planner.trial(id)?.rig == "r1" and planner.trial(id + 1) is none
 }
+
+fn Planner.last_purpose(self) -> Purpose? { @ledger.runs.last()?.purpose }
+
+test "a rig fault is retried on another rig" {
+  var planner = planner_for("a b", 0.1)
+  planner.run("r1", "", :passed)
+  planner.run("r1", "a b", :rig_fault)
+  planner.run("r2", "a b", :passed)
+  expect planner.last_purpose() == :retry and planner.released() == "a b"
+}
+
+test "a lone rig is checked before it retries" {
+  var planner = planner_for("a", 0.1)
+  planner.run("r1", "", :passed)
+  planner.run("r1", "a", each(:failed, :rig_fault))
+  planner.run("r1", "", :passed)
+  expect planner.last_purpose() == :rig_check
+  planner.run("r1", "a", :passed)
+  expect planner.released() == "a" and planner.next_trial("r1") is none
+}
+
+test "a rig that keeps faulting gets only checks until it passes one" {
+  var planner = planner_for("a b c d e", 0.4)
+  planner.run("r1", "", :passed)
+  for id in "a b c d".words() { planner.run("r1", id, :rig_fault) }
+  for outcome in [Outcome.rig_fault, :failed, :passed] {
+    planner.run("r1", "", outcome)
+    expect planner.last_purpose() == :rig_check
+  }
+
+  planner.run("r1", "a", :passed)
+}
+
+test "a baseline that fails is retried" {
+  var planner = planner_for("", 0.1)
+  planner.run("r1", "", :failed)
+  expect planner.release() is none
+  planner.run("r2", "", :passed)
+  expect planner.released() == "" and planner.next_trial("r1") is none
+}

@@ -2,46 +2,109 @@
 // blame anything, since only the ledger does that.
 
 import ./backlog { Backlog }
-import ./batch { Batch }
+import ./batch { Batch, Question }
 import ./combination { Combination, GroupId }
 import ./ledger { Ledger, Purpose, Run }
 import ./queue
+import ./trust
+
+// A working rig often fails two or three trials in a row while a batch is being split.
+const setbacks_before_rig_check = 4
 
 pub data Request { combination: Combination, purpose: Purpose }
 
+data OpenBatch { batch: Batch, question: Question }
+
 pub type Search {
-  // The batches that haven't passed, oldest first.
-  batches: List<Batch> = [],
+  // The batches that need more trials, oldest first.
+  open: List<OpenBatch>,
   // The groups that have been in a combination that passed.
   cleared: Set<GroupId> = Set(),
+  // The groups of the batches that failed.
+  failed: Set<GroupId> = Set(),
 }
 
-pub fn Search.new() -> Search { Search {} }
+// The baseline is followed like any batch, so it's retried like one.
+pub fn Search.new(backlog: Backlog) -> Search {
+  question = Question { combination: backlog.combine([]), purpose: :baseline }
+  Search { open: [OpenBatch { batch: Batch.new([]), question }] }
+}
 
-pub fn Search.next_request(edit self, backlog: Backlog, ledger: Ledger) -> Request? {
-  if ledger.runs.is_empty() {
-    return Request { combination: backlog.combine([]), purpose: :baseline }
+// Call this whenever the ledger has recorded an outcome, with that trial.
+pub fn Search.learn(edit self, run: Run, backlog: Backlog, ledger: Ledger) {
+  if run.outcome == :passed { @cleared.extend(run.combination.groups()) }
+
+  for open in replace(edit @open, []) {
+    match open.batch.advance(backlog, ledger.runs) {
+      :asks(question) => @open.push(OpenBatch { batch: open.batch, question })
+      :passed => {}
+      :failed => @failed.extend(open.batch.groups)
+    }
+  }
+}
+
+pub fn Search.next_request(edit self, rig: Str, backlog: Backlog, ledger: Ledger) -> Request? {
+  new_batch = @next_batch(backlog, ledger)
+  if @open.is_empty() and new_batch is none { return none }
+
+  setbacks = trust.setbacks_of(ledger.runs, rig)
+  if setbacks.size >= setbacks_before_rig_check or trust.is_out_of_order(ledger.runs, rig) {
+    return rig_check(backlog, ledger)
   }
 
-  batch = try @next_batch(backlog, ledger)
-  @batches.push(batch)
-  Request { combination: backlog.combine(batch.groups), purpose: :batch }
+  // It would prove nothing for a rig to repeat its own setback before it has passed something.
+  questions = @open.map(open => open.question).filter(question => not is_running(question, ledger))
+  suitable = questions.filter(question => {
+    not setbacks.any(id => ledger.runs[id].combination == question.combination)
+  })
+
+  if suitable.first_where(question => question.is_urgent) is some(question) {
+    return request_for(question, ledger)
+  }
+
+  if new_batch is some(batch) {
+    question = Question { combination: backlog.combine(batch.groups), purpose: :batch }
+    @open.push(OpenBatch { batch, question })
+    return request_for(question, ledger)
+  }
+
+  // With nothing else to do, the rig upholds its own setbacks. Or else it repeats another rig's,
+  // since that rig may never come back.
+  if suitable.size < questions.size { return rig_check(backlog, ledger) }
+  request_for(try suitable.first(), ledger)
 }
 
-// Call this when the ledger has recorded a trial's outcome.
-pub fn Search.learn(edit self, run: Run, backlog: Backlog) {
-  if run.outcome != :passed { return }
-  @cleared.extend(run.combination.groups())
-  @batches.retain(batch => backlog.combine(batch.groups) != run.combination)
+fn is_running(question: Question, ledger: Ledger) -> Bool {
+  ledger.runs.any(run => run.outcome is none and run.combination == question.combination)
+}
+
+fn request_for(question: Question, ledger: Ledger) -> Request {
+  is_repeat = ledger.runs.any(run => run.combination == question.combination)
+  Request {
+    combination: question.combination,
+    purpose: if is_repeat { :retry } else { question.purpose },
+  }
+}
+
+// A rig is checked on the baseline, unless only something else is known to pass.
+fn rig_check(backlog: Backlog, ledger: Ledger) -> Request {
+  baseline = backlog.combine([])
+  has_passed = trust.first_pass(ledger.runs, baseline) is not none
+  combination = if has_passed { baseline } else { held_combination(backlog, ledger) }
+  Request { combination, purpose: :rig_check }
+}
+
+fn held_combination(backlog: Backlog, ledger: Ledger) -> Combination {
+  ledger.held.map(id => ledger.runs[id].combination) else backlog.combine([])
 }
 
 // A batch is what's held, then what has passed on other rigs, and then new groups from the queue.
 // So passes that were made side by side are merged without a trial of their own.
 fn Search.next_batch(self, backlog: Backlog, ledger: Ledger) -> Batch? {
-  held = ledger.held.map(id => ledger.runs[id].combination) else backlog.combine([])
-  var reserved = Set<GroupId>()
-  for batch in @batches {
-    reserved.extend(batch.groups.filter(group => not @cleared.has(group)))
+  held = held_combination(backlog, ledger)
+  var reserved = copy @failed
+  for open in @open {
+    reserved.extend(open.batch.groups.filter(group => not @cleared.has(group)))
   }
 
   free = backlog.group_ids().filter(group => not held.has(group) and not reserved.has(group))
@@ -50,6 +113,6 @@ fn Search.next_batch(self, backlog: Backlog, ledger: Ledger) -> Batch? {
 
   groups = held.groups() + added
   combination = backlog.combine(groups)
-  is_open = @batches.any(batch => backlog.combine(batch.groups) == combination)
+  is_open = @open.any(open => backlog.combine(open.batch.groups) == combination)
   if added.is_empty() or is_open { none } else { Batch.new(groups) }
 }
