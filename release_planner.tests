@@ -95,3 +95,60 @@ test "a baseline that fails is retried" {
   planner.run("r2", "", :passed)
   expect planner.released() == "" and planner.next_trial("r1") is none
 }
+
+// Runs trials in rounds until there are none left. A trial fails if it has all the changes of any
+// entry in `bad`.
+fn Planner.finish(edit self, rigs: Str, bad: [Str]) {
+  loop {
+    var trials = List<Trial>()
+    for rig in rigs.words() {
+      if @next_trial(rig) is some(trial) { trials.push(trial) }
+    }
+
+    if trials.is_empty() { return }
+    expect @ledger.runs.size < 300
+    for trial in trials {
+      is_bad = bad.any(ids => ids.words().all(id => trial.changes.has(id)))
+      @record(trial.id, if is_bad { :failed } else { :passed })
+    }
+  }
+}
+
+test "a failed batch is split, and the changes after its culprit go back to the queue" {
+  var planner = planner_for("a b c d e f g h", 0.05)
+  planner.run("r1", "", :passed)
+  planner.run("r1", "a b c d e f g h", :failed)
+  planner.run("r1", "a b c d", :failed)
+  split = planner.start("r1", "a b")
+  planner.run("r2", "e f g h", :passed)
+  planner.record(split, :passed)
+  planner.run("r1", "a b c", :failed)
+  planner.run("r2", "c", :failed)
+  planner.run("r3", "c", :failed)
+  planner.run("r1", "a b d e f g h", :passed)
+  expect planner.released() == "a b d e f g h"
+}
+
+test "every innocent change is released, whichever are faulty" {
+  ids = "a b c d e f".words().list()
+  (first, second) = (ids[each(0..6)], ids[each(0..6)])
+  var planner = planner_for("a b c d e f", 0.05)
+  planner.finish(each("r1", "r1 r2 r3"), [first, second])
+  expect planner.released() == ids.filter(id => id != first and id != second).join(" ")
+}
+
+test "one change of a clash is left out, whether they meet in a batch or in a merge" {
+  var planner = planner_for("a b c d e f", each(0.05, 0.25))
+  planner.finish(each("r1", "r1 r2 r3"), [each("b e", "a c f")])
+  expect planner.release()?.priority == 5
+}
+
+test "a false failure that's been split costs no change its place" {
+  var planner = planner_for("a b", 0.1)
+  planner.run("r1", "", :passed)
+  planner.run("r1", "a b", :failed)
+  planner.run("r1", "a", :passed)
+  planner.run("r1", "b", :passed)
+  planner.run("r1", "a b", :passed)
+  expect planner.released() == "a b" and planner.next_trial("r1") is none
+}

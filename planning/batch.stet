@@ -1,4 +1,8 @@
-// Follows one batch until it has passed, or its failure is certain.
+// Follows one batch until it passes, or the groups that make it fail have been isolated.
+//
+// A batch that fails is split, to find its shortest prefix that fails. The last group of that
+// prefix is a culprit, and what came after it goes back to the queue. If the culprit passes by
+// itself, the rest of the prefix is split the same way to find what it clashes with.
 
 import ./backlog { Backlog }
 import ./combination { Combination, GroupId }
@@ -9,17 +13,151 @@ import ./standing { Standing, strikes_to_settle }
 // only waits for its rigs to show that they work.
 pub data Question { combination: Combination, purpose: Purpose, is_urgent: Bool = true }
 
-pub type Progress = asks(Question) | passed | failed
+pub type Progress =
+  | asks(Question)
+  // It passed, or the failure that was being followed turned out to be a rig's.
+  | passed
+  // These groups can't be released together. If there's just one, it can't be released at all.
+  | isolated(List<GroupId>)
 
-pub type Batch { pub readonly groups: List<GroupId> }
+pub data Suspect { group: GroupId, risk: F64 }
 
-pub fn Batch.new(take groups: List<GroupId>) -> Batch { Batch { groups } }
+type Stage = untried | splitting | trying_culprits
 
-pub fn Batch.advance(self, backlog: Backlog, runs: [Run]) -> Progress {
-  combination = backlog.combine(@groups)
+// Once the batch has been tried, the culprits and the suspects together are a set that has failed.
+pub type Batch {
+  stage: Stage = :untried,
+  culprits: List<GroupId> = [],
+  suspects: List<Suspect>,
+  // This many of the first suspects have passed along with the culprits.
+  passing: Size,
+}
+
+// The first `passing` suspects have already passed as a set.
+pub fn Batch.new(take suspects: List<Suspect>, passing: Size) -> Batch {
+  Batch { suspects, passing }
+}
+
+pub fn Batch.groups(self) -> List<GroupId> { @with_suspects(@suspects.size) }
+
+fn Batch.with_suspects(self, count: Size) -> List<GroupId> {
+  @culprits + @suspects[..count].map(suspect => suspect.group)
+}
+
+// Returns the groups to keep out of new batches for now. A group that's `cleared` is seldom the
+// cause of a failure, so it's only kept out when nothing else could be.
+pub fn Batch.reserved(self, cleared: Set<GroupId>) -> List<GroupId> {
+  in_doubt = @suspects[@passing..].map(suspect => suspect.group)
+  likeliest = @culprits + in_doubt.filter(group => not cleared.has(group))
+  if likeliest.is_empty() and @stage != :untried { in_doubt } else { likeliest }
+}
+
+// Goes as far as the trials so far allow. Each step looks its set up among all the trials, so no
+// set is run twice for two batches, and a failure that's later discounted is run again.
+pub fn Batch.advance(edit self, backlog: Backlog, runs: [Run]) -> Progress {
+  loop {
+    whole = backlog.combine(@groups())
+    standing = Standing.of(runs, whole)
+    if standing.has_passed { return :passed }
+    if standing.is_unknown() {
+      return :asks(Question { combination: whole, purpose: :batch })
+    }
+
+    if @suspects.is_empty() {
+      return if @open_point(backlog, runs) is some(question) {
+        :asks(question)
+      } else {
+        :isolated(@culprits)
+      }
+    }
+
+    needed = match @stage {
+      :untried | :splitting => @split(backlog, runs)
+      :trying_culprits => @try_culprits(standing, backlog, runs)
+    }
+
+    if needed is some(question) { return :asks(question) }
+  }
+}
+
+// Takes one step toward the next culprit, or returns the trial that the step needs.
+fn Batch.split(edit self, backlog: Backlog, runs: [Run]) -> Question? {
+  @stage = :splitting
+  if @suspects.size - @passing == 1 {
+    @culprits.push(@suspects.remove(@passing).group)
+    (@passing, @stage) = (0, :trying_culprits)
+    return none
+  }
+
+  count = @passing + half_the_risk(@suspects[@passing..])
+  combination = backlog.combine(@with_suspects(count))
   standing = Standing.of(runs, combination)
-  if standing.has_passed { return :passed }
-  if standing.is_settled { return :failed }
+  if standing.is_unknown() { return Question { combination, purpose: :split } }
 
-  :asks(Question { combination, purpose: :batch, is_urgent: standing.strikes < strikes_to_settle })
+  if standing.has_passed { @passing = count } else { @suspects.truncate(count) }
+  none
+}
+
+// Returns how many of the first suspects hold about half of the risk. It's never none or all.
+fn half_the_risk(suspects: [Suspect]) -> Size {
+  require suspects.size >= 2
+  claim 0 < result < suspects.size
+
+  half = suspects.sum(suspect => suspect.risk) / 2.0
+  var count = 1, risk = suspects[0].risk
+  while count < suspects.size - 1 and risk + suspects[count].risk / 2.0 < half {
+    risk += suspects[count].risk
+    count += 1
+  }
+
+  count
+}
+
+// Finds out whether the culprits fail by themselves, or returns the trial that this needs.
+fn Batch.try_culprits(edit self, whole: Standing, backlog: Backlog, runs: [Run]) -> Question? {
+  combination = backlog.combine(@culprits)
+  standing = Standing.of(runs, combination)
+  if standing.is_unknown() { return Question { combination, purpose: :isolate } }
+
+  if not standing.has_passed {
+    @suspects.clear()
+    return none
+  }
+
+  // A search for a partner is long, and after a false failure it would never find one. So the
+  // failure has to be repeated once more for each culprit.
+  if whole.strikes <= @culprits.size {
+    return Question { combination: backlog.combine(@groups()), purpose: :retry }
+  }
+
+  // The estimates are of faults, and say nothing of who clashes with whom.
+  for edit suspect in @suspects { suspect.risk = 1.0 }
+  @stage = :splitting
+  none
+}
+
+// Returns a trial that the evidence against the culprits still lacks. They have to fail together,
+// and each of several has to be tried alone, and the others without it.
+fn Batch.open_point(self, backlog: Backlog, runs: [Run]) -> Question? {
+  var sets: List<List<GroupId>> = [@culprits]
+  if @culprits.size > 1 {
+    for culprit in @culprits {
+      sets.push([culprit])
+      sets.push(@culprits.filter(other => other != culprit))
+    }
+  }
+
+  var waiting: Question? = none
+  for groups in sets {
+    combination = backlog.combine(groups)
+    standing = Standing.of(runs, combination)
+    if standing.is_settled { continue }
+
+    is_urgent = standing.strikes < strikes_to_settle
+    question = Question { combination, purpose: :isolate, is_urgent }
+    if is_urgent { return question }
+    waiting = waiting else question
+  }
+
+  waiting
 }

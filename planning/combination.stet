@@ -23,3 +23,7 @@ pub fn Combination.groups(self) -> List<GroupId> {
 
   groups
 }
+
+pub fn Combination.has_all(self, groups: [GroupId]) -> Bool { groups.all(group => @has(group)) }
+
+pub fn Combination.add(edit self, group: GroupId) { @includes[group] = true }

@@ -19,6 +19,10 @@ pub type Purpose =
   | baseline
   // To add changes to the release.
   | batch
+  // To narrow down a batch that failed.
+  | split
+  // To see whether a suspect fails alone, or only with others.
+  | isolate
   // To repeat a trial whose failure may have been the rig's.
   | retry
   // To see whether a rig can still pass good software.

@@ -2,7 +2,7 @@
 // blame anything, since only the ledger does that.
 
 import ./backlog { Backlog }
-import ./batch { Batch, Question }
+import ./batch { Batch, Question, Suspect }
 import ./combination { Combination, GroupId }
 import ./ledger { Ledger, Purpose, Run }
 import ./queue
@@ -20,27 +20,39 @@ pub type Search {
   open: List<OpenBatch>,
   // The groups that have been in a combination that passed.
   cleared: Set<GroupId> = Set(),
-  // The groups of the batches that failed.
-  failed: Set<GroupId> = Set(),
+  // Sets of groups that have been isolated as failing. No batch adds a group that completes one.
+  conflicts: List<List<GroupId>> = [],
 }
 
 // The baseline is followed like any batch, so it's retried like one.
 pub fn Search.new(backlog: Backlog) -> Search {
   question = Question { combination: backlog.combine([]), purpose: :baseline }
-  Search { open: [OpenBatch { batch: Batch.new([]), question }] }
+  Search { open: [OpenBatch { batch: Batch.new([], 0), question }] }
 }
 
 // Call this whenever the ledger has recorded an outcome, with that trial.
 pub fn Search.learn(edit self, run: Run, backlog: Backlog, ledger: Ledger) {
   if run.outcome == :passed { @cleared.extend(run.combination.groups()) }
 
+  var explained = List<List<GroupId>>()
   for open in replace(edit @open, []) {
-    match open.batch.advance(backlog, ledger.runs) {
-      :asks(question) => @open.push(OpenBatch { batch: open.batch, question })
+    var batch = open.batch
+    match batch.advance(backlog, ledger.runs) {
+      :asks(question) => @open.push(OpenBatch { batch, question })
       :passed => {}
-      :failed => @failed.extend(open.batch.groups)
+      :isolated(groups) => {
+        // Other batches that have these groups fail for the same reason, unless the groups are
+        // held.
+        held = held_combination(backlog, ledger)
+        if not held.has_all(groups) { explained.push(groups) }
+        @conflicts.push(groups)
+      }
     }
   }
+
+  @open.retain(open => {
+    not explained.any(groups => backlog.combine(open.batch.groups()).has_all(groups))
+  })
 }
 
 pub fn Search.next_request(edit self, rig: Str, backlog: Backlog, ledger: Ledger) -> Request? {
@@ -63,7 +75,7 @@ pub fn Search.next_request(edit self, rig: Str, backlog: Backlog, ledger: Ledger
   }
 
   if new_batch is some(batch) {
-    question = Question { combination: backlog.combine(batch.groups), purpose: :batch }
+    question = Question { combination: backlog.combine(batch.groups()), purpose: :batch }
     @open.push(OpenBatch { batch, question })
     return request_for(question, ledger)
   }
@@ -102,17 +114,30 @@ fn held_combination(backlog: Backlog, ledger: Ledger) -> Combination {
 // So passes that were made side by side are merged without a trial of their own.
 fn Search.next_batch(self, backlog: Backlog, ledger: Ledger) -> Batch? {
   held = held_combination(backlog, ledger)
-  var reserved = copy @failed
-  for open in @open {
-    reserved.extend(open.batch.groups.filter(group => not @cleared.has(group)))
+  reserved = Set.of(@open.flat_map(open => open.batch.reserved(@cleared)))
+  free = backlog.group_ids().filter(group => not held.has(group) and not reserved.has(group))
+
+  var combination = copy held
+  var suspects = held.groups().map(group => Suspect { group, risk: queue.least_risk })
+  passing = suspects.size
+  for group in free.filter(group => @cleared.has(group)) {
+    if @is_blocked(group, combination) { continue }
+    combination.add(group)
+    suspects.push(Suspect { group, risk: queue.least_risk })
   }
 
-  free = backlog.group_ids().filter(group => not held.has(group) and not reserved.has(group))
-  added = free.filter(group => @cleared.has(group))
-    + queue.choose(free.filter(group => not @cleared.has(group)), backlog.groups)
+  waiting = free.filter(group => not @cleared.has(group) and not @is_blocked(group, combination))
+  for group in queue.choose(waiting, backlog.groups) {
+    combination.add(group)
+    suspects.push(Suspect { group, risk: queue.risk_of(backlog.groups[group]) })
+  }
 
-  groups = held.groups() + added
-  combination = backlog.combine(groups)
-  is_open = @open.any(open => backlog.combine(open.batch.groups) == combination)
-  if added.is_empty() or is_open { none } else { Batch.new(groups) }
+  is_open = @open.any(open => backlog.combine(open.batch.groups()) == combination)
+  if combination == held or is_open { none } else { Batch.new(suspects, passing) }
+}
+
+fn Search.is_blocked(self, group: GroupId, combination: Combination) -> Bool {
+  @conflicts.any(groups => {
+    groups.has(group) and groups.all(other => other == group or combination.has(other))
+  })
 }
