@@ -1,13 +1,16 @@
 // Chooses which proposed changes to test together on scarce rigs, and which to release.
 //
 // The caller keeps the builds, the rigs and the clock. It asks `next_trial` for work whenever a rig
-// is free, and gives each outcome to `record`.
+// is free, and gives each outcome to `record`. At the cutoff it asks for the `report`.
 
 pub module
 
 import ./planning/backlog { Backlog }
+import ./planning/combination { GroupId }
 import ./planning/ledger { Ledger, Run }
 import ./planning/search { Search }
+import ./planning/trust
+import ./planning/verdict
 
 pub type Change = backlog.Change
 pub type Priority = backlog.Priority
@@ -17,6 +20,11 @@ pub type TrialId = ledger.TrialId
 pub type Outcome = ledger.Outcome
 pub type Purpose = ledger.Purpose
 pub type TrialError = ledger.TrialError
+pub type LeftOut = verdict.LeftOut
+pub type Verdict = verdict.Verdict
+pub type Fault = verdict.Fault
+pub type Clash = verdict.Clash
+pub type Confirmation = trust.Confirmation
 
 // One test of a set of changes on one rig.
 pub data Trial {
@@ -38,6 +46,15 @@ pub data Release {
   trial: TrialId,
 }
 
+pub data Report {
+  // This is none if nothing has passed, not even the baseline.
+  release: Release?,
+  // Every change that isn't released, in the order that they were proposed.
+  left_out: List<LeftOut>,
+  // The rigs that didn't pass their latest rig check.
+  rigs_out_of_order: List<Text>,
+}
+
 // The plan for one release.
 pub type Planner { backlog: Backlog, ledger: Ledger, search: Search }
   claim every run in @ledger.runs { run.priority == @backlog.priority_of(run.combination) }
@@ -56,9 +73,7 @@ export fn Planner.new(changes: [Change], inseparable: [List<Text>]) -> Planner f
     result.backlog.lists(changes) and result.ledger.runs.is_empty()
   }
 
-  claim if succeeds {
-    every ids in inseparable { result.backlog.keeps_together(ids) }
-  }
+  claim if succeeds { result.backlog.inseparable == inseparable }
 
   proposed = Backlog.new(changes, inseparable)
   Planner { backlog: proposed, ledger: Ledger.new(), search: Search.new(proposed) }
@@ -108,6 +123,11 @@ export fn Planner.record(edit self, id: TrialId, outcome: Outcome) fails TrialEr
 
 // Looks up a trial that was handed out.
 export fn Planner.trial(self, id: TrialId) -> Trial? {
+  // **Inseparable.** What's handed out and what's released are both such trials.
+  claim if result is some(trial) {
+    every ids in @backlog.inseparable { backlog.has_all_or_none(trial.changes, ids) }
+  }
+
   run = try @ledger.runs.get(id)
   changes = @backlog.ids_in(run.combination)
   Trial { id, rig: run.rig, purpose: run.purpose, changes, outcome: run.outcome }
@@ -130,4 +150,43 @@ export fn Planner.release(self) -> Release? {
   id = try @ledger.held
   run = @ledger.runs[id]
   Release { changes: @backlog.ids_in(run.combination), priority: run.priority, trial: id }
+}
+
+// Returns the release and the evidence for everything that's left out. Trials that are still
+// running count for nothing. It changes nothing, so it can also be asked for before the cutoff.
+export fn Planner.report(self) -> Report {
+  claim result.release == @release()
+
+  // **Nothing is lost.** Exactly the groups that aren't released are explained.
+  claim every entry in @backlog.entries {
+    @is_held(entry.group)
+      or result.left_out.has(verdict.explain(entry.group, @backlog, @ledger.runs))
+  }
+
+  claim every item in result.left_out {
+    any group in 0..@backlog.groups.size {
+      not @is_held(group) and item == verdict.explain(group, @backlog, @ledger.runs)
+    }
+  }
+
+  runs = @ledger.runs
+  var left_out = List<LeftOut>()
+  for group in 0..@backlog.groups.size {
+    invariant every done in 0..group {
+      @is_held(done) or left_out.has(verdict.explain(done, @backlog, runs))
+    }
+
+    if not @is_held(group) { left_out.push(verdict.explain(group, @backlog, runs)) }
+  }
+
+  rigs = Set.of(runs.map(run => run.rig)).keys()
+  Report {
+    release: @release(),
+    left_out,
+    rigs_out_of_order: rigs.filter(rig => trust.is_out_of_order(runs, rig)),
+  }
+}
+
+fn Planner.is_held(self, group: GroupId) -> Bool {
+  @ledger.held is some(id) and @ledger.runs[id].combination.has(group)
 }

@@ -152,3 +152,61 @@ test "a false failure that's been split costs no change its place" {
   planner.run("r1", "a b", :passed)
   expect planner.released() == "a b" and planner.next_trial("r1") is none
 }
+
+// Sums up what's left out, as in "a b: faulty, c: clash with d".
+fn Planner.verdicts(self) -> Text {
+  lines = @report().left_out.map(item => {
+    words = match item.verdict {
+      :untested => "untested"
+      :unresolved => "unresolved"
+      :passed_elsewhere => "passed elsewhere"
+      :faulty(_) => "faulty"
+      :clash(clash) => "clash with {clash.partners.join(" ")}"
+    }
+
+    "{item.changes.join(" ")}: {words}"
+  })
+
+  lines.join(", ")
+}
+
+test "the report names faulty changes and clashes" {
+  var planner = planner_for("a b c d e f g", 0.05, [["b", "g"]])
+  planner.finish(each("r1", "r1 r2", "r1 r2 r3 r4 r5"), ["g", "a e"])
+  expect planner.released() == "a c d f"
+  expect planner.verdicts() == "b g: faulty, e: clash with a"
+}
+
+test "a clash of three is reported with both partners" {
+  var planner = planner_for("a b c d e", 0.05)
+  planner.finish("r1 r2", ["a c d"])
+  expect planner.verdicts() == "d: clash with a c"
+}
+
+test "an early cutoff blames nothing" {
+  var planner = planner_for("a b c d e", 0.4, [["b", "c"]])
+  expect planner.report().release is none
+  planner.run("r1", "", :passed)
+  first = planner.start("r1", "a")
+  planner.run("r2", "d", :passed)
+  planner.record(first, :passed)
+  planner.run("r1", "a d e", :failed)
+  _ = planner.start("r1", "a d")
+  expect planner.released() == "d"
+  expect planner.verdicts() == "a: passed elsewhere, b c: untested, e: unresolved"
+}
+
+test "a rig that breaks down is reported, and gets nothing blamed" {
+  var planner = planner_for("a b c", 0.1)
+  planner.run("r1", "", :passed)
+  for _ in 0..20 {
+    trial = planner.next_trial("r1") else panic("there's work left")
+    planner.record(trial.id, :failed)
+  }
+
+  expect planner.report().rigs_out_of_order == ["r1"]
+  expect planner.verdicts() == "a: unresolved, b: unresolved, c: unresolved"
+
+  planner.finish("r2", [])
+  expect planner.released() == "a b c"
+}

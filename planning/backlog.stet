@@ -26,21 +26,34 @@ pub data Group { priority: Int = 0, risk: F64 = 0.0 }
 
 pub data Entry { id: Text, group: GroupId }
 
-pub type Backlog { pub readonly entries: List<Entry>, pub readonly groups: List<Group> }
+pub type Backlog {
+  pub readonly entries: List<Entry>,
+  pub readonly groups: List<Group>,
+  pub readonly inseparable: List<List<Text>>,
+}
+  claim every ids in @inseparable { share_a_group(ids, @entries) }
+  claim every ids in @inseparable {
+    every id in ids { is_listed(id, @entries) }
+  }
+  claim every a in @entries {
+    every b in @entries {
+      if a.id == b.id { a.group == b.group }
+    }
+  }
   claim every entry in @entries { entry.group < @groups.size }
 
 // Each list in `inseparable` names changes that travel together. Lists that share a change join up.
 pub fn Backlog.new(changes: [Change], inseparable: [List<Text>]) -> Backlog {
-  claim if succeeds { result.lists(changes) }
-  claim if succeeds {
-    every ids in inseparable { result.keeps_together(ids) }
-  }
+  claim if succeeds { result.lists(changes) and result.inseparable == inseparable }
 
   positions = positions_by_id(changes)
   var labels = List.filled_by(changes.size, at => at)
   for done, ids in inseparable {
     invariant labels.size == changes.size
     invariant every earlier in inseparable[..done] { share_a_label(earlier, changes, labels) }
+    invariant every earlier in inseparable[..done] {
+      every id in earlier { positions.has(id) }
+    }
 
     if ids.first_where(id => not positions.has(id)) is some(unknown) {
       fail BacklogError.unknown_change(unknown)
@@ -67,16 +80,28 @@ pub fn Backlog.new(changes: [Change], inseparable: [List<Text>]) -> Backlog {
     entries.push(Entry { id: change.id, group })
   }
 
-  Backlog { entries, groups }
+  prove every id, at in positions { entries[at].id == id }
+  prove every id, _ in positions { is_listed(id, entries) }
+  Backlog { entries, groups, inseparable }
 }
 
 pub spec fn Backlog.lists(self, changes: [Change]) -> Bool {
   @entries.size == changes.size and every i in 0..changes.size { @entries[i].id == changes[i].id }
 }
 
-pub spec fn Backlog.keeps_together(self, ids: [Text]) -> Bool {
-  every a in @entries {
-    every b in @entries {
+pub spec fn has_all_or_none(changes: [Text], ids: [Text]) -> Bool {
+  every a in ids {
+    every b in ids { changes.has(a) == changes.has(b) }
+  }
+}
+
+spec fn is_listed(id: Str, entries: [Entry]) -> Bool {
+  any entry in entries { entry.id == id }
+}
+
+spec fn share_a_group(ids: [Text], entries: [Entry]) -> Bool {
+  every a in entries {
+    every b in entries {
       if ids.has(a.id) and ids.has(b.id) { a.group == b.group }
     }
   }
@@ -93,11 +118,13 @@ spec fn share_a_label(ids: [Text], changes: [Change], labels: [Int]) -> Bool {
 fn positions_by_id(changes: [Change]) -> Map<Text, Size> {
   claim if succeeds {
     every i in 0..changes.size { result.get(changes[i].id) == i }
+      and every id, i in result { i < changes.size and changes[i].id == id }
   }
 
   var positions = Map<Text, Size>()
   for at, change in changes {
     invariant every i in 0..at { positions.get(changes[i].id) == i }
+    invariant every id, i in positions { i < at and changes[i].id == id }
 
     if positions.has(change.id) { fail BacklogError.duplicate_change(change.id) }
     positions[change.id] = at
@@ -122,6 +149,9 @@ pub fn Backlog.combine(self, groups: [GroupId]) -> Combination {
 
 // Returns the ids of a combination's changes, in the order that they were proposed.
 pub fn Backlog.ids_in(self, combination: Combination) -> List<Text> {
+  claim every entry in @entries { result.has(entry.id) == combination.has(entry.group) }
+  claim every ids in @inseparable { has_all_or_none(result, ids) }
+
   @entries.filter(entry => combination.has(entry.group)).map(entry => entry.id)
 }
 

@@ -8,6 +8,8 @@ pub type GroupId = Size
 pub type Combination { includes: List<Bool> }
 
 pub fn Combination.of(groups: [GroupId], group_count: Size) -> Combination {
+  claim every group: GroupId { result.has(group) == groups.has(group) }
+
   var includes = List.filled(group_count, false)
   for group in groups { includes[group] = true }
   Combination { includes }
@@ -27,3 +29,11 @@ pub fn Combination.groups(self) -> List<GroupId> {
 pub fn Combination.has_all(self, groups: [GroupId]) -> Bool { groups.all(group => @has(group)) }
 
 pub fn Combination.add(edit self, group: GroupId) { @includes[group] = true }
+
+pub fn Combination.without(self, group: GroupId) -> Combination {
+  claim every other: GroupId { result.has(other) == (@has(other) and other != group) }
+
+  var includes = copy @includes
+  if @has(group) { includes[group] = false }
+  Combination { includes }
+}

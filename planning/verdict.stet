@@ -1,0 +1,173 @@
+// Says why a group was left out, from the record of trials alone.
+
+import ./backlog { Backlog }
+import ./combination { Combination, GroupId }
+import ./ledger { Outcome, Run, TrialId }
+import ./trust { Confirmation }
+
+pub type Verdict =
+  // No trial that had it passed or failed.
+  | untested
+  // It has only been in trials that failed, but they don't show that it's the cause.
+  | unresolved
+  // It has passed, but not in the set that's released, and no clash was shown.
+  | passed_elsewhere
+  // It fails by itself.
+  | faulty(Fault)
+  // It passes by itself, and fails with changes that pass without it.
+  | clash(Clash)
+
+pub data Fault {
+  // Two trials in which it failed by itself.
+  failures: Confirmation,
+  // A trial in which the software passed with no changes.
+  baseline: TrialId,
+}
+
+pub data Clash {
+  // The fewest changes that it was shown to fail with.
+  partners: List<Text>,
+  // Two trials in which it failed with just the partners.
+  failures: Confirmation,
+  // A trial in which it passed by itself.
+  alone: TrialId,
+  // A trial in which the partners passed by themselves.
+  partners_alone: TrialId,
+}
+
+// A change that isn't released, or several that are inseparable and so are judged as one.
+pub data LeftOut {
+  changes: List<Text>,
+  verdict: Verdict,
+  // Every finished trial that had these changes, by its outcome.
+  passed_in: List<TrialId>,
+  failed_in: List<TrialId>,
+  rig_faults_in: List<TrialId>,
+}
+
+pub fn explain(group: GroupId, backlog: Backlog, runs: [Run]) -> LeftOut {
+  claim every entry in backlog.entries { result.changes.has(entry.id) == (entry.group == group) }
+  claim result.verdict == judge(group, backlog, runs)
+  claim result.passed_in == trials_with(group, :passed, runs)
+  claim result.failed_in == trials_with(group, :failed, runs)
+  claim result.rig_faults_in == trials_with(group, :rig_fault, runs)
+
+  LeftOut {
+    changes: backlog.ids_in(backlog.combine([group])),
+    verdict: judge(group, backlog, runs),
+    passed_in: trials_with(group, :passed, runs),
+    failed_in: trials_with(group, :failed, runs),
+    rig_faults_in: trials_with(group, :rig_fault, runs),
+  }
+}
+
+fn trials_with(group: GroupId, outcome: Outcome, runs: [Run]) -> List<TrialId> {
+  claim every id: TrialId {
+    result.has(id)
+      == (id < runs.size and runs[id].outcome == outcome and runs[id].combination.has(group))
+  }
+
+  var ids = List<TrialId>()
+  for id, run in runs {
+    if run.outcome == outcome and run.combination.has(group) { ids.push(id) }
+  }
+
+  ids
+}
+
+fn judge(group: GroupId, backlog: Backlog, runs: [Run]) -> Verdict {
+  spec just_it = backlog.combine([group])
+
+  // **No false blame.**
+  claim (result is :untested) == not (ever(group, :passed, runs) or ever(group, :failed, runs))
+  claim if result is :faulty(fault) {
+    trust.confirms(runs, fault.failures, just_it)
+      and not ever(group, :passed, runs)
+      and is_pass(runs, fault.baseline, backlog.combine([]))
+  }
+
+  claim if result is :passed_elsewhere { ever(group, :passed, runs) }
+
+  // **Clashes.** One that's reported is real, and one that the trials show is reported.
+  claim if result is :clash(clash) {
+    is_pass(runs, clash.alone, just_it)
+      and is_clash(group, clash.failures, clash.partners_alone, runs)
+      and clash.partners == backlog.ids_in(runs[clash.partners_alone].combination)
+  }
+
+  claim if runs.any(run => run.outcome == :passed and run.combination == just_it) {
+    result is :clash(_) or has_no_clash(group, runs)
+  }
+
+  alone = backlog.combine([group])
+  if has_outcome(group, :passed, runs) {
+    return if find_clash(group, backlog, runs) is some(clash) {
+      :clash(clash)
+    } else {
+      :passed_elsewhere
+    }
+  }
+
+  if not has_outcome(group, :failed, runs) { return :untested }
+  baseline = trust.first_pass(runs, backlog.combine([])) else return :unresolved
+  failures = trust.confirmation(runs, alone) else return :unresolved
+  :faulty(Fault { failures, baseline })
+}
+
+fn has_outcome(group: GroupId, outcome: Outcome, runs: [Run]) -> Bool {
+  runs.any(run => run.outcome == outcome and run.combination.has(group))
+}
+
+fn find_clash(group: GroupId, backlog: Backlog, runs: [Run]) -> Clash? {
+  alone = try trust.first_pass(runs, backlog.combine([group]))
+  var smallest: Clash? = none
+  for id, run in runs {
+    invariant if smallest is some(clash) {
+      clash.alone == alone
+        and is_clash(group, clash.failures, clash.partners_alone, runs)
+        and clash.partners == backlog.ids_in(runs[clash.partners_alone].combination)
+    } else {
+      every failures: Confirmation {
+        every pass: TrialId {
+          failures.first >= id or not is_clash(group, failures, pass, runs)
+        }
+      }
+    }
+
+    if run.outcome != :failed or not run.combination.has(group) { continue }
+    if trust.first_pass(runs, run.combination) is not none { continue }
+    others = run.combination.without(group)
+    partners_alone = trust.first_pass(runs, others) else continue
+    failures = trust.confirmation(runs, run.combination) else continue
+
+    partners = backlog.ids_in(others)
+    if smallest is some(clash) and clash.partners.size <= partners.size { continue }
+    smallest = Clash { partners, failures, alone, partners_alone }
+  }
+
+  smallest
+}
+
+spec fn ever(group: GroupId, outcome: Outcome, runs: [Run]) -> Bool {
+  any run in runs { run.outcome == outcome and run.combination.has(group) }
+}
+
+spec fn is_pass(runs: [Run], id: TrialId, combination: Combination) -> Bool {
+  id < runs.size and runs[id].outcome == :passed and runs[id].combination == combination
+}
+
+// A set that has the group failed twice and never passed, and it passed without the group.
+spec fn is_clash(group: GroupId, failures: Confirmation, pass: TrialId, runs: [Run]) -> Bool {
+  if failures.first >= runs.size { return false }
+  together = runs[failures.first].combination
+  together.has(group)
+    and trust.confirms(runs, failures, together)
+    and is_pass(runs, pass, together.without(group))
+    and every id in 0..runs.size { not is_pass(runs, id, together) }
+}
+
+spec fn has_no_clash(group: GroupId, runs: [Run]) -> Bool {
+  every failures: Confirmation {
+    every pass: TrialId { not is_clash(group, failures, pass, runs) }
+  }
+}

@@ -1,0 +1,67 @@
+import ./backlog { Change }
+import ./history { checked, ran }
+
+// Judges the change a, of the changes a to h.
+fn verdict_after(runs: [Run]) -> Verdict { explanation_after(runs).verdict }
+
+fn explanation_after(runs: [Run]) -> LeftOut {
+  changes = "a b c d e f g h".words().map(id => Change { id, priority: 1, risk: 0.1 })
+  explain(0, Backlog.new(changes, []), runs)
+}
+
+// Two rigs fail the groups, and then each passes `control`.
+fn fail_twice(groups: [GroupId], control: [GroupId] = []) -> List<Run> {
+  [
+    ran("r1", groups, :failed),
+    ran("r2", groups, :failed),
+    ran("r1", control, :passed),
+    ran("r2", control, :passed),
+  ]
+}
+
+test "a trial that's running or had a rig fault tests nothing" {
+  expect verdict_after([]) == :untested
+  expect verdict_after([ran("r1", [0], :rig_fault), ran("r2", [0], none)]) == :untested
+}
+
+test "a change that fails twice by itself is faulty" {
+  failures = Confirmation { first: 0, second: 1 }
+  expect verdict_after(fail_twice([0])) == :faulty(Fault { failures, baseline: 2 })
+}
+
+test "weaker evidence blames nobody" {
+  expect verdict_after([ran("r1", [0], :failed), checked("r1", :passed)]) == :unresolved
+  expect verdict_after(fail_twice([0, 1])) == :unresolved
+  expect verdict_after(fail_twice([0], control: [1])) == :unresolved  // The baseline may be broken.
+  expect verdict_after(fail_twice([0]) + [ran("r1", [0, 1], :passed)]) == :passed_elsewhere
+}
+
+test "a clash names the fewest partners that the trials show" {
+  wide = fail_twice([0, 1, 2], control: [1, 2]) + [ran("r1", [0], :passed)]
+  expect verdict_after(wide) is :clash(clash) and clash.partners == ["b", "c"]
+
+  failures = Confirmation { first: 5, second: 6 }
+  expect verdict_after(wide + fail_twice([0, 2], control: [2]))
+    == :clash(Clash { partners: ["c"], failures, alone: 4, partners_alone: 7 })
+}
+
+test "it's no clash if the partner hasn't passed, or the set has" {
+  alone = ran("r1", [0], :passed)
+  expect verdict_after(fail_twice([0, 1]) + [alone]) == :passed_elsewhere
+  expect verdict_after(fail_twice([0]) + [alone]) == :passed_elsewhere
+  expect verdict_after(fail_twice([0, 1], control: [1]) + [alone, ran("r1", [0, 1], :passed)])
+    == :passed_elsewhere
+}
+
+test "the evidence lists each finished trial that had the change" {
+  left_out = explanation_after([
+    ran("r1", [0, 1], :rig_fault),
+    ran("r2", [0, 1], :failed),
+    ran("r2", [1], :failed),
+    ran("r1", [0], :passed),
+    ran("r1", [0, 2], none),
+  ])
+
+  expect left_out.changes == ["a"]
+  expect (left_out.rig_faults_in, left_out.failed_in, left_out.passed_in) == ([0], [1], [3])
+}
