@@ -210,3 +210,20 @@ test "a rig that breaks down is reported, and gets nothing blamed" {
   planner.finish("r2", [])
   expect planner.released() == "a b c"
 }
+
+test "the more important side of a clash is released, even if the other was held first" {
+  var planner = Planner.new(
+    [
+      Change { id: "radio", priority: 1, risk: 0.01 },
+      Change { id: "seats", priority: 1, risk: 0.01 },
+      Change { id: "brakes", priority: 9, risk: 0.6 },
+    ],
+    [],
+  )
+
+  planner.run("r1", "", :passed)
+  planner.run("r1", "radio seats", :passed)
+  planner.finish(each("r1", "r1 r2"), ["radio brakes"])
+  expect planner.released() == "seats brakes"
+  expect planner.verdicts() == "radio: clash with brakes"
+}

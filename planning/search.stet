@@ -4,6 +4,7 @@
 import ./backlog { Backlog }
 import ./batch { Batch, Question, Suspect }
 import ./combination { Combination, GroupId }
+import ./conflicts { Conflicts }
 import ./ledger { Ledger, Purpose, Run }
 import ./queue
 import ./trust
@@ -20,8 +21,7 @@ pub type Search {
   open: List<OpenBatch>,
   // The groups that have been in a combination that passed.
   cleared: Set<GroupId> = Set(),
-  // Sets of groups that have been isolated as failing. No batch adds a group that completes one.
-  conflicts: List<List<GroupId>> = [],
+  conflicts: Conflicts = Conflicts.new(),
 }
 
 // The baseline is followed like any batch, so it's retried like one.
@@ -45,7 +45,7 @@ pub fn Search.learn(edit self, run: Run, backlog: Backlog, ledger: Ledger) {
         // held.
         held = held_combination(backlog, ledger)
         if not held.has_all(groups) { explained.push(groups) }
-        @conflicts.push(groups)
+        @conflicts.add(groups)
       }
     }
   }
@@ -117,27 +117,22 @@ fn Search.next_batch(self, backlog: Backlog, ledger: Ledger) -> Batch? {
   reserved = Set.of(@open.flat_map(open => open.batch.reserved(@cleared)))
   free = backlog.group_ids().filter(group => not held.has(group) and not reserved.has(group))
 
-  var combination = copy held
-  var suspects = held.groups().map(group => Suspect { group, risk: queue.least_risk })
-  passing = suspects.size
-  for group in free.filter(group => @cleared.has(group)) {
-    if @is_blocked(group, combination) { continue }
-    combination.add(group)
-    suspects.push(Suspect { group, risk: queue.least_risk })
+  var base = copy held
+  cleared = free.filter(group => @cleared.has(group))
+  for group in cleared.sorted_by(group => -backlog.groups[group].priority) {
+    @conflicts.admit(group, edit base, backlog.groups)
   }
 
-  waiting = free.filter(group => not @cleared.has(group) and not @is_blocked(group, combination))
-  for group in queue.choose(waiting, backlog.groups) {
-    combination.add(group)
-    suspects.push(Suspect { group, risk: queue.risk_of(backlog.groups[group]) })
-  }
-
+  waiting = free.filter(group => not @cleared.has(group) and not @conflicts.blocks(group, base))
+  chosen = queue.choose(waiting, backlog.groups)
+  combination = backlog.combine(base.groups() + chosen)
   is_open = @open.any(open => backlog.combine(open.batch.groups()) == combination)
-  if combination == held or is_open { none } else { Batch.new(suspects, passing) }
-}
+  if combination == held or is_open { return none }
 
-fn Search.is_blocked(self, group: GroupId, combination: Combination) -> Bool {
-  @conflicts.any(groups => {
-    groups.has(group) and groups.all(other => other == group or combination.has(other))
-  })
+  trusted = (held.groups() + cleared).filter(group => base.has(group))
+  suspects = trusted.map(group => Suspect { group, risk: queue.least_risk })
+    + chosen.map(group => Suspect { group, risk: queue.risk_of(backlog.groups[group]) })
+
+  // If a held group was displaced, what's left of the held set has never passed.
+  Batch.new(suspects, passing: if base.has_all(held.groups()) { held.groups().size } else { 0 })
 }
