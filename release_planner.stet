@@ -121,6 +121,14 @@ export fn Planner.record(edit self, id: TrialId, outcome: Outcome) fails TrialEr
   @search.learn(@ledger.runs[id], @backlog, @ledger)
 }
 
+// Call this when the rigs have time for only one more trial each. From then on, trials that could
+// add to the release go before those that explain a failure.
+export fn Planner.wind_down(edit self) {
+  claim identical(@ledger, old @ledger)
+
+  @search.wind_down()
+}
+
 // Looks up a trial that was handed out.
 export fn Planner.trial(self, id: TrialId) -> Trial? {
   // **Inseparable.** What's handed out and what's released are both such trials.

@@ -227,3 +227,15 @@ test "the more important side of a clash is released, even if the other was held
   expect planner.released() == "seats brakes"
   expect planner.verdicts() == "radio: clash with brakes"
 }
+
+test "winding down merges what has passed, then tries new changes, and only then splits" {
+  var planner = planner_for("a b c d e f g h", 0.25)
+  planner.run("r1", "", :passed)
+  ids = [planner.start("r1", "a b"), planner.start("r2", "c d"), planner.start("r3", "e f")]
+  for at, outcome in [Outcome.passed, :passed, :failed] { planner.record(ids[at], outcome) }
+
+  planner.wind_down()
+  _ = planner.start("r1", "a b c d")
+  _ = planner.start("r2", "a b c d g h")
+  _ = planner.start("r3", "e")
+}

@@ -22,6 +22,7 @@ pub type Search {
   // The groups that have been in a combination that passed.
   cleared: Set<GroupId> = Set(),
   conflicts: Conflicts = Conflicts.new(),
+  is_winding_down: Bool = false,
 }
 
 // The baseline is followed like any batch, so it's retried like one.
@@ -55,8 +56,12 @@ pub fn Search.learn(edit self, run: Run, backlog: Backlog, ledger: Ledger) {
   })
 }
 
+pub fn Search.wind_down(edit self) { @is_winding_down = true }
+
 pub fn Search.next_request(edit self, rig: Str, backlog: Backlog, ledger: Ledger) -> Request? {
-  new_batch = @next_batch(backlog, ledger)
+  // Near the cutoff, the surest gain is to merge what has passed, with nothing new to spoil it.
+  merge = if @is_winding_down { @next_batch(backlog, ledger, takes_new: false) } else { none }
+  new_batch = merge else @next_batch(backlog, ledger, takes_new: true)
   if @open.is_empty() and new_batch is none { return none }
 
   setbacks = trust.setbacks_of(ledger.runs, rig)
@@ -70,8 +75,11 @@ pub fn Search.next_request(edit self, rig: Str, backlog: Backlog, ledger: Ledger
     not setbacks.any(id => ledger.runs[id].combination == question.combination)
   })
 
-  if suitable.first_where(question => question.is_urgent) is some(question) {
-    return request_for(question, ledger)
+  // Older batches go first, until there's no time left to use what their trials would show.
+  if not @is_winding_down or new_batch is none {
+    if suitable.first_where(question => question.is_urgent) is some(question) {
+      return request_for(question, ledger)
+    }
   }
 
   if new_batch is some(batch) {
@@ -112,7 +120,7 @@ fn held_combination(backlog: Backlog, ledger: Ledger) -> Combination {
 
 // A batch is what's held, then what has passed on other rigs, and then new groups from the queue.
 // So passes that were made side by side are merged without a trial of their own.
-fn Search.next_batch(self, backlog: Backlog, ledger: Ledger) -> Batch? {
+fn Search.next_batch(self, backlog: Backlog, ledger: Ledger, takes_new: Bool) -> Batch? {
   held = held_combination(backlog, ledger)
   reserved = Set.of(@open.flat_map(open => open.batch.reserved(@cleared)))
   free = backlog.group_ids().filter(group => not held.has(group) and not reserved.has(group))
@@ -124,7 +132,7 @@ fn Search.next_batch(self, backlog: Backlog, ledger: Ledger) -> Batch? {
   }
 
   waiting = free.filter(group => not @cleared.has(group) and not @conflicts.blocks(group, base))
-  chosen = queue.choose(waiting, backlog.groups)
+  chosen: List<GroupId> = if takes_new { queue.choose(waiting, backlog.groups) } else { [] }
   combination = backlog.combine(base.groups() + chosen)
   is_open = @open.any(open => backlog.combine(open.batch.groups()) == combination)
   if combination == held or is_open { return none }

@@ -22,6 +22,9 @@ pub fn run_until(
         for (rig, slot) in rigs.iter().zip(&mut running) {
             let end = now + rig.minutes_per_trial;
             if slot.is_none() && end <= cutoff_minutes {
+                if end + rig.minutes_per_trial > cutoff_minutes {
+                    planner.wind_down()?;
+                }
                 *slot = planner.next_trial(rig.name)?.map(|trial| (end, trial));
             }
         }
