@@ -239,3 +239,58 @@ test "winding down merges what has passed, then tries new changes, and only then
   _ = planner.start("r2", "a b c d g h")
   _ = planner.start("r3", "e")
 }
+
+test "rigs are checked on the baseline, and not on a held set that may have passed by luck" {
+  var planner = planner_for("a b", 0.4)
+  planner.run("r1", "", :failed)
+  planner.run("r1", "a", :passed)
+  planner.run("r1", "", :failed)
+  planner.run("r1", "a b", :rig_fault)
+  planner.run("r1", "", :passed)
+  expect planner.last_purpose() == :rig_check
+}
+
+test "a broken rig's checks don't keep the baseline from a working rig" {
+  var planner = planner_for("", 0.1)
+  planner.run("r1", "", :failed)
+  _ = planner.start("r1", "")
+  planner.run("r2", "", :passed)
+  expect planner.released() == ""
+}
+
+test "a baseline that always fails gets no change blamed" {
+  var planner = planner_for("a b", 0.4)
+  for _ in 0..10 {
+    for rig in ["r1", "r2"] {
+      if planner.next_trial(rig) is some(trial) { planner.record(trial.id, :failed) }
+    }
+  }
+
+  expect planner.release() is none and planner.verdicts() == "a: unresolved, b: unresolved"
+}
+
+test "a merge that failed isn't proposed again while it's being split" {
+  var planner = Planner.new(
+    [("a", 1), ("b", 1), ("c", 1), ("d", 1), ("e", 2)].map(((id, priority)) => {
+      Change { id, priority: u32(priority), risk: if id == "e" { 0.6 } else { 0.0 } }
+    }),
+    [],
+  )
+
+  planner.run("r1", "", :passed)
+  planner.run("r1", "a b c d", :passed)
+  planner.run("r1", "a b c d e", :failed)
+  planner.run("r1", "e", :passed)
+  planner.run("r1", "a b c d e", :failed)
+  planner.run("r1", "a b e", :failed)
+  planner.run("r1", "a e", :failed)
+  planner.run("r2", "a e", :failed)
+  planner.run("r1", "a", :passed)
+  planner.run("r2", "", :passed)
+
+  // With e in place of a, the failure leads to held changes, so e itself isn't reserved.
+  planner.run("r1", "b c d e", :failed)
+  planner.run("r1", "b c", :failed)
+  planner.wind_down()
+  planner.run("r1", "b", :passed)
+}

@@ -25,7 +25,7 @@ pub type Purpose =
   | isolate
   // To repeat a trial whose failure may have been the rig's.
   | retry
-  // To see whether a rig can still pass good software.
+  // To see whether a rig can still pass the baseline.
   | rig_check
 
 pub type TrialError = unknown_trial(TrialId) | already_recorded(TrialId) | rig_busy(TrialId)

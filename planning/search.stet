@@ -14,7 +14,8 @@ const setbacks_before_rig_check = 4
 
 pub data Request { combination: Combination, purpose: Purpose }
 
-data OpenBatch { batch: Batch, question: Question }
+// `proposed` is what the batch had before any splitting.
+data OpenBatch { proposed: Combination, batch: Batch, question: Question }
 
 pub type Search {
   // The batches that need more trials, oldest first.
@@ -27,8 +28,12 @@ pub type Search {
 
 // The baseline is followed like any batch, so it's retried like one.
 pub fn Search.new(backlog: Backlog) -> Search {
-  question = Question { combination: backlog.combine([]), purpose: :baseline }
-  Search { open: [OpenBatch { batch: Batch.new([], 0), question }] }
+  Search { open: [OpenBatch.new(Batch.new([], 0), :baseline, backlog)] }
+}
+
+fn OpenBatch.new(take batch: Batch, purpose: Purpose, backlog: Backlog) -> OpenBatch {
+  proposed = backlog.combine(batch.groups())
+  OpenBatch { proposed, batch, question: Question { combination: proposed, purpose } }
 }
 
 // Call this whenever the ledger has recorded an outcome, with that trial.
@@ -39,7 +44,7 @@ pub fn Search.learn(edit self, run: Run, backlog: Backlog, ledger: Ledger) {
   for open in replace(edit @open, []) {
     var batch = open.batch
     match batch.advance(backlog, ledger.runs) {
-      :asks(question) => @open.push(OpenBatch { batch, question })
+      :asks(question) => @open.push(OpenBatch { proposed: open.proposed, batch, question })
       :passed => {}
       :isolated(groups) => {
         // Other batches that have these groups fail for the same reason, unless the groups are
@@ -66,7 +71,7 @@ pub fn Search.next_request(edit self, rig: Str, backlog: Backlog, ledger: Ledger
 
   setbacks = trust.setbacks_of(ledger.runs, rig)
   if setbacks.size >= setbacks_before_rig_check or trust.is_out_of_order(ledger.runs, rig) {
-    return rig_check(backlog, ledger)
+    return rig_check(backlog)
   }
 
   // It would prove nothing for a rig to repeat its own setback before it has passed something.
@@ -83,19 +88,22 @@ pub fn Search.next_request(edit self, rig: Str, backlog: Backlog, ledger: Ledger
   }
 
   if new_batch is some(batch) {
-    question = Question { combination: backlog.combine(batch.groups()), purpose: :batch }
-    @open.push(OpenBatch { batch, question })
-    return request_for(question, ledger)
+    opened = OpenBatch.new(batch, :batch, backlog)
+    @open.push(opened)
+    return request_for(opened.question, ledger)
   }
 
   // With nothing else to do, the rig upholds its own setbacks. Or else it repeats another rig's,
   // since that rig may never come back.
-  if suitable.size < questions.size { return rig_check(backlog, ledger) }
+  if suitable.size < questions.size { return rig_check(backlog) }
   request_for(try suitable.first(), ledger)
 }
 
+// Rig checks don't count, or a broken rig could keep the baseline to itself.
 fn is_running(question: Question, ledger: Ledger) -> Bool {
-  ledger.runs.any(run => run.outcome is none and run.combination == question.combination)
+  ledger.runs.any(run => {
+    run.outcome is none and run.purpose != :rig_check and run.combination == question.combination
+  })
 }
 
 fn request_for(question: Question, ledger: Ledger) -> Request {
@@ -106,12 +114,9 @@ fn request_for(question: Question, ledger: Ledger) -> Request {
   }
 }
 
-// A rig is checked on the baseline, unless only something else is known to pass.
-fn rig_check(backlog: Backlog, ledger: Ledger) -> Request {
-  baseline = backlog.combine([])
-  has_passed = trust.first_pass(ledger.runs, baseline) is not none
-  combination = if has_passed { baseline } else { held_combination(backlog, ledger) }
-  Request { combination, purpose: :rig_check }
+// A rig is checked on the baseline, since any other set may have passed by luck.
+fn rig_check(backlog: Backlog) -> Request {
+  Request { combination: backlog.combine([]), purpose: :rig_check }
 }
 
 fn held_combination(backlog: Backlog, ledger: Ledger) -> Combination {
@@ -134,7 +139,10 @@ fn Search.next_batch(self, backlog: Backlog, ledger: Ledger, takes_new: Bool) ->
   waiting = free.filter(group => not @cleared.has(group) and not @conflicts.blocks(group, base))
   chosen: List<GroupId> = if takes_new { queue.choose(waiting, backlog.groups) } else { [] }
   combination = backlog.combine(base.groups() + chosen)
-  is_open = @open.any(open => backlog.combine(open.batch.groups()) == combination)
+  is_open = @open.any(open => {
+    open.proposed == combination or backlog.combine(open.batch.groups()) == combination
+  })
+
   if combination == held or is_open { return none }
 
   trusted = (held.groups() + cleared).filter(group => base.has(group))
