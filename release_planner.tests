@@ -96,9 +96,9 @@ test "a baseline that fails is retried" {
   expect planner.released() == "" and planner.next_trial("r1") is none
 }
 
-// Runs trials in rounds until there are none left. A trial fails if it has all the changes of any
-// entry in `bad`.
-fn Planner.finish(edit self, rigs: Str, bad: [Str]) {
+// Runs trials in rounds until there are none left. A trial has `bad_outcome` if it has all the
+// changes of any entry in `bad`, and otherwise passes.
+fn Planner.finish(edit self, rigs: Str, bad: [Str], bad_outcome: Outcome = :failed) {
   loop {
     var trials = List<Trial>()
     for rig in rigs.words() {
@@ -109,7 +109,7 @@ fn Planner.finish(edit self, rigs: Str, bad: [Str]) {
     expect @ledger.runs.size < 300
     for trial in trials {
       is_bad = bad.any(ids => ids.words().all(id => trial.changes.has(id)))
-      @record(trial.id, if is_bad { :failed } else { :passed })
+      @record(trial.id, if is_bad { bad_outcome } else { :passed })
     }
   }
 }
@@ -293,4 +293,11 @@ test "a merge that failed isn't proposed again while it's being split" {
   planner.run("r1", "b c", :failed)
   planner.wind_down()
   planner.run("r1", "b", :passed)
+}
+
+test "a change that crashes every rig is left out, and isn't called faulty" {
+  var planner = planner_for("a b c d", 0.1)
+  planner.finish(each("r1", "r1 r2 r3"), ["b"], :rig_fault)
+  expect planner.released() == "a c d" and planner.verdicts() == "b: untested"
+  expect planner.report().left_out[0].rig_faults_in.size >= 4
 }

@@ -53,6 +53,8 @@ type Lab {
   running: Map<Rig, Trial> = Map(),
   finished: List<(List<Text>, Outcome)> = [],
   broken: Set<Rig> = Set(),
+  // The first part of each pair only works with the second, and nobody has declared that.
+  needs: List<(Part, Part)> = [],
 }
 
 // Only the first few ties and defects are used, or there would seldom be anything to release.
@@ -78,7 +80,10 @@ fn Lab.start(edit self, rig: Rig) {
 // Ends a rig's trial, with the true outcome unless another is forced on it.
 fn Lab.finish(edit self, rig: Rig, forced: Outcome? = none) {
   trial = @running.swap_remove(rig) else return
-  is_good = @world.is_good(trial.changes) and not @broken.has(rig)
+  is_good = @world.is_good(trial.changes)
+    and not @broken.has(rig)
+    and @needs.all(((a, b)) => not trial.changes.has(a.name) or trial.changes.has(b.name))
+
   outcome = forced else if is_good { Outcome.passed } else { Outcome.failed }
   @planner.record(trial.id, outcome)
   @finished.push((trial.changes, outcome))
@@ -184,6 +189,20 @@ test "the rules hold and the work ends, whatever the rigs have reported" (
   var lab = Lab.new(world)
   for (rig, outcome) in steps {
     lab.finish(rig, outcome)
+    lab.start(rig)
+  }
+
+  lab.drain(Rig.all)
+}
+
+test "the rules hold and the work ends when changes need each other" (
+  world: World,
+  needs: [(Part, Part); 3],
+  rigs: List<Rig>,
+) {
+  var lab = Lab { ..Lab.new(world), needs: copy needs[..] }
+  for rig in rigs {
+    lab.finish(rig)
     lab.start(rig)
   }
 
