@@ -1,4 +1,6 @@
 //! A small coordinator. It keeps the rigs and a simulated clock, and the planner decides the rest.
+pub mod lab;
+
 use std::error::Error;
 use stet_release_planner::{Outcome, Planner, Trial};
 

@@ -1,10 +1,9 @@
-use coordinator::{run_until, Rig};
-use stet_release_planner::{stet, BacklogError, Change, Outcome, Planner, TrialError};
+use coordinator::{lab::Lab, run_until, Rig};
+use std::{process::Command, sync::Mutex, thread};
+use stet_release_planner::{stet, BacklogError, Change, Outcome, Planner, TrialError, Verdict};
 
-const RIGS: [Rig; 2] = [
-    Rig { name: "fast", minutes_per_trial: 40 },
-    Rig { name: "slow", minutes_per_trial: 60 },
-];
+const RIGS: [Rig; 2] =
+    [Rig { name: "fast", minutes_per_trial: 40 }, Rig { name: "slow", minutes_per_trial: 60 }];
 
 fn changes(count: usize, risk: f64) -> Vec<Change> {
     (0..count).map(|n| Change { id: format!("c{n}"), priority: 1, risk }).collect()
@@ -22,7 +21,9 @@ fn good_changes_are_all_released() {
 #[test]
 fn a_bad_backlog_is_refused() {
     let unknown = Planner::new(&changes(1, 0.1), &[vec!["c0".into(), "x".into()]]);
-    assert!(matches!(unknown, Err(stet::Error::Failed(BacklogError::UnknownChange(id))) if id == "x"));
+    assert!(
+        matches!(unknown, Err(stet::Error::Failed(BacklogError::UnknownChange(id))) if id == "x")
+    );
 
     for (priority, risk) in [(0, 0.1), (1, -0.1), (1, 1.1), (1, f64::NAN)] {
         let result = Planner::new(&[Change { id: "a".into(), priority, risk }], &[]);
@@ -41,4 +42,86 @@ fn a_refused_call_leaves_the_planner_usable() {
 
     planner.record(trial.id, Outcome::Passed).unwrap();
     assert_eq!(planner.release().unwrap().unwrap().trial, trial.id);
+}
+
+#[test]
+fn rigs_on_their_own_threads_share_a_planner() {
+    let planner = Mutex::new(Planner::new(&changes(100, 0.05), &[]).unwrap());
+    let lab = Lab {
+        defects: vec![vec!["c7".into()], vec!["c20".into(), "c70".into()]],
+        ..Lab::default()
+    };
+    let work = |rig: &str| loop {
+        let Some(trial) = planner.lock().unwrap().next_trial(rig).unwrap() else { break };
+        thread::yield_now();
+        let outcome = if lab.is_good(&trial.changes) { Outcome::Passed } else { Outcome::Failed };
+        planner.lock().unwrap().record(trial.id, outcome).unwrap();
+    };
+    // A rig stops when there's nothing for it, so the last one to record finishes the work.
+    thread::scope(|scope| {
+        for rig in ["a", "b", "c", "d"] {
+            scope.spawn(move || work(rig));
+        }
+    });
+
+    let report = planner.lock().unwrap().report().unwrap();
+    let release = report.release.unwrap();
+    assert!(lab.is_good(&release.changes));
+    assert_eq!(release.changes.len(), 98);
+    assert!(matches!(report.left_out[0].verdict, Verdict::Faulty(_)));
+    assert!(matches!(report.left_out[1].verdict, Verdict::Clash(_)));
+}
+
+#[test]
+fn forty_trials_release_most_of_two_hundred_changes() {
+    let (mut released, mut good) = (0, 0);
+    for seed in 0..50 {
+        let mut lab = Lab { seed, ..Lab::default() };
+        let proposed = lab.propose(200, 0.03);
+        let mut planner = Planner::new(&proposed, &[]).unwrap();
+        let rigs = ["a", "b", "c", "d"].map(|name| Rig { name, minutes_per_trial: 60 });
+        run_until(600, &mut planner, &rigs, |trial| lab.test(trial)).unwrap();
+
+        released += planner.release().unwrap().unwrap().priority;
+        let good_changes = proposed.iter().filter(|change| lab.is_good(&[change.id.clone()]));
+        good += good_changes.map(|change| i64::from(change.priority)).sum::<i64>();
+    }
+    assert!(released * 100 >= good * 85, "released {released} of {good}");
+}
+
+#[test]
+fn five_thousand_changes_are_sorted_out_on_flaky_rigs() {
+    let mut lab = Lab { flakiness: 0.02, broken_rigs: vec!["h"], ..Lab::default() };
+    let proposed = lab.propose(5000, 0.03);
+    lab.defects.extend((0..10).map(|n| vec![format!("c{n}"), format!("c{}", 4000 + n)]));
+    let mut planner = Planner::new(&proposed, &[]).unwrap();
+    let rigs =
+        ["a", "b", "c", "d", "e", "f", "g", "h"].map(|name| Rig { name, minutes_per_trial: 60 });
+    run_until(300 * 60, &mut planner, &rigs, |trial| lab.test(trial)).unwrap();
+
+    let report = planner.report().unwrap();
+    assert!(lab.is_good(&report.release.unwrap().changes));
+    assert_eq!(report.rigs_out_of_order, ["h"]);
+    for item in report.left_out {
+        match item.verdict {
+            Verdict::Faulty(_) => assert!(!lab.is_good(&item.changes)),
+            Verdict::Clash(clash) => {
+                assert!(
+                    lab.defects.contains(&[&item.changes[..], &clash.partners].concat())
+                        || lab.defects.contains(&[clash.partners, item.changes].concat())
+                )
+            }
+            other => panic!("{:?} is {other:?}", item.changes),
+        }
+    }
+}
+
+#[test]
+fn the_demo_finds_what_is_wrong_with_its_lab() {
+    let output = Command::new(env!("CARGO_BIN_EXE_coordinator")).output().unwrap();
+    let text = String::from_utf8(output.stdout).unwrap();
+    assert_eq!(text.matches("Left out").count(), 2);
+    assert!(text.contains("Left out night-theme: clashes with camera-driver"));
+    assert!(text.contains("Left out seat-memory: faulty"));
+    assert!(text.contains("Out of order: old-bench"));
 }
