@@ -301,3 +301,12 @@ test "a change that crashes every rig is left out, and isn't called faulty" {
   expect planner.released() == "a c d" and planner.verdicts() == "b: untested"
   expect planner.report().left_out[0].rig_faults_in.size >= 4
 }
+
+test "the baseline still goes first if there's only time for one round" {
+  var planner = planner_for("a b", 0.1)
+  planner.wind_down()
+  baseline = planner.start("r1", "")
+  planner.run("r2", "a b", :failed)
+  planner.record(baseline, :passed)
+  expect planner.released() == ""
+}

@@ -80,8 +80,9 @@ pub fn Search.next_request(edit self, rig: Str, backlog: Backlog, ledger: Ledger
     not setbacks.any(id => ledger.runs[id].combination == question.combination)
   })
 
-  // Older batches go first, until there's no time left to use what their trials would show.
-  if not @is_winding_down or new_batch is none {
+  // Older batches go first, until there's no time left to use what their trials would show. Even
+  // then, the baseline can't wait if there's nothing else to release.
+  if not @is_winding_down or new_batch is none or ledger.held is none {
     if suitable.first_where(question => question.is_urgent) is some(question) {
       return request_for(question, ledger)
     }
