@@ -7,8 +7,11 @@ SPEC.md is silent on these. Each says what the library does today.
   changes of priority 3 outweigh one of priority 5.
 - **Can a pass be wrong?** No. A rig may fail good software, but a pass is final. So a change that
   fails only now and then can be released.
-- **What if the software fails with no changes at all?** Then no change is called faulty. If nothing
-  else passes either, there's no release, not even an empty one.
+- **What if the software fails with no changes at all?** Then no change is called faulty, and rigs
+  are reported as out of order, since that's what they're checked on. If nothing else passes either,
+  there's no release, not even an empty one.
+- **How much evidence makes a fault or a clash?** A confirmed failure, as README.md defines it. If the
+  cutoff comes after just one, the verdict blames nothing, and the failure is listed in the evidence.
 - **Can changes arrive or be withdrawn once testing has begun?** No. A planner gets them all at the
   start.
 
@@ -18,5 +21,27 @@ SPEC.md is silent on these. Each says what the library does today.
 3. Changes that were declared inseparable are tested, released and left out together.
 4. A change that wasn't tested is never called faulty, and nor is one that ever passed.
 5. A change that passes alone but fails with another is reported as a clash.
-6. One bad run, or a rig that has broken down, never gets a change blamed.
+6. One bad run, or one spell of trouble on a rig, is never enough to get a change blamed.
 7. Every change is either released, or left out with its evidence.
+
+## Other rules
+- Declarations of inseparable changes join up if they share a change. Such a group gets one verdict.
+- The first trial is the baseline. Other rigs start on batches without waiting for it.
+- A batch takes changes in order of priority × (1 − risk) / risk, while its chance of passing stays
+  at a half or more. A risk under 0.1% counts as 0.1%. Estimates aren't corrected by results.
+- A new batch also has what's held, and what has passed on other rigs since.
+- Failed batches are followed up, oldest first, before new ones are formed. After `wind_down`, once
+  something is held, merging what has passed goes first, then new batches, and then follow-ups.
+- A change displaces those that it clashes with only if it's worth more than they are together.
+  Changes are weighed one at a time, so the release may not be the best that could have passed.
+- Of two passes with the same total priority, the one that was recorded first is held.
+- If the cutoff interrupts the search for a clash, its partners may include innocent changes.
+- A rig runs one trial at a time. After four trials in a row without a pass, it's checked on the
+  baseline. If it doesn't pass a check, it gets only checks until it does, for as long as there's
+  work left, so a coordinator needs a cutoff to stop a lab in which every rig is broken.
+- A batch that has had two rig faults is split like one that failed. A change that causes four by
+  itself, on rigs that work, is left out, but isn't called faulty.
+- A change that only works with another has to be declared inseparable from it, or it may be called
+  faulty.
+- The planner saves nothing. The same calls in the same order give the same answers, so a
+  coordinator that restarts can replay its log.
