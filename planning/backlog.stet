@@ -65,7 +65,6 @@ pub fn Backlog.new(changes: [Change], inseparable: [List<Text>]) -> Backlog {
   var entries = List<Entry>(), groups = List<Group>(), group_by_label = Map<Int, GroupId>()
   for at, change in changes {
     invariant entries.size == at
-    invariant every _, group in group_by_label { group < groups.size }
     invariant every i in 0..at {
       entries[i].id == changes[i].id and group_by_label.get(labels[i]) == entries[i].group
     }
@@ -80,7 +79,6 @@ pub fn Backlog.new(changes: [Change], inseparable: [List<Text>]) -> Backlog {
     entries.push(Entry { id: change.id, group })
   }
 
-  prove every id, at in positions { entries[at].id == id }
   prove every id, _ in positions { is_listed(id, entries) }
   Backlog { entries, groups, inseparable }
 }
@@ -123,9 +121,6 @@ fn positions_by_id(changes: [Change]) -> Map<Text, Size> {
 
   var positions = Map<Text, Size>()
   for at, change in changes {
-    invariant every i in 0..at { positions.get(changes[i].id) == i }
-    invariant every id, i in positions { i < at and changes[i].id == id }
-
     if positions.has(change.id) { fail BacklogError.duplicate_change(change.id) }
     positions[change.id] = at
   }

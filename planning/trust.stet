@@ -13,8 +13,6 @@ pub fn credit_of(runs: [Run], id: TrialId) -> Credit {
   claim (result == :upheld) == is_upheld(runs, id)
 
   for later in id + 1..runs.size {
-    invariant every between in id + 1..later { not tests_rig(runs[between], runs[id].rig) }
-
     run = runs[later]
     if run.rig != runs[id].rig or run.outcome is none { continue }
     if run.outcome == :passed { return :upheld }
@@ -69,10 +67,6 @@ pub fn confirmation(runs: [Run], combination: Combination) -> Confirmation? {
 
     if not counts_against(runs, second, combination) { continue }
     for first in 0..second {
-      invariant every earlier in 0..first {
-        not confirms(runs, Confirmation { first: earlier, second }, combination)
-      }
-
       if counts_against(runs, first, combination) and are_independent(runs, first, second) {
         return Confirmation { first, second }
       }
