@@ -131,6 +131,12 @@ export fn Planner.wind_down(edit self) {
 
 // Looks up a trial that was handed out.
 export fn Planner.trial(self, id: TrialId) -> Trial? {
+  claim (result is not none) == (id < @ledger.runs.size)
+  claim if result is some(trial) {
+    trial.changes == @backlog.ids_in(@ledger.runs[id].combination)
+      and trial.outcome == @ledger.runs[id].outcome
+  }
+
   // **Inseparable.** What's handed out and what's released are both such trials.
   claim if result is some(trial) {
     every ids in @backlog.inseparable { backlog.has_all_or_none(trial.changes, ids) }
@@ -150,7 +156,12 @@ export fn Planner.release(self) -> Release? {
       and trial.changes == release.changes
   }
 
+  claim every entry in @backlog.entries {
+    @is_held(entry.group) == (result is some(release) and release.changes.has(entry.id))
+  }
+
   // **The best.**
+  claim if result is some(release) { release.priority == @ledger.runs[release.trial].priority }
   claim every run in @ledger.runs {
     if run.outcome == :passed { result is some(release) and release.priority >= run.priority }
   }
