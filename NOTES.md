@@ -39,8 +39,11 @@ SPEC.md is silent on these. Each says what the library does today.
 - A rig runs one trial at a time. After four trials in a row without a pass, it's checked on the
   baseline. If it doesn't pass a check, it gets only checks until it does, for as long as there's
   work left, so a coordinator needs a cutoff to stop a lab in which every rig is broken.
-- A batch that has had two rig faults is split like one that failed. A change that causes four by
-  itself, on rigs that work, is left out, but isn't called faulty.
+- A batch that has had two rig faults is split like one that failed. A change that keeps causing them
+  by itself, on rigs that work, is left out, but isn't called faulty.
+- The search gives up on a set once its failure is confirmed, or it has caused four rig faults. If it
+  has passed within a larger set, that takes four failures or eight rig faults. A pass counts however
+  late it's recorded, and puts the changes that it clears back in the queue.
 - A change that only works with another has to be declared inseparable from it, or it may be called
   faulty.
 - The planner saves nothing. The same calls in the same order give the same answers, so a

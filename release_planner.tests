@@ -310,3 +310,71 @@ test "the baseline still goes first if there's only time for one round" {
   planner.record(baseline, :passed)
   expect planner.released() == ""
 }
+
+test "a change that passes after its failure was confirmed goes back to the queue" {
+  changes = [Change { id: "a", priority: 9, risk: 0.0 }, Change { id: "b", priority: 1, risk: 0.6 }]
+  var planner = Planner.new(changes, [])
+  (baseline, a, b) = (planner.start("x", ""), planner.start("z", "a"), planner.start("y", "b"))
+  planner.record(a, :passed)
+  planner.record(baseline, :passed)
+  planner.record(b, :failed)
+  planner.run("x", "b", :failed)
+
+  last_round = [planner.start("x", ""), planner.start("y", ""), planner.start("z", "b")]
+  for id in last_round { planner.record(id, :passed) }
+  planner.run("x", "a b", :passed)
+  expect planner.released() == "a b" and planner.next_trial("x") is none
+}
+
+test "a change that has passed within a larger set survives two false failures" {
+  var planner = planner_for("a b c d", 0.25)
+  planner.run("r1", "", :passed)
+  for id in [planner.start("r1", "a b"), planner.start("r2", "c d")] { planner.record(id, :passed) }
+  planner.run("r1", "a b c d", :failed)
+  planner.run("r1", "a b c", :passed)
+  for rig in ["r1", "r2"] { planner.run(rig, "d", :failed) }
+  for id in [planner.start("r1", ""), planner.start("r2", "")] { planner.record(id, :passed) }
+
+  if each(true, false) {
+    planner.finish("r1 r2", [])
+    expect planner.released() == "a b c d"
+  } else {
+    planner.finish("r1 r2", ["a d"])
+    expect planner.verdicts() == "d: clash with a"
+  }
+}
+
+test "a clash is reported though the released partner has had two false failures" {
+  var planner = planner_for("a b c", 0.25)
+  planner.run("r1", "", :passed)
+  planner.run("r1", "a b", :passed)
+  planner.run("r1", "a b c", :failed)
+  planner.run("r1", "c", :passed)
+  planner.run("leaves", "a b c", :failed)
+  for changes in ["a c", "a"] {
+    for rig in ["r1", "r2"] { planner.run(rig, changes, :failed) }
+  }
+
+  for id in [planner.start("r1", ""), planner.start("r2", "")] { planner.record(id, :passed) }
+  planner.finish("r1 r2", ["a c"])
+  expect planner.verdicts() == "c: clash with a"
+}
+
+test "a false clash is overturned when a slow rig passes a larger set" {
+  changes = "a b c".words().map(id => Change { id, priority: 1, risk: 0.4 })
+  var planner = Planner.new(changes + [Change { id: "d", priority: 3, risk: 0.9 }], [])
+  planner.run("r1", "", :passed)
+  for id in [planner.start("r1", "a"), planner.start("r2", "b")] { planner.record(id, :passed) }
+  slow = planner.start("slow", "a b c")
+  planner.run("r1", "a b d", :failed)
+  planner.run("r1", "a b", :failed)
+  planner.run("r2", "a b", :failed)
+  upholding = [planner.start("r1", "a d"), planner.start("r2", "")]
+
+  is_late = each(true, false)
+  if not is_late { planner.record(slow, :passed) }
+  for id in upholding { planner.record(id, :passed) }
+  if is_late { planner.record(slow, :passed) }
+  planner.finish("r1 r2", [])
+  expect planner.released() == "a b c d"
+}

@@ -7,7 +7,7 @@
 import ./backlog { Backlog }
 import ./combination { Combination, GroupId }
 import ./ledger { Purpose, Run }
-import ./standing { Standing, strikes_to_settle }
+import ./standing { Standing }
 
 // The trial that a batch needs next. One that isn't urgent has failed often enough already, and
 // only waits for its rigs to show that they work.
@@ -153,7 +153,7 @@ fn Batch.open_point(self, backlog: Backlog, runs: [Run]) -> Question? {
     standing = Standing.of(runs, combination)
     if standing.is_settled { continue }
 
-    is_urgent = standing.strikes < strikes_to_settle
+    is_urgent = not standing.has_enough_strikes
     question = Question { combination, purpose: :isolate, is_urgent }
     if is_urgent { return question }
     waiting = waiting else question

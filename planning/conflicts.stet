@@ -10,6 +10,10 @@ pub fn Conflicts.new() -> Conflicts { Conflicts { sets: [] } }
 
 pub fn Conflicts.add(edit self, take set: List<GroupId>) { @sets.push_unique(set) }
 
+pub fn Conflicts.retain(edit self, still_fails: fn([GroupId]) -> Bool) {
+  @sets.retain(set => still_fails(set))
+}
+
 // Returns true if adding the group would complete a set that fails.
 pub fn Conflicts.blocks(self, group: GroupId, combination: Combination) -> Bool {
   @sets.any(set => completes(group, set, combination))

@@ -7,6 +7,7 @@ import ./combination { Combination, GroupId }
 import ./conflicts { Conflicts }
 import ./ledger { Ledger, Purpose, Run }
 import ./queue
+import ./standing { Standing }
 import ./trust
 
 // A working rig often fails two or three trials in a row while a batch is being split.
@@ -38,7 +39,15 @@ fn OpenBatch.new(take batch: Batch, purpose: Purpose, backlog: Backlog) -> OpenB
 
 // Call this whenever the ledger has recorded an outcome, with that trial.
 pub fn Search.learn(edit self, run: Run, backlog: Backlog, ledger: Ledger) {
-  if run.outcome == :passed { @cleared.extend(run.combination.groups()) }
+  if run.outcome == :passed {
+    @cleared.extend(run.combination.groups())
+
+    // A slow rig's pass can overturn a conflict that other rigs found meanwhile.
+    @conflicts.retain(set => {
+      not run.combination.has_all(set)
+        or Standing.of(ledger.runs, backlog.combine(set)).is_given_up()
+    })
+  }
 
   var explained = List<List<GroupId>>()
   for open in replace(edit @open, []) {

@@ -9,12 +9,18 @@ import ./trust
 const faults_per_strike = 2
 
 // This many strikes are enough to give up on a combination.
-pub const strikes_to_settle = 2
+const strikes_to_settle = 2
+
+// If it has passed within a larger set, then either it needs the others or its strikes were the
+// rigs' doing. It takes more trials to tell which.
+const strikes_to_outweigh_a_pass = 4
 
 pub data Standing {
   has_passed: Bool,
   // The failures and rig faults that haven't been discounted, counted as failures.
   strikes: Size,
+  // True if it has struck out, though its rigs may have yet to show that they work.
+  has_enough_strikes: Bool = false,
   // True if there's no need to run the combination again.
   is_settled: Bool,
 }
@@ -35,10 +41,20 @@ pub fn Standing.of(runs: [Run], combination: Combination) -> Standing {
     }
   }
 
-  is_settled = upheld_faults / faults_per_strike >= strikes_to_settle
-    or failures >= strikes_to_settle and trust.confirmation(runs, combination) is not none
+  strikes = failures + faults / faults_per_strike
+  is_disputed = strikes >= strikes_to_settle and is_within_a_pass(runs, combination)
+  needed = if is_disputed { strikes_to_outweigh_a_pass } else { strikes_to_settle }
+  is_settled = upheld_faults / faults_per_strike >= needed
+    or failures >= needed and trust.confirmation(runs, combination) is not none
 
-  Standing { has_passed: false, strikes: failures + faults / faults_per_strike, is_settled }
+  Standing { has_passed: false, strikes, has_enough_strikes: strikes >= needed, is_settled }
+}
+
+fn is_within_a_pass(runs: [Run], combination: Combination) -> Bool {
+  groups = combination.groups()
+  runs.any(run => run.outcome == :passed and run.combination.has_all(groups))
 }
 
 pub fn Standing.is_unknown(self) -> Bool { not @has_passed and @strikes == 0 }
+
+pub fn Standing.is_given_up(self) -> Bool { @is_settled and not @has_passed }
