@@ -1,0 +1,192 @@
+// A made-up lab, which drives a planner through its public calls alone. It keeps its own log of the
+// trials, and compares every answer with that log.
+
+import release_planner { Change, Confirmation, LeftOut, Outcome, Planner, Trial, TrialId }
+
+// What's proposed, and what's really wrong with it.
+pub data World {
+  changes: List<Change>,
+  ties: List<List<Text>> = [],
+  // A trial fails if it has all the changes of a defect.
+  defects: List<List<Text>> = [],
+  // The first change of each pair only works with the second, and nobody has declared that.
+  needs: List<(Text, Text)> = [],
+}
+
+fn is_within(some_ids: [Text], ids: [Text]) -> Bool { some_ids.all(id => ids.has(id)) }
+
+fn World.is_good(self, ids: [Text]) -> Bool {
+  not @defects.any(defect => is_within(defect, ids))
+    and @needs.all(((a, b)) => not ids.has(a) or ids.has(b))
+}
+
+fn World.worth(self, ids: [Text]) -> Int {
+  @changes.sum(change => if ids.has(change.id) { Int(change.priority) } else { 0 })
+}
+
+// Returns those of the ids that were proposed, each once, in the order that they were proposed.
+fn World.in_order(self, ids: [Text]) -> List<Text> {
+  @changes.filter(change => ids.has(change.id)).map(change => change.id)
+}
+
+// Returns a change and all that the ties join it to.
+fn World.group_of(self, id: Str) -> List<Text> {
+  var group: List<Text> = [id]
+  for _ in @ties {
+    for tie in @ties {
+      if tie.any(other => group.has(other)) { group += tie }
+    }
+  }
+
+  @in_order(group)
+}
+
+pub type Lab {
+  world: World,
+  pub planner: Planner,
+  pub readonly trials: List<Trial> = [],
+  running: Map<Text, TrialId> = Map(),
+  // These rigs fail every trial.
+  pub broken: Set<Text> = Set(),
+}
+
+pub fn Lab.new(take world: World) -> Lab {
+  Lab { planner: Planner.new(world.changes, world.ties), world }
+}
+
+pub fn Lab.start(edit self, rig: Str) {
+  if @running.has(rig) { return }
+  trial = @planner.next_trial(rig) else return
+  expect trial.id == @trials.size and trial.changes == @world.in_order(trial.changes)
+  for tie in @world.ties {
+    expect is_within(tie, trial.changes) or not tie.any(id => trial.changes.has(id))
+  }
+
+  recent = @trials.filter(earlier => earlier.rig == rig).last_items(4)
+  if recent.count(earlier => earlier.outcome != :passed) == 4 or @is_out_of_order(rig) {
+    expect trial.purpose == :rig_check
+  }
+
+  expect trial.purpose != :rig_check or trial.changes.is_empty()
+  @running[rig] = trial.id
+  @trials.push(trial)
+}
+
+// Ends a rig's trial, with the true outcome unless another is forced on it.
+pub fn Lab.finish(edit self, rig: Str, forced: Outcome? = none) {
+  id = @running.swap_remove(rig) else return
+  is_good = @world.is_good(@trials[id].changes) and not @broken.has(rig)
+  outcome = forced else if is_good { Outcome.passed } else { Outcome.failed }
+  @planner.record(id, outcome)
+  @trials[id].outcome = outcome
+  @expect_rules_kept()
+}
+
+// Ends the trials that are running, and then runs rounds on these rigs until there's no work left.
+pub fn Lab.drain(edit self, rigs: [Str]) {
+  for rig in @running.keys() { @finish(rig) }
+  for _ in 0..200 {
+    for rig in rigs { @start(rig) }
+    if @running.is_empty() { return }
+    for rig in rigs { @finish(rig) }
+  }
+
+  panic("the work never ended")
+}
+
+// These rules hold whatever the rigs report.
+fn Lab.expect_rules_kept(self) {
+  report = @planner.report()
+  passes = @trials.filter(trial => trial.outcome == :passed)
+  expect report.release?.priority == passes.map(pass => @world.worth(pass.changes)).max()
+
+  var accounted = List<Text>()
+  if report.release is some(release) {
+    @expect_trial(release.trial, release.changes, :passed)
+    expect release.priority == @world.worth(release.changes)
+    accounted += release.changes
+  }
+
+  for item in report.left_out {
+    @expect_evidence(item)
+    accounted += item.changes
+  }
+
+  expect accounted.sorted() == @world.changes.map(change => change.id).sorted()
+
+  rigs = Set.of(@trials.map(trial => trial.rig)).keys()
+  expect report.rigs_out_of_order.sorted() == rigs.filter(rig => @is_out_of_order(rig)).sorted()
+}
+
+fn Lab.is_out_of_order(self, rig: Str) -> Bool {
+  @trials.last_where(trial => {
+    trial.rig == rig and trial.purpose == :rig_check and trial.outcome is not none
+  }) is some(check) and check.outcome != :passed
+}
+
+fn Lab.expect_evidence(self, item: LeftOut) {
+  expect item.changes == @world.group_of(item.changes[0])
+  expect item.passed_in == @trials_with(item.changes, :passed)
+  expect item.failed_in == @trials_with(item.changes, :failed)
+  expect item.rig_faults_in == @trials_with(item.changes, :rig_fault)
+
+  match item.verdict {
+    :untested => expect item.passed_in.is_empty() and item.failed_in.is_empty()
+    :unresolved => expect item.passed_in.is_empty() and not item.failed_in.is_empty()
+    :passed_elsewhere => expect not item.passed_in.is_empty()
+    :faulty(fault) => {
+      expect item.passed_in.is_empty()
+      @expect_trial(fault.baseline, [], :passed)
+      @expect_confirmed(fault.failures, item.changes)
+    }
+    :clash(clash) => {
+      @expect_trial(clash.alone, item.changes, :passed)
+      @expect_trial(clash.partners_alone, clash.partners, :passed)
+      @expect_confirmed(clash.failures, @world.in_order(item.changes + clash.partners))
+    }
+  }
+}
+
+fn Lab.trials_with(self, ids: [Text], outcome: Outcome) -> List<TrialId> {
+  @trials.filter_map(trial => {
+    if trial.outcome == outcome and is_within(ids, trial.changes) { trial.id } else { none }
+  })
+}
+
+fn Lab.expect_trial(self, id: TrialId, changes: [Text], outcome: Outcome) {
+  expect @trials[id].changes == changes and @trials[id].outcome == outcome
+}
+
+fn Lab.expect_confirmed(self, failures: Confirmation, changes: [Text]) {
+  expect failures.first < failures.second
+  for id in [failures.first, failures.second] {
+    @expect_trial(id, changes, :failed)
+    rig = @trials[id].rig
+    next_test = @trials[id + 1..].first_where(trial => {
+      trial.rig == rig and (trial.outcome == :passed or trial.purpose == :rig_check)
+    }) else panic("the rig never showed that it works")
+
+    expect next_test.outcome == :passed
+
+    // One spell of trouble can't account for both.
+    if id == failures.first and @trials[failures.second].rig == rig {
+      expect next_test.id < failures.second
+    }
+  }
+}
+
+// With time to finish, everything that's left out has to be, and for the reason that's given.
+pub fn Lab.expect_the_truth(self) {
+  report = @planner.report()
+  release = report.release else panic("the baseline is good")
+  for item in report.left_out { @expect_true_verdict(item, release.changes) }
+}
+
+fn Lab.expect_true_verdict(self, item: LeftOut, released: [Text]) {
+  expect not @world.is_good(released + item.changes)
+  if @world.is_good(item.changes) {
+    expect item.verdict is :clash(clash) and not @world.is_good(item.changes + clash.partners)
+  } else {
+    expect item.verdict is :faulty(_)
+  }
+}
