@@ -36,6 +36,8 @@ SPEC.md is silent on these. Each says what the library does today.
   Changes are weighed one at a time, so the release may not be the best that could have passed.
 - Of two passes with the same total priority, the one that was recorded first is held.
 - If the cutoff interrupts the search for a clash, its partners may include innocent changes.
+- Of several clashes, the report prefers one whose set has never passed within a larger set, and then
+  the one with the fewest partners.
 - A rig runs one trial at a time. After four trials in a row without a pass, it's checked on the
   baseline. If it doesn't pass a check, it gets only checks until it does, for as long as there's
   work left, so a coordinator needs a cutoff to stop a lab in which every rig is broken.

@@ -42,17 +42,12 @@ pub fn Standing.of(runs: [Run], combination: Combination) -> Standing {
   }
 
   strikes = failures + faults / faults_per_strike
-  is_disputed = strikes >= strikes_to_settle and is_within_a_pass(runs, combination)
+  is_disputed = strikes >= strikes_to_settle and trust.is_within_a_pass(runs, combination)
   needed = if is_disputed { strikes_to_outweigh_a_pass } else { strikes_to_settle }
   is_settled = upheld_faults / faults_per_strike >= needed
     or failures >= needed and trust.confirmation(runs, combination) is not none
 
   Standing { has_passed: false, strikes, has_enough_strikes: strikes >= needed, is_settled }
-}
-
-fn is_within_a_pass(runs: [Run], combination: Combination) -> Bool {
-  groups = combination.groups()
-  runs.any(run => run.outcome == :passed and run.combination.has_all(groups))
 }
 
 pub fn Standing.is_unknown(self) -> Bool { not @has_passed and @strikes == 0 }

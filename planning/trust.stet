@@ -92,6 +92,11 @@ pub fn first_pass(runs: [Run], combination: Combination) -> TrialId? {
   runs.find_where(run => run.outcome == :passed and run.combination == combination)
 }
 
+pub fn is_within_a_pass(runs: [Run], combination: Combination) -> Bool {
+  groups = combination.groups()
+  runs.any(run => run.outcome == :passed and run.combination.has_all(groups))
+}
+
 // Returns the trials that a rig has finished since it last passed one, newest first.
 pub fn setbacks_of(runs: [Run], rig: Str) -> List<TrialId> {
   var setbacks = List<TrialId>()

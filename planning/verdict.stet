@@ -25,7 +25,8 @@ pub data Fault {
 }
 
 pub data Clash {
-  // The fewest changes that it was shown to fail with.
+  // The fewest changes that it was shown to fail with. Those that it has also passed with, in a
+  // larger set, are named only if no other clash was shown.
   partners: List<Text>,
   // Two trials in which it failed with just the partners.
   failures: Confirmation,
@@ -120,9 +121,9 @@ fn has_outcome(group: GroupId, outcome: Outcome, runs: [Run]) -> Bool {
 
 fn find_clash(group: GroupId, backlog: Backlog, runs: [Run]) -> Clash? {
   alone = try trust.first_pass(runs, backlog.combine([group]))
-  var smallest: Clash? = none
+  var best: Clash? = none, best_rank = (false, 0)
   for id, run in runs {
-    invariant if smallest is some(clash) {
+    invariant if best is some(clash) {
       clash.alone == alone
         and is_clash(group, clash.failures, clash.partners_alone, runs)
         and clash.partners == backlog.ids_in(runs[clash.partners_alone].combination)
@@ -140,12 +141,15 @@ fn find_clash(group: GroupId, backlog: Backlog, runs: [Run]) -> Clash? {
     partners_alone = trust.first_pass(runs, others) else continue
     failures = trust.confirmation(runs, run.combination) else continue
 
+    // A set that has passed within a larger one has probably just had two false failures.
     partners = backlog.ids_in(others)
-    if smallest is some(clash) and clash.partners.size <= partners.size { continue }
-    smallest = Clash { partners, failures, alone, partners_alone }
+    rank = (trust.is_within_a_pass(runs, run.combination), partners.size)
+    if best is not none and best_rank <= rank { continue }
+    best = Clash { partners, failures, alone, partners_alone }
+    best_rank = rank
   }
 
-  smallest
+  best
 }
 
 spec fn ever(group: GroupId, outcome: Outcome, runs: [Run]) -> Bool {

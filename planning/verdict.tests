@@ -45,6 +45,16 @@ test "a clash names the fewest partners that the trials show" {
     == :clash(Clash { partners: ["c"], failures, alone: 4, partners_alone: 7 })
 }
 
+test "a clash that a larger pass disputes gives way to one that's undisputed" {
+  disputed =
+    fail_twice([0, 1], control: [1]) + [ran("r1", [0], :passed), ran("r1", [0, 1, 2], :passed)]
+  undisputed = fail_twice([0, 3, 4], control: [3, 4])
+  expect verdict_after(disputed) is :clash(only) and only.partners == ["b"]
+
+  both = if each(true, false) { disputed + undisputed } else { undisputed + disputed }
+  expect verdict_after(both) is :clash(clash) and clash.partners == ["d", "e"]
+}
+
 test "it's no clash if the partner hasn't passed, or the set has" {
   alone = ran("r1", [0], :passed)
   expect verdict_after(fail_twice([0, 1]) + [alone]) == :passed_elsewhere

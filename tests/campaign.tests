@@ -86,6 +86,27 @@ test "the truth is found, despite a false failure, a few faults and a broken rig
   lab.expect_the_truth()
 }
 
+test "only a set that the rigs keep letting down can hide the truth" (
+  drawn: SmallWorld,
+  steps: List<Step>,
+) {
+  var lab = Lab.new(drawn.world())
+  for step in steps {
+    match step {
+      :turn(rig) => lab.finish(rig.name)
+      :false_failure(rig) => lab.finish(rig.name, :failed)
+      :rig_fault(rig) => lab.finish(rig.name, :rig_fault)
+      :breakdown => _ = lab.broken.add("north")
+      :wind_down => lab.planner.wind_down()
+    }
+
+    if step is :turn(rig) | :false_failure(rig) | :rig_fault(rig) { lab.start(rig.name) }
+  }
+
+  lab.drain(all_rigs())
+  lab.expect_the_truth_unless_framed()
+}
+
 test "the rules hold and the work ends, whatever the rigs have reported" (
   drawn: SmallWorld,
   steps: List<(Rig, Outcome)>,

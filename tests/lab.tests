@@ -179,14 +179,51 @@ fn Lab.expect_confirmed(self, failures: Confirmation, changes: [Text]) {
 pub fn Lab.expect_the_truth(self) {
   report = @planner.report()
   release = report.release else panic("the baseline is good")
-  for item in report.left_out { @expect_true_verdict(item, release.changes) }
+  for item in report.left_out {
+    expect not @world.is_good(release.changes + item.changes)
+    @expect_true_verdict(item)
+  }
 }
 
-fn Lab.expect_true_verdict(self, item: LeftOut, released: [Text]) {
-  expect not @world.is_good(released + item.changes)
+// Rigs that keep letting one set down can't be told from bad software. That excuses only the
+// answers that rest on that set, and only while it has never passed.
+pub fn Lab.expect_the_truth_unless_framed(self) {
+  report = @planner.report()
+  release = report.release else panic("the baseline is good")
+  framed = @trials.map(trial => trial.changes).filter(set => @is_framed(set))
+  for item in report.left_out {
+    with_it = release.changes + item.changes
+    if @world.is_good(with_it) {
+      expect framed.any(set => is_within(item.changes, set) and is_within(set, with_it))
+    }
+
+    // A clash also rests on its partners' pass, and a fault on the baseline's.
+    if not framed.any(set => is_within(item.changes, set) or is_within(set, release.changes)) {
+      @expect_true_verdict(item)
+    }
+  }
+}
+
+fn Lab.expect_true_verdict(self, item: LeftOut) {
   if @world.is_good(item.changes) {
     expect item.verdict is :clash(clash) and not @world.is_good(item.changes + clash.partners)
   } else {
     expect item.verdict is :faulty(_)
   }
+}
+
+// Returns true if a set has had enough false outcomes to be given up, by the limits in NOTES.md.
+fn Lab.is_framed(self, set: [Text], one_more: Outcome? = none) -> Bool {
+  outcomes = @trials.filter(trial => trial.changes == set).map(trial => trial.outcome) + [one_more]
+  if outcomes.has(:passed) { return false }
+
+  is_disputed = @trials.any(trial => trial.outcome == :passed and is_within(set, trial.changes))
+  (failures, faults) = if is_disputed { (4, 8) } else { (2, 4) }
+  @world.is_good(set) and outcomes.count(outcome => outcome == :failed) >= failures
+    or outcomes.count(outcome => outcome == :rig_fault) >= faults
+}
+
+// Returns true if this outcome of a rig's trial would frame its set.
+pub fn Lab.would_frame(self, rig: Str, outcome: Outcome?) -> Bool {
+  @running.get(rig) is some(id) and @is_framed(@trials[id].changes, outcome)
 }

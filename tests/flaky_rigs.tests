@@ -1,0 +1,79 @@
+// Runs releases whose rigs are flaky from start to finish, and finish at very different speeds. A
+// drawn list of steps is too short for that, so these labs are made from a seed.
+
+import random { Rng }
+import release_planner { Change, Outcome }
+import ./lab { Lab, World }
+
+fn draw_world(edit rng: Rng, size: Size) -> World {
+  ids = List.filled_by(size, at => "c{at}")
+  var world = World { changes: [] }
+  riskiest = [0.05, 0.3, 1.0][rng.below(3)]
+  for id in ids {
+    world.changes.push(Change {
+      id,
+      priority: u32(rng.between(1, 9)),
+      risk: rng.float() * riskiest,
+    })
+  }
+
+  for _ in 0..rng.below(size / 5 + 1) { world.ties.push(rng.sample(ids, rng.between(2, 3))) }
+  for _ in 0..rng.below(size / 4 + 3) {
+    world.defects.push(rng.sample(ids, rng.between(1, min(4, size))))
+  }
+
+  world
+}
+
+// The chances that a trial ends in a rig fault, and that one fails whatever it has.
+data Flakiness { faults: F64, failures: F64 }
+
+fn Flakiness.mishap(self, edit rng: Rng) -> Outcome? {
+  if rng.chance(@faults) { :rig_fault } else if rng.chance(@failures) { :failed } else { none }
+}
+
+// Unless `may_frame`, each set is spared the one false outcome that would get it given up.
+fn run_flaky_lab(edit rng: Rng, size: Size, may_frame: Bool) -> Lab {
+  var lab = Lab.new(draw_world(edit rng, size))
+  rigs = "r1 r2 r3 r4 r5 r6".words().list().first_items(rng.between(1, 6))
+  speeds = rigs.map(_ => [1.0, 0.5, 0.1][rng.below(3)])
+  flakiness = Flakiness { faults: [0.0, 0.1, 0.4][rng.below(3)], failures: rng.float() * 0.6 }
+
+  steps = 60 * size
+  wind_down_at = rng.below(2 * steps)
+  for step in 0..steps {
+    if step == wind_down_at { lab.planner.wind_down() }
+    at = rng.below(rigs.size)
+    if rng.chance(0.5) {
+      lab.start(rigs[at])
+    } else if rng.chance(speeds[at]) {
+      mishap = flakiness.mishap(edit rng)
+      is_spared = not may_frame and lab.would_frame(rigs[at], mishap)
+      lab.finish(rigs[at], if is_spared { none } else { mishap })
+    }
+  }
+
+  lab.drain(rigs)
+  lab
+}
+
+test "every fault and clash among dozens of changes is found on flaky rigs" (seed: u64) {
+  set_time_limit(120s)
+  var rng = random.new(seed)
+  size = rng.between(7, 40)
+  run_flaky_lab(edit rng, size, may_frame: false).expect_the_truth()
+}
+
+test "among a few changes, only a framed set hides the truth, however flaky the rigs" (seed: u64) {
+  set_time_limit(120s)
+  var rng = random.new(seed)
+  for size in 2..=8 {
+    run_flaky_lab(edit rng, size, may_frame: true).expect_the_truth_unless_framed()
+  }
+}
+
+test "two false failures of a small set don't hide a real clash of four" {
+  var rng = random.new(6059862062735791114)
+  size = rng.between(7, 40)
+  run_flaky_lab(edit rng, size, may_frame: false).expect_the_truth()
+}
