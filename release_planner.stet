@@ -94,6 +94,13 @@ export fn Planner.next_trial(edit self, rig: Str) -> Trial? fails TrialError {
     @ledger.runs == old @ledger.runs
   }
 
+  claim fails == ledger.is_busy(old @ledger.runs, rig)
+
+  // A rig that's out of order is never given a change to test.
+  claim if succeeds and result is some(trial) and trust.is_down(old @ledger.runs, rig) {
+    trial.purpose == :rig_check and trial.changes.is_empty()
+  }
+
   if @ledger.running_on(rig) is some(id) { fail TrialError.rig_busy(id) }
   request = try @search.next_request(rig, @backlog, @ledger)
   id = @ledger.start(Run {
@@ -187,6 +194,12 @@ export fn Planner.report(self) -> Report {
       not @is_held(group) and item == verdict.explain(group, @backlog, @ledger.runs)
     }
   }
+
+  claim every rig: Text {
+    result.rigs_out_of_order.has(rig) == trust.is_down(@ledger.runs, rig)
+  }
+
+  claim every rig in result.rigs_out_of_order { result.rigs_out_of_order.count_of(rig) == 1 }
 
   runs = @ledger.runs
   var left_out = List<LeftOut>()

@@ -57,10 +57,26 @@ pub type Ledger { pub readonly runs: List<Run> = [], pub readonly held: TrialId?
     if run.outcome == :passed { @held is some(id) and run.priority <= @runs[id].priority }
   }
 
+  claim runs_one_at_a_time(@runs)
+
+// A rig has finished each of its trials before it gets the next.
+pub spec fn runs_one_at_a_time(runs: [Run]) -> Bool {
+  every later in 0..runs.size {
+    every earlier in 0..later {
+      if runs[earlier].rig == runs[later].rig { runs[earlier].outcome is not none }
+    }
+  }
+}
+
+pub spec fn is_busy(runs: [Run], rig: Str) -> Bool {
+  any run in runs { run.rig == rig and run.outcome is none }
+}
+
 pub fn Ledger.new() -> Ledger { Ledger {} }
 
 pub fn Ledger.start(edit self, take run: Run) -> TrialId {
   require run.outcome is none
+  proved require not is_busy(@runs, run.rig)
   claim result == old @runs.size and @runs == old @runs + [run] and @held == old @held
 
   @runs.push(run)

@@ -99,8 +99,18 @@ pub fn is_within_a_pass(runs: [Run], combination: Combination) -> Bool {
 
 // Returns the trials that a rig has finished since it last passed one, newest first.
 pub fn setbacks_of(runs: [Run], rig: Str) -> List<TrialId> {
+  claim every id: TrialId { result.has(id) == is_setback(runs, id, rig) }
+
   var setbacks = List<TrialId>()
   for id, run in reverse runs {
+    invariant every later in id..runs.size {
+      not (runs[later].rig == rig and runs[later].outcome == :passed)
+    }
+
+    invariant every other: TrialId {
+      setbacks.has(other) == (other >= id and is_setback(runs, other, rig))
+    }
+
     if run.rig != rig or run.outcome is none { continue }
     if run.outcome == :passed { break }
     setbacks.push(id)
@@ -111,5 +121,21 @@ pub fn setbacks_of(runs: [Run], rig: Str) -> List<TrialId> {
 
 // A rig is out of order from when it doesn't pass a rig check until it passes one.
 pub fn is_out_of_order(runs: [Run], rig: Str) -> Bool {
+  claim result == is_down(runs, rig)
+
   setbacks_of(runs, rig).any(id => runs[id].purpose == :rig_check)
+}
+
+// The rig failed a check, or had a fault in one, and has passed nothing since.
+pub spec fn is_down(runs: [Run], rig: Str) -> Bool {
+  any id in 0..runs.size { runs[id].purpose == :rig_check and is_setback(runs, id, rig) }
+}
+
+spec fn is_setback(runs: [Run], id: Int, rig: Str) -> Bool {
+  0 <= id < runs.size
+    and runs[id].rig == rig
+    and runs[id].outcome is not none
+    and every later in id..runs.size {
+      not (runs[later].rig == rig and runs[later].outcome == :passed)
+    }
 }
