@@ -57,7 +57,7 @@ pub data Report {
 
 // The plan for one release.
 pub type Planner { backlog: Backlog, ledger: Ledger, search: Search }
-  claim every run in @ledger.runs { run.priority == @backlog.priority_of(run.combination) }
+  claim every run in @ledger.runs { run.priority == @backlog.total_priority(run.combination) }
   claim every method { identical(@backlog, old @backlog) }
 
   // **Never worse.** Nothing gives up a release, except for a better one.
@@ -168,6 +168,13 @@ export fn Planner.release(self) -> Release? {
   }
 
   // **The best.**
+  claim if result is some(release) { release.priority == @backlog.worth(release.changes) }
+  claim every id: TrialId {
+    if @trial(id) is some(trial) and trial.outcome == :passed {
+      result is some(release) and release.priority >= @backlog.worth(trial.changes)
+    }
+  }
+
   claim if result is some(release) { release.priority == @ledger.runs[release.trial].priority }
   claim every run in @ledger.runs {
     if run.outcome == :passed { result is some(release) and release.priority >= run.priority }

@@ -24,7 +24,7 @@ BacklogError is Shown {
 // A group's priority is the total of its changes', and its risk is the chance that any is faulty.
 pub data Group { priority: Int = 0, risk: F64 = 0.0 }
 
-pub data Entry { id: Text, group: GroupId }
+pub data Entry { id: Text, priority: Priority, group: GroupId }
 
 pub type Backlog {
   pub readonly entries: List<Entry>,
@@ -66,7 +66,9 @@ pub fn Backlog.new(changes: [Change], inseparable: [List<Text>]) -> Backlog {
   for at, change in changes {
     invariant entries.size == at
     invariant every i in 0..at {
-      entries[i].id == changes[i].id and group_by_label.get(labels[i]) == entries[i].group
+      entries[i].id == changes[i].id
+        and entries[i].priority == changes[i].priority
+        and group_by_label.get(labels[i]) == entries[i].group
     }
 
     if not group_by_label.has(labels[at]) {
@@ -76,7 +78,7 @@ pub fn Backlog.new(changes: [Change], inseparable: [List<Text>]) -> Backlog {
 
     group = group_by_label[labels[at]]
     groups[group].add(change)
-    entries.push(Entry { id: change.id, group })
+    entries.push(Entry { id: change.id, priority: change.priority, group })
   }
 
   prove every id, _ in positions { is_listed(id, entries) }
@@ -84,7 +86,9 @@ pub fn Backlog.new(changes: [Change], inseparable: [List<Text>]) -> Backlog {
 }
 
 pub spec fn Backlog.lists(self, changes: [Change]) -> Bool {
-  @entries.size == changes.size and every i in 0..changes.size { @entries[i].id == changes[i].id }
+  @entries.size == changes.size and every i in 0..changes.size {
+    @entries[i].id == changes[i].id and @entries[i].priority == changes[i].priority
+  }
 }
 
 pub spec fn has_all_or_none(changes: [Text], ids: [Text]) -> Bool {
@@ -146,6 +150,7 @@ pub fn Backlog.combine(self, groups: [GroupId]) -> Combination {
 pub fn Backlog.ids_in(self, combination: Combination) -> List<Text> {
   claim every entry in @entries { result.has(entry.id) == combination.has(entry.group) }
   claim every ids in @inseparable { has_all_or_none(result, ids) }
+  claim @worth(result) == @total_priority(combination)
 
   @entries.filter(entry => combination.has(entry.group)).map(entry => entry.id)
 }
@@ -153,5 +158,16 @@ pub fn Backlog.ids_in(self, combination: Combination) -> List<Text> {
 pub fn Backlog.group_ids(self) -> List<GroupId> { List<GroupId>.filled_by(@groups.size, at => at) }
 
 pub fn Backlog.priority_of(self, combination: Combination) -> Int {
-  combination.groups().sum(group => @groups[group].priority)
+  claim result == @total_priority(combination)
+
+  @entries.sum(entry => if combination.has(entry.group) { Int(entry.priority) } else { 0 })
+}
+
+pub spec fn Backlog.total_priority(self, combination: Combination) -> Int {
+  @entries.sum(entry => if combination.has(entry.group) { Int(entry.priority) } else { 0 })
+}
+
+// The total of the priorities that the caller gave these changes.
+pub spec fn Backlog.worth(self, ids: [Text]) -> Int {
+  @entries.sum(entry => if ids.has(entry.id) { Int(entry.priority) } else { 0 })
 }
