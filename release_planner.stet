@@ -74,6 +74,7 @@ export fn Planner.new(changes: [Change], inseparable: [List<Text>]) -> Planner f
   }
 
   claim if succeeds { result.backlog.inseparable == inseparable }
+  claim succeeds == backlog.is_valid(changes, inseparable)
 
   proposed = Backlog.new(changes, inseparable)
   Planner { backlog: proposed, ledger: Ledger.new(), search: Search.new(proposed) }
@@ -142,7 +143,12 @@ export fn Planner.trial(self, id: TrialId) -> Trial? {
   claim if result is some(trial) {
     trial.changes == @backlog.ids_in(@ledger.runs[id].combination)
       and trial.outcome == @ledger.runs[id].outcome
+      and trial.rig == @ledger.runs[id].rig
+      and trial.purpose == @ledger.runs[id].purpose
+      and trial.id == id
   }
+
+  claim if result is some(trial) { @backlog.is_selection(trial.changes) }
 
   // **Inseparable.** What's handed out and what's released are both such trials.
   claim if result is some(trial) {
@@ -199,6 +205,15 @@ export fn Planner.report(self) -> Report {
   claim every item in result.left_out {
     any group in 0..@backlog.groups.size {
       not @is_held(group) and item == verdict.explain(group, @backlog, @ledger.runs)
+    }
+  }
+
+  // Changes share a verdict only if there's no way to part them that the declarations allow.
+  claim every item in result.left_out {
+    every side: List<Text> {
+      if backlog.keeps_together(side, @backlog.inseparable) {
+        backlog.has_all_or_none(side, item.changes)
+      }
     }
   }
 

@@ -35,16 +35,23 @@ pub type Backlog {
   claim every ids in @inseparable {
     every id in ids { is_listed(id, @entries) }
   }
-  claim every a in @entries {
-    every b in @entries {
-      if a.id == b.id { a.group == b.group }
-    }
+  claim every i in 0..@entries.size {
+    every j in 0..i { @entries[i].id != @entries[j].id }
   }
   claim every entry in @entries { entry.group < @groups.size }
+  claim every group in 0..@groups.size {
+    any entry in @entries { entry.group == group }
+  }
+
+  // Only the declarations join changes: a list that parts no declaration parts no group either.
+  claim every side: List<Text> {
+    if keeps_together(side, @inseparable) { has_whole_groups(side, @entries) }
+  }
 
 // Each list in `inseparable` names changes that travel together. Lists that share a change join up.
 pub fn Backlog.new(changes: [Change], inseparable: [List<Text>]) -> Backlog {
   claim if succeeds { result.lists(changes) and result.inseparable == inseparable }
+  claim succeeds == is_valid(changes, inseparable)
 
   positions = positions_by_id(changes)
   var labels = List.filled_by(changes.size, at => at)
@@ -53,6 +60,10 @@ pub fn Backlog.new(changes: [Change], inseparable: [List<Text>]) -> Backlog {
     invariant every earlier in inseparable[..done] { share_a_label(earlier, changes, labels) }
     invariant every earlier in inseparable[..done] {
       every id in earlier { positions.has(id) }
+    }
+
+    invariant every side: List<Text> {
+      if keeps_together(side, inseparable) { has_whole_labels(side, changes, labels) }
     }
 
     if ids.first_where(id => not positions.has(id)) is some(unknown) {
@@ -69,6 +80,10 @@ pub fn Backlog.new(changes: [Change], inseparable: [List<Text>]) -> Backlog {
       entries[i].id == changes[i].id
         and entries[i].priority == changes[i].priority
         and group_by_label.get(labels[i]) == entries[i].group
+    }
+
+    invariant every a, first in group_by_label {
+      first < groups.size and every b, second in group_by_label { a == b or first != second }
     }
 
     if not group_by_label.has(labels[at]) {
@@ -97,6 +112,48 @@ pub spec fn has_all_or_none(changes: [Text], ids: [Text]) -> Bool {
   }
 }
 
+// No id is used twice, and the declarations name only proposed changes.
+pub spec fn is_valid(changes: [Change], inseparable: [List<Text>]) -> Bool {
+  has_unique_ids(changes) and every ids in inseparable {
+    every id in ids {
+      any change in changes { change.id == id }
+    }
+  }
+}
+
+spec fn has_unique_ids(changes: [Change]) -> Bool {
+  every i in 0..changes.size {
+    every j in 0..i { changes[i].id != changes[j].id }
+  }
+}
+
+pub spec fn keeps_together(side: [Text], inseparable: [List<Text>]) -> Bool {
+  every ids in inseparable { has_all_or_none(side, ids) }
+}
+
+spec fn has_whole_groups(side: [Text], entries: [Entry]) -> Bool {
+  every a in entries {
+    every b in entries {
+      if a.group == b.group { side.has(a.id) == side.has(b.id) }
+    }
+  }
+}
+
+spec fn has_whole_labels(side: [Text], changes: [Change], labels: [Int]) -> Bool {
+  labels.size == changes.size and every i in 0..changes.size {
+    every j in 0..changes.size {
+      if labels[i] == labels[j] { side.has(changes[i].id) == side.has(changes[j].id) }
+    }
+  }
+}
+
+// Each id is a proposed change's, and none is repeated.
+pub spec fn Backlog.is_selection(self, ids: [Text]) -> Bool {
+  every i in 0..ids.size {
+    is_listed(ids[i], @entries) and every j in 0..i { ids[i] != ids[j] }
+  }
+}
+
 spec fn is_listed(id: Str, entries: [Entry]) -> Bool {
   any entry in entries { entry.id == id }
 }
@@ -118,6 +175,7 @@ spec fn share_a_label(ids: [Text], changes: [Change], labels: [Int]) -> Bool {
 }
 
 fn positions_by_id(changes: [Change]) -> Map<Text, Size> {
+  claim succeeds == has_unique_ids(changes)
   claim if succeeds {
     every i in 0..changes.size { result.get(changes[i].id) == i }
       and every id, i in result { i < changes.size and changes[i].id == id }
@@ -125,7 +183,15 @@ fn positions_by_id(changes: [Change]) -> Map<Text, Size> {
 
   var positions = Map<Text, Size>()
   for at, change in changes {
-    if positions.has(change.id) { fail BacklogError.duplicate_change(change.id) }
+    invariant every id, i in positions { i < at and changes[i].id == id }
+
+    if positions.has(change.id) {
+      prove positions.get(change.id) is some(earlier)
+        and earlier < at
+        and changes[earlier].id == changes[at].id
+      fail BacklogError.duplicate_change(change.id)
+    }
+
     positions[change.id] = at
   }
 
@@ -150,6 +216,7 @@ pub fn Backlog.combine(self, groups: [GroupId]) -> Combination {
 pub fn Backlog.ids_in(self, combination: Combination) -> List<Text> {
   claim every entry in @entries { result.has(entry.id) == combination.has(entry.group) }
   claim every ids in @inseparable { has_all_or_none(result, ids) }
+  claim @is_selection(result)
   claim @worth(result) == @total_priority(combination)
 
   @entries.filter(entry => combination.has(entry.group)).map(entry => entry.id)

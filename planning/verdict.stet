@@ -48,6 +48,7 @@ pub data LeftOut {
 
 pub fn explain(group: GroupId, backlog: Backlog, runs: [Run]) -> LeftOut {
   claim every entry in backlog.entries { result.changes.has(entry.id) == (entry.group == group) }
+  claim backlog.is_selection(result.changes)
   claim result.verdict == judge(group, backlog, runs)
   claim result.passed_in == trials_with(group, :passed, runs)
   claim result.failed_in == trials_with(group, :failed, runs)
