@@ -194,12 +194,18 @@ export fn Planner.release(self) -> Release? {
 // Returns the release and the evidence for everything that's left out. Trials that are still
 // running count for nothing. It changes nothing, so it can also be asked for before the cutoff.
 export fn Planner.report(self) -> Report {
+  claim never panics
   claim result.release == @release()
 
   // **Nothing is lost.** Exactly the groups that aren't released are explained.
   claim every entry in @backlog.entries {
     @is_held(entry.group)
       or result.left_out.has(verdict.explain(entry.group, @backlog, @ledger.runs))
+  }
+
+  claim every entry in @backlog.entries {
+    result.left_out.count(item => item.changes.has(entry.id))
+      == if @is_held(entry.group) { 0 } else { 1 }
   }
 
   claim every item in result.left_out {
@@ -228,6 +234,11 @@ export fn Planner.report(self) -> Report {
   for group in 0..@backlog.groups.size {
     invariant every done in 0..group {
       @is_held(done) or left_out.has(verdict.explain(done, @backlog, runs))
+    }
+
+    invariant every entry in @backlog.entries {
+      left_out.count(item => item.changes.has(entry.id))
+        == if @is_held(entry.group) or entry.group >= group { 0 } else { 1 }
     }
 
     if not @is_held(group) { left_out.push(verdict.explain(group, @backlog, runs)) }

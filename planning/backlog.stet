@@ -209,6 +209,8 @@ fn Group.add(edit self, change: Change) {
 }
 
 pub fn Backlog.combine(self, groups: [GroupId]) -> Combination {
+  claim every group: GroupId { result.has(group) == groups.has(group) }
+
   Combination.of(groups, @groups.size)
 }
 

@@ -47,6 +47,8 @@ pub data LeftOut {
 }
 
 pub fn explain(group: GroupId, backlog: Backlog, runs: [Run]) -> LeftOut {
+  require group < backlog.groups.size
+  claim never panics
   claim every entry in backlog.entries { result.changes.has(entry.id) == (entry.group == group) }
   claim backlog.is_selection(result.changes)
   claim result.verdict == judge(group, backlog, runs)
@@ -69,6 +71,8 @@ fn trials_with(group: GroupId, outcome: Outcome, runs: [Run]) -> List<TrialId> {
       == (id < runs.size and runs[id].outcome == outcome and runs[id].combination.has(group))
   }
 
+  claim result.is_empty() == not ever(group, outcome, runs)
+
   var ids = List<TrialId>()
   for id, run in runs {
     if run.outcome == outcome and run.combination.has(group) { ids.push(id) }
@@ -78,6 +82,8 @@ fn trials_with(group: GroupId, outcome: Outcome, runs: [Run]) -> List<TrialId> {
 }
 
 fn judge(group: GroupId, backlog: Backlog, runs: [Run]) -> Verdict {
+  require group < backlog.groups.size
+  claim never panics
   spec just_it = backlog.combine([group])
 
   // **No false blame.**
@@ -88,6 +94,7 @@ fn judge(group: GroupId, backlog: Backlog, runs: [Run]) -> Verdict {
       and is_pass(runs, fault.baseline, backlog.combine([]))
   }
 
+  claim if result is :unresolved { not ever(group, :passed, runs) }
   claim if result is :passed_elsewhere { ever(group, :passed, runs) }
 
   // **Clashes.** One that's reported is real, and one that the trials show is reported.
