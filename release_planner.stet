@@ -6,6 +6,7 @@
 pub module
 
 import ./planning/backlog { Backlog }
+import ./planning/batch
 import ./planning/combination { GroupId }
 import ./planning/ledger { Ledger, Run }
 import ./planning/search { Search }
@@ -58,6 +59,12 @@ pub data Report {
 // The plan for one release.
 pub type Planner { backlog: Backlog, ledger: Ledger, search: Search }
   claim every run in @ledger.runs { run.priority == @backlog.total_priority(run.combination) }
+  claim every run in @ledger.runs { @backlog.owns(run.combination) }
+  claim @search.is_for(@backlog)
+
+  // The search steers around a set only while the trials on record are against it.
+  claim every set in @search.conflicts.sets { batch.is_isolated(set, @backlog, @ledger.runs) }
+
   claim every method { identical(@backlog, old @backlog) }
 
   // **Never worse.** Nothing gives up a release, except for a better one.
@@ -111,6 +118,10 @@ export fn Planner.next_trial(edit self, rig: Str) -> Trial? fails TrialError {
     priority: @backlog.priority_of(request.combination),
   })
 
+  prove every set in @search.conflicts.sets { batch.is_isolated(set, @backlog, @ledger.runs) } by {
+    batch.stays_isolated(set, @backlog, old @ledger.runs, @ledger.runs)
+  }
+
   @trial(id)
 }
 
@@ -126,6 +137,12 @@ export fn Planner.record(edit self, id: TrialId, outcome: Outcome) fails TrialEr
   }
 
   @ledger.record(id, outcome)
+  prove every set in @search.conflicts.sets {
+    batch.is_isolated(set, @backlog, @ledger.runs) or search.passes(@ledger.runs[id], set, @backlog)
+  } by {
+    batch.stays_isolated(set, @backlog, old @ledger.runs, @ledger.runs)
+  }
+
   @search.learn(@ledger.runs[id], @backlog, @ledger)
 }
 

@@ -209,9 +209,25 @@ fn Group.add(edit self, change: Change) {
 }
 
 pub fn Backlog.combine(self, groups: [GroupId]) -> Combination {
+  require every group in groups { group < @groups.size }
+  claim never panics
   claim every group: GroupId { result.has(group) == groups.has(group) }
+  claim @has_groups(groups) and @owns(result)
 
   Combination.of(groups, @groups.size)
+}
+
+pub spec fn Backlog.has_groups(self, groups: [GroupId]) -> Bool {
+  every group in groups { group < @groups.size }
+}
+
+pub spec fn Backlog.is_exactly(self, combination: Combination, groups: [GroupId]) -> Bool {
+  @has_groups(groups) and combination == @combine(groups)
+}
+
+// Two such combinations are equal whenever they have the same groups.
+pub spec fn Backlog.owns(self, combination: Combination) -> Bool {
+  combination.group_count() == @groups.size
 }
 
 // Returns the ids of a combination's changes, in the order that they were proposed.

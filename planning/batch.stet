@@ -7,7 +7,7 @@
 import ./backlog { Backlog }
 import ./combination { Combination, GroupId }
 import ./ledger { Purpose, Run }
-import ./standing { Standing }
+import ./standing { Standing, ever_passed, evidence_lasts, is_decided }
 
 // The trial that a batch needs next. One that isn't urgent has failed often enough already, and
 // only waits for its rigs to show that they work.
@@ -55,6 +55,9 @@ pub fn Batch.reserved(self, cleared: Set<GroupId>) -> List<GroupId> {
 // Goes as far as the trials so far allow. Each step looks its set up among all the trials, so no
 // set is run twice for two batches, and a failure that's later discounted is run again.
 pub fn Batch.advance(edit self, backlog: Backlog, runs: [Run]) -> Progress {
+  claim if result is :isolated(groups) { is_isolated(groups, backlog, runs) }
+  claim if result is :asks(question) { backlog.owns(question.combination) }
+
   loop {
     whole = backlog.combine(@groups())
     standing = Standing.of(runs, whole)
@@ -77,6 +80,33 @@ pub fn Batch.advance(edit self, backlog: Backlog, runs: [Run]) -> Progress {
     }
 
     if needed is some(question) { return :asks(question) }
+  }
+}
+
+// The groups have struck out together and never passed, and have been tried without each of them.
+pub spec fn is_isolated(groups: [GroupId], backlog: Backlog, runs: [Run]) -> Bool {
+  backlog.has_groups(groups)
+    and is_examined(groups, backlog.combine(groups), runs)
+    and not ever_passed(runs, backlog.combine(groups))
+}
+
+pub spec fn is_examined(groups: [GroupId], together: Combination, runs: [Run]) -> Bool {
+  is_decided(runs, together)
+    and (groups.size <= 1 or every group in groups { is_decided(runs, together.without(group)) })
+}
+
+// Only a pass of those very groups undoes that.
+pub proof fn stays_isolated(groups: [GroupId], backlog: Backlog, before: [Run], after: [Run]) {
+  require ledger.runs_one_at_a_time(before) and ledger.continues(after, before)
+  require is_isolated(groups, backlog, before)
+  claim is_isolated(groups, backlog, after) or ever_passed(after, backlog.combine(groups))
+
+  together = backlog.combine(groups)
+  evidence_lasts(before, after, together)
+  prove every group in groups {
+    if is_decided(before, together.without(group)) { is_decided(after, together.without(group)) }
+  } by {
+    evidence_lasts(before, after, together.without(group))
   }
 }
 
@@ -139,17 +169,29 @@ fn Batch.try_culprits(edit self, whole: Standing, backlog: Backlog, runs: [Run])
 // Returns a trial that the evidence against the culprits still lacks. They have to fail together,
 // and each of several has to be tried alone, and the others without it.
 fn Batch.open_point(self, backlog: Backlog, runs: [Run]) -> Question? {
-  var sets: List<List<GroupId>> = [@culprits]
+  claim if result is none { is_examined(@culprits, backlog.combine(@culprits), runs) }
+  claim if result is some(question) { backlog.owns(question.combination) }
+
+  together = backlog.combine(@culprits)
+  var sets: List<Combination> = [together]
   if @culprits.size > 1 {
-    for culprit in @culprits {
-      sets.push([culprit])
-      sets.push(@culprits.filter(other => other != culprit))
+    for at, culprit in @culprits {
+      invariant sets.has(together) and every set in sets { backlog.owns(set) }
+      invariant every done in @culprits[..at] { sets.has(together.without(done)) }
+
+      sets.push(backlog.combine([culprit]))
+      sets.push(together.without(culprit))
     }
   }
 
   var waiting: Question? = none
-  for groups in sets {
-    combination = backlog.combine(groups)
+  for at, combination in sets {
+    invariant if waiting is some(question) {
+      backlog.owns(question.combination)
+    } else {
+      every done in sets[..at] { is_decided(runs, done) }
+    }
+
     standing = Standing.of(runs, combination)
     if standing.is_settled { continue }
 

@@ -9,15 +9,20 @@ pub type Combination { includes: List<Bool> }
 
 pub fn Combination.of(groups: [GroupId], group_count: Size) -> Combination {
   claim every group: GroupId { result.has(group) == groups.has(group) }
+  claim result.group_count() == group_count
 
   var includes = List.filled(group_count, false)
   for group in groups { includes[group] = true }
   Combination { includes }
 }
 
+pub spec fn Combination.group_count(self) -> Int { @includes.size }
+
 pub fn Combination.has(self, group: GroupId) -> Bool { group < @includes.size and @includes[group] }
 
 pub fn Combination.groups(self) -> List<GroupId> {
+  claim every group: GroupId { result.has(group) == @has(group) }
+
   var groups = List<GroupId>()
   for group, is_included in @includes {
     if is_included { groups.push(group) }
@@ -32,6 +37,7 @@ pub fn Combination.add(edit self, group: GroupId) { @includes[group] = true }
 
 pub fn Combination.without(self, group: GroupId) -> Combination {
   claim every other: GroupId { result.has(other) == (@has(other) and other != group) }
+  claim result.group_count() == @group_count()
 
   var includes = copy @includes
   if @has(group) { includes[group] = false }

@@ -1,17 +1,37 @@
 // The sets of groups that are known to fail, which new batches steer around.
 
-import ./backlog { Group }
+import ./backlog { Backlog, Group }
 import ./combination { Combination, GroupId }
+import ./ledger { Run }
+import ./standing { Standing }
 
 // A set of one is a group that fails by itself.
-pub type Conflicts { sets: List<List<GroupId>> }
+pub type Conflicts { pub readonly sets: List<List<GroupId>> }
 
 pub fn Conflicts.new() -> Conflicts { Conflicts { sets: [] } }
 
 pub fn Conflicts.add(edit self, take set: List<GroupId>) { @sets.push_unique(set) }
 
-pub fn Conflicts.retain(edit self, still_fails: fn([GroupId]) -> Bool) {
-  @sets.retain(set => still_fails(set))
+// Drops the sets that a pass overturns. A slow rig can pass what other rigs have failed meanwhile.
+pub fn Conflicts.reconsider(edit self, passed: Combination, backlog: Backlog, runs: [Run]) {
+  proved require standing.ever_passed(runs, passed)
+  claim every set in @sets { (old @sets).has(set) and not backlog.is_exactly(passed, set) }
+
+  for set in replace(edit @sets, []) {
+    invariant every kept in @sets {
+      (old @sets).has(kept) and not backlog.is_exactly(passed, kept)
+    }
+
+    prove every group in set {
+      if backlog.is_exactly(passed, set) {
+        set.has(group) and backlog.combine(set).has(group) and passed.has(group)
+      }
+    }
+
+    if not passed.has_all(set) or Standing.of(runs, backlog.combine(set)).is_given_up() {
+      @sets.push(set)
+    }
+  }
 }
 
 // Returns true if adding the group would complete a set that fails.

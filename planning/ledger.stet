@@ -68,6 +68,16 @@ pub spec fn runs_one_at_a_time(runs: [Run]) -> Bool {
   }
 }
 
+// `after` is `before` with more trials started or finished.
+pub spec fn continues(after: [Run], before: [Run]) -> Bool {
+  before.size <= after.size and every id in 0..before.size {
+    after[id].rig == before[id].rig
+      and after[id].purpose == before[id].purpose
+      and after[id].combination == before[id].combination
+      and (before[id].outcome is none or after[id].outcome == before[id].outcome)
+  }
+}
+
 pub spec fn is_busy(runs: [Run], rig: Str) -> Bool {
   any run in runs { run.rig == rig and run.outcome is none }
 }

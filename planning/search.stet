@@ -2,7 +2,7 @@
 // blame anything, since only the ledger does that.
 
 import ./backlog { Backlog }
-import ./batch { Batch, Question, Suspect }
+import ./batch { Batch, Question, Suspect, is_isolated }
 import ./combination { Combination, GroupId }
 import ./conflicts { Conflicts }
 import ./ledger { Ledger, Purpose, Run }
@@ -23,12 +23,18 @@ pub type Search {
   open: List<OpenBatch>,
   // The groups that have been in a combination that passed.
   cleared: Set<GroupId> = Set(),
-  conflicts: Conflicts = Conflicts.new(),
+  pub readonly conflicts: Conflicts = Conflicts.new(),
   is_winding_down: Bool = false,
+}
+
+pub spec fn Search.is_for(self, backlog: Backlog) -> Bool {
+  every open in @open { backlog.owns(open.question.combination) }
 }
 
 // The baseline is followed like any batch, so it's retried like one.
 pub fn Search.new(backlog: Backlog) -> Search {
+  claim result.is_for(backlog) and result.conflicts.sets.is_empty()
+
   Search { open: [OpenBatch.new(Batch.new([], 0), :baseline, backlog)] }
 }
 
@@ -39,18 +45,27 @@ fn OpenBatch.new(take batch: Batch, purpose: Purpose, backlog: Backlog) -> OpenB
 
 // Call this whenever the ledger has recorded an outcome, with that trial.
 pub fn Search.learn(edit self, run: Run, backlog: Backlog, ledger: Ledger) {
+  proved require ledger.runs.has(run)
+  claim @is_for(backlog)
+
+  // A conflict is either newly isolated, or an old one that this trial hasn't just passed.
+  claim every set in @conflicts.sets {
+    is_isolated(set, backlog, ledger.runs)
+      or (old @conflicts.sets).has(set) and not passes(run, set, backlog)
+  }
+
   if run.outcome == :passed {
     @cleared.extend(run.combination.groups())
-
-    // A slow rig's pass can overturn a conflict that other rigs found meanwhile.
-    @conflicts.retain(set => {
-      not run.combination.has_all(set)
-        or Standing.of(ledger.runs, backlog.combine(set)).is_given_up()
-    })
+    @conflicts.reconsider(run.combination, backlog, ledger.runs)
   }
 
   var explained = List<List<GroupId>>()
   for open in replace(edit @open, []) {
+    invariant every set in @conflicts.sets {
+      is_isolated(set, backlog, ledger.runs)
+        or (old @conflicts.sets).has(set) and not passes(run, set, backlog)
+    }
+
     var batch = open.batch
     match batch.advance(backlog, ledger.runs) {
       :asks(question) => @open.push(OpenBatch { proposed: open.proposed, batch, question })
@@ -70,9 +85,17 @@ pub fn Search.learn(edit self, run: Run, backlog: Backlog, ledger: Ledger) {
   })
 }
 
+pub spec fn passes(run: Run, groups: [GroupId], backlog: Backlog) -> Bool {
+  run.outcome == :passed and backlog.is_exactly(run.combination, groups)
+}
+
 pub fn Search.wind_down(edit self) { @is_winding_down = true }
 
 pub fn Search.next_request(edit self, rig: Str, backlog: Backlog, ledger: Ledger) -> Request? {
+  proved require @is_for(backlog)
+  claim @is_for(backlog) and @conflicts == old @conflicts
+  claim if result is some(request) { backlog.owns(request.combination) }
+
   // Near the cutoff, the surest gain is to merge what has passed, with nothing new to spoil it.
   merge = if @is_winding_down { @next_batch(backlog, ledger, takes_new: false) } else { none }
   new_batch = merge else @next_batch(backlog, ledger, takes_new: true)

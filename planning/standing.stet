@@ -1,8 +1,8 @@
 // What the trials so far say of one exact combination, as a guide to the search.
 
-import ./combination { Combination }
+import ./combination { Combination, GroupId }
 import ./ledger { Run }
-import ./trust
+import ./trust { Confirmation }
 
 // A change can hang or crash the rig that tests it. So that the search finds such a change and
 // doesn't retry it forever, rig faults steer it too, but more weakly than failures.
@@ -26,8 +26,13 @@ pub data Standing {
 }
 
 pub fn Standing.of(runs: [Run], combination: Combination) -> Standing {
+  claim result.has_passed == ever_passed(runs, combination)
+  claim if result.is_settled { is_decided(runs, combination) }
+
   var failures = 0, faults = 0, upheld_faults = 0
   for id, run in runs {
+    invariant 0 <= upheld_faults <= rig_faults(runs[..id], combination)
+
     outcome = run.outcome else continue
     if run.combination != combination { continue }
     match outcome {
@@ -53,3 +58,44 @@ pub fn Standing.of(runs: [Run], combination: Combination) -> Standing {
 pub fn Standing.is_unknown(self) -> Bool { not @has_passed and @strikes == 0 }
 
 pub fn Standing.is_given_up(self) -> Bool { @is_settled and not @has_passed }
+
+pub spec fn ever_passed(runs: [Run], combination: Combination) -> Bool {
+  any run in runs { run.outcome == :passed and run.combination == combination }
+}
+
+pub spec fn rig_faults(runs: [Run], combination: Combination) -> Int {
+  runs.count(run => run.outcome == :rig_fault and run.combination == combination)
+}
+
+// The limit is written out, so that lowering a constant above breaks a proof.
+pub spec fn is_struck_out(runs: [Run], combination: Combination) -> Bool {
+  rig_faults(runs, combination) >= 4
+    or any failures: Confirmation { trust.confirms(runs, failures, combination) }
+}
+
+pub spec fn is_decided(runs: [Run], combination: Combination) -> Bool {
+  ever_passed(runs, combination) or is_struck_out(runs, combination)
+}
+
+// More trials can't take away the evidence that's there.
+pub proof fn evidence_lasts(before: [Run], after: [Run], combination: Combination) {
+  require ledger.runs_one_at_a_time(before) and ledger.continues(after, before)
+  claim if ever_passed(before, combination) { ever_passed(after, combination) }
+  claim if is_struck_out(before, combination) { is_struck_out(after, combination) }
+
+  faults_last(before, after, before.size, combination)
+  prove every failures: Confirmation {
+    if trust.confirms(before, failures, combination) {
+      trust.confirms(after, failures, combination)
+    }
+  } by {
+    trust.stays_confirmed(before, after, failures, combination)
+  }
+}
+
+proof fn faults_last(before: [Run], after: [Run], count: Int, combination: Combination) {
+  require ledger.continues(after, before) and 0 <= count <= before.size
+  claim rig_faults(before[..count], combination) <= rig_faults(after[..count], combination)
+
+  if count > 0 { faults_last(before, after, count - 1, combination) }
+}

@@ -54,6 +54,16 @@ spec fn is_upheld_failure(runs: [Run], id: Int, combination: Combination) -> Boo
   is_upheld(runs, id) and runs[id].combination == combination and runs[id].outcome == :failed
 }
 
+pub proof fn stays_confirmed(
+  before: [Run],
+  after: [Run],
+  failures: Confirmation,
+  combination: Combination,
+) {
+  require ledger.runs_one_at_a_time(before) and ledger.continues(after, before)
+  claim if confirms(before, failures, combination) { confirms(after, failures, combination) }
+}
+
 pub fn confirmation(runs: [Run], combination: Combination) -> Confirmation? {
   claim if result is some(failures) { confirms(runs, failures, combination) }
   claim if result is none {
