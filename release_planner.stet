@@ -7,9 +7,10 @@ pub module
 
 import ./planning/backlog { Backlog }
 import ./planning/batch
-import ./planning/combination { GroupId }
+import ./planning/combination { Combination, GroupId }
 import ./planning/ledger { Ledger, Run }
 import ./planning/search { Search }
+import ./planning/standing
 import ./planning/trust
 import ./planning/verdict
 
@@ -109,8 +110,22 @@ export fn Planner.next_trial(edit self, rig: Str) -> Trial? fails TrialError {
     trial.purpose == :rig_check and trial.changes.is_empty()
   }
 
+  // **Innocent changes return.** The work goes on until the trials are against all that's left out.
+  claim if succeeds and result is none and @ledger.is_idle() { @is_finished() }
+
   if @ledger.running_on(rig) is some(id) { fail TrialError.rig_busy(id) }
-  request = try @search.next_request(rig, @backlog, @ledger)
+  request = @search.next_request(rig, @backlog, @ledger) else {
+    prove every group in 0..@backlog.groups.size {
+      if @ledger.is_idle() {
+        @ledger.holds(group) or any set: Combination { @is_kept_out_by(group, set) }
+      }
+    } by {
+      a_conflict_keeps_out(self, group)
+    }
+
+    return none
+  }
+
   id = @ledger.start(Run {
     rig,
     purpose: request.purpose,
@@ -187,7 +202,7 @@ export fn Planner.release(self) -> Release? {
   }
 
   claim every entry in @backlog.entries {
-    @is_held(entry.group) == (result is some(release) and release.changes.has(entry.id))
+    @ledger.holds(entry.group) == (result is some(release) and release.changes.has(entry.id))
   }
 
   // **The best.**
@@ -216,18 +231,18 @@ export fn Planner.report(self) -> Report {
 
   // **Nothing is lost.** Exactly the groups that aren't released are explained.
   claim every entry in @backlog.entries {
-    @is_held(entry.group)
+    @ledger.holds(entry.group)
       or result.left_out.has(verdict.explain(entry.group, @backlog, @ledger.runs))
   }
 
   claim every entry in @backlog.entries {
     result.left_out.count(item => item.changes.has(entry.id))
-      == if @is_held(entry.group) { 0 } else { 1 }
+      == if @ledger.holds(entry.group) { 0 } else { 1 }
   }
 
   claim every item in result.left_out {
     any group in 0..@backlog.groups.size {
-      not @is_held(group) and item == verdict.explain(group, @backlog, @ledger.runs)
+      not @ledger.holds(group) and item == verdict.explain(group, @backlog, @ledger.runs)
     }
   }
 
@@ -250,15 +265,15 @@ export fn Planner.report(self) -> Report {
   var left_out = List<LeftOut>()
   for group in 0..@backlog.groups.size {
     invariant every done in 0..group {
-      @is_held(done) or left_out.has(verdict.explain(done, @backlog, runs))
+      @ledger.holds(done) or left_out.has(verdict.explain(done, @backlog, runs))
     }
 
     invariant every entry in @backlog.entries {
       left_out.count(item => item.changes.has(entry.id))
-        == if @is_held(entry.group) or entry.group >= group { 0 } else { 1 }
+        == if @ledger.holds(entry.group) or entry.group >= group { 0 } else { 1 }
     }
 
-    if not @is_held(group) { left_out.push(verdict.explain(group, @backlog, runs)) }
+    if not @ledger.holds(group) { left_out.push(verdict.explain(group, @backlog, runs)) }
   }
 
   rigs = Set.of(runs.map(run => run.rig)).keys()
@@ -269,6 +284,56 @@ export fn Planner.report(self) -> Report {
   }
 }
 
-fn Planner.is_held(self, group: GroupId) -> Bool {
-  @ledger.held is some(id) and @ledger.runs[id].combination.has(group)
+spec fn Planner.is_finished(self) -> Bool {
+  every group in 0..@backlog.groups.size {
+    @ledger.holds(group) or any set: Combination { @is_kept_out_by(group, set) }
+  }
+}
+
+// The set is the group with some released changes, or none. It has struck out and never passed, and
+// those changes have been tried by themselves.
+spec fn Planner.is_kept_out_by(self, group: GroupId, set: Combination) -> Bool {
+  set.has(group)
+    and @is_released(set.without(group))
+    and @is_given_up(set)
+    and (@backlog.is_exactly(set, [group]) or standing.is_decided(@ledger.runs, set.without(group)))
+}
+
+spec fn Planner.is_released(self, set: Combination) -> Bool {
+  every group: GroupId {
+    if set.has(group) { @ledger.holds(group) }
+  }
+}
+
+spec fn Planner.is_given_up(self, set: Combination) -> Bool {
+  standing.is_struck_out(@ledger.runs, set) and not standing.ever_passed(@ledger.runs, set)
+}
+
+proof fn a_conflict_keeps_out(planner: Planner, group: GroupId) {
+  require group < planner.backlog.groups.size
+  require planner.search.is_exhausted(planner.backlog, planner.ledger)
+  claim planner.ledger.holds(group) or any set: Combination { planner.is_kept_out_by(group, set) }
+
+  prove every set in planner.search.conflicts.sets {
+    if set.has(group) and every other in set { other == group or planner.ledger.holds(other) } {
+      planner.is_kept_out_by(group, planner.backlog.combine(set))
+    }
+  } by {
+    prove set.size > 1 or set == [group]
+  }
+}
+
+// **Clashes are found.** Once the work is over, a left-out change that passed alone is reported as
+// a clash, unless the rigs wouldn't run it with its partners, or wouldn't pass those by themselves.
+pub proof fn clashes_are_found(planner: Planner, group: GroupId) {
+  spec runs = planner.ledger.runs
+
+  require planner.is_finished() and group < planner.backlog.groups.size
+  require not planner.ledger.holds(group)
+  require standing.ever_passed(runs, planner.backlog.combine([group]))
+
+  claim verdict.explain(group, planner.backlog, runs).verdict is :clash(_) or any set: Combination {
+    planner.is_kept_out_by(group, set)
+      and (standing.rig_faults(runs, set) >= 4 or planner.is_given_up(set.without(group)))
+  }
 }

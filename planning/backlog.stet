@@ -230,6 +230,17 @@ pub spec fn Backlog.owns(self, combination: Combination) -> Bool {
   combination.group_count() == @groups.size
 }
 
+// So what's proved of a combination's trials is true of all the trials that list its changes.
+pub proof fn same_changes_same_combination(backlog: Backlog, a: Combination, b: Combination) {
+  require backlog.owns(a) and backlog.owns(b)
+  require backlog.ids_in(a) == backlog.ids_in(b)
+  claim a == b
+
+  prove every group in 0..backlog.groups.size { a.has(group) == b.has(group) }
+
+  combination.same_groups_are_equal(a, b)
+}
+
 // Returns the ids of a combination's changes, in the order that they were proposed.
 pub fn Backlog.ids_in(self, combination: Combination) -> List<Text> {
   claim every entry in @entries { result.has(entry.id) == combination.has(entry.group) }
@@ -240,7 +251,11 @@ pub fn Backlog.ids_in(self, combination: Combination) -> List<Text> {
   @entries.filter(entry => combination.has(entry.group)).map(entry => entry.id)
 }
 
-pub fn Backlog.group_ids(self) -> List<GroupId> { List<GroupId>.filled_by(@groups.size, at => at) }
+pub fn Backlog.group_ids(self) -> List<GroupId> {
+  claim every group in 0..@groups.size { result.has(group) }
+
+  List<GroupId>.filled_by(@groups.size, at => at)
+}
 
 pub fn Backlog.priority_of(self, combination: Combination) -> Int {
   claim result == @total_priority(combination)

@@ -36,6 +36,10 @@ pub fn Conflicts.reconsider(edit self, passed: Combination, backlog: Backlog, ru
 
 // Returns true if adding the group would complete a set that fails.
 pub fn Conflicts.blocks(self, group: GroupId, combination: Combination) -> Bool {
+  claim result == any set in @sets {
+    set.has(group) and every other in set { other == group or combination.has(other) }
+  }
+
   @sets.any(set => completes(group, set, combination))
 }
 
@@ -45,6 +49,8 @@ fn completes(group: GroupId, set: [GroupId], combination: Combination) -> Bool {
 
 // Adds a group if nothing blocks it, or if it's worth more than the rivals that it would displace.
 pub fn Conflicts.admit(self, group: GroupId, edit combination: Combination, groups: [Group]) {
+  claim combination.has(group) or combination == old combination and @blocks(group, combination)
+
   if not @blocks(group, combination) {
     combination.add(group)
     return

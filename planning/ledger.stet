@@ -1,7 +1,7 @@
 // The record of every trial, and the best combination that has passed. The search only proposes
 // trials. What's released, and what's said of the rest, is read from here.
 
-import ./combination { Combination }
+import ./combination { Combination, GroupId }
 
 // Trials are numbered from 0, in the order that they're handed out.
 pub type TrialId = Size
@@ -110,4 +110,12 @@ pub fn Ledger.record(edit self, id: TrialId, outcome: Outcome) fails TrialError 
 
 pub fn Ledger.running_on(self, rig: Str) -> TrialId? {
   @runs.find_last_where(run => run.outcome is none and run.rig == rig)
+}
+
+pub fn Ledger.holds(self, group: GroupId) -> Bool {
+  @held is some(id) and @runs[id].combination.has(group)
+}
+
+pub spec fn Ledger.is_idle(self) -> Bool {
+  every run in @runs { run.outcome is not none }
 }

@@ -12,6 +12,9 @@ pub const least_risk = 0.001
 // Returns the groups that bring the most priority for their risk, best first. It's always at least
 // one, if any are waiting.
 pub fn choose(waiting: [GroupId], groups: [Group]) -> List<GroupId> {
+  claim result.is_empty() == waiting.is_empty()
+  claim every group in result { waiting.has(group) }
+
   var chosen = List<GroupId>(), chance_to_pass = 1.0
   for group in waiting.sorted_by(group => -promise(groups[group])) {
     chance_with_it = chance_to_pass * (1.0 - risk_of(groups[group]))

@@ -96,6 +96,9 @@ pub fn Search.next_request(edit self, rig: Str, backlog: Backlog, ledger: Ledger
   claim @is_for(backlog) and @conflicts == old @conflicts
   claim if result is some(request) { backlog.owns(request.combination) }
 
+  // The work doesn't stop while any change could still be added to what's held.
+  claim if result is none and ledger.is_idle() { @is_exhausted(backlog, ledger) }
+
   // Near the cutoff, the surest gain is to merge what has passed, with nothing new to spoil it.
   merge = if @is_winding_down { @next_batch(backlog, ledger, takes_new: false) } else { none }
   new_batch = merge else @next_batch(backlog, ledger, takes_new: true)
@@ -153,19 +156,35 @@ fn rig_check(backlog: Backlog) -> Request {
 }
 
 fn held_combination(backlog: Backlog, ledger: Ledger) -> Combination {
+  claim every group: GroupId { result.has(group) == ledger.holds(group) }
+
   ledger.held.map(id => ledger.runs[id].combination) else backlog.combine([])
+}
+
+pub spec fn Search.is_exhausted(self, backlog: Backlog, ledger: Ledger) -> Bool {
+  every group in 0..backlog.groups.size {
+    ledger.holds(group) or any set in @conflicts.sets {
+      set.has(group) and every other in set { other == group or ledger.holds(other) }
+    }
+  }
 }
 
 // A batch is what's held, then what has passed on other rigs, and then new groups from the queue.
 // So passes that were made side by side are merged without a trial of their own.
 fn Search.next_batch(self, backlog: Backlog, ledger: Ledger, takes_new: Bool) -> Batch? {
+  claim if result is none and takes_new and @open.is_empty() { @is_exhausted(backlog, ledger) }
+
   held = held_combination(backlog, ledger)
   reserved = Set.of(@open.flat_map(open => open.batch.reserved(@cleared)))
   free = backlog.group_ids().filter(group => not held.has(group) and not reserved.has(group))
 
   var base = copy held
   cleared = free.filter(group => @cleared.has(group))
-  for group in cleared.sorted_by(group => -backlog.groups[group].priority) {
+  by_priority = cleared.sorted_by(group => -backlog.groups[group].priority)
+  for at, group in by_priority {
+    invariant (any added in by_priority[..at] { base.has(added) })
+      or base == held and every done in by_priority[..at] { @conflicts.blocks(done, held) }
+
     @conflicts.admit(group, edit base, backlog.groups)
   }
 
@@ -175,6 +194,18 @@ fn Search.next_batch(self, backlog: Backlog, ledger: Ledger, takes_new: Bool) ->
   is_open = @open.any(open => {
     open.proposed == combination or backlog.combine(open.batch.groups()) == combination
   })
+
+  prove if combination == held and takes_new and @open.is_empty() {
+    @is_exhausted(backlog, ledger)
+  } by {
+    prove every group in 0..backlog.groups.size { held.has(group) or free.has(group) }
+    prove every group in by_priority { not held.has(group) and not base.has(group) }
+    prove base == held
+    prove every group in cleared { @conflicts.blocks(group, held) }
+    prove every group in chosen { combination.has(group) and not held.has(group) }
+    prove chosen.is_empty()
+    prove every group in free { @conflicts.blocks(group, held) }
+  }
 
   if combination == held or is_open { return none }
 
