@@ -24,3 +24,12 @@ test "a change that will probably fail is tried by itself" {
   expect chosen([(1, 1.0), (1, 1.0)]) == [0]
   expect chosen([]) == []
 }
+
+test "a batch whose chance is exactly a half is allowed" {
+  expect chosen([(1, 0.2), (1, 0.375)]) == [0, 1]
+  expect chosen([(1, 0.2), (1, 0.376)]) == [0]
+}
+
+test "a risk of 0 counts as 0.1%, so even a batch of those has a limit" {
+  expect chosen(List.filled(1000, (1, 0.0))).size == 692
+}

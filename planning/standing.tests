@@ -1,0 +1,41 @@
+import ./history { checked, ran, set_of }
+import ./ledger { Outcome }
+
+// Group 0 has this outcome so many times, on a rig that's checked after each.
+fn repeated(outcome: Outcome, times: Size, check: Outcome = :passed) -> List<Run> {
+  var runs = List<Run>()
+  for _ in 0..times { runs += [ran("r1", [0], outcome), checked("r1", check)] }
+  runs
+}
+
+fn standing_after(runs: [Run]) -> Standing { Standing.of(runs, set_of([0])) }
+
+test "a set is given up after two failures or four rig faults" {
+  (outcome, limit) = each((Outcome.failed, 2), (Outcome.rig_fault, 4))
+  times = each(0..6)
+  standing = standing_after(repeated(outcome, times))
+  expect standing.is_given_up() == (times >= limit)
+  expect standing.has_enough_strikes == (times >= limit)
+}
+
+test "it takes twice as many if the set has passed within a larger one" {
+  (outcome, limit) = each((Outcome.failed, 4), (Outcome.rig_fault, 8))
+  times = each(0..10)
+  standing = standing_after(repeated(outcome, times) + [ran("r2", [0, 1], :passed)])
+  expect standing.is_given_up() == (times >= limit)
+  expect standing.has_enough_strikes == (times >= limit)
+}
+
+test "a pass of the set itself outweighs any number of them" {
+  standing = standing_after(repeated(each(:failed, :rig_fault), 9) + [ran("r2", [0], :passed)])
+  expect standing.has_passed and not standing.is_given_up()
+}
+
+test "what a broken rig reports doesn't count" {
+  expect standing_after(repeated(each(:failed, :rig_fault), 9, check: :failed)).is_unknown()
+}
+
+test "a set isn't given up until its rig has shown that it works" {
+  standing = standing_after(List.filled(9, ran("r1", [0], each(:failed, :rig_fault))))
+  expect standing.has_enough_strikes and not standing.is_given_up()
+}
