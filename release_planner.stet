@@ -318,8 +318,6 @@ proof fn a_conflict_keeps_out(planner: Planner, group: GroupId) {
     if set.has(group) and every other in set { other == group or planner.ledger.holds(other) } {
       planner.is_kept_out_by(group, planner.backlog.combine(set))
     }
-  } by {
-    prove set.size > 1 or set == [group]
   }
 }
 

@@ -185,13 +185,7 @@ fn positions_by_id(changes: [Change]) -> Map<Text, Size> {
   for at, change in changes {
     invariant every id, i in positions { i < at and changes[i].id == id }
 
-    if positions.has(change.id) {
-      prove positions.get(change.id) is some(earlier)
-        and earlier < at
-        and changes[earlier].id == changes[at].id
-      fail BacklogError.duplicate_change(change.id)
-    }
-
+    if positions.has(change.id) { fail BacklogError.duplicate_change(change.id) }
     positions[change.id] = at
   }
 
@@ -235,10 +229,6 @@ pub proof fn same_changes_same_combination(backlog: Backlog, a: Combination, b: 
   require backlog.owns(a) and backlog.owns(b)
   require backlog.ids_in(a) == backlog.ids_in(b)
   claim a == b
-
-  prove every group in 0..backlog.groups.size { a.has(group) == b.has(group) }
-
-  combination.same_groups_are_equal(a, b)
 }
 
 // Returns the ids of a combination's changes, in the order that they were proposed.

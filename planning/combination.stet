@@ -43,9 +43,3 @@ pub fn Combination.without(self, group: GroupId) -> Combination {
   if @has(group) { includes[group] = false }
   Combination { includes }
 }
-
-pub proof fn same_groups_are_equal(a: Combination, b: Combination) {
-  require a.group_count() == b.group_count()
-  require every group in 0..a.group_count() { a.has(group) == b.has(group) }
-  claim a == b
-}

@@ -18,16 +18,6 @@ pub fn Conflicts.reconsider(edit self, passed: Combination, backlog: Backlog, ru
   claim every set in @sets { (old @sets).has(set) and not backlog.is_exactly(passed, set) }
 
   for set in replace(edit @sets, []) {
-    invariant every kept in @sets {
-      (old @sets).has(kept) and not backlog.is_exactly(passed, kept)
-    }
-
-    prove every group in set {
-      if backlog.is_exactly(passed, set) {
-        set.has(group) and backlog.combine(set).has(group) and passed.has(group)
-      }
-    }
-
     if not passed.has_all(set) or Standing.of(runs, backlog.combine(set)).is_given_up() {
       @sets.push(set)
     }

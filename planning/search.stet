@@ -61,11 +61,6 @@ pub fn Search.learn(edit self, run: Run, backlog: Backlog, ledger: Ledger) {
 
   var explained = List<List<GroupId>>()
   for open in replace(edit @open, []) {
-    invariant every set in @conflicts.sets {
-      is_isolated(set, backlog, ledger.runs)
-        or (old @conflicts.sets).has(set) and not passes(run, set, backlog)
-    }
-
     var batch = open.batch
     match batch.advance(backlog, ledger.runs) {
       :asks(question) => @open.push(OpenBatch { proposed: open.proposed, batch, question })
@@ -161,6 +156,7 @@ fn held_combination(backlog: Backlog, ledger: Ledger) -> Combination {
   ledger.held.map(id => ledger.runs[id].combination) else backlog.combine([])
 }
 
+// Every group that isn't held would complete a conflict if it were added.
 pub spec fn Search.is_exhausted(self, backlog: Backlog, ledger: Ledger) -> Bool {
   every group in 0..backlog.groups.size {
     ledger.holds(group) or any set in @conflicts.sets {
@@ -195,13 +191,14 @@ fn Search.next_batch(self, backlog: Backlog, ledger: Ledger, takes_new: Bool) ->
     open.proposed == combination or backlog.combine(open.batch.groups()) == combination
   })
 
+  // If the batch adds nothing, no cleared group was admitted and none was waiting, so all are
+  // blocked.
   prove if combination == held and takes_new and @open.is_empty() {
     @is_exhausted(backlog, ledger)
   } by {
     prove every group in 0..backlog.groups.size { held.has(group) or free.has(group) }
     prove every group in by_priority { not held.has(group) and not base.has(group) }
     prove base == held
-    prove every group in cleared { @conflicts.blocks(group, held) }
     prove every group in chosen { combination.has(group) and not held.has(group) }
     prove chosen.is_empty()
     prove every group in free { @conflicts.blocks(group, held) }

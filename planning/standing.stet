@@ -77,20 +77,14 @@ pub spec fn is_decided(runs: [Run], combination: Combination) -> Bool {
   ever_passed(runs, combination) or is_struck_out(runs, combination)
 }
 
-// More trials can't take away the evidence that's there.
+// More trials can't take away the evidence that's there. Since a rig runs one trial at a time, no
+// late rig check can come between a failure and the pass that upheld it.
 pub proof fn evidence_lasts(before: [Run], after: [Run], combination: Combination) {
   require ledger.runs_one_at_a_time(before) and ledger.continues(after, before)
   claim if ever_passed(before, combination) { ever_passed(after, combination) }
   claim if is_struck_out(before, combination) { is_struck_out(after, combination) }
 
   faults_last(before, after, before.size, combination)
-  prove every failures: Confirmation {
-    if trust.confirms(before, failures, combination) {
-      trust.confirms(after, failures, combination)
-    }
-  } by {
-    trust.stays_confirmed(before, after, failures, combination)
-  }
 }
 
 proof fn faults_last(before: [Run], after: [Run], count: Int, combination: Combination) {

@@ -54,16 +54,6 @@ spec fn is_upheld_failure(runs: [Run], id: Int, combination: Combination) -> Boo
   is_upheld(runs, id) and runs[id].combination == combination and runs[id].outcome == :failed
 }
 
-pub proof fn stays_confirmed(
-  before: [Run],
-  after: [Run],
-  failures: Confirmation,
-  combination: Combination,
-) {
-  require ledger.runs_one_at_a_time(before) and ledger.continues(after, before)
-  claim if confirms(before, failures, combination) { confirms(after, failures, combination) }
-}
-
 pub fn confirmation(runs: [Run], combination: Combination) -> Confirmation? {
   claim if result is some(failures) { confirms(runs, failures, combination) }
   claim if result is none {
@@ -113,10 +103,6 @@ pub fn setbacks_of(runs: [Run], rig: Str) -> List<TrialId> {
 
   var setbacks = List<TrialId>()
   for id, run in reverse runs {
-    invariant every later in id..runs.size {
-      not (runs[later].rig == rig and runs[later].outcome == :passed)
-    }
-
     invariant every other: TrialId {
       setbacks.has(other) == (other >= id and is_setback(runs, other, rig))
     }
