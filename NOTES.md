@@ -12,6 +12,10 @@ SPEC.md is silent on these. Each says what the library does today.
   there's no release, not even an empty one.
 - **How much evidence makes a fault or a clash?** A confirmed failure, as README.md defines it. If the
   cutoff comes after just one, the verdict blames nothing, and the failure is listed in the evidence.
+- **What if rigs keep letting one good set down?** That can't be told from bad software, so the set is
+  given up, by the limits under Other rules. An innocent change may then be left out. If the set is
+  the other side of a clash, the clash may go unreported, which falls short of rule 5. So may one that
+  only ever ends in rig faults.
 - **Can changes arrive or be withdrawn once testing has begun?** No. A planner gets them all at the
   start.
 
@@ -23,6 +27,8 @@ SPEC.md is silent on these. Each says what the library does today.
 5. A change that passes alone but fails with another is reported as a clash.
 6. One bad run, or one spell of trouble on a rig, is never enough to get a change blamed.
 7. Every change is either released, or left out with its evidence.
+8. Innocent changes return to the queue. The work goes on until the trials are against every change
+   that's left out, by itself or with changes that are released.
 
 ## Other rules
 - Declarations of inseparable changes join up if they share a change. Such a group gets one verdict.
@@ -44,8 +50,8 @@ SPEC.md is silent on these. Each says what the library does today.
 - A batch that has had two rig faults is split like one that failed. A change that keeps causing them
   by itself, on rigs that work, is left out, but isn't called faulty.
 - The search gives up on a set once its failure is confirmed, or it has caused four rig faults. If it
-  has passed within a larger set, that takes four failures or eight rig faults. A pass counts however
-  late it's recorded, and puts the changes that it clears back in the queue.
+  has passed within a larger set, that takes four failures or eight rig faults, and a set that has
+  itself passed is never given up. Either kind of pass counts however late it's recorded.
 - A change that only works with another has to be declared inseparable from it, or it may be called
   faulty.
 - The planner saves nothing. The same calls in the same order give the same answers, so a

@@ -74,26 +74,61 @@ rig in between, and each rig then passed something without first failing a check
 Two false failures of the same set can still meet that, so report `RigFault` whenever you know.
 
 ## What's proved
-For any changes, and any outcomes in any order:
-- The release is exactly the changes of a trial that was recorded as passed. There is one as soon as
-  anything has passed, no trial that passed has a higher total priority, and it's only ever replaced
-  by a better one. Adding up the priorities is only tested.
-- Every trial, and so every release, has all or none of the changes that were declared inseparable.
-- An outcome goes to the trial that it's for, and is never overwritten.
-- Every change is either released or reported as left out, with exactly the finished trials that had
-  it.
+These hold for any changes, and any outcomes in any order. They're about calls that return, and of
+the public calls only `report` is proved never to panic. The claims are in release_planner.stet,
+proved.stet and planning/.
+
+**The release**
+- It's exactly the changes of a trial that was recorded as passed. There is one as soon as anything
+  has passed, and it's only ever replaced by a better one.
+- Its priority is the total of those that you gave its changes, and no trial that passed has more.
+
+**Changes and trials**
+- `new` returns a `BacklogError` exactly when two changes have one id, or a declaration names an
+  unknown one.
+- Every trial, and so every release, lists only proposed changes, each once. It has all or none of
+  the changes that were declared inseparable.
+- Changes share a verdict only if the declarations join them.
+- An outcome goes to the trial that it's for, and is never overwritten. `record` is refused exactly
+  when the trial isn't running, and `next_trial` exactly when the rig is busy.
+
+**The report**
+- Every change is either released or reported once as left out, with exactly the finished trials that
+  had it.
 - A change is called faulty only as the table says, and `Untested` exactly when it says. So a change
-  that wasn't tested is never called faulty.
-- A clash that's reported is backed by the trials that it names. A left-out change that passed alone
-  is reported as a clash whenever the trials show one: a set with it never passed, that failure was
-  confirmed, and the same set without it passed.
+  that wasn't tested, or that ever passed, is never called faulty.
+- The trials that a verdict names had just the changes and the outcome that it says: the change by
+  itself, its partners by themselves, both together, or no changes. The failures are confirmed.
+- A left-out change that passed alone is reported as a clash whenever the trials show one: a set with
+  it never passed, that failure was confirmed, and the same set without it passed.
+- A rig is listed as out of order exactly when it has failed a check, or had a fault in one, and has
+  passed nothing since. Such a rig is never given a change to test.
+
+**When the work is over,** which is when `next_trial` returns none with no trial running. Say that a
+set is *given up* if it never passed, and either its failure was confirmed or it had four rig faults.
+- For each change that's left out, a set of that change and some or none of the released ones was
+  given up. So no change is left waiting, or dropped just for having been in a failed batch.
+- If that change passed alone, it's reported as a clash. The exceptions are that the set had four rig
+  faults, or that the released changes in it were given up by themselves. Then it may be
+  `PassedElsewhere`.
+
+## What's checked on every call
+A priority is 1 or more, and a risk is from 0 to 1.
 
 ## What's only tested
-The whole search is only tested: which batches are formed, that splitting reaches the faulty changes
-and the clashes, that a clash names the fewest partners shown, that broken rigs are found, and that
-the work ends. So are the refusal of bad ids, the absence of panics, and the Rust coordinator. The
-ranges of priorities and risks are checked on every call.
+- That the work ends, and that the other calls don't panic.
+- Which batches are formed, how they're split, which side of a clash is released, and `wind_down`.
+- That a set which has passed within a larger one takes twice the evidence to give up, and that rig
+  faults count against a set only on rigs that work.
+- That a rig which keeps failing gets checked.
+- Which of several clashes is named, the order of the lists, and which error a refusal has.
+- The Rust coordinator.
 
-tests/campaign.tests runs generated labs with faulty changes, clashes, flaky rigs and broken ones. In
-the Rust tests, 40 trials on four rigs release at least 85% of the good priority among 200 changes
+tests/lab.tests compares each answer with its own log, and the last report with what's really wrong.
+tests/campaign.tests runs it on six changes with generated steps and a broken rig, and
+tests/flaky_rigs.tests on up to 40 changes and six rigs, with clashes of up to four and with false
+failures and rig faults throughout. Every verdict has to be true, unless false outcomes were enough
+to get a set given up that has that change or lies within the release.
+
+In the Rust tests, 40 trials on four rigs release at least 85% of the good priority among 200 changes
 whose risks average 3%, and planning for 5,000 changes takes a few seconds in all.
