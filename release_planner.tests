@@ -378,3 +378,24 @@ test "a false clash is overturned when a slow rig passes a larger set" {
   planner.finish("r1 r2", [])
   expect planner.released() == "a b c d"
 }
+
+test "a change that puts its rig out of order doesn't hold up the others" {
+  var planner = planner_for("a b c d", 0.1), down_for = 0
+  wreck = each(Outcome.rig_fault, Outcome.failed)
+  for _ in 0..200 {
+    trial = planner.next_trial("r1") else break
+    if down_for > 0 {
+      down_for -= 1
+      planner.record(trial.id, :rig_fault)
+    } else if trial.changes.has("b") {
+      down_for = 5
+      planner.record(trial.id, wreck)
+    } else {
+      planner.record(trial.id, :passed)
+    }
+  }
+
+  expect planner.released() == "a c d"
+  expect planner.verdicts() == if wreck == :failed { "b: unresolved" } else { "b: untested" }
+  if wreck == :rig_fault { expect planner.next_trial("r1") is none }
+}
