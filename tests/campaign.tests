@@ -134,3 +134,23 @@ test "the rules hold and the work ends when changes need each other" (
 
   lab.drain(all_rigs())
 }
+
+type Downtime = Int where 0 <= it <= 6
+
+test "the work ends with every innocent change released, though some changes wreck their rigs" (
+  drawn: SmallWorld,
+  wrecks: [Defect; 2],
+  downtime: Downtime,
+  rigs: List<Rig>,
+  do_others_leave: Bool,
+) {
+  set_time_limit(120s)
+  var lab = Lab.new(World { ..drawn.world(), wrecks: wrecks.map(wreck => wreck.ids()), downtime })
+  for rig in rigs {
+    lab.finish(rig.name)
+    lab.start(rig.name)
+  }
+
+  lab.drain(if do_others_leave { ["west"] } else { all_rigs() }, rounds: 1000)
+  lab.expect_nothing_to_add()
+}

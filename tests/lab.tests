@@ -11,14 +11,21 @@ pub data World {
   defects: List<List<Text>> = [],
   // The first change of each pair only works with the second, and nobody has declared that.
   needs: List<(Text, Text)> = [],
+  // A trial that has all the changes of a wreck ends in a rig fault, and so do the rig's next
+  // `downtime` trials.
+  wrecks: List<List<Text>> = [],
+  downtime: Size = 0,
 }
 
 fn is_within(some_ids: [Text], ids: [Text]) -> Bool { some_ids.all(id => ids.has(id)) }
 
 fn World.is_good(self, ids: [Text]) -> Bool {
   not @defects.any(defect => is_within(defect, ids))
+    and not @is_wreck(ids)
     and @needs.all(((a, b)) => not ids.has(a) or ids.has(b))
 }
+
+fn World.is_wreck(self, ids: [Text]) -> Bool { @wrecks.any(wreck => is_within(wreck, ids)) }
 
 fn World.worth(self, ids: [Text]) -> Int {
   @changes.sum(change => if ids.has(change.id) { Int(change.priority) } else { 0 })
@@ -48,6 +55,8 @@ pub type Lab {
   running: Map<Text, TrialId> = Map(),
   // These rigs fail every trial.
   pub broken: Set<Text> = Set(),
+  // For each rig, the trials that it has yet to lose to a wreck.
+  down_for: Map<Text, Int> = Map(),
 }
 
 pub fn Lab.new(take world: World) -> Lab {
@@ -75,17 +84,28 @@ pub fn Lab.start(edit self, rig: Str) {
 // Ends a rig's trial, with the true outcome unless another is forced on it.
 pub fn Lab.finish(edit self, rig: Str, forced: Outcome? = none) {
   id = @running.swap_remove(rig) else return
-  is_good = @world.is_good(@trials[id].changes) and not @broken.has(rig)
-  outcome = forced else if is_good { Outcome.passed } else { Outcome.failed }
+  outcome = forced else @run(id)
   @planner.record(id, outcome)
   @trials[id].outcome = outcome
   @expect_rules_kept()
 }
 
+fn Lab.run(edit self, id: TrialId) -> Outcome {
+  trial = @trials[id]
+  edit down_for = @down_for.get_or_insert(trial.rig, 0)
+  if down_for == 0 and @world.is_wreck(trial.changes) { down_for = 1 + @world.downtime }
+  if down_for > 0 {
+    down_for -= 1
+    return :rig_fault
+  }
+
+  if @world.is_good(trial.changes) and not @broken.has(trial.rig) { :passed } else { :failed }
+}
+
 // Ends the trials that are running, and then runs rounds on these rigs until there's no work left.
-pub fn Lab.drain(edit self, rigs: [Str]) {
+pub fn Lab.drain(edit self, rigs: [Str], rounds: Size = 200) {
   for rig in @running.keys() { @finish(rig) }
-  for _ in 0..200 {
+  for _ in 0..rounds {
     for rig in rigs { @start(rig) }
     if @running.is_empty() { return }
     for rig in rigs { @finish(rig) }
@@ -177,12 +197,14 @@ fn Lab.expect_confirmed(self, failures: Confirmation, changes: [Text]) {
 
 // With time to finish, everything that's left out has to be, and for the reason that's given.
 pub fn Lab.expect_the_truth(self) {
+  @expect_nothing_to_add()
+  for item in @planner.report().left_out { @expect_true_verdict(item) }
+}
+
+pub fn Lab.expect_nothing_to_add(self) {
   report = @planner.report()
   release = report.release else panic("the baseline is good")
-  for item in report.left_out {
-    expect not @world.is_good(release.changes + item.changes)
-    @expect_true_verdict(item)
-  }
+  for item in report.left_out { expect not @world.is_good(release.changes + item.changes) }
 }
 
 // Rigs that keep letting one set down can't be told from bad software. That excuses only the
