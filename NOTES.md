@@ -16,6 +16,10 @@ SPEC.md is silent on these. Each says what the library does today.
   given up, by the limits under Other rules. An innocent change may then be left out. If the set is
   the other side of a clash, the clash may go unreported, which falls short of rule 5. So may one that
   only ever ends in rig faults.
+- **What if a change wrecks its rig, and the trial is recorded as `Failed`?** The rig then fails its
+  check, so the failure is never confirmed. The change is split off and the others are released, but
+  it's retried until the cutoff whenever a rig has nothing else to do. Giving up on it, as after four
+  `RigFault`s, would spare the rigs, but would leave changes out on failures that weren't confirmed.
 - **Can changes arrive or be withdrawn once testing has begun?** No. A planner gets them all at the
   start.
 
@@ -47,8 +51,10 @@ SPEC.md is silent on these. Each says what the library does today.
 - A rig runs one trial at a time. After four trials in a row without a pass, it's checked on the
   baseline. If it doesn't pass a check, it gets only checks until it does, for as long as there's
   work left, so a coordinator needs a cutoff to stop a lab in which every rig is broken.
-- A batch that has had two rig faults is split like one that failed. A change that keeps causing them
-  by itself, on rigs that work, is left out, but isn't called faulty.
+- A batch that has caused two rig faults is split like one that failed. A change that keeps causing
+  them by itself is left out, but isn't called faulty.
+- A set caused a rig fault if the rig had passed its previous trial, however long it then stays down.
+  A fault in a rig's first trial counts as long as a failure would, and no other counts at all.
 - The search gives up on a set once its failure is confirmed, or it has caused four rig faults. If it
   has passed within a larger set, that takes four failures or eight rig faults, and a set that has
   itself passed is never given up. Either kind of pass counts however late it's recorded.

@@ -53,7 +53,7 @@ fn main() -> Result<(), Box<dyn std::error::Error>> {
 |-|-|
 | `Planner::new(changes, inseparable)` | Once. A priority is a weight of 1 or more, and a risk is the chance of a fault, from 0 to 1. |
 | `next_trial(rig)` | Whenever a rig is free. If there's none, ask again after the next `record`. Rigs are just names, and can come and go. |
-| `record(id, outcome)` | When a trial ends, in any order. Say `RigFault` if the rig misbehaved or the result was lost. |
+| `record(id, outcome)` | When a trial ends, in any order. Say `RigFault` if the rig misbehaved or was left unusable, or the result was lost. |
 | `wind_down()` | When the rigs have time for one more trial each, so that those go to the release. |
 | `report()` | At the cutoff, or at any time before. `release()` returns just the release. |
 | `trial(id)` | To look up a trial that the evidence names. |
@@ -119,7 +119,7 @@ A priority is 1 or more, and a risk is from 0 to 1.
 - That the work ends, and that the other calls don't panic.
 - Which batches are formed, how they're split, which side of a clash is released, and `wind_down`.
 - That a set which has passed within a larger one takes twice the evidence to give up, and that rig
-  faults count against a set only on rigs that work.
+  faults count only against the set that caused them.
 - That a rig which keeps failing gets checked.
 - Which of several clashes is named, the order of the lists, and which error a refusal has.
 - The Rust coordinator.

@@ -37,9 +37,13 @@ pub fn Standing.of(runs: [Run], combination: Combination) -> Standing {
     if run.combination != combination { continue }
     match outcome {
       :passed => return Standing { has_passed: true, strikes: 0, is_settled: true }
-      :failed => if trust.credit_of(runs, id) != :discounted { failures += 1 }
+      :failed => if trust.credit_of(runs, id) != :discounted {
+        failures += 1
+      } else if trust.outcome_before(runs, id) == :passed {
+        faults += 1  // The set may have wrecked the rig.
+      }
       :rig_fault => {
-        credit = trust.credit_of(runs, id)
+        credit = trust.credit_of_fault(runs, id)
         if credit != :discounted { faults += 1 }
         if credit == :upheld { upheld_faults += 1 }
       }

@@ -36,6 +36,30 @@ test "what a broken rig reports doesn't count" {
 }
 
 test "a set isn't given up until its rig has shown that it works" {
-  standing = standing_after(List.filled(9, ran("r1", [0], each(:failed, :rig_fault))))
+  outcome = each(Outcome.failed, Outcome.rig_fault)
+  rigs = if outcome == :failed { each(1, 9) } else { 9 }
+  standing = standing_after(List.filled_by(9, at => ran("r{at % rigs}", [0], outcome)))
   expect standing.has_enough_strikes and not standing.is_given_up()
+}
+
+test "a rig's trouble counts against the set that began it, and not those that followed" {
+  (outcome, times) = (each(Outcome.failed, Outcome.rig_fault), each(0..6))
+  var runs: List<Run> = [ran("r1", [2], :passed)]
+  for _ in 0..times {
+    runs += [ran("r1", [0], outcome), ran("r1", [1], :rig_fault)]
+    runs += [checked("r1", :rig_fault), ran("r1", [2], :passed)]
+  }
+
+  expect standing_after(runs).strikes == times / 2
+  expect standing_after(runs).is_given_up() == (outcome == :rig_fault and times >= 4)
+  expect Standing.of(runs, set_of([1])).is_unknown()
+}
+
+test "faults that follow another set's don't count, even if the rig then passes its check" {
+  spell = [
+    ran("r1", [1], each(:failed, :rig_fault)),
+    ran("r1", [0], :rig_fault),
+    checked("r1", :passed),
+  ]
+  expect standing_after(List.filled(9, spell).flat_map(runs => copy runs[..])).is_unknown()
 }

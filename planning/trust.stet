@@ -2,10 +2,10 @@
 // counts against changes once its rig has shown that it still works.
 
 import ./combination { Combination }
-import ./ledger { Run, TrialId }
+import ./ledger { Outcome, Run, TrialId }
 
-// A failure or a rig fault is unchecked until its rig either passes something, which upholds it, or
-// doesn't pass a rig check, which discounts it.
+// A failure is unchecked until its rig either passes something, which upholds it, or doesn't pass a
+// rig check, which discounts it.
 pub type Credit = unchecked | upheld | discounted
 
 pub fn credit_of(runs: [Run], id: TrialId) -> Credit {
@@ -20,6 +20,23 @@ pub fn credit_of(runs: [Run], id: TrialId) -> Credit {
   }
 
   :unchecked
+}
+
+// A change can wreck the rig that tests it. So a rig fault is judged by whether the rig worked just
+// before: the set that took it down is to blame, and not those that followed.
+pub fn credit_of_fault(runs: [Run], id: TrialId) -> Credit {
+  require id < runs.size
+
+  before = outcome_before(runs, id) else return credit_of(runs, id)
+  if before == :passed { :upheld } else { :discounted }
+}
+
+// Returns how the same rig's previous trial ended, if it had one.
+pub fn outcome_before(runs: [Run], id: TrialId) -> Outcome? {
+  require id < runs.size
+
+  previous = try runs[..id].last_where(run => run.rig == runs[id].rig)
+  previous.outcome
 }
 
 spec fn tests_rig(run: Run, rig: Str) -> Bool {
