@@ -399,3 +399,36 @@ test "a change that puts its rig out of order doesn't hold up the others" {
   expect planner.verdicts() == if wreck == :failed { "b: unresolved" } else { "b: untested" }
   if wreck == :rig_fault { expect planner.next_trial("r1") is none }
 }
+
+// Like `finish`, but the first change of `need` only works with the second, which nobody declared.
+fn Planner.finish_with_need(edit self, rig: Str, bad: [Str], need: (Str, Str)) {
+  while @next_trial(rig) is some(trial) {
+    expect trial.id < 300
+    is_bad = bad.any(ids => ids.words().all(id => trial.changes.has(id)))
+      or trial.changes.has(need.0) and not trial.changes.has(need.1)
+
+    @record(trial.id, if is_bad { :failed } else { :passed })
+  }
+}
+
+test "a clash is reported though the partner that's tried first needs another change" {
+  var planner = planner_for("a b c", 0.25)
+  planner.run("r1", "", :passed)
+  planner.run("r1", "a b", :passed)
+  planner.run("r1", "a b c", :failed)
+  planner.run("r1", "c", :passed)
+  planner.run("leaves", "a b c", :failed)
+  planner.finish_with_need("r1", ["b c"], need: ("a", "b"))
+  expect planner.verdicts() == "c: clash with a b"
+}
+
+test "a failure for want of another change isn't taken for a clash" {
+  estimates = [("a", 1, 0.01), ("b", 1, 0.01), ("c", 1, 0.6), ("d", 9, 0.99), ("e", 1, 0.01)]
+  var planner = Planner.new(
+    estimates.map(((id, priority, risk)) => Change { id, priority: u32(priority), risk }),
+    [],
+  )
+
+  planner.finish_with_need("r1", ["c e", "d e"], need: ("a", "b"))
+  expect planner.released() == "a b c d"
+}
