@@ -291,12 +291,13 @@ spec fn Planner.is_finished(self) -> Bool {
 }
 
 // The set is the group with some released changes, or none. It has struck out and never passed, and
-// those changes have been tried by themselves.
+// those changes have passed by themselves.
 spec fn Planner.is_kept_out_by(self, group: GroupId, set: Combination) -> Bool {
   set.has(group)
     and @is_released(set.without(group))
     and @is_given_up(set)
-    and (@backlog.is_exactly(set, [group]) or standing.is_decided(@ledger.runs, set.without(group)))
+    and (@backlog.is_exactly(set, [group])
+      or standing.ever_passed(@ledger.runs, set.without(group)))
 }
 
 spec fn Planner.is_released(self, set: Combination) -> Bool {
@@ -322,7 +323,7 @@ proof fn a_conflict_keeps_out(planner: Planner, group: GroupId) {
 }
 
 // **Clashes are found.** Once the work is over, a left-out change that passed alone is reported as
-// a clash, unless the rigs wouldn't run it with its partners, or wouldn't pass those by themselves.
+// a clash, unless the rigs wouldn't run it with its partners.
 pub proof fn clashes_are_found(planner: Planner, group: GroupId) {
   spec runs = planner.ledger.runs
 
@@ -331,7 +332,6 @@ pub proof fn clashes_are_found(planner: Planner, group: GroupId) {
   require standing.ever_passed(runs, planner.backlog.combine([group]))
 
   claim verdict.explain(group, planner.backlog, runs).verdict is :clash(_) or any set: Combination {
-    planner.is_kept_out_by(group, set)
-      and (standing.rig_faults(runs, set) >= 4 or planner.is_given_up(set.without(group)))
+    planner.is_kept_out_by(group, set) and standing.rig_faults(runs, set) >= 4
   }
 }

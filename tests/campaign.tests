@@ -133,6 +133,7 @@ test "the rules hold and the work ends when changes need each other" (
   }
 
   lab.drain(all_rigs())
+  lab.expect_the_truth_of_what_works_alone()
 }
 
 type Downtime = Int where 0 <= it <= 6

@@ -207,6 +207,16 @@ pub fn Lab.expect_nothing_to_add(self) {
   for item in report.left_out { expect not @world.is_good(release.changes + item.changes) }
 }
 
+// A change that needs another may be misjudged, but that mustn't spread to those that work alone.
+pub fn Lab.expect_the_truth_of_what_works_alone(self) {
+  report = @planner.report()
+  release = report.release else panic("the baseline is good")
+  for item in report.left_out.filter(item => @world.is_good(item.changes)) {
+    expect not @world.is_good(release.changes + item.changes)
+    @expect_true_verdict(item)
+  }
+}
+
 // Rigs that keep letting one set down can't be told from bad software. That excuses only the
 // answers that rest on that set, and only while it has never passed.
 pub fn Lab.expect_the_truth_unless_framed(self) {
@@ -219,8 +229,8 @@ pub fn Lab.expect_the_truth_unless_framed(self) {
       expect framed.any(set => is_within(item.changes, set) and is_within(set, with_it))
     }
 
-    // A clash also rests on its partners' pass, and a fault on the baseline's.
-    if not framed.any(set => is_within(item.changes, set) or is_within(set, release.changes)) {
+    // A fault also rests on the baseline's pass.
+    if not framed.any(set => is_within(item.changes, set) or set.is_empty()) {
       @expect_true_verdict(item)
     }
   }
