@@ -13,9 +13,8 @@ SPEC.md is silent on these. Each says what the library does today.
 - **How much evidence makes a fault or a clash?** A confirmed failure, as README.md defines it. If the
   cutoff comes after just one, the verdict blames nothing, and the failure is listed in the evidence.
 - **What if rigs keep letting one good set down?** That can't be told from bad software, so the set is
-  given up, by the limits under Other rules. An innocent change may then be left out. If the set is
-  the other side of a clash, the clash may go unreported, which falls short of rule 5. So may one that
-  only ever ends in rig faults.
+  given up, by the limits under Other rules. An innocent change may then be left out. A clash whose
+  set is given up for rig faults goes unreported, which falls short of rule 5.
 - **What if a change wrecks its rig, and the trial is recorded as `Failed`?** The rig then fails its
   check, so the failure is never confirmed. The change is split off and the others are released, but
   it's retried until the cutoff whenever a rig has nothing else to do. Giving up on it, as after four
@@ -45,7 +44,8 @@ SPEC.md is silent on these. Each says what the library does today.
 - A change displaces those that it clashes with only if it's worth more than they are together.
   Changes are weighed one at a time, so the release may not be the best that could have passed.
 - Of two passes with the same total priority, the one that was recorded first is held.
-- If the cutoff interrupts the search for a clash, its partners may include innocent changes.
+- A clash's partners may include innocent changes if the cutoff interrupts the search, or if the
+  search comes to a partner that fails by itself.
 - Of several clashes, the report prefers one whose set has never passed within a larger set, and then
   the one with the fewest partners.
 - A rig runs one trial at a time. After four trials in a row without a pass, it's checked on the

@@ -106,14 +106,16 @@ proved.stet and planning/.
 
 **When the work is over,** which is when `next_trial` returns none with no trial running. Say that a
 set is *given up* if it never passed, and either its failure was confirmed or it had four rig faults.
-- For each change that's left out, a set of that change and some or none of the released ones was
-  given up. So no change is left waiting, or dropped just for having been in a failed batch.
-- If that change passed alone, it's reported as a clash. The exceptions are that the set had four rig
-  faults, or that the released changes in it were given up by themselves. Then it may be
-  `PassedElsewhere`.
+- For each change that's left out, a set was given up that has just that change, or has it with
+  released ones that passed without it. So no change is left waiting, or dropped just for having been
+  in a failed batch.
+- If that change passed alone, it's reported as a clash. The one exception is that the set had four
+  rig faults. Then it may be `PassedElsewhere`.
 
 ## What's checked on every call
-A priority is 1 or more, and a risk is from 0 to 1.
+- A priority is 1 or more, and a risk is from 0 to 1.
+- When a clash can't be narrowed down, the search falls back on wider partners. That those have
+  passed is checked, and the last two proofs rest on that check.
 
 ## What's only tested
 - That the work ends, and that the other calls don't panic.

@@ -64,7 +64,9 @@ pub type Planner { backlog: Backlog, ledger: Ledger, search: Search }
   claim @search.is_for(@backlog)
 
   // The search steers around a set only while the trials on record are against it.
-  claim every set in @search.conflicts.sets { batch.is_isolated(set, @backlog, @ledger.runs) }
+  claim every conflict in @search.conflicts.known {
+    batch.is_isolated(conflict, @backlog, @ledger.runs)
+  }
 
   claim every method { identical(@backlog, old @backlog) }
 
@@ -133,8 +135,10 @@ export fn Planner.next_trial(edit self, rig: Str) -> Trial? fails TrialError {
     priority: @backlog.priority_of(request.combination),
   })
 
-  prove every set in @search.conflicts.sets { batch.is_isolated(set, @backlog, @ledger.runs) } by {
-    batch.stays_isolated(set, @backlog, old @ledger.runs, @ledger.runs)
+  prove every conflict in @search.conflicts.known {
+    batch.is_isolated(conflict, @backlog, @ledger.runs)
+  } by {
+    batch.stays_isolated(conflict, @backlog, old @ledger.runs, @ledger.runs)
   }
 
   @trial(id)
@@ -152,10 +156,11 @@ export fn Planner.record(edit self, id: TrialId, outcome: Outcome) fails TrialEr
   }
 
   @ledger.record(id, outcome)
-  prove every set in @search.conflicts.sets {
-    batch.is_isolated(set, @backlog, @ledger.runs) or search.passes(@ledger.runs[id], set, @backlog)
+  prove every conflict in @search.conflicts.known {
+    batch.is_isolated(conflict, @backlog, @ledger.runs)
+      or search.passes(@ledger.runs[id], conflict.set, @backlog)
   } by {
-    batch.stays_isolated(set, @backlog, old @ledger.runs, @ledger.runs)
+    batch.stays_isolated(conflict, @backlog, old @ledger.runs, @ledger.runs)
   }
 
   @search.learn(@ledger.runs[id], @backlog, @ledger)
@@ -315,9 +320,10 @@ proof fn a_conflict_keeps_out(planner: Planner, group: GroupId) {
   require planner.search.is_exhausted(planner.backlog, planner.ledger)
   claim planner.ledger.holds(group) or any set: Combination { planner.is_kept_out_by(group, set) }
 
-  prove every set in planner.search.conflicts.sets {
-    if set.has(group) and every other in set { other == group or planner.ledger.holds(other) } {
-      planner.is_kept_out_by(group, planner.backlog.combine(set))
+  prove every conflict in planner.search.conflicts.known {
+    if conflict.group == group
+        and every other in conflict.set { other == group or planner.ledger.holds(other) } {
+      planner.is_kept_out_by(group, planner.backlog.combine(conflict.set))
     }
   }
 }

@@ -6,6 +6,7 @@
 
 import ./backlog { Backlog }
 import ./combination { Combination, GroupId }
+import ./conflicts { Conflict }
 import ./ledger { Purpose, Run }
 import ./standing { Standing, ever_passed, evidence_lasts, is_decided }
 
@@ -17,8 +18,8 @@ pub type Progress =
   | asks(Question)
   // It passed, or the failure that was being followed turned out to be a rig's.
   | passed
-  // These groups can't be released together. If there's just one, it can't be released at all.
-  | isolated(List<GroupId>)
+  // These explain its failure. There are none if it's the baseline.
+  | isolated(List<Conflict>)
 
 pub data Suspect { group: GroupId, risk: F64 }
 
@@ -31,6 +32,8 @@ pub type Batch {
   suspects: List<Suspect>,
   // This many of the first suspects have passed along with the culprits.
   passing: Size,
+  // The first culprit, and the suspects that passed without it.
+  failing_prefix: List<GroupId> = [],
 }
 
 // The first `passing` suspects have already passed as a set.
@@ -55,7 +58,10 @@ pub fn Batch.reserved(self, cleared: Set<GroupId>) -> List<GroupId> {
 // Goes as far as the trials so far allow. Each step looks its set up among all the trials, so no
 // set is run twice for two batches, and a failure that's later discounted is run again.
 pub fn Batch.advance(edit self, backlog: Backlog, runs: [Run]) -> Progress {
-  claim if result is :isolated(groups) { is_isolated(groups, backlog, runs) }
+  claim if result is :isolated(found) {
+    every conflict in found { is_isolated(conflict, backlog, runs) }
+  }
+
   claim if result is :asks(question) { backlog.owns(question.combination) }
 
   loop {
@@ -67,11 +73,8 @@ pub fn Batch.advance(edit self, backlog: Backlog, runs: [Run]) -> Progress {
     }
 
     if @suspects.is_empty() {
-      return if @open_point(backlog, runs) is some(question) {
-        :asks(question)
-      } else {
-        :isolated(@culprits)
-      }
+      if @open_point(backlog, runs) is some(question) { return :asks(question) }
+      return @conclude(backlog, runs)
     }
 
     needed = match @stage {
@@ -83,31 +86,25 @@ pub fn Batch.advance(edit self, backlog: Backlog, runs: [Run]) -> Progress {
   }
 }
 
-// The groups have struck out together and never passed, and have been tried without each of them.
-pub spec fn is_isolated(groups: [GroupId], backlog: Backlog, runs: [Run]) -> Bool {
-  backlog.has_groups(groups)
-    and is_examined(groups, backlog.combine(groups), runs)
-    and not ever_passed(runs, backlog.combine(groups))
+// The set has struck out and never passed. Unless it's just the group, it has passed without it.
+pub spec fn is_isolated(conflict: Conflict, backlog: Backlog, runs: [Run]) -> Bool {
+  backlog.has_groups(conflict.set)
+    and conflict.set.has(conflict.group)
+    and is_decided(runs, backlog.combine(conflict.set))
+    and not ever_passed(runs, backlog.combine(conflict.set))
+    and (conflict.set == [conflict.group]
+      or ever_passed(runs, backlog.combine(conflict.set).without(conflict.group)))
 }
 
-pub spec fn is_examined(groups: [GroupId], together: Combination, runs: [Run]) -> Bool {
-  is_decided(runs, together)
-    and (groups.size <= 1 or every group in groups { is_decided(runs, together.without(group)) })
-}
-
-// Only a pass of those very groups undoes that.
-pub proof fn stays_isolated(groups: [GroupId], backlog: Backlog, before: [Run], after: [Run]) {
+// Only a pass of that very set undoes that.
+pub proof fn stays_isolated(conflict: Conflict, backlog: Backlog, before: [Run], after: [Run]) {
   require ledger.runs_one_at_a_time(before) and ledger.continues(after, before)
-  require is_isolated(groups, backlog, before)
-  claim is_isolated(groups, backlog, after) or ever_passed(after, backlog.combine(groups))
+  require is_isolated(conflict, backlog, before)
+  claim is_isolated(conflict, backlog, after) or ever_passed(after, backlog.combine(conflict.set))
 
-  together = backlog.combine(groups)
+  together = backlog.combine(conflict.set)
   evidence_lasts(before, after, together)
-  prove every group in groups {
-    if is_decided(before, together.without(group)) { is_decided(after, together.without(group)) }
-  } by {
-    evidence_lasts(before, after, together.without(group))
-  }
+  evidence_lasts(before, after, together.without(conflict.group))
 }
 
 // Takes one step toward the next culprit, or returns the trial that the step needs.
@@ -115,6 +112,7 @@ fn Batch.split(edit self, backlog: Backlog, runs: [Run]) -> Question? {
   @stage = :splitting
   if @suspects.size - @passing == 1 {
     @culprits.push(@suspects.remove(@passing).group)
+    if @culprits.size == 1 { @failing_prefix = @groups() }
     (@passing, @stage) = (0, :trying_culprits)
     return none
   }
@@ -169,15 +167,14 @@ fn Batch.try_culprits(edit self, whole: Standing, backlog: Backlog, runs: [Run])
 // Returns a trial that the evidence against the culprits still lacks. They have to fail together,
 // and each of several has to be tried alone, and the others without it.
 fn Batch.open_point(self, backlog: Backlog, runs: [Run]) -> Question? {
-  claim if result is none { is_examined(@culprits, backlog.combine(@culprits), runs) }
+  claim if result is none { is_decided(runs, backlog.combine(@culprits)) }
   claim if result is some(question) { backlog.owns(question.combination) }
 
   together = backlog.combine(@culprits)
   var sets: List<Combination> = [together]
   if @culprits.size > 1 {
-    for at, culprit in @culprits {
+    for culprit in @culprits {
       invariant sets.has(together) and every set in sets { backlog.owns(set) }
-      invariant every done in @culprits[..at] { sets.has(together.without(done)) }
 
       sets.push(backlog.combine([culprit]))
       sets.push(together.without(culprit))
@@ -192,14 +189,55 @@ fn Batch.open_point(self, backlog: Backlog, runs: [Run]) -> Question? {
       every done in sets[..at] { is_decided(runs, done) }
     }
 
-    standing = Standing.of(runs, combination)
-    if standing.is_settled { continue }
-
-    is_urgent = not standing.has_enough_strikes
-    question = Question { combination, purpose: :isolate, is_urgent }
-    if is_urgent { return question }
+    question = question_to_settle(combination, runs) else continue
+    if question.is_urgent { return question }
     waiting = waiting else question
   }
 
   waiting
+}
+
+fn question_to_settle(combination: Combination, runs: [Run]) -> Question? {
+  standing = Standing.of(runs, combination)
+  if standing.is_settled { return none }
+  Question { combination, purpose: :isolate, is_urgent: not standing.has_enough_strikes }
+}
+
+// Says which of the culprits their failure counts against.
+fn Batch.conclude(self, backlog: Backlog, runs: [Run]) -> Progress {
+  proved require backlog.has_groups(@culprits)
+  proved require is_decided(runs, backlog.combine(@culprits))
+  proved require not ever_passed(runs, backlog.combine(@culprits))
+  claim if result is :isolated(found) {
+    every conflict in found { is_isolated(conflict, backlog, runs) }
+  }
+
+  claim if result is :asks(question) { backlog.owns(question.combination) }
+
+  first = @culprits.first() else return :isolated([])
+  if is_cause(first, @culprits, backlog, runs) {
+    causes = @culprits.filter(group => is_cause(group, @culprits, backlog, runs))
+    return :isolated(causes.map(group => @conflict(group, @culprits)))
+  }
+
+  // The other culprits fail by themselves, perhaps for want of a change that they need. So only the
+  // wider failure that they were taken from says anything against the first.
+  wider = backlog.combine(@failing_prefix)
+  if question_to_settle(wider, runs) is some(question) { return :asks(question) }
+  if Standing.of(runs, wider).has_passed { return :passed }
+  if not is_cause(first, @failing_prefix, backlog, runs) {
+    panic("the prefix has passed without it")
+  }
+
+  :isolated([@conflict(first, @failing_prefix)])
+}
+
+// Returns true if nothing else in a set that fails could be the cause without this group.
+fn is_cause(group: GroupId, set: [GroupId], backlog: Backlog, runs: [Run]) -> Bool {
+  set.has(group)
+    and (set == [group] or Standing.of(runs, backlog.combine(set).without(group)).has_passed)
+}
+
+fn Batch.conflict(self, group: GroupId, set: [GroupId]) -> Conflict {
+  Conflict { group, set, rivals: @culprits.filter(other => other != group) }
 }

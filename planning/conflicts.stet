@@ -5,36 +5,47 @@ import ./combination { Combination, GroupId }
 import ./ledger { Run }
 import ./standing { Standing }
 
-// A set of one is a group that fails by itself.
-pub type Conflicts { pub readonly sets: List<List<GroupId>> }
+// A reason to keep one group out: the set fails, and passes without it, or is just that group.
+pub data Conflict {
+  group: GroupId,
+  set: List<GroupId>,
+  // The others in the set that are worth dropping to make room for the group.
+  rivals: List<GroupId>,
+}
 
-pub fn Conflicts.new() -> Conflicts { Conflicts { sets: [] } }
+fn Conflict.blocks(self, group: GroupId, combination: Combination) -> Bool {
+  @group == group and @set.all(other => other == group or combination.has(other))
+}
 
-pub fn Conflicts.add(edit self, take set: List<GroupId>) { @sets.push_unique(set) }
+pub type Conflicts { pub readonly known: List<Conflict> }
 
-// Drops the sets that a pass overturns. A slow rig can pass what other rigs have failed meanwhile.
+pub fn Conflicts.new() -> Conflicts { Conflicts { known: [] } }
+
+pub fn Conflicts.add(edit self, take conflict: Conflict) { @known.push_unique(conflict) }
+
+// Drops those that a pass overturns. A slow rig can pass what other rigs have failed meanwhile.
 pub fn Conflicts.reconsider(edit self, passed: Combination, backlog: Backlog, runs: [Run]) {
   proved require standing.ever_passed(runs, passed)
-  claim every set in @sets { (old @sets).has(set) and not backlog.is_exactly(passed, set) }
+  claim every conflict in @known {
+    (old @known).has(conflict) and not backlog.is_exactly(passed, conflict.set)
+  }
 
-  for set in replace(edit @sets, []) {
-    if not passed.has_all(set) or Standing.of(runs, backlog.combine(set)).is_given_up() {
-      @sets.push(set)
+  for conflict in replace(edit @known, []) {
+    if not passed.has_all(conflict.set)
+        or Standing.of(runs, backlog.combine(conflict.set)).is_given_up() {
+      @known.push(conflict)
     }
   }
 }
 
-// Returns true if adding the group would complete a set that fails.
+// Returns true if adding the group would complete a conflict that's against it.
 pub fn Conflicts.blocks(self, group: GroupId, combination: Combination) -> Bool {
-  claim result == any set in @sets {
-    set.has(group) and every other in set { other == group or combination.has(other) }
+  claim result == any conflict in @known {
+    conflict.group == group
+      and every other in conflict.set { other == group or combination.has(other) }
   }
 
-  @sets.any(set => completes(group, set, combination))
-}
-
-fn completes(group: GroupId, set: [GroupId], combination: Combination) -> Bool {
-  set.has(group) and set.all(other => other == group or combination.has(other))
+  @known.any(conflict => conflict.blocks(group, combination))
 }
 
 // Adds a group if nothing blocks it, or if it's worth more than the rivals that it would displace.
@@ -46,11 +57,12 @@ pub fn Conflicts.admit(self, group: GroupId, edit combination: Combination, grou
     return
   }
 
+  // The smallest sets go first, since a rival that's dropped for one may settle a larger one too.
   var swapped = combination, lost = 0
-  for set in @sets {
-    if not completes(group, set, swapped) { continue }
-    rivals = set.filter(other => other != group)
-    rival = rivals.min_by(other => groups[other].priority) else return
+  own = @known.filter(conflict => conflict.group == group)
+  for conflict in own.sorted_by(conflict => conflict.set.size) {
+    if not conflict.blocks(group, swapped) { continue }
+    rival = conflict.rivals.min_by(other => groups[other].priority) else return
     swapped = swapped.without(rival)
     lost += groups[rival].priority
   }
@@ -58,6 +70,6 @@ pub fn Conflicts.admit(self, group: GroupId, edit combination: Combination, grou
   // A held group can fail alone and yet pass with a rival that it needs. Once that's known, the
   // swap would fail the same way each time.
   swapped.add(group)
-  is_doomed = @sets.any(set => swapped.has_all(set))
+  is_doomed = @known.any(conflict => swapped.has_all(conflict.set))
   if lost < groups[group].priority and not is_doomed { combination = swapped }
 }

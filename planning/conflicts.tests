@@ -4,7 +4,11 @@ import ./history { set_of }
 fn after_offering(priority: Int, sets: [List<GroupId>]) -> List<GroupId> {
   groups = [priority, 1, 2, 3].map(each_one => Group { priority: each_one })
   var combination = set_of([1, 2, 3])
-  Conflicts { sets }.admit(0, edit combination, groups)
+  known = sets.flat_map(set => set.map(group => {
+    Conflict { group, set, rivals: set.filter(other => other != group) }
+  }))
+
+  Conflicts { known }.admit(0, edit combination, groups)
   combination.groups()
 }
 
@@ -17,6 +21,10 @@ test "a group displaces only rivals that are worth less than it in total" {
   expect after_offering(5, [[0, 2], [3, 0]]) == [1, 2, 3]
   expect after_offering(6, [[0, 2], [3, 0]]) == [0, 1]
   expect after_offering(3, [[0, 3, 2]]) == [0, 1, 3]
+}
+
+test "a rival isn't dropped for a large set that a smaller one explains" {
+  expect after_offering(4, [[0, 1, 3], [0, 3]]) == [0, 1, 2]
 }
 
 test "a swap that's known to fail isn't made" {

@@ -33,7 +33,7 @@ pub spec fn Search.is_for(self, backlog: Backlog) -> Bool {
 
 // The baseline is followed like any batch, so it's retried like one.
 pub fn Search.new(backlog: Backlog) -> Search {
-  claim result.is_for(backlog) and result.conflicts.sets.is_empty()
+  claim result.is_for(backlog) and result.conflicts.known.is_empty()
 
   Search { open: [OpenBatch.new(Batch.new([], 0), :baseline, backlog)] }
 }
@@ -49,9 +49,9 @@ pub fn Search.learn(edit self, run: Run, backlog: Backlog, ledger: Ledger) {
   claim @is_for(backlog)
 
   // A conflict is either newly isolated, or an old one that this trial hasn't just passed.
-  claim every set in @conflicts.sets {
-    is_isolated(set, backlog, ledger.runs)
-      or (old @conflicts.sets).has(set) and not passes(run, set, backlog)
+  claim every conflict in @conflicts.known {
+    is_isolated(conflict, backlog, ledger.runs)
+      or (old @conflicts.known).has(conflict) and not passes(run, conflict.set, backlog)
   }
 
   if run.outcome == :passed {
@@ -65,12 +65,11 @@ pub fn Search.learn(edit self, run: Run, backlog: Backlog, ledger: Ledger) {
     match batch.advance(backlog, ledger.runs) {
       :asks(question) => @open.push(OpenBatch { proposed: open.proposed, batch, question })
       :passed => {}
-      :isolated(groups) => {
-        // Other batches that have these groups fail for the same reason, unless the groups are
-        // held.
+      :isolated(found) => for conflict in found {
+        // Other batches that have this set fail for the same reason, unless the set is held.
         held = held_combination(backlog, ledger)
-        if not held.has_all(groups) { explained.push(groups) }
-        @conflicts.add(groups)
+        if not held.has_all(conflict.set) { explained.push(conflict.set) }
+        @conflicts.add(conflict)
       }
     }
   }
@@ -159,8 +158,9 @@ fn held_combination(backlog: Backlog, ledger: Ledger) -> Combination {
 // Every group that isn't held would complete a conflict if it were added.
 pub spec fn Search.is_exhausted(self, backlog: Backlog, ledger: Ledger) -> Bool {
   every group in 0..backlog.groups.size {
-    ledger.holds(group) or any set in @conflicts.sets {
-      set.has(group) and every other in set { other == group or ledger.holds(other) }
+    ledger.holds(group) or any conflict in @conflicts.known {
+      conflict.group == group
+        and every other in conflict.set { other == group or ledger.holds(other) }
     }
   }
 }
@@ -206,7 +206,8 @@ fn Search.next_batch(self, backlog: Backlog, ledger: Ledger, takes_new: Bool) ->
 
   if combination == held or is_open { return none }
 
-  trusted = (held.groups() + cleared).filter(group => base.has(group))
+  // They're split in the order that they were admitted, so a culprit is blocked the next time.
+  trusted = (held.groups() + by_priority).filter(group => base.has(group))
   suspects = trusted.map(group => Suspect { group, risk: queue.least_risk })
     + chosen.map(group => Suspect { group, risk: queue.risk_of(backlog.groups[group]) })
 
