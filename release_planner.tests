@@ -2,6 +2,10 @@ fn planner_for(ids: Str, risk: Risk, inseparable: [List<Text>] = []) -> Planner 
   Planner.new(ids.words().map(id => Change { id, priority: 1, risk }), inseparable)
 }
 
+fn planner_with(estimates: [(Str, Priority, Risk)]) -> Planner {
+  Planner.new(estimates.map(((id, priority, risk)) => Change { id, priority, risk }), [])
+}
+
 // Starts a trial, and checks which changes it has.
 fn Planner.start(edit self, rig: Str, changes: Str) -> TrialId {
   trial = @next_trial(rig) else panic("{rig} should have been given {changes}")
@@ -423,12 +427,30 @@ test "a clash is reported though the partner that's tried first needs another ch
 }
 
 test "a failure for want of another change isn't taken for a clash" {
-  estimates = [("a", 1, 0.01), ("b", 1, 0.01), ("c", 1, 0.6), ("d", 9, 0.99), ("e", 1, 0.01)]
-  var planner = Planner.new(
-    estimates.map(((id, priority, risk)) => Change { id, priority: u32(priority), risk }),
-    [],
-  )
-
+  var planner =
+    planner_with([("a", 1, 0.01), ("b", 1, 0.01), ("c", 1, 0.6), ("d", 9, 0.99), ("e", 1, 0.01)])
   planner.finish_with_need("r1", ["c e", "d e"], need: ("a", "b"))
   expect planner.released() == "a b c d"
+}
+
+test "a held change that fails alone doesn't stop an unrelated one from being displaced" {
+  var planner = planner_with([
+    ("radio", 1, 0.01),
+    ("a", 5, 0.01),
+    ("b", 5, 0.01),
+    ("c", 6, 0.6),
+    ("brakes", 2, 0.99),
+  ])
+  bad = ["a c", "radio brakes"]
+  planner.run("r1", "", :passed)
+  planner.run("r1", "radio a b", :passed)
+  first = planner.start("r1", "radio a b c")
+  slow = planner.start("slow", "radio a b brakes")
+  planner.record(first, :failed)
+
+  // Putting c in place of a shows that b fails by itself.
+  planner.finish_with_need("r1", bad, need: ("b", "a"))
+  planner.record(slow, :failed)
+  planner.finish_with_need("r1", bad, need: ("b", "a"))
+  expect planner.released() == "a b brakes"
 }
