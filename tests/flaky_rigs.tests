@@ -1,5 +1,5 @@
-// Runs releases whose rigs are flaky from start to finish, and finish at very different speeds. A
-// drawn list of steps is too short for that, so these labs are made from a seed.
+// Runs releases that a drawn list of steps is too short for, so these labs are made from a seed. In
+// most, the rigs are flaky from start to finish, and finish at very different speeds.
 
 import random { Rng }
 import release_planner { Change, Outcome }
@@ -76,4 +76,21 @@ test "two false failures of a small set don't hide a real clash of four" {
   var rng = random.new(6059862062735791114)
   size = rng.between(7, 40)
   run_flaky_lab(edit rng, size, may_frame: false).expect_the_truth()
+}
+
+test "the better side of a clash is released, whatever other changes need" (seed: u64) {
+  set_time_limit(120s)
+  var rng = random.new(seed)
+  size = rng.between(6, 12)
+  var world = draw_world(edit rng, size)
+  ids = world.changes.map(change => change.id)
+  for _ in 0..3 {
+    world.defects.push(rng.sample(ids, 2))
+    world.needs.push((ids[rng.below(size)], ids[rng.below(size)]))
+  }
+
+  var lab = Lab.new(world)
+  lab.drain("r1 r2 r3".words().list().first_items(rng.between(1, 3)), rounds: 1000)
+  lab.expect_the_truth_of_what_works_alone()
+  lab.expect_the_better_side_of_each_pair()
 }

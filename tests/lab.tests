@@ -217,6 +217,18 @@ pub fn Lab.expect_the_truth_of_what_works_alone(self) {
   }
 }
 
+// No change is left out for the sake of a lesser one that it could simply replace.
+pub fn Lab.expect_the_better_side_of_each_pair(self) {
+  report = @planner.report()
+  release = report.release else panic("the baseline is good")
+  for item in report.left_out {
+    :clash(clash) = item.verdict else continue
+    if clash.partners != @world.group_of(clash.partners[0]) { continue }
+    swapped = release.changes.filter(id => not clash.partners.has(id)) + item.changes
+    expect @world.worth(swapped) <= release.priority or not @world.is_good(swapped)
+  }
+}
+
 // Rigs that keep letting one set down can't be told from bad software. That excuses only the
 // answers that rest on that set, and only while it has never passed.
 pub fn Lab.expect_the_truth_unless_framed(self) {
