@@ -42,7 +42,8 @@ SPEC.md is silent on these. Each says what the library does today.
 - Failed batches are followed up, oldest first, before new ones are formed. After `wind_down`, once
   something is held, merging what has passed goes first, then new batches, and then follow-ups.
 - A change displaces those that it clashes with only if it's worth more than they are together.
-  Changes are weighed one at a time, so the release may not be the best that could have passed.
+  Changes are weighed one at a time, so the release may not be the best that could have passed. If a
+  change that would stay has failed by itself, the swap waits until there's nothing else to test.
 - Of two passes with the same total priority, the one that was recorded first is held.
 - A clash's partners may include innocent changes if the cutoff interrupts the search, or if the
   search comes to a partner that fails by itself.

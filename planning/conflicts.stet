@@ -57,19 +57,31 @@ pub fn Conflicts.admit(self, group: GroupId, edit combination: Combination, grou
     return
   }
 
+  // A held group can fail alone and yet pass with one that it needs. That may be a rival, so such a
+  // swap would put the rest of the batch at risk.
+  swapped = @swap_in(group, combination, groups) else return
+  if not @known.any(conflict => swapped.has_all(conflict.set)) { combination = swapped }
+}
+
+// Returns the combination with the group in place of its rivals, if it's worth more than they are.
+pub fn Conflicts.swap_in(
+  self,
+  group: GroupId,
+  combination: Combination,
+  groups: [Group],
+) -> Combination? {
+  claim if result is some(swapped) { swapped.has(group) }
+
   // The smallest sets go first, since a rival that's dropped for one may settle a larger one too.
   var swapped = combination, lost = 0
   own = @known.filter(conflict => conflict.group == group)
   for conflict in own.sorted_by(conflict => conflict.set.size) {
     if not conflict.blocks(group, swapped) { continue }
-    rival = conflict.rivals.min_by(other => groups[other].priority) else return
+    rival = try conflict.rivals.min_by(other => groups[other].priority)
     swapped = swapped.without(rival)
     lost += groups[rival].priority
   }
 
-  // A held group can fail alone and yet pass with a rival that it needs. Once that's known, the
-  // swap would fail the same way each time.
   swapped.add(group)
-  is_doomed = @known.any(conflict => swapped.has_all(conflict.set))
-  if lost < groups[group].priority and not is_doomed { combination = swapped }
+  if lost < groups[group].priority { swapped } else { none }
 }

@@ -27,6 +27,6 @@ test "a rival isn't dropped for a large set that a smaller one explains" {
   expect after_offering(4, [[0, 1, 3], [0, 3]]) == [0, 1, 2]
 }
 
-test "a swap that's known to fail isn't made" {
+test "a swap that keeps a set that has failed isn't made in a batch" {
   expect after_offering(9, [[0, 2], [1]]) == [1, 2, 3]
 }

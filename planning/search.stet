@@ -96,7 +96,9 @@ pub fn Search.next_request(edit self, rig: Str, backlog: Backlog, ledger: Ledger
   // Near the cutoff, the surest gain is to merge what has passed, with nothing new to spoil it.
   merge = if @is_winding_down { @next_batch(backlog, ledger, takes_new: false) } else { none }
   new_batch = merge else @next_batch(backlog, ledger, takes_new: true)
-  if @open.is_empty() and new_batch is none { return none }
+  if @open.is_empty() and new_batch is none {
+    @open.push(OpenBatch.new(try @doubtful_swap(backlog, ledger), :batch, backlog))
+  }
 
   setbacks = trust.setbacks_of(ledger.runs, rig)
   if setbacks.size >= setbacks_before_rig_check or trust.is_out_of_order(ledger.runs, rig) {
@@ -163,6 +165,20 @@ pub spec fn Search.is_exhausted(self, backlog: Backlog, ledger: Ledger) -> Bool 
         and every other in conflict.set { other == group or ledger.holds(other) }
     }
   }
+}
+
+// With nothing else to do, each swap that was too risky for a batch is tried by itself.
+fn Search.doubtful_swap(self, backlog: Backlog, ledger: Ledger) -> Batch? {
+  held = held_combination(backlog, ledger)
+  left_out = backlog.group_ids().filter(group => not held.has(group))
+  for group in left_out.sorted_by(group => -backlog.groups[group].priority) {
+    swapped = @conflicts.swap_in(group, held, backlog.groups) else continue
+    if Standing.of(ledger.runs, swapped).is_settled { continue }
+    in_order = swapped.without(group).groups() + [group]
+    return Batch.new(in_order.map(member => Suspect { group: member, risk: queue.least_risk }), 0)
+  }
+
+  none
 }
 
 // A batch is what's held, then what has passed on other rigs, and then new groups from the queue.
