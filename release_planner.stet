@@ -63,6 +63,11 @@ pub type Planner { backlog: Backlog, ledger: Ledger, search: Search }
   claim every run in @ledger.runs { @backlog.owns(run.combination) }
   claim @search.is_for(@backlog)
 
+  // A check has no changes, so a faulty change can't get a working rig listed as out of order.
+  claim every run in @ledger.runs {
+    if run.purpose == :rig_check { run.combination == @backlog.combine([]) }
+  }
+
   // The search steers around a set only while the trials on record are against it.
   claim every conflict in @search.conflicts.known {
     batch.is_isolated(conflict, @backlog, @ledger.runs)

@@ -14,6 +14,11 @@ import ./standing { Standing, ever_passed, evidence_lasts, is_decided }
 // only waits for its rigs to show that they work.
 pub data Question { combination: Combination, purpose: Purpose, is_urgent: Bool = true }
 
+// A batch asks only about its backlog's changes, and leaves rig checks to the search.
+pub spec fn Question.is_for(self, backlog: Backlog) -> Bool {
+  backlog.owns(@combination) and @purpose != :rig_check
+}
+
 pub type Progress =
   | asks(Question)
   // It passed, or the failure that was being followed turned out to be a rig's.
@@ -62,7 +67,7 @@ pub fn Batch.advance(edit self, backlog: Backlog, runs: [Run]) -> Progress {
     every conflict in found { is_isolated(conflict, backlog, runs) }
   }
 
-  claim if result is :asks(question) { backlog.owns(question.combination) }
+  claim if result is :asks(question) { question.is_for(backlog) }
 
   loop {
     whole = backlog.combine(@groups())
@@ -168,7 +173,7 @@ fn Batch.try_culprits(edit self, whole: Standing, backlog: Backlog, runs: [Run])
 // and each of several has to be tried alone, and the others without it.
 fn Batch.open_point(self, backlog: Backlog, runs: [Run]) -> Question? {
   claim if result is none { is_decided(runs, backlog.combine(@culprits)) }
-  claim if result is some(question) { backlog.owns(question.combination) }
+  claim if result is some(question) { question.is_for(backlog) }
 
   together = backlog.combine(@culprits)
   var sets: List<Combination> = [together]
@@ -184,7 +189,7 @@ fn Batch.open_point(self, backlog: Backlog, runs: [Run]) -> Question? {
   var waiting: Question? = none
   for at, combination in sets {
     invariant if waiting is some(question) {
-      backlog.owns(question.combination)
+      question.is_for(backlog)
     } else {
       every done in sets[..at] { is_decided(runs, done) }
     }
@@ -212,7 +217,7 @@ fn Batch.conclude(self, backlog: Backlog, runs: [Run]) -> Progress {
     every conflict in found { is_isolated(conflict, backlog, runs) }
   }
 
-  claim if result is :asks(question) { backlog.owns(question.combination) }
+  claim if result is :asks(question) { question.is_for(backlog) }
 
   first = @culprits.first() else return :isolated([])
   if is_cause(first, @culprits, backlog, runs) {

@@ -28,7 +28,7 @@ pub type Search {
 }
 
 pub spec fn Search.is_for(self, backlog: Backlog) -> Bool {
-  every open in @open { backlog.owns(open.question.combination) }
+  every open in @open { open.question.is_for(backlog) }
 }
 
 // The baseline is followed like any batch, so it's retried like one.
@@ -89,6 +89,9 @@ pub fn Search.next_request(edit self, rig: Str, backlog: Backlog, ledger: Ledger
   proved require @is_for(backlog)
   claim @is_for(backlog) and @conflicts == old @conflicts
   claim if result is some(request) { backlog.owns(request.combination) }
+  claim if result is some(request) and request.purpose == :rig_check {
+    request.combination == backlog.combine([])
+  }
 
   // The work doesn't stop while any change could still be added to what's held.
   claim if result is none and ledger.is_idle() { @is_exhausted(backlog, ledger) }

@@ -94,6 +94,11 @@ fn judge(group: GroupId, backlog: Backlog, runs: [Run]) -> Verdict {
       and is_pass(runs, fault.baseline, backlog.combine([]))
   }
 
+  // **Faults are named** whenever the trials show one.
+  claim if result is :unresolved and any id: TrialId { is_pass(runs, id, backlog.combine([])) } {
+    every failures: Confirmation { not trust.confirms(runs, failures, just_it) }
+  }
+
   claim if result is :unresolved { not ever(group, :passed, runs) }
   claim if result is :passed_elsewhere { ever(group, :passed, runs) }
 
