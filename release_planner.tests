@@ -405,9 +405,22 @@ test "a change that puts its rig out of order doesn't hold up the others" {
 }
 
 // Like `finish`, but the first change of `need` only works with the second, which nobody declared.
-fn Planner.finish_with_need(edit self, rig: Str, bad: [Str], need: (Str, Str)) {
+fn Planner.finish_with_need(
+  edit self,
+  rig: Str,
+  bad: [Str],
+  need: (Str, Str),
+  fails_once: Str? = none,
+) {
+  var has_failed_once = false
   while @next_trial(rig) is some(trial) {
     expect trial.id < 300
+    if not has_failed_once and fails_once is some(ids) and trial.changes.join(" ") == ids {
+      has_failed_once = true
+      @record(trial.id, :failed)
+      continue
+    }
+
     is_bad = bad.any(ids => ids.words().all(id => trial.changes.has(id)))
       or trial.changes.has(need.0) and not trial.changes.has(need.1)
 
@@ -451,6 +464,41 @@ test "a held change that fails alone doesn't stop an unrelated one from being di
   // Putting c in place of a shows that b fails by itself.
   planner.finish_with_need("r1", bad, need: ("b", "a"))
   planner.record(slow, :failed)
-  planner.finish_with_need("r1", bad, need: ("b", "a"))
+  planner.finish_with_need("r1", bad, need: ("b", "a"), fails_once: each(none, "a b brakes"))
   expect planner.released() == "a b brakes"
+}
+
+test "a merge that fails is split with its most important changes first" {
+  var planner = planner_with([("a", 9, 0.4), ("b", 1, 0.4), ("c", 5, 0.4)])
+  planner.run("r1", "", :passed)
+  ids = [planner.start("r1", "a"), planner.start("r2", "c"), planner.start("r3", "b")]
+  for id in ids { planner.record(id, :passed) }
+  planner.run("r1", "a b c", :failed)
+  planner.run("r1", "a c", :passed)
+}
+
+test "partners are sought by halves, and a failure is repeated once more for each culprit" {
+  var planner =
+    planner_with([("a", 99, 0.3), ("b", 1, 0.01), ("c", 1, 0.01), ("d", 1, 0.01), ("e", 1, 0.1)])
+  planner.run("r1", "", :passed)
+  planner.run("r1", "a b c d e", :failed)
+  for changes in ["a", "a b c d", "e"] { planner.run("r1", changes, :passed) }
+  planner.run("r1", "a b c d e", :failed)
+  planner.run("r1", "a b e", :failed)
+  for changes in ["a e", "b e"] { planner.run("r1", changes, :passed) }
+  planner.run("r1", "a b e", :failed)
+  planner.run("r1", "", :passed)
+  planner.run("r1", "a b e", :failed)
+}
+
+test "a batch is dropped once another has explained its failure" {
+  var planner = planner_for("a b c d", 0.4)
+  planner.run("r1", "", :passed)
+  for id in [planner.start("r1", "a"), planner.start("r2", "b")] { planner.record(id, :passed) }
+  (first, slow) = (planner.start("r1", "a b c"), planner.start("slow", "a b d"))
+  planner.record(first, :failed)
+  planner.finish("r1", ["a b"])
+  expect planner.released() == "a c d"
+  planner.record(slow, :failed)
+  expect planner.next_trial("r1") is none
 }

@@ -75,3 +75,12 @@ test "the evidence lists each finished trial that had the change" {
   expect left_out.changes == ["a"]
   expect (left_out.rig_faults_in, left_out.failed_in, left_out.passed_in) == ([0], [1], [3])
 }
+
+test "partners are counted by their changes, and not by their groups" {
+  changes = "a b c d e f g h i j".words().map(id => Change { id, priority: 1, risk: 0.1 })
+  runs = fail_twice([0, 1], control: [1])
+    + fail_twice([0, 2, 3], control: [2, 3])
+    + [ran("r1", [0], :passed)]
+  verdict = explain(0, Backlog.new(changes, [["b", "c", "d"]]), runs).verdict
+  expect verdict is :clash(clash) and clash.partners == ["e", "f"]
+}
