@@ -155,3 +155,15 @@ test "the work ends with every innocent change released, though some changes wre
   lab.drain(if do_others_leave { ["west"] } else { all_rigs() }, rounds: 1000)
   lab.expect_nothing_to_add()
 }
+
+test "the work ends when a wreck follows the last failure that a set needed" {
+  changes = [
+    Change { id: "a", priority: 7, risk: 0.001 },
+    Change { id: "b", priority: 9, risk: 0.343 },
+    Change { id: "c", priority: 3, risk: 0.027 },
+  ]
+  wrecks: List<List<Text>> = [["a", "b"], ["b", "c"]]
+  var lab = Lab.new(World { changes, needs: [("c", "a")], wrecks, downtime: 1 })
+  lab.drain(["north"])
+  lab.expect_nothing_to_add()
+}
