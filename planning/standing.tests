@@ -63,3 +63,25 @@ test "faults that follow another set's don't count, even if the rig then passes 
   ]
   expect standing_after(List.filled(9, spell).flat_map(runs => copy runs[..])).is_unknown()
 }
+
+// What a rig does next: a trial of group 0, a check, or a trial of another group.
+type Event = fails_it | faults_on_it | check(Outcome) | other(Outcome)
+
+test "a set that's given up stays so until it passes, alone or within a larger one" (
+  events: List<(Bool, Event)>,
+  is_disputed: Bool,
+) {
+  var runs: List<Run> = [ran("r1", if is_disputed { [0, 1] } else { [1] }, :passed)]
+  for (is_first_rig, event) in events {
+    was_given_up = standing_after(runs).is_given_up()
+    rig = if is_first_rig { "r1" } else { "r2" }
+    runs.push(match event {
+      :fails_it => ran(rig, [0], :failed)
+      :faults_on_it => ran(rig, [0], :rig_fault)
+      :check(outcome) => checked(rig, outcome)
+      :other(outcome) => ran(rig, [1], outcome)
+    })
+
+    if was_given_up { expect standing_after(runs).is_given_up() }
+  }
+}

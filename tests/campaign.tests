@@ -156,6 +156,23 @@ test "the work ends with every innocent change released, though some changes wre
   lab.expect_nothing_to_add()
 }
 
+test "the work ends when changes both need each other and wreck their rig" (
+  drawn: SmallWorld,
+  needs: [(Part, Part); 3],
+  wrecks: [Defect; 2],
+  downtime: Downtime,
+) {
+  set_time_limit(120s)
+  var lab = Lab.new(World {
+    ..drawn.world(),
+    needs: needs.map(((a, b)) => ("{a.name}", "{b.name}")),
+    wrecks: wrecks.map(wreck => wreck.ids()),
+    downtime,
+  })
+
+  lab.drain(["north"], rounds: 1000)
+}
+
 test "the work ends when a wreck follows the last failure that a set needed" {
   changes = [
     Change { id: "a", priority: 7, risk: 0.001 },
