@@ -29,7 +29,7 @@ pub fn Standing.of(runs: [Run], combination: Combination) -> Standing {
   claim result.has_passed == ever_passed(runs, combination)
   claim if result.is_settled { is_decided(runs, combination) }
 
-  var failures = 0, faults = 0, upheld_faults = 0
+  var failures = 0, upheld_failures = 0, faults = 0, upheld_faults = 0
   for id, run in runs {
     invariant 0 <= upheld_faults <= rig_faults(runs[..id], combination)
 
@@ -37,10 +37,14 @@ pub fn Standing.of(runs: [Run], combination: Combination) -> Standing {
     if run.combination != combination { continue }
     match outcome {
       :passed => return Standing { has_passed: true, strikes: 0, is_settled: true }
-      :failed => if trust.credit_of(runs, id) != :discounted {
-        failures += 1
-      } else if trust.outcome_before(runs, id) == :passed {
-        faults += 1  // The set may have wrecked the rig.
+      :failed => {
+        credit = trust.credit_of(runs, id)
+        if credit == :upheld { upheld_failures += 1 }
+        if credit != :discounted {
+          failures += 1
+        } else if trust.outcome_before(runs, id) == :passed {
+          faults += 1  // The set may have wrecked the rig.
+        }
       }
       :rig_fault => {
         credit = trust.credit_of_fault(runs, id)
@@ -53,8 +57,10 @@ pub fn Standing.of(runs: [Run], combination: Combination) -> Standing {
   strikes = failures + faults / faults_per_strike
   is_disputed = strikes >= strikes_to_settle and trust.is_within_a_pass(runs, combination)
   needed = if is_disputed { strikes_to_outweigh_a_pass } else { strikes_to_settle }
+
+  // Only what's upheld settles it, since the rest may yet be discounted.
   is_settled = upheld_faults / faults_per_strike >= needed
-    or failures >= needed and trust.confirmation(runs, combination) is not none
+    or upheld_failures >= needed and trust.confirmation(runs, combination) is not none
 
   Standing { has_passed: false, strikes, has_enough_strikes: strikes >= needed, is_settled }
 }
