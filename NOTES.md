@@ -9,16 +9,26 @@ SPEC.md is silent on these. Each says what the library does today.
   fails only now and then can be released.
 - **What if the software fails with no changes at all?** Then no change is called faulty, and rigs
   are reported as out of order, since that's what they're checked on. If nothing else passes either,
-  there's no release, not even an empty one.
+  there's no release, not even an empty one. Even if a change mends the baseline, a rig that's
+  checked gets no more changes, so testing can stop for good. Checking rigs on the release would
+  avoid that, but would rely on a set that may have passed by luck.
 - **How much evidence makes a fault or a clash?** A confirmed failure, as README.md defines it. If the
   cutoff comes after just one, the verdict blames nothing, and the failure is listed in the evidence.
-- **What if rigs keep letting one good set down?** That can't be told from bad software, so the set is
-  given up, by the limits under Other rules. An innocent change may then be left out. A clash whose
-  set is given up for rig faults goes unreported, which falls short of rule 5.
+- **What if rigs keep letting one good set down?** That can't be told from bad software, so the set
+  is given up, by the limits under Other rules. An innocent change may then be left out. A clash
+  whose set is given up for rig faults goes unreported, which falls short of rule 5.
 - **What if a change wrecks its rig, and the trial is recorded as `Failed`?** The rig then fails its
   check, so the failure is never confirmed. The change is split off and the others are released, but
-  it's retried until the cutoff whenever a rig has nothing else to do. Giving up on it, as after four
-  `RigFault`s, would spare the rigs, but would leave changes out on failures that weren't confirmed.
+  it's retried until the cutoff whenever a rig has nothing else to do. Giving up on it, as after
+  four `RigFault`s, would spare the rigs, but would leave changes out on failures that weren't
+  confirmed.
+- **What if a rig fails a few trials in a row, and recovers before it's checked?** Those failures
+  count. If a change keeps setting off such spells, the innocent sets that follow it can be called
+  faulty, unless the spells are recorded as `RigFault`. Counting only a failure that comes straight
+  after a pass would prevent that, and cost more trials for each verdict.
+- **How are rigs of very different speeds used?** The planner doesn't know their speeds, so a slow
+  rig can hold the best batch until the cutoff. The Rust coordinator winds down when any rig starts
+  its last trial. Waiting for the fastest would name more faults, and release a little less.
 - **Can changes arrive or be withdrawn once testing has begun?** No. A planner gets them all at the
   start.
 
@@ -54,8 +64,9 @@ SPEC.md is silent on these. Each says what the library does today.
   work left, so a coordinator needs a cutoff to stop a lab in which every rig is broken.
 - A batch that has caused two rig faults is split like one that failed. A change that keeps causing
   them by itself is left out, but isn't called faulty.
-- A set caused a rig fault if the rig had passed its previous trial, however long it then stays down.
-  A fault in a rig's first trial counts as long as a failure would, and no other counts at all.
+- A set caused a rig fault if the rig had passed its previous trial, however long it then stays
+  down. A fault in a rig's first trial counts as long as a failure would, and no other counts at
+  all.
 - The search gives up on a set once its failure is confirmed, or it has caused four rig faults. If it
   has passed within a larger set, that takes four failures or eight rig faults, and a set that has
   itself passed is never given up. Either kind of pass counts however late it's recorded.

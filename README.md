@@ -52,7 +52,7 @@ fn main() -> Result<(), Box<dyn std::error::Error>> {
 | Call | When |
 |-|-|
 | `Planner::new(changes, inseparable)` | Once. A priority is a weight of 1 or more, and a risk is the chance of a fault, from 0 to 1. |
-| `next_trial(rig)` | Whenever a rig is free. If there's none, ask again after the next `record`. Rigs are just names, and can come and go. |
+| `next_trial(rig)` | Whenever a rig is free. If there's none, ask again after the next `record`. Rigs can come and go, but each has to keep its name, since its later trials vouch for its failures. |
 | `record(id, outcome)` | When a trial ends, in any order. Say `RigFault` if the rig misbehaved or was left unusable, or the result was lost. |
 | `wind_down()` | When the rigs have time for one more trial each, so that those go to the release. |
 | `report()` | At the cutoff, or at any time before. `release()` returns just the release. |
@@ -95,27 +95,27 @@ proved.stet and planning/.
 **The report**
 - Every change is either released or reported once as left out, with exactly the finished trials that
   had it.
-- A change is called faulty only as the table says, and `Untested` exactly when it says. So a change
-  that wasn't tested, or that ever passed, is never called faulty.
+- A left-out change is called `Faulty` or `Untested` exactly when the table says. So a change that
+  wasn't tested, or that ever passed, is never called faulty.
 - The trials that a verdict names had just the changes and the outcome that it says: the change by
   itself, its partners by themselves, both together, or no changes. The failures are confirmed.
 - A left-out change that passed alone is reported as a clash whenever the trials show one: a set with
   it never passed, that failure was confirmed, and the same set without it passed.
 - A rig is listed as out of order exactly when it has failed a check, or had a fault in one, and has
-  passed nothing since. Such a rig is never given a change to test.
+  passed nothing since. A check has no changes, and such a rig is given nothing else.
 
 **When the work is over,** which is when `next_trial` returns none with no trial running. Say that a
 set is *given up* if it never passed, and either its failure was confirmed or it had four rig faults.
 - For each change that's left out, a set was given up that has just that change, or has it with
-  released ones that passed without it. So no change is left waiting, or dropped just for having been
-  in a failed batch.
+  released ones that passed without it. So no change is left waiting, or dropped just for having
+  been in a failed batch.
 - If that change passed alone, it's reported as a clash. The one exception is that the set had four
   rig faults. Then it may be `PassedElsewhere`.
 
 ## What's checked on every call
 - A priority is 1 or more, and a risk is from 0 to 1.
-- When a clash can't be narrowed down, the search falls back on wider partners. That those have
-  passed is checked, and the last two proofs rest on that check.
+- When a clash can't be narrowed down, the search falls back on wider partners, and checks that they
+  have passed. The two rules for when the work is over rest on that check.
 
 ## What's only tested
 - That the work ends, and that the other calls don't panic.
@@ -130,7 +130,9 @@ tests/lab.tests compares each answer with its own log, and the last report with 
 tests/campaign.tests runs it on six changes with generated steps and a broken rig, and
 tests/flaky_rigs.tests on up to 40 changes and six rigs, with clashes of up to four and with false
 failures and rig faults throughout. Every verdict has to be true, unless false outcomes were enough
-to get a set given up that has that change or lies within the release.
+to get the baseline given up, or a set that has that change. In other labs, changes put their rigs
+out of order, or need others without saying so. The work has to end there too, with no change left
+out that works both alone and with the release.
 
 In the Rust tests, 40 trials on four rigs release at least 85% of the good priority among 200 changes
 whose risks average 3%, and planning for 5,000 changes takes a few seconds in all.

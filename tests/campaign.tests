@@ -120,7 +120,7 @@ test "the rules hold and the work ends, whatever the rigs have reported" (
   lab.drain(all_rigs())
 }
 
-test "the rules hold and the work ends when changes need each other" (
+test "the truth is found of changes that work alone, though others need each other" (
   drawn: SmallWorld,
   needs: [(Part, Part); 3],
   rigs: List<Rig>,
