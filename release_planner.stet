@@ -325,6 +325,7 @@ proof fn a_conflict_keeps_out(planner: Planner, group: GroupId) {
   require planner.search.is_exhausted(planner.backlog, planner.ledger)
   claim planner.ledger.holds(group) or any set: Combination { planner.is_kept_out_by(group, set) }
 
+  // The set is that of the conflict which blocks the group.
   prove every conflict in planner.search.conflicts.known {
     if conflict.group == group
         and every other in conflict.set { other == group or planner.ledger.holds(other) } {

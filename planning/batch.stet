@@ -109,7 +109,6 @@ pub proof fn stays_isolated(conflict: Conflict, backlog: Backlog, before: [Run],
 
   together = backlog.combine(conflict.set)
   evidence_lasts(before, after, together)
-  evidence_lasts(before, after, together.without(conflict.group))
 }
 
 // Takes one step toward the next culprit, or returns the trial that the step needs.

@@ -216,8 +216,6 @@ fn Search.next_batch(self, backlog: Backlog, ledger: Ledger, takes_new: Bool) ->
     @is_exhausted(backlog, ledger)
   } by {
     prove every group in 0..backlog.groups.size { held.has(group) or free.has(group) }
-    prove every group in by_priority { not held.has(group) and not base.has(group) }
-    prove base == held
     prove every group in chosen { combination.has(group) and not held.has(group) }
     prove chosen.is_empty()
     prove every group in free { @conflicts.blocks(group, held) }
