@@ -3,20 +3,6 @@
 ## Open questions
 SPEC.md is silent on these. Each says what the library does today.
 
-- **Is priority a rank or a weight?** A weight. The best release has the highest total, so two
-  changes of priority 3 outweigh one of priority 5.
-- **Can a pass be wrong?** No. A rig may fail good software, but a pass is final. So a change that
-  fails only now and then can be released.
-- **What if the software fails with no changes at all?** Then no change is called faulty, and rigs
-  are reported as out of order, since that's what they're checked on. If nothing else passes either,
-  there's no release, not even an empty one. Even if a change mends the baseline, a rig that's
-  checked gets no more changes, so testing can stop for good. Checking rigs on the release would
-  avoid that, but would rely on a set that may have passed by luck.
-- **How much evidence makes a fault or a clash?** A confirmed failure, as README.md defines it. If the
-  cutoff comes after just one, the verdict blames nothing, and the failure is listed in the evidence.
-- **What if rigs keep letting one good set down?** That can't be told from bad software, so the set
-  is given up, by the limits under Other rules. An innocent change may then be left out. A clash
-  whose set is given up for rig faults goes unreported, which falls short of rule 5.
 - **What if a change wrecks its rig, and the trial is recorded as `Failed`?** The rig then fails its
   check, so the failure is never confirmed. The change is split off and the others are released, but
   it's retried until the cutoff whenever a rig has nothing else to do. Giving up on it, as after
@@ -26,24 +12,32 @@ SPEC.md is silent on these. Each says what the library does today.
   count. If a change keeps setting off such spells, the innocent sets that follow it can be called
   faulty, unless the spells are recorded as `RigFault`. Counting only a failure that comes straight
   after a pass would prevent that, and cost more trials for each verdict.
-- **How are rigs of very different speeds used?** The planner doesn't know their speeds, so a slow
-  rig can hold the best batch until the cutoff. The Rust coordinator winds down when any rig starts
-  its last trial. Waiting for the fastest would name more faults, and release a little less.
-- **Can changes arrive or be withdrawn once testing has begun?** No. A planner gets them all at the
-  start.
 
 ## Rules that must always hold
 1. The exact set that's released has passed a test as a whole.
 2. Once something has passed there's always a release to be had, and it never gets worse.
 3. Changes that were declared inseparable are tested, released and left out together.
 4. A change that wasn't tested is never called faulty, and nor is one that ever passed.
-5. A change that passes alone but fails with another is reported as a clash.
+5. A change that passes alone but fails with another is reported as a clash, unless their set is
+   given up for rig faults.
 6. One bad run, or one spell of trouble on a rig, is never enough to get a change blamed.
 7. Every change is either released, or left out with its evidence.
 8. Innocent changes return to the queue. The work goes on until the trials are against every change
    that's left out, by itself or with changes that are released.
 
 ## Other rules
+- Priority is a weight. The best release has the highest total, so two changes of priority 3
+  outweigh one of priority 5.
+- A pass is final. A rig may fail good software, but it's never taken to have passed bad software.
+- The baseline has to pass. If it needs a change to mend it, the coordinator builds that into the
+  baseline and starts again.
+- A planner gets all its changes at the start. None can be added or withdrawn.
+- The planner doesn't know the rigs' speeds. The Rust coordinator winds down when any rig starts its
+  last trial.
+- A fault or a clash takes a confirmed failure, as README.md defines it. If the cutoff comes first,
+  the verdict blames nothing, and the failures are listed in the evidence.
+- A set that's given up for rig faults is neither a fault nor a clash. Its trials are in the
+  evidence.
 - Declarations of inseparable changes join up if they share a change. Such a group gets one verdict.
 - The first trial is the baseline. Other rigs start on batches without waiting for it.
 - A batch takes changes in order of priority × (1 − risk) / risk, while its chance of passing stays

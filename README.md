@@ -71,7 +71,21 @@ has one of these verdicts, and the ids of the finished trials that it was in.
 
 A failure is *confirmed* when the same set has failed twice, on two rigs or with a pass on the one
 rig in between, and each rig then passed something without first failing a check on the baseline.
-Two false failures of the same set can still meet that, so report `RigFault` whenever you know.
+
+## Limits
+- Two false failures of the same set can still blame it, so report `RigFault` whenever you know.
+- A set that the rigs keep letting down is given up after four rig faults, or eight if it has passed
+  within a larger set. That's neither a fault nor a clash, so an innocent change may be left out, or
+  a real clash go unreported. Its trials are in the evidence.
+- Priority is a weight, so no change is sure to outrank several lesser ones together.
+- A pass is final, so a change that fails only now and then can be released.
+- The baseline has to pass. If it doesn't, no change is called faulty, rigs are listed as out of
+  order, and testing can stop with no release. If a change mends it, build that into the baseline
+  and start again with a new planner.
+- The planner doesn't know the rigs' speeds, so a slow rig can hold the best batch until the cutoff.
+  The Rust coordinator winds down when any rig starts its last trial.
+- Changes are weighed one at a time, so the release may not be the best that could have passed.
+- All changes are given at the start.
 
 ## What's proved
 These hold for any changes, and any outcomes in any order. They're about calls that return, and of
