@@ -468,6 +468,12 @@ test "a held change that fails alone doesn't stop an unrelated one from being di
   expect planner.released() == "a b brakes"
 }
 
+test "a doubtful swap is tried again after one false failure" {
+  var planner = planner_with([("a", 5, 0.6), ("b", 1, 0.1), ("c", 5, 0.1), ("d", 1, 0.01)])
+  planner.finish_with_need("r1", ["a b"], need: ("c", "d"), fails_once: "a c d")
+  expect planner.released() == "a c d" and planner.release()?.priority == 11
+}
+
 test "a merge that fails is split with its most important changes first" {
   var planner = planner_with([("a", 9, 0.4), ("b", 1, 0.4), ("c", 5, 0.4)])
   planner.run("r1", "", :passed)
