@@ -1,7 +1,7 @@
 // A made-up lab, which drives a planner through its public calls alone. It keeps its own log of the
 // trials, and compares every answer with that log.
 
-import release_planner { Change, Confirmation, LeftOut, Outcome, Planner, Trial, TrialId }
+import release_planner { Change, Confirmation, LeftOut, Outcome, Planner, Report, Trial, TrialId }
 
 // What's proposed, and what's really wrong with it.
 pub data World {
@@ -11,10 +11,13 @@ pub data World {
   defects: List<List<Text>> = [],
   // The first change of each pair only works with the second, and nobody has declared that.
   needs: List<(Text, Text)> = [],
-  // A trial that has all the changes of a wreck ends in a rig fault, and so do the rig's next
+  // A trial that has all the changes of a wreck ends in `trouble`, and so do the rig's next
   // `downtime` trials.
   wrecks: List<List<Text>> = [],
   downtime: Size = 0,
+  trouble: Outcome = :rig_fault,
+  // From the first of these ids up to the second, every trial fails, on any rig.
+  outage: (TrialId, TrialId) = (0, 0),
 }
 
 fn is_within(some_ids: [Text], ids: [Text]) -> Bool { some_ids.all(id => ids.has(id)) }
@@ -26,6 +29,11 @@ fn World.is_good(self, ids: [Text]) -> Bool {
 }
 
 fn World.is_wreck(self, ids: [Text]) -> Bool { @wrecks.any(wreck => is_within(wreck, ids)) }
+
+fn World.is_false_blame(self, item: LeftOut) -> Bool {
+  item.verdict is :faulty(_) and @is_good(item.changes)
+    or item.verdict is :clash(clash) and @is_good(item.changes + clash.partners)
+}
 
 fn World.worth(self, ids: [Text]) -> Int {
   @changes.sum(change => if ids.has(change.id) { Int(change.priority) } else { 0 })
@@ -57,6 +65,8 @@ pub type Lab {
   pub broken: Set<Text> = Set(),
   // For each rig, the trials that it has yet to lose to a wreck.
   down_for: Map<Text, Int> = Map(),
+  // True once any report has named a fault or a clash that isn't real.
+  pub readonly has_blamed_falsely: Bool = false,
 }
 
 pub fn Lab.new(take world: World) -> Lab {
@@ -87,7 +97,9 @@ pub fn Lab.finish(edit self, rig: Str, forced: Outcome? = none) {
   outcome = forced else @run(id)
   @planner.record(id, outcome)
   @trials[id].outcome = outcome
-  @expect_rules_kept()
+  report = @planner.report()
+  @expect_rules_kept(report)
+  if report.left_out.any(item => @world.is_false_blame(item)) { @has_blamed_falsely = true }
 }
 
 fn Lab.run(edit self, id: TrialId) -> Outcome {
@@ -96,9 +108,10 @@ fn Lab.run(edit self, id: TrialId) -> Outcome {
   if down_for == 0 and @world.is_wreck(trial.changes) { down_for = 1 + @world.downtime }
   if down_for > 0 {
     down_for -= 1
-    return :rig_fault
+    return @world.trouble
   }
 
+  if @world.outage.0 <= id < @world.outage.1 { return :failed }
   if @world.is_good(trial.changes) and not @broken.has(trial.rig) { :passed } else { :failed }
 }
 
@@ -115,8 +128,7 @@ pub fn Lab.drain(edit self, rigs: [Str], rounds: Size = 200) {
 }
 
 // These rules hold whatever the rigs report.
-fn Lab.expect_rules_kept(self) {
-  report = @planner.report()
+fn Lab.expect_rules_kept(self, report: Report) {
   passes = @trials.filter(trial => trial.outcome == :passed)
   expect report.release?.priority == passes.map(pass => @world.worth(pass.changes)).max()
 
