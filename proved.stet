@@ -1,7 +1,7 @@
 // What a report's evidence means, in terms of the public calls alone. These laws name none of the
 // planner's helpers, so a slip in one of those can't hide by being in the claim too.
 
-import ./release_planner { Outcome, Planner, TrialId }
+import ./release_planner { Confirmation, Outcome, Planner, TrialId, Verdict }
 
 // The trial had exactly these changes, and this outcome.
 spec fn shows(planner: Planner, id: TrialId, changes: [Text], outcome: Outcome) -> Bool {
@@ -54,6 +54,59 @@ pub proof fn a_clash_passed_apart_and_failed_together(planner: Planner) {
         and shows(planner, clash.partners_alone, clash.partners, :passed)
         and shows(planner, clash.failures.first, item.changes + clash.partners, :failed)
         and shows(planner, clash.failures.second, item.changes + clash.partners, :failed)
+    }
+  }
+}
+
+// The two failures that a verdict rests on, if it blames a change.
+spec fn blame(verdict: Verdict) -> Confirmation? {
+  match verdict {
+    :faulty(fault) => fault.failures
+    :clash(clash) => clash.failures
+    :untested | :unresolved | :passed_elsewhere => none
+  }
+}
+
+spec fn passed(planner: Planner, id: TrialId) -> Bool { planner.trial(id)?.outcome == :passed }
+
+spec fn ran_on(planner: Planner, id: TrialId, rig: Text) -> Bool { planner.trial(id)?.rig == rig }
+
+// Take any run of trials in which the whole lab passed nothing, or one rig did. No verdict rests on
+// failures from that spell alone.
+pub proof fn one_spell_gets_no_change_blamed(
+  planner: Planner,
+  start: TrialId,
+  end: TrialId,
+  rig: Text,
+) {
+  spec is_lab_down = every id in start..end { not passed(planner, id) }
+  spec is_rig_down = every id in start..end {
+    not (ran_on(planner, id, rig) and passed(planner, id))
+  }
+
+  claim every item in planner.report().left_out {
+    if blame(item.verdict) is some(failures) and start <= failures.first and failures.second < end {
+      not is_lab_down
+        and not (is_rig_down
+          and ran_on(planner, failures.first, rig)
+          and ran_on(planner, failures.second, rig))
+    }
+  }
+}
+
+// The rig had just passed a trial, so no earlier failure can have left it in trouble.
+spec fn had_a_working_rig(planner: Planner, id: TrialId) -> Bool {
+  planner.trial(id) is some(trial) and any before in 0..id {
+    ran_on(planner, before, trial.rig)
+      and passed(planner, before)
+      and every between in before + 1..id { not ran_on(planner, between, trial.rig) }
+  }
+}
+
+pub proof fn no_change_is_blamed_for_following_failures(planner: Planner) {
+  claim every item in planner.report().left_out {
+    if blame(item.verdict) is some(failures) {
+      had_a_working_rig(planner, failures.first) or had_a_working_rig(planner, failures.second)
     }
   }
 }

@@ -5,7 +5,7 @@ import random { Rng }
 import release_planner { Change, Outcome }
 import ./lab { Lab, World }
 
-fn draw_world(edit rng: Rng, size: Size) -> World {
+pub fn draw_world(edit rng: Rng, size: Size) -> World {
   ids = List.filled_by(size, at => "c{at}")
   var world = World { changes: [] }
   riskiest = [0.05, 0.3, 1.0][rng.below(3)]

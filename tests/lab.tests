@@ -1,6 +1,7 @@
 // A made-up lab, which drives a planner through its public calls alone. It keeps its own log of the
 // trials, and compares every answer with that log.
 
+import random { Rng }
 import release_planner { Change, Confirmation, LeftOut, Outcome, Planner, Report, Trial, TrialId }
 
 // What's proposed, and what's really wrong with it.
@@ -115,6 +116,15 @@ fn Lab.run(edit self, id: TrialId) -> Outcome {
   if @world.is_good(trial.changes) and not @broken.has(trial.rig) { :passed } else { :failed }
 }
 
+// Has the rigs take some turns in no order, as if their speeds varied.
+pub fn Lab.shuffle(edit self, edit rng: Rng, rigs: [Str]) {
+  for _ in 0..rng.below(60) {
+    rig = rigs[rng.below(rigs.size)]
+    @finish(rig)
+    @start(rig)
+  }
+}
+
 // Ends the trials that are running, and then runs rounds on these rigs until there's no work left.
 pub fn Lab.drain(edit self, rigs: [Str], rounds: Size = 200) {
   for rig in @running.keys() { @finish(rig) }
@@ -205,6 +215,13 @@ fn Lab.expect_confirmed(self, failures: Confirmation, changes: [Text]) {
       expect next_test.id < failures.second
     }
   }
+
+  expect @follows_a_pass(failures.first) or @follows_a_pass(failures.second)
+  expect @trials[failures.first..failures.second].any(trial => trial.outcome == :passed)
+}
+
+fn Lab.follows_a_pass(self, id: TrialId) -> Bool {
+  @trials[..id].last_where(trial => trial.rig == @trials[id].rig)?.outcome == :passed
 }
 
 // With time to finish, everything that's left out has to be, and for the reason that's given.

@@ -1,6 +1,8 @@
 // Runs releases in labs whose rigs have spells of trouble, which are recorded as failures.
 
+import random
 import release_planner { Change }
+import ./flaky_rigs { draw_world }
 import ./lab { Lab, World }
 
 fn changes_of(ids: Str, risk: F64) -> List<Change> {
@@ -37,4 +39,49 @@ test "twenty good changes are all released, wherever an outage falls" {
   var lab = Lab.new(World { changes, outage: (start, start + each(1..13)) })
   lab.drain(rigs_of(each(2, 3)))
   expect not lab.has_blamed_falsely and lab.planner.release()?.priority == 20
+}
+
+test "a real fault and a real clash are still named" {
+  changes = [Change { id: "a", priority: 2, risk: 0.1 }] + changes_of("b c d", 0.1)
+  var lab = Lab.new(World { changes, defects: [["b"], ["a", "c"]] })
+  lab.drain(rigs_of(each(1, 2, 3)))
+
+  // The lab has checked the two failures that each verdict names.
+  report = lab.planner.report()
+  expect report.release?.changes == ["a", "d"]
+  expect report.left_out[0].changes == ["b"] and report.left_out[0].verdict is :faulty(_)
+  expect report.left_out[1].verdict is :clash(clash) and clash.partners == ["a"]
+}
+
+test "one outage of any length, on any number of rigs, hides nothing of the truth" (seed: u64) {
+  set_time_limit(120s)
+  var rng = random.new(seed)
+  for size in 2..=8 {
+    start = rng.below(20)
+    var lab =
+      Lab.new(World { ..draw_world(edit rng, size), outage: (start, start + rng.below(40)) })
+    rigs = rigs_of(rng.between(1, 6))
+    lab.shuffle(edit rng, rigs)
+    lab.drain(rigs)
+    expect not lab.has_blamed_falsely
+    lab.expect_the_truth()
+  }
+}
+
+test "the short spells that changes set off get no other change blamed" (seed: u64) {
+  set_time_limit(120s)
+  var rng = random.new(seed)
+  for size in 2..=8 {
+    world = draw_world(edit rng, size)
+    downtime = rng.between(1, 3)
+    var lab = Lab.new(World { ..world, wrecks: world.defects, downtime, trouble: :failed })
+    rigs = rigs_of(rng.between(1, 3))
+    lab.shuffle(edit rng, rigs)
+    for _ in 0..100 {
+      for rig in rigs { lab.finish(rig) }
+      for rig in rigs { lab.start(rig) }
+    }
+
+    expect not lab.has_blamed_falsely
+  }
 }
