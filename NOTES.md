@@ -8,10 +8,6 @@ SPEC.md is silent on these. Each says what the library does today.
   it's retried until the cutoff whenever a rig has nothing else to do. Giving up on it, as after
   four `RigFault`s, would spare the rigs, but would leave changes out on failures that weren't
   confirmed.
-- **What if a rig fails a few trials in a row, and recovers before it's checked?** Those failures
-  count. If a change keeps setting off such spells, the innocent sets that follow it can be called
-  faulty, unless the spells are recorded as `RigFault`. Counting only a failure that comes straight
-  after a pass would prevent that, and cost more trials for each verdict.
 
 ## Rules that must always hold
 1. The exact set that's released has passed a test as a whole.
@@ -20,7 +16,9 @@ SPEC.md is silent on these. Each says what the library does today.
 4. A change that wasn't tested is never called faulty, and nor is one that ever passed.
 5. A change that passes alone but fails with another is reported as a clash, unless their set is
    given up for rig faults.
-6. One bad run, or one spell of trouble on a rig, is never enough to get a change blamed.
+6. One spell of trouble never gets a change blamed, whether it's a run of trials on one rig or an
+   unbroken run of trials across the lab. Nor do the spells that another change sets off by failing,
+   however often it does so.
 7. Every change is either released, or left out with its evidence.
 8. Innocent changes return to the queue. The work goes on until the trials are against every change
    that's left out, by itself or with changes that are released.

@@ -69,11 +69,13 @@ has one of these verdicts, and the ids of the finished trials that it was in.
 | `Unresolved` | It has failed and never passed, but wasn't shown to be the cause. |
 | `Untested` | No trial that had it passed or failed. |
 
-A failure is *confirmed* when the same set has failed twice, on two rigs or with a pass on the one
-rig in between, and each rig then passed something without first failing a check on the baseline.
+A failure is *confirmed* when the same set has failed twice, and all of these hold:
+- A trial that was handed out between the two has passed. If they were on one rig, so was that trial.
+- At least one of the two came straight after a pass on its own rig. A rig's first trial doesn't.
+- Each rig then passed something without first failing a check on the baseline.
 
 ## Limits
-- Two false failures of the same set can still blame it, so report `RigFault` whenever you know.
+- Two unrelated false failures can still blame a good set, so report `RigFault` whenever you know.
 - A set that the rigs keep letting down is given up after four rig faults, or eight if it has passed
   within a larger set. That's neither a fault nor a clash, so an innocent change may be left out, or
   a real clash go unreported. Its trials are in the evidence.
@@ -113,6 +115,8 @@ proved.stet and planning/.
   wasn't tested, or that ever passed, is never called faulty.
 - The trials that a verdict names had just the changes and the outcome that it says: the change by
   itself, its partners by themselves, both together, or no changes. The failures are confirmed.
+- So no verdict rests on failures from just one run of trials in which the lab passed nothing, or
+  their rig did. Nor does one rest only on failures that followed other trouble on their rigs.
 - A left-out change that passed alone is reported as a clash whenever the trials show one: a set with
   it never passed, that failure was confirmed, and the same set without it passed.
 - A rig is listed as out of order exactly when it has failed a check, or had a fault in one, and has

@@ -288,9 +288,9 @@ test "a merge that failed isn't proposed again while it's being split" {
   planner.run("r1", "a b c d e", :failed)
   planner.run("r1", "a b e", :failed)
   planner.run("r1", "a e", :failed)
-  planner.run("r2", "a e", :failed)
+  planner.run("r1", "", :passed)
+  planner.run("r1", "a e", :failed)
   planner.run("r1", "a", :passed)
-  planner.run("r2", "", :passed)
 
   // With e in place of a, the failure leads to held changes, so e itself isn't reserved.
   planner.run("r1", "b c d e", :failed)

@@ -34,6 +34,7 @@ pub fn credit_of_fault(runs: [Run], id: TrialId) -> Credit {
 // Returns how the same rig's previous trial ended, if it had one.
 pub fn outcome_before(runs: [Run], id: TrialId) -> Outcome? {
   require id < runs.size
+  claim (result == :passed) == follows_a_pass(runs, id)
 
   previous = try runs[..id].last_where(run => run.rig == runs[id].rig)
   previous.outcome
@@ -53,18 +54,33 @@ spec fn is_upheld(runs: [Run], id: Int) -> Bool {
   }
 }
 
-// Two failures of the same set that no single spell of rig trouble explains. They were on different
-// rigs, or the rig passed something in between, and each rig passed something afterward.
+// The same rig's previous trial passed. A rig's first trial has none.
+spec fn follows_a_pass(runs: [Run], id: Int) -> Bool {
+  0 <= id < runs.size and any before in 0..id {
+    runs[before].rig == runs[id].rig
+      and runs[before].outcome == :passed
+      and every between in before + 1..id { runs[between].rig != runs[id].rig }
+  }
+}
+
+// Two failures of the same set that rig trouble doesn't explain. A trial passed between them, on
+// their own rig if they shared one. At least one came straight after a pass on its rig, and each
+// rig passed something afterward.
 pub data Confirmation { first: TrialId, second: TrialId }
 
 pub spec fn confirms(runs: [Run], failures: Confirmation, combination: Combination) -> Bool {
   failures.first < failures.second
     and is_upheld_failure(runs, failures.first, combination)
     and is_upheld_failure(runs, failures.second, combination)
-    and (runs[failures.first].rig != runs[failures.second].rig
-      or any between in failures.first..failures.second {
-        runs[between].rig == runs[failures.first].rig and runs[between].outcome == :passed
-      })
+    and (follows_a_pass(runs, failures.first) or follows_a_pass(runs, failures.second))
+    and is_pass_between(runs, failures.first, failures.second)
+}
+
+spec fn is_pass_between(runs: [Run], first: Int, second: Int) -> Bool {
+  0 <= first < second < runs.size and any between in first..second {
+    runs[between].outcome == :passed
+      and (runs[first].rig != runs[second].rig or runs[between].rig == runs[first].rig)
+  }
 }
 
 spec fn is_upheld_failure(runs: [Run], id: Int, combination: Combination) -> Bool {
@@ -84,6 +100,12 @@ pub fn confirmation(runs: [Run], combination: Combination) -> Confirmation? {
 
     if not counts_against(runs, second, combination) { continue }
     for first in 0..second {
+      invariant every failures: Confirmation {
+        if failures.second == second and failures.first < first {
+          not confirms(runs, failures, combination)
+        }
+      }
+
       if counts_against(runs, first, combination) and are_independent(runs, first, second) {
         return Confirmation { first, second }
       }
@@ -100,9 +122,18 @@ fn counts_against(runs: [Run], id: TrialId, combination: Combination) -> Bool {
 }
 
 fn are_independent(runs: [Run], first: TrialId, second: TrialId) -> Bool {
+  (outcome_before(runs, first) == :passed or outcome_before(runs, second) == :passed)
+    and has_pass_between(runs, first, second)
+}
+
+fn has_pass_between(runs: [Run], first: TrialId, second: TrialId) -> Bool {
+  require first < second < runs.size
+  claim result == is_pass_between(runs, first, second)
+
   rig = runs[first].rig
-  runs[second].rig != rig
-    or runs[first..second].any(run => run.rig == rig and run.outcome == :passed)
+  runs[first..second].any(run => {
+    run.outcome == :passed and (runs[second].rig != rig or run.rig == rig)
+  })
 }
 
 pub fn first_pass(runs: [Run], combination: Combination) -> TrialId? {

@@ -16,20 +16,41 @@ test "a failure stays discounted after its rig is mended" {
 test "failures on two rigs confirm each other once both rigs have passed" {
   runs = [
     ran("r1", [0], :failed),
+    ran("r2", [3], :passed),
     ran("r2", [0], :failed),
     ran("r1", [1], :passed),
     ran("r2", [2], :passed),
   ]
 
-  expect confirmation(runs[..3], set_of([0])) is none
-  expect confirmation(runs, set_of([0])) == Confirmation { first: 0, second: 1 }
+  expect confirmation(runs[..4], set_of([0])) is none
+  expect confirmation(runs, set_of([0])) == Confirmation { first: 0, second: 2 }
   expect confirmation(runs, set_of([0, 1])) is none
+}
+
+test "a trial that was handed out between the failures has to pass, on any rig" {
+  passes: List<Run> = [checked("r1", :passed), checked("r2", :passed)]
+  between = each(none, Outcome.passed, Outcome.failed, Outcome.rig_fault)
+  failures = [ran("r1", [0], :failed), ran("r3", [1], between), ran("r2", [0], :failed)]
+  expect (confirmation(passes + failures + passes, set_of([0])) is not none) == (between == :passed)
+}
+
+test "one of the failures has to come straight after a pass on its own rig" {
+  var runs = List<Run>(), has_followed_a_pass = false
+  for rig in ["r1", "r2"] {
+    before = each(none, Outcome.passed, Outcome.failed, Outcome.rig_fault)
+    if before is not none { runs += [checked(rig, :passed), ran(rig, [1], before)] }
+    if before == :passed { has_followed_a_pass = true }
+    runs += [checked("r3", :passed), ran(rig, [0], :failed), checked(rig, :passed)]
+  }
+
+  expect (confirmation(runs, set_of([0])) is not none) == has_followed_a_pass
 }
 
 test "one rig has to pass between its two failures" {
   failure = ran("r1", [0], :failed)
   pass = checked("r1", :passed)
   expect confirmation([failure, failure, pass], set_of([0])) is none
+  expect confirmation([pass, failure, checked("r2", :passed), failure, pass], set_of([0])) is none
   expect confirmation([failure, pass, failure, pass], set_of([0])) is not none
 }
 

@@ -9,13 +9,13 @@ fn explanation_after(runs: [Run]) -> LeftOut {
   explain(0, Backlog.new(changes, []), runs)
 }
 
-// Two rigs fail the groups, and then each passes `control`.
+// A rig fails the groups twice, and passes `control` after each.
 fn fail_twice(groups: [GroupId], control: [GroupId] = []) -> List<Run> {
   [
     ran("r1", groups, :failed),
-    ran("r2", groups, :failed),
     ran("r1", control, :passed),
-    ran("r2", control, :passed),
+    ran("r1", groups, :failed),
+    ran("r1", control, :passed),
   ]
 }
 
@@ -25,8 +25,8 @@ test "a trial that's running or had a rig fault tests nothing" {
 }
 
 test "a change that fails twice by itself is faulty" {
-  failures = Confirmation { first: 0, second: 1 }
-  expect verdict_after(fail_twice([0])) == :faulty(Fault { failures, baseline: 2 })
+  failures = Confirmation { first: 0, second: 2 }
+  expect verdict_after(fail_twice([0])) == :faulty(Fault { failures, baseline: 1 })
 }
 
 test "weaker evidence blames nobody" {
@@ -40,9 +40,9 @@ test "a clash names the fewest partners that the trials show" {
   wide = fail_twice([0, 1, 2], control: [1, 2]) + [ran("r1", [0], :passed)]
   expect verdict_after(wide) is :clash(clash) and clash.partners == ["b", "c"]
 
-  failures = Confirmation { first: 5, second: 6 }
+  failures = Confirmation { first: 5, second: 7 }
   expect verdict_after(wide + fail_twice([0, 2], control: [2]))
-    == :clash(Clash { partners: ["c"], failures, alone: 4, partners_alone: 7 })
+    == :clash(Clash { partners: ["c"], failures, alone: 4, partners_alone: 6 })
 }
 
 test "a clash that a larger pass disputes gives way to one that's undisputed" {

@@ -77,11 +77,7 @@ test "the short spells that changes set off get no other change blamed" (seed: u
     var lab = Lab.new(World { ..world, wrecks: world.defects, downtime, trouble: :failed })
     rigs = rigs_of(rng.between(1, 3))
     lab.shuffle(edit rng, rigs)
-    for _ in 0..100 {
-      for rig in rigs { lab.finish(rig) }
-      for rig in rigs { lab.start(rig) }
-    }
-
+    lab.shuffle(edit rng, rigs)
     expect not lab.has_blamed_falsely
   }
 }
