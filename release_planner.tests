@@ -401,7 +401,7 @@ test "a change that puts its rig out of order doesn't hold up the others" {
 
   expect planner.released() == "a c d"
   expect planner.verdicts() == if wreck == :failed { "b: unresolved" } else { "b: untested" }
-  if wreck == :rig_fault { expect planner.next_trial("r1") is none }
+  expect planner.next_trial("r1") is none
 }
 
 // Like `finish`, but the first change of `need` only works with the second, which nobody declared.

@@ -41,6 +41,21 @@ test "twenty good changes are all released, wherever an outage falls" {
   expect not lab.has_blamed_falsely and lab.planner.release()?.priority == 20
 }
 
+test "a change that wrecks its rig is given up, though its trials are recorded as failures" {
+  var lab = Lab.new(World {
+    changes: changes_of("a b c d", 0.1),
+    wrecks: [["b"]],
+    downtime: 5,
+    trouble: :failed,
+  })
+
+  lab.drain(["r1"], rounds: 200)
+  report = lab.planner.report()
+  expect report.release?.changes == ["a", "c", "d"]
+  b = report.left_out[0]
+  expect b.verdict == :unresolved and not b.failed_in.is_empty() and b.rig_faults_in.is_empty()
+}
+
 test "a real fault and a real clash are still named" {
   changes = [Change { id: "a", priority: 2, risk: 0.1 }] + changes_of("b c d", 0.1)
   var lab = Lab.new(World { changes, defects: [["b"], ["a", "c"]] })
