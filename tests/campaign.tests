@@ -137,16 +137,19 @@ test "the truth is found of changes that work alone, though others need each oth
 }
 
 type Downtime = Int where 0 <= it <= 6
+type Trouble = Outcome where it != :passed
 
 test "the work ends with every innocent change released, though some changes wreck their rigs" (
   drawn: SmallWorld,
   wrecks: [Defect; 2],
   downtime: Downtime,
+  trouble: Trouble,
   rigs: List<Rig>,
   do_others_leave: Bool,
 ) {
   set_time_limit(120s)
-  var lab = Lab.new(World { ..drawn.world(), wrecks: wrecks.map(wreck => wreck.ids()), downtime })
+  var lab =
+    Lab.new(World { ..drawn.world(), wrecks: wrecks.map(wreck => wreck.ids()), downtime, trouble })
   for rig in rigs {
     lab.finish(rig.name)
     lab.start(rig.name)
@@ -161,6 +164,7 @@ test "the work ends when changes both need each other and wreck their rig" (
   needs: [(Part, Part); 3],
   wrecks: [Defect; 2],
   downtime: Downtime,
+  trouble: Trouble,
 ) {
   set_time_limit(120s)
   var lab = Lab.new(World {
@@ -168,6 +172,7 @@ test "the work ends when changes both need each other and wreck their rig" (
     needs: needs.map(((a, b)) => ("{a.name}", "{b.name}")),
     wrecks: wrecks.map(wreck => wreck.ids()),
     downtime,
+    trouble,
   })
 
   lab.drain(["north"], rounds: 1000)

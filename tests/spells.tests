@@ -83,16 +83,23 @@ test "one outage of any length, on any number of rigs, hides nothing of the trut
   }
 }
 
-test "the short spells that changes set off get no other change blamed" (seed: u64) {
+test "the work ends, and the spells that changes set off cost no other its name or its place" (
+  seed: u64,
+) {
   set_time_limit(120s)
   var rng = random.new(seed)
-  for size in 2..=8 {
-    world = draw_world(edit rng, size)
-    downtime = rng.between(1, 3)
-    var lab = Lab.new(World { ..world, wrecks: world.defects, downtime, trouble: :failed })
-    rigs = rigs_of(rng.between(1, 3))
-    lab.shuffle(edit rng, rigs)
-    lab.shuffle(edit rng, rigs)
-    expect not lab.has_blamed_falsely
-  }
+  size = rng.between(2, 8)
+  world = draw_world(edit rng, size)
+  var lab = Lab.new(World {
+    ..world,
+    wrecks: world.defects.first_items(rng.between(1, 3)),
+    downtime: rng.between(1, 8),
+    trouble: :failed,
+  })
+
+  rigs = rigs_of(rng.between(1, 3))
+  lab.shuffle(edit rng, rigs)
+  lab.drain(rigs, rounds: 1000)
+  expect not lab.has_blamed_falsely
+  lab.expect_nothing_to_add()
 }
