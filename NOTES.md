@@ -1,13 +1,7 @@
 # Notes
 
 ## Open questions
-SPEC.md is silent on these. Each says what the library does today.
-
-- **What if a change wrecks its rig, and the trial is recorded as `Failed`?** The rig then fails its
-  check, so the failure is never confirmed. The change is split off and the others are released, but
-  it's retried until the cutoff whenever a rig has nothing else to do. Giving up on it, as after
-  four `RigFault`s, would spare the rigs, but would leave changes out on failures that weren't
-  confirmed.
+None.
 
 ## Rules that must always hold
 1. The exact set that's released has passed a test as a whole.
@@ -22,6 +16,7 @@ SPEC.md is silent on these. Each says what the library does today.
 7. Every change is either released, or left out with its evidence.
 8. Innocent changes return to the queue. The work goes on until the trials are against every change
    that's left out, by itself or with changes that are released.
+9. On rigs that recover, the work ends, and no change is left out just for following another's wreck.
 
 ## Other rules
 - Priority is a weight. The best release has the highest total, so two changes of priority 3
@@ -58,7 +53,7 @@ SPEC.md is silent on these. Each says what the library does today.
   them by itself is left out, but isn't called faulty.
 - A set caused a rig fault if the rig had passed its previous trial, however long it then stays
   down. A fault in a rig's first trial counts as long as a failure would, and no other counts at
-  all.
+  all. A wreck, as README.md defines it, is a rig fault that its set caused.
 - The search gives up on a set once its failure is confirmed, or it has caused four rig faults. If it
   has passed within a larger set, that takes four failures or eight rig faults, and a set that has
   itself passed is never given up. Either kind of pass counts however late it's recorded.

@@ -74,6 +74,10 @@ A failure is *confirmed* when the same set has failed twice, and all of these ho
 - At least one of the two came straight after a pass on its own rig. A rig's first trial doesn't.
 - Each rig then passed something without first failing a check on the baseline.
 
+A failure is a *wreck* when it came straight after a pass on its rig, and that rig then failed a
+check, or had a fault in one, before it passed anything. A wreck counts as a rig fault that its set
+caused. It confirms nothing, and the evidence still lists it as a failure.
+
 ## Limits
 - Two unrelated false failures can still blame a good set, so report `RigFault` whenever you know.
 - A set that the rigs keep letting down is given up after four rig faults, or eight if it has passed
@@ -123,7 +127,8 @@ proved.stet and planning/.
   passed nothing since. A check has no changes, and such a rig is given nothing else.
 
 **When the work is over,** which is when `next_trial` returns none with no trial running. Say that a
-set is *given up* if it never passed, and either its failure was confirmed or it had four rig faults.
+set is *given up* if it never passed, and either its failure was confirmed or it had four rig faults,
+counting wrecks.
 - For each change that's left out, a set was given up that has just that change, or has it with
   released ones that passed without it. So no change is left waiting, or dropped just for having
   been in a failed batch.

@@ -31,7 +31,7 @@ pub fn Standing.of(runs: [Run], combination: Combination) -> Standing {
 
   var failures = 0, upheld_failures = 0, faults = 0, upheld_faults = 0
   for id, run in runs {
-    invariant 0 <= upheld_faults <= rig_faults(runs[..id], combination)
+    invariant 0 <= upheld_faults <= faults_before(runs, id, combination)
 
     outcome = run.outcome else continue
     if run.combination != combination { continue }
@@ -40,10 +40,10 @@ pub fn Standing.of(runs: [Run], combination: Combination) -> Standing {
       :failed => {
         credit = trust.credit_of(runs, id)
         if credit == :upheld { upheld_failures += 1 }
-        if credit != :discounted {
-          failures += 1
-        } else if trust.outcome_before(runs, id) == :passed {
-          faults += 1  // The set may have wrecked the rig.
+        if credit != :discounted { failures += 1 }
+        if trust.is_wreck(runs, id) {
+          faults += 1
+          upheld_faults += 1
         }
       }
       :rig_fault => {
@@ -73,8 +73,21 @@ pub spec fn ever_passed(runs: [Run], combination: Combination) -> Bool {
   any run in runs { run.outcome == :passed and run.combination == combination }
 }
 
+// Those that were recorded, and the failures that were wrecks.
 pub spec fn rig_faults(runs: [Run], combination: Combination) -> Int {
-  runs.count(run => run.outcome == :rig_fault and run.combination == combination)
+  faults_before(runs, runs.size, combination)
+}
+
+spec fn faults_before(runs: [Run], end: Int, combination: Combination) -> Int {
+  if not 0 < end <= runs.size { return 0 }
+  faults_before(runs, end - 1, combination)
+    + if is_fault(runs, end - 1, combination) { 1 } else { 0 }
+}
+
+spec fn is_fault(runs: [Run], id: Int, combination: Combination) -> Bool {
+  0 <= id < runs.size
+    and runs[id].combination == combination
+    and (runs[id].outcome == :rig_fault or trust.wrecked_its_rig(runs, id))
 }
 
 // The limit is written out, so that lowering a constant above breaks a proof.
@@ -94,12 +107,14 @@ pub proof fn evidence_lasts(before: [Run], after: [Run], combination: Combinatio
   claim if ever_passed(before, combination) { ever_passed(after, combination) }
   claim if is_struck_out(before, combination) { is_struck_out(after, combination) }
 
-  faults_last(before, after, before.size, combination)
+  faults_last(before, after, after.size, combination)
 }
 
 proof fn faults_last(before: [Run], after: [Run], count: Int, combination: Combination) {
-  require ledger.continues(after, before) and 0 <= count <= before.size
-  claim rig_faults(before[..count], combination) <= rig_faults(after[..count], combination)
+  require ledger.runs_one_at_a_time(before) and ledger.continues(after, before)
+  require 0 <= count <= after.size
+  claim faults_before(before, min(count, before.size), combination)
+    <= faults_before(after, count, combination)
 
   if count > 0 { faults_last(before, after, count - 1, combination) }
 }

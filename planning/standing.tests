@@ -51,8 +51,20 @@ test "a rig's trouble counts against the set that began it, and not those that f
   }
 
   expect standing_after(runs).strikes == times / 2
-  expect standing_after(runs).is_given_up() == (outcome == :rig_fault and times >= 4)
+  expect standing_after(runs).is_given_up() == (times >= 4)
   expect Standing.of(runs, set_of([1])).is_unknown()
+}
+
+test "wrecks and recorded rig faults add up to the same limits, and confirm nothing" {
+  (is_disputed, wrecks, faults) = (each(false, true), each(0..9), each(0..9))
+  var runs: List<Run> = [ran("r1", if is_disputed { [0, 1] } else { [1] }, :passed)]
+  for _ in 0..wrecks {
+    runs += [ran("r1", [0], :failed), checked("r1", :failed), checked("r1", :passed)]
+  }
+
+  runs += repeated(:rig_fault, faults)
+  expect standing_after(runs).is_given_up() == (wrecks + faults >= if is_disputed { 8 } else { 4 })
+  expect trust.confirmation(runs, set_of([0])) is none
 }
 
 test "faults that follow another set's don't count, even if the rig then passes its check" {

@@ -11,6 +11,7 @@ pub type Credit = unchecked | upheld | discounted
 pub fn credit_of(runs: [Run], id: TrialId) -> Credit {
   require id < runs.size
   claim (result == :upheld) == is_upheld(runs, id)
+  claim (result == :discounted) == is_discounted(runs, id)
 
   for later in id + 1..runs.size {
     run = runs[later]
@@ -29,6 +30,20 @@ pub fn credit_of_fault(runs: [Run], id: TrialId) -> Credit {
 
   before = outcome_before(runs, id) else return credit_of(runs, id)
   if before == :passed { :upheld } else { :discounted }
+}
+
+// A wreck is a failure that took a working rig down. It counts as a rig fault that its set caused.
+pub fn is_wreck(runs: [Run], id: TrialId) -> Bool {
+  require id < runs.size
+  claim result == wrecked_its_rig(runs, id)
+
+  runs[id].outcome == :failed
+    and outcome_before(runs, id) == :passed
+    and credit_of(runs, id) == :discounted
+}
+
+pub spec fn wrecked_its_rig(runs: [Run], id: Int) -> Bool {
+  follows_a_pass(runs, id) and runs[id].outcome == :failed and is_discounted(runs, id)
 }
 
 // Returns how the same rig's previous trial ended, if it had one.
@@ -50,6 +65,14 @@ spec fn is_upheld(runs: [Run], id: Int) -> Bool {
   0 <= id < runs.size and any later in id + 1..runs.size {
     runs[later].rig == runs[id].rig
       and runs[later].outcome == :passed
+      and every between in id + 1..later { not tests_rig(runs[between], runs[id].rig) }
+  }
+}
+
+spec fn is_discounted(runs: [Run], id: Int) -> Bool {
+  0 <= id < runs.size and any later in id + 1..runs.size {
+    tests_rig(runs[later], runs[id].rig)
+      and runs[later].outcome != :passed
       and every between in id + 1..later { not tests_rig(runs[between], runs[id].rig) }
   }
 }

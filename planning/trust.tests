@@ -13,6 +13,18 @@ test "a failure stays discounted after its rig is mended" {
   expect credit_of(runs, 0) == :discounted
 }
 
+test "a wreck follows a pass on its rig, which then doesn't pass a check before anything else" {
+  (pass, failure) = (ran("r1", [1], :passed), ran("r1", [0], :failed))
+  bad_check = checked("r1", each(:failed, :rig_fault))
+  expect is_wreck([pass, failure, bad_check], 1)
+  expect is_wreck([pass, failure, ran("r1", [2], :failed), checked("r2", :passed), bad_check], 1)
+
+  expect not is_wreck([pass, failure, checked("r2", :failed)], 1)
+  expect not is_wreck([pass, failure, pass, bad_check], 1)
+  expect not is_wreck([pass, failure, failure, bad_check], 2)
+  expect not is_wreck([checked("r2", :passed), failure, bad_check], 1)
+}
+
 test "failures on two rigs confirm each other once both rigs have passed" {
   runs = [
     ran("r1", [0], :failed),

@@ -203,25 +203,37 @@ fn Lab.expect_confirmed(self, failures: Confirmation, changes: [Text]) {
   expect failures.first < failures.second
   for id in [failures.first, failures.second] {
     @expect_trial(id, changes, :failed)
-    rig = @trials[id].rig
-    next_test = @trials[id + 1..].first_where(trial => {
-      trial.rig == rig and (trial.outcome == :passed or trial.purpose == :rig_check)
-    }) else panic("the rig never showed that it works")
-
+    next_test = next_test_of_rig(@trials, id) else panic("the rig never showed that it works")
     expect next_test.outcome == :passed
 
     // One spell of trouble can't account for both.
-    if id == failures.first and @trials[failures.second].rig == rig {
+    if id == failures.first and @trials[failures.second].rig == next_test.rig {
       expect next_test.id < failures.second
     }
   }
 
-  expect @follows_a_pass(failures.first) or @follows_a_pass(failures.second)
+  expect follows_a_pass(@trials, failures.first) or follows_a_pass(@trials, failures.second)
   expect @trials[failures.first..failures.second].any(trial => trial.outcome == :passed)
 }
 
-fn Lab.follows_a_pass(self, id: TrialId) -> Bool {
-  @trials[..id].last_where(trial => trial.rig == @trials[id].rig)?.outcome == :passed
+fn follows_a_pass(trials: [Trial], id: TrialId) -> Bool {
+  trials[..id].last_where(trial => trial.rig == trials[id].rig)?.outcome == :passed
+}
+
+// Returns the same rig's next pass, or its next finished check if that comes first.
+fn next_test_of_rig(trials: [Trial], id: TrialId) -> read Trial? {
+  trials[id + 1..].first_where(trial => {
+    trial.rig == trials[id].rig
+      and (trial.outcome == :passed or trial.purpose == :rig_check and trial.outcome is not none)
+  })
+}
+
+fn counts_as_rig_fault(trials: [Trial], id: TrialId) -> Bool {
+  trials[id].outcome == :rig_fault
+    or trials[id].outcome == :failed
+      and follows_a_pass(trials, id)
+      and next_test_of_rig(trials, id) is some(check)
+      and check.outcome != :passed
 }
 
 // With time to finish, everything that's left out has to be, and for the reason that's given.
@@ -263,7 +275,7 @@ pub fn Lab.expect_the_better_side_of_each_pair(self) {
 pub fn Lab.expect_the_truth_unless_framed(self) {
   report = @planner.report()
   release = report.release else panic("the baseline is good")
-  framed = @trials.map(trial => trial.changes).filter(set => @is_framed(set))
+  framed = @trials.map(trial => trial.changes).filter(set => @world.is_framed(set, @trials))
   for item in report.left_out {
     with_it = release.changes + item.changes
     if @world.is_good(with_it) {
@@ -286,17 +298,23 @@ fn Lab.expect_true_verdict(self, item: LeftOut) {
 }
 
 // Returns true if a set has had enough false outcomes to be given up, by the limits in NOTES.md.
-fn Lab.is_framed(self, set: [Text], one_more: Outcome? = none) -> Bool {
-  outcomes = @trials.filter(trial => trial.changes == set).map(trial => trial.outcome) + [one_more]
-  if outcomes.has(:passed) { return false }
+fn World.is_framed(self, set: [Text], trials: [Trial]) -> Bool {
+  own = trials.filter(trial => trial.changes == set)
+  if own.any(trial => trial.outcome == :passed) { return false }
 
-  is_disputed = @trials.any(trial => trial.outcome == :passed and is_within(set, trial.changes))
+  is_disputed = trials.any(trial => trial.outcome == :passed and is_within(set, trial.changes))
   (failures, faults) = if is_disputed { (4, 8) } else { (2, 4) }
-  @world.is_good(set) and outcomes.count(outcome => outcome == :failed) >= failures
-    or outcomes.count(outcome => outcome == :rig_fault) >= faults
+  @is_good(set) and own.count(trial => trial.outcome == :failed) >= failures
+    or own.count(trial => counts_as_rig_fault(trials, trial.id)) >= faults
 }
 
-// Returns true if this outcome of a rig's trial would frame its set.
+// Returns true if this outcome of a rig's trial would frame its set, or by making a wreck of an
+// earlier failure, that one's.
 pub fn Lab.would_frame(self, rig: Str, outcome: Outcome?) -> Bool {
-  @running.get(rig) is some(id) and @is_framed(@trials[id].changes, outcome)
+  id = @running.get(rig) else return false
+  var trials = copy @trials
+  trials[id].outcome = outcome
+  wreck = trials.last_where(trial => trial.rig == rig and follows_a_pass(trials, trial.id))
+  @world.is_framed(trials[id].changes, trials)
+    or wreck is some(earlier) and @world.is_framed(earlier.changes, trials)
 }
