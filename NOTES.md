@@ -38,6 +38,9 @@ None.
 - A new batch also has what's held, and what has passed on other rigs since.
 - Failed batches are followed up, oldest first, before new ones are formed. After `wind_down`, once
   something is held, merging what has passed goes first, then new batches, and then follow-ups.
+- A failure is repeated only once a trial that was handed out since has passed, and not
+  on a rig whose last trial didn't pass. Meanwhile rigs get other work, or else a check. The baseline
+  doesn't wait.
 - A change displaces those that it clashes with only if it's worth more than they are together.
   Changes are weighed one at a time, so the release may not be the best that could have passed. If a
   change that would stay has failed by itself, the swap waits until there's nothing else to test.

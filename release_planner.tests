@@ -80,6 +80,16 @@ test "a lone rig is checked before it retries" {
   expect planner.released() == "a" and planner.next_trial("r1") is none
 }
 
+test "a failure is repeated only after a pass, and on a rig that has no setback" {
+  var planner = planner_for("a b", 0.4)
+  planner.run("r1", "", :passed)
+  (a, b) = (planner.start("r1", "a"), planner.start("r2", "b"))
+  for id in [a, b] { planner.record(id, :failed) }
+  planner.run("r3", "", :passed)
+  _ = planner.start("r2", "")
+  _ = planner.start("r3", "a")
+}
+
 test "a rig that keeps faulting gets only checks until it passes one" {
   var planner = planner_for("a b c d e", 0.4)
   planner.run("r1", "", :passed)
@@ -128,8 +138,8 @@ test "a failed batch is split, and the changes after its culprit go back to the 
   planner.record(split, :passed)
   planner.run("r1", "a b c", :failed)
   planner.run("r2", "c", :failed)
-  planner.run("r3", "c", :failed)
   planner.run("r1", "a b d e f g h", :passed)
+  planner.run("r3", "c", :failed)
   expect planner.released() == "a b d e f g h"
 }
 
@@ -322,12 +332,23 @@ test "a change that passes after its failure was confirmed goes back to the queu
   planner.record(a, :passed)
   planner.record(baseline, :passed)
   planner.record(b, :failed)
+  planner.run("x", "", :passed)
   planner.run("x", "b", :failed)
+  planner.run("x", "", :passed)
 
-  last_round = [planner.start("x", ""), planner.start("y", ""), planner.start("z", "b")]
-  for id in last_round { planner.record(id, :passed) }
+  (check, slow) = (planner.start("y", ""), planner.start("z", "b"))
+  planner.record(check, :passed)
+  expect planner.verdicts() == "b: faulty"
+  planner.record(slow, :passed)
   planner.run("x", "a b", :passed)
   expect planner.released() == "a b" and planner.next_trial("x") is none
+}
+
+// These two failures are confirmed once r1 and r2 have each passed something.
+fn Planner.fail_twice(edit self, changes: Str) {
+  @run("r1", changes, :failed)
+  @run("r2", "", :passed)
+  @run("r2", changes, :failed)
 }
 
 test "a change that has passed within a larger set survives two false failures" {
@@ -336,7 +357,7 @@ test "a change that has passed within a larger set survives two false failures" 
   for id in [planner.start("r1", "a b"), planner.start("r2", "c d")] { planner.record(id, :passed) }
   planner.run("r1", "a b c d", :failed)
   planner.run("r1", "a b c", :passed)
-  for rig in ["r1", "r2"] { planner.run(rig, "d", :failed) }
+  planner.fail_twice("d")
   for id in [planner.start("r1", ""), planner.start("r2", "")] { planner.record(id, :passed) }
 
   if each(true, false) {
@@ -355,10 +376,7 @@ test "a clash is reported though the released partner has had two false failures
   planner.run("r1", "a b c", :failed)
   planner.run("r1", "c", :passed)
   planner.run("leaves", "a b c", :failed)
-  for changes in ["a c", "a"] {
-    for rig in ["r1", "r2"] { planner.run(rig, changes, :failed) }
-  }
-
+  for changes in ["a c", "a"] { planner.fail_twice(changes) }
   for id in [planner.start("r1", ""), planner.start("r2", "")] { planner.record(id, :passed) }
   planner.finish("r1 r2", ["a c"])
   expect planner.verdicts() == "c: clash with a"
@@ -372,8 +390,9 @@ test "a false clash is overturned when a slow rig passes a larger set" {
   slow = planner.start("slow", "a b c")
   planner.run("r1", "a b d", :failed)
   planner.run("r1", "a b", :failed)
+  planner.run("r2", "a d", :passed)
   planner.run("r2", "a b", :failed)
-  upholding = [planner.start("r1", "a d"), planner.start("r2", "")]
+  upholding = [planner.start("r1", ""), planner.start("r2", "")]
 
   is_late = each(true, false)
   if not is_late { planner.record(slow, :passed) }

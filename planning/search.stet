@@ -108,10 +108,14 @@ pub fn Search.next_request(edit self, rig: Str, backlog: Backlog, ledger: Ledger
     return rig_check(backlog)
   }
 
-  // It would prove nothing for a rig to repeat its own setback before it has passed something.
+  // It would prove nothing for a rig to repeat its own setback before it has passed something. Nor
+  // is a failure repeated while the trouble may last, or one outage could be four wrecks. But the
+  // baseline can't wait for a pass, since there may be none without it.
   questions = @open.map(open => open.question).filter(question => not is_running(question, ledger))
   suitable = questions.filter(question => {
     not setbacks.any(id => ledger.runs[id].combination == question.combination)
+      and (question.combination == backlog.combine([])
+        or not trust.is_too_soon_to_repeat(ledger.runs, rig, question.combination))
   })
 
   // Older batches go first, until there's no time left to use what their trials would show. Even
@@ -128,8 +132,8 @@ pub fn Search.next_request(edit self, rig: Str, backlog: Backlog, ledger: Ledger
     return request_for(opened.question, ledger)
   }
 
-  // With nothing else to do, the rig upholds its own setbacks. Or else it repeats another rig's,
-  // since that rig may never come back.
+  // With nothing else to do, the rig seeks the pass that a question is waiting for. Or else it
+  // repeats another rig's setback, since that rig may never come back.
   if suitable.size < questions.size { return rig_check(backlog) }
   request_for(try suitable.first(), ledger)
 }

@@ -41,6 +41,14 @@ test "twenty good changes are all released, wherever an outage falls" {
   expect not lab.has_blamed_falsely and lab.planner.release()?.priority == 20
 }
 
+test "one outage doesn't get a change given up, however many rigs it takes down" {
+  (bad, start) = (each("a", "b", "c", "d", "e"), each(0..16))
+  changes = changes_of("a b c d e", 0.4)
+  var lab = Lab.new(World { changes, defects: [[bad]], outage: (start, start + 30) })
+  lab.drain(rigs_of(each(4, 5, 6)))
+  lab.expect_the_truth()
+}
+
 test "a change that wrecks its rig is given up, though its trials are recorded as failures" {
   var lab = Lab.new(World {
     changes: changes_of("a b c d", 0.1),
