@@ -52,6 +52,8 @@ None.
 - A rig runs one trial at a time. After four trials in a row without a pass, it's checked on the
   baseline. If it doesn't pass a check, it gets only checks until it does, for as long as there's
   work left, so a coordinator needs a cutoff to stop a lab in which every rig is broken.
+- Once a set has had a wreck, a rig that takes it after a pass and doesn't pass it is checked at once.
+  So a set that merely fails isn't given up for the wrecks of those that follow it.
 - A batch that has caused two rig faults is split like one that failed. A change that keeps causing
   them by itself is left out, but isn't called faulty.
 - A set caused a rig fault if the rig had passed its previous trial, however long it then stays

@@ -90,6 +90,16 @@ test "a failure is repeated only after a pass, and on a rig that has no setback"
   _ = planner.start("r3", "a")
 }
 
+test "a rig is checked straight after it fails a set that has had a wreck" {
+  var planner = planner_for("a b c d e", 0.4)
+  planner.run("r1", "", :passed)
+  for changes in ["a", "b", "c", "d", ""] { planner.run("r1", changes, :failed) }
+  planner.run("r1", "", :passed)
+  planner.run("r1", "a", :failed)
+  planner.run("r1", "", :passed)
+  expect planner.last_purpose() == :rig_check
+}
+
 test "a rig that keeps faulting gets only checks until it passes one" {
   var planner = planner_for("a b c d e", 0.4)
   planner.run("r1", "", :passed)

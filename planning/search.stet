@@ -108,6 +108,12 @@ pub fn Search.next_request(edit self, rig: Str, backlog: Backlog, ledger: Ledger
     return rig_check(backlog)
   }
 
+  // The set's earlier wreck may have been the work of the trial after it, so this time there's
+  // none.
+  if setbacks is [id] and trust.has_had_a_wreck(ledger.runs, ledger.runs[id].combination) {
+    return rig_check(backlog)
+  }
+
   // It would prove nothing for a rig to repeat its own setback before it has passed something. Nor
   // is a failure repeated while the trouble may last, or one outage could be four wrecks. But the
   // baseline can't wait for a pass, since there may be none without it.

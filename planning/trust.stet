@@ -42,6 +42,16 @@ pub fn is_wreck(runs: [Run], id: TrialId) -> Bool {
     and credit_of(runs, id) == :discounted
 }
 
+pub fn has_had_a_wreck(runs: [Run], combination: Combination) -> Bool {
+  for id, run in runs {
+    if run.outcome == :failed and run.combination == combination and is_wreck(runs, id) {
+      return true
+    }
+  }
+
+  false
+}
+
 pub spec fn wrecked_its_rig(runs: [Run], id: Int) -> Bool {
   follows_a_pass(runs, id) and runs[id].outcome == :failed and is_discounted(runs, id)
 }

@@ -156,7 +156,7 @@ test "the work ends with every innocent change released, though some changes wre
   }
 
   lab.drain(if do_others_leave { ["west"] } else { all_rigs() }, rounds: 1000)
-  lab.expect_nothing_to_add()
+  lab.expect_the_truth_of_what_wrecks_nothing()
 }
 
 test "the work ends when changes both need each other and wreck their rig" (

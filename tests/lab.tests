@@ -258,6 +258,16 @@ pub fn Lab.expect_the_truth_of_what_works_alone(self) {
   }
 }
 
+// A change that wrecks its rig may get no verdict, but that mustn't spread to those that just fail.
+pub fn Lab.expect_the_truth_of_what_wrecks_nothing(self) {
+  @expect_nothing_to_add()
+  report = @planner.report()
+  release = report.release else panic("the baseline is good")
+  for item in report.left_out {
+    if not @world.is_wreck(release.changes + item.changes) { @expect_true_verdict(item) }
+  }
+}
+
 // No change is left out for the sake of a lesser one that it could simply replace.
 pub fn Lab.expect_the_better_side_of_each_pair(self) {
   report = @planner.report()

@@ -64,6 +64,19 @@ test "a change that wrecks its rig is given up, though its trials are recorded a
   expect b.verdict == :unresolved and not b.failed_in.is_empty() and b.rig_faults_in.is_empty()
 }
 
+test "a faulty change is named, though the change that comes after it wrecks the rig" {
+  var lab = Lab.new(World {
+    changes: changes_of("a b c", each(0.0, 0.1, 0.4)),
+    defects: [["a"]],
+    wrecks: [[each("b", "c")]],
+    downtime: each(1..7),
+    trouble: each(:failed, :rig_fault),
+  })
+
+  lab.drain(["r1"])
+  lab.expect_the_truth_of_what_wrecks_nothing()
+}
+
 test "a real fault and a real clash are still named" {
   changes = [Change { id: "a", priority: 2, risk: 0.1 }] + changes_of("b c d", 0.1)
   var lab = Lab.new(World { changes, defects: [["b"], ["a", "c"]] })
@@ -109,5 +122,5 @@ test "the work ends, and the spells that changes set off cost no other its name 
   lab.shuffle(edit rng, rigs)
   lab.drain(rigs, rounds: 1000)
   expect not lab.has_blamed_falsely
-  lab.expect_nothing_to_add()
+  lab.expect_the_truth_of_what_wrecks_nothing()
 }
