@@ -242,7 +242,7 @@ export fn Planner.report(self) -> Report {
   // **Nothing is lost.** Exactly the groups that aren't released are explained.
   claim every entry in @backlog.entries {
     @ledger.holds(entry.group)
-      or result.left_out.has(verdict.explain(entry.group, @backlog, @ledger.runs))
+      or result.left_out.has(verdict.explain(entry.group, @backlog, @ledger))
   }
 
   claim every entry in @backlog.entries {
@@ -252,7 +252,7 @@ export fn Planner.report(self) -> Report {
 
   claim every item in result.left_out {
     any group in 0..@backlog.groups.size {
-      not @ledger.holds(group) and item == verdict.explain(group, @backlog, @ledger.runs)
+      not @ledger.holds(group) and item == verdict.explain(group, @backlog, @ledger)
     }
   }
 
@@ -275,7 +275,7 @@ export fn Planner.report(self) -> Report {
   var left_out = List<LeftOut>()
   for group in 0..@backlog.groups.size {
     invariant every done in 0..group {
-      @ledger.holds(done) or left_out.has(verdict.explain(done, @backlog, runs))
+      @ledger.holds(done) or left_out.has(verdict.explain(done, @backlog, @ledger))
     }
 
     invariant every entry in @backlog.entries {
@@ -283,7 +283,7 @@ export fn Planner.report(self) -> Report {
         == if @ledger.holds(entry.group) or entry.group >= group { 0 } else { 1 }
     }
 
-    if not @ledger.holds(group) { left_out.push(verdict.explain(group, @backlog, runs)) }
+    if not @ledger.holds(group) { left_out.push(verdict.explain(group, @backlog, @ledger)) }
   }
 
   rigs = Set.of(runs.map(run => run.rig)).keys()
@@ -343,7 +343,8 @@ pub proof fn clashes_are_found(planner: Planner, group: GroupId) {
   require not planner.ledger.holds(group)
   require standing.ever_passed(runs, planner.backlog.combine([group]))
 
-  claim verdict.explain(group, planner.backlog, runs).verdict is :clash(_) or any set: Combination {
-    planner.is_kept_out_by(group, set) and standing.rig_faults(runs, set) >= 4
-  }
+  claim verdict.explain(group, planner.backlog, planner.ledger).verdict is :clash(_)
+    or any set: Combination {
+      planner.is_kept_out_by(group, set) and standing.rig_faults(runs, set) >= 4
+    }
 }

@@ -252,6 +252,13 @@ test "the more important side of a clash is released, even if the other was held
   expect planner.verdicts() == "radio: clash with brakes"
 }
 
+test "a clash names the change that's released, and not another that's left out" {
+  var planner = planner_with([("a", 5, 0.01), ("b", 7, 0.05), ("c", 8, 0.6)])
+  planner.finish("r1", ["a b", "a c", "b c"])
+  expect planner.released() == "c"
+  expect planner.verdicts() == "a: clash with c, b: clash with c"
+}
+
 test "winding down merges what has passed, then tries new changes, and only then splits" {
   var planner = planner_for("a b c d e f g h", 0.25)
   planner.run("r1", "", :passed)

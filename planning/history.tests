@@ -1,7 +1,7 @@
 // Lets a test write out a history of trials.
 
 import ./combination { Combination, GroupId }
-import ./ledger { Outcome, Run }
+import ./ledger { Ledger, Outcome, Run }
 
 pub fn set_of(groups: [GroupId]) -> Combination { Combination.of(groups, 8) }
 
@@ -11,4 +11,14 @@ pub fn ran(rig: Str, groups: [GroupId], outcome: Outcome?) -> Run {
 
 pub fn checked(rig: Str, outcome: Outcome) -> Run {
   Run { ..ran(rig, [], outcome), purpose: :rig_check }
+}
+
+pub fn ledger_of(runs: [Run]) -> Ledger {
+  var ledger = Ledger.new()
+  for run in runs {
+    id = ledger.start(Run { ..run, outcome: none })
+    if run.outcome is some(outcome) { ledger.record(id, outcome) }
+  }
+
+  ledger
 }

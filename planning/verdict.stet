@@ -2,7 +2,7 @@
 
 import ./backlog { Backlog }
 import ./combination { Combination, GroupId }
-import ./ledger { Outcome, Run, TrialId }
+import ./ledger { Ledger, Outcome, Run, TrialId }
 import ./trust { Confirmation }
 
 pub type Verdict =
@@ -25,8 +25,9 @@ pub data Fault {
 }
 
 pub data Clash {
-  // The fewest changes that it was shown to fail with. Those that it has also passed with, in a
-  // larger set, are named only if no other clash was shown.
+  // Changes that it was shown to fail with. Of several clashes, one whose set has never passed
+  // within a larger set is preferred, then one whose partners are all released, and then the
+  // smallest.
   partners: List<Text>,
   // Two trials in which it failed with just the partners.
   failures: Confirmation,
@@ -46,22 +47,22 @@ pub data LeftOut {
   rig_faults_in: List<TrialId>,
 }
 
-pub fn explain(group: GroupId, backlog: Backlog, runs: [Run]) -> LeftOut {
+pub fn explain(group: GroupId, backlog: Backlog, ledger: Ledger) -> LeftOut {
   require group < backlog.groups.size
   claim never panics
   claim every entry in backlog.entries { result.changes.has(entry.id) == (entry.group == group) }
   claim backlog.is_selection(result.changes)
-  claim result.verdict == judge(group, backlog, runs)
-  claim result.passed_in == trials_with(group, :passed, runs)
-  claim result.failed_in == trials_with(group, :failed, runs)
-  claim result.rig_faults_in == trials_with(group, :rig_fault, runs)
+  claim result.verdict == judge(group, backlog, ledger)
+  claim result.passed_in == trials_with(group, :passed, ledger.runs)
+  claim result.failed_in == trials_with(group, :failed, ledger.runs)
+  claim result.rig_faults_in == trials_with(group, :rig_fault, ledger.runs)
 
   LeftOut {
     changes: backlog.ids_in(backlog.combine([group])),
-    verdict: judge(group, backlog, runs),
-    passed_in: trials_with(group, :passed, runs),
-    failed_in: trials_with(group, :failed, runs),
-    rig_faults_in: trials_with(group, :rig_fault, runs),
+    verdict: judge(group, backlog, ledger),
+    passed_in: trials_with(group, :passed, ledger.runs),
+    failed_in: trials_with(group, :failed, ledger.runs),
+    rig_faults_in: trials_with(group, :rig_fault, ledger.runs),
   }
 }
 
@@ -81,9 +82,10 @@ fn trials_with(group: GroupId, outcome: Outcome, runs: [Run]) -> List<TrialId> {
   ids
 }
 
-fn judge(group: GroupId, backlog: Backlog, runs: [Run]) -> Verdict {
+fn judge(group: GroupId, backlog: Backlog, ledger: Ledger) -> Verdict {
   require group < backlog.groups.size
   claim never panics
+  spec runs = ledger.runs
   spec just_it = backlog.combine([group])
 
   // **No false blame.**
@@ -114,17 +116,17 @@ fn judge(group: GroupId, backlog: Backlog, runs: [Run]) -> Verdict {
   }
 
   alone = backlog.combine([group])
-  if has_outcome(group, :passed, runs) {
-    return if find_clash(group, backlog, runs) is some(clash) {
+  if has_outcome(group, :passed, ledger.runs) {
+    return if find_clash(group, backlog, ledger) is some(clash) {
       :clash(clash)
     } else {
       :passed_elsewhere
     }
   }
 
-  if not has_outcome(group, :failed, runs) { return :untested }
-  baseline = trust.first_pass(runs, backlog.combine([])) else return :unresolved
-  failures = trust.confirmation(runs, alone) else return :unresolved
+  if not has_outcome(group, :failed, ledger.runs) { return :untested }
+  baseline = trust.first_pass(ledger.runs, backlog.combine([])) else return :unresolved
+  failures = trust.confirmation(ledger.runs, alone) else return :unresolved
   :faulty(Fault { failures, baseline })
 }
 
@@ -132,9 +134,10 @@ fn has_outcome(group: GroupId, outcome: Outcome, runs: [Run]) -> Bool {
   runs.any(run => run.outcome == outcome and run.combination.has(group))
 }
 
-fn find_clash(group: GroupId, backlog: Backlog, runs: [Run]) -> Clash? {
+fn find_clash(group: GroupId, backlog: Backlog, ledger: Ledger) -> Clash? {
+  runs = ledger.runs
   alone = try trust.first_pass(runs, backlog.combine([group]))
-  var best: Clash? = none, best_rank = (false, 0)
+  var best: Clash? = none, best_rank = (false, false, 0)
   for id, run in runs {
     invariant if best is some(clash) {
       clash.alone == alone
@@ -154,9 +157,11 @@ fn find_clash(group: GroupId, backlog: Backlog, runs: [Run]) -> Clash? {
     partners_alone = trust.first_pass(runs, others) else continue
     failures = trust.confirmation(runs, run.combination) else continue
 
-    // A set that has passed within a larger one has probably just had two false failures.
+    // A set that has passed within a larger one has probably just had two false failures. And
+    // mending a clash gets the group in only if its partners are released.
     partners = backlog.ids_in(others)
-    rank = (trust.is_within_a_pass(runs, run.combination), partners.size)
+    is_released = others.groups().all(other => ledger.holds(other))
+    rank = (trust.is_within_a_pass(runs, run.combination), not is_released, partners.size)
     if best is not none and best_rank <= rank { continue }
     best = Clash { partners, failures, alone, partners_alone }
     best_rank = rank

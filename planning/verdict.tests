@@ -1,12 +1,12 @@
 import ./backlog { Change }
-import ./history { checked, ran }
+import ./history { checked, ledger_of, ran }
 
 // Judges the change a, of the changes a to h.
 fn verdict_after(runs: [Run]) -> Verdict { explanation_after(runs).verdict }
 
 fn explanation_after(runs: [Run]) -> LeftOut {
   changes = "a b c d e f g h".words().map(id => Change { id, priority: 1, risk: 0.1 })
-  explain(0, Backlog.new(changes, []), runs)
+  explain(0, Backlog.new(changes, []), ledger_of(runs))
 }
 
 // A rig fails the groups twice, and passes `control` after each.
@@ -55,6 +55,16 @@ test "a clash that a larger pass disputes gives way to one that's undisputed" {
   expect verdict_after(both) is :clash(clash) and clash.partners == ["d", "e"]
 }
 
+test "a clash whose partners are all released goes before a smaller one" {
+  passes: List<Run> = [ran("r1", [0], :passed), ran("r1", [2, 3, 4, 5], :passed)]
+  unreleased = fail_twice([0, 1], control: [1]) + fail_twice([0, 1, 2], control: [1, 2])
+  released = fail_twice([0, 3, 4, 5], control: [3, 4, 5])
+  expect verdict_after(passes + unreleased) is :clash(smallest) and smallest.partners == ["b"]
+
+  both = if each(true, false) { released + unreleased } else { unreleased + released }
+  expect verdict_after(passes + both) is :clash(clash) and clash.partners == ["d", "e", "f"]
+}
+
 test "it's no clash if the partner hasn't passed, or the set has" {
   alone = ran("r1", [0], :passed)
   expect verdict_after(fail_twice([0, 1]) + [alone]) == :passed_elsewhere
@@ -80,7 +90,7 @@ test "partners are counted by their changes, and not by their groups" {
   changes = "a b c d e f g h i j".words().map(id => Change { id, priority: 1, risk: 0.1 })
   runs = fail_twice([0, 1], control: [1])
     + fail_twice([0, 2, 3], control: [2, 3])
-    + [ran("r1", [0], :passed)]
-  verdict = explain(0, Backlog.new(changes, [["b", "c", "d"]]), runs).verdict
+    + [ran("r1", [0], :passed), ran("r1", [1, 2, 3], :passed)]
+  verdict = explain(0, Backlog.new(changes, [["b", "c", "d"]]), ledger_of(runs)).verdict
   expect verdict is :clash(clash) and clash.partners == ["e", "f"]
 }

@@ -239,7 +239,12 @@ fn counts_as_rig_fault(trials: [Trial], id: TrialId) -> Bool {
 // With time to finish, everything that's left out has to be, and for the reason that's given.
 pub fn Lab.expect_the_truth(self) {
   @expect_nothing_to_add()
-  for item in @planner.report().left_out { @expect_true_verdict(item) }
+  report = @planner.report()
+  release = report.release else panic("the baseline is good")
+  for item in report.left_out {
+    @expect_true_verdict(item)
+    if item.verdict is :clash(clash) { expect is_within(clash.partners, release.changes) }
+  }
 }
 
 pub fn Lab.expect_nothing_to_add(self) {
