@@ -123,6 +123,8 @@ proved.stet and planning/.
   their rig did. Nor does one rest only on failures that followed other trouble on their rigs.
 - A left-out change that passed alone is reported as a clash whenever the trials show one: a set with
   it never passed, that failure was confirmed, and the same set without it passed.
+- If there's such a set that has never passed within a larger one, and whose other changes are all
+  released, then the clash that's named is like that too.
 - A rig is listed as out of order exactly when it has failed a check, or had a fault in one, and has
   passed nothing since. A check has no changes, and such a rig is given nothing else.
 
@@ -146,7 +148,8 @@ counting wrecks.
 - That a set which has passed within a larger one takes twice the evidence to give up, and that rig
   faults count only against the set that caused them.
 - That a rig which keeps failing gets checked.
-- Which of several clashes is named, the order of the lists, and which error a refusal has.
+- The rest of how a clash is chosen from several, the order of the lists, and which error a refusal
+  has.
 - The Rust coordinator.
 
 tests/lab.tests compares each answer with its own log, and the last report with what's really wrong.

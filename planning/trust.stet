@@ -1,7 +1,7 @@
 // How far to believe a trial that didn't pass. A broken rig fails good software, so a failure only
 // counts against changes once its rig has shown that it still works.
 
-import ./combination { Combination }
+import ./combination { Combination, GroupId }
 import ./ledger { Outcome, Run, TrialId }
 
 // A failure is unchecked until its rig either passes something, which upholds it, or doesn't pass a
@@ -182,6 +182,12 @@ pub fn first_pass(runs: [Run], combination: Combination) -> TrialId? {
 }
 
 pub fn is_within_a_pass(runs: [Run], combination: Combination) -> Bool {
+  claim result == any run in runs {
+    run.outcome == :passed and every group: GroupId {
+      if combination.has(group) { run.combination.has(group) }
+    }
+  }
+
   groups = combination.groups()
   runs.any(run => run.outcome == :passed and run.combination.has_all(groups))
 }

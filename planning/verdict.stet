@@ -115,6 +115,17 @@ fn judge(group: GroupId, backlog: Backlog, ledger: Ledger) -> Verdict {
     result is :clash(_) or has_no_clash(group, runs)
   }
 
+  // It's one that keeps the group out of this release, if the trials show any that's undisputed.
+  claim if result is :clash(clash) {
+    every failures: Confirmation {
+      every pass: TrialId {
+        if is_clash(group, failures, pass, runs) and keeps_out(failures.first, pass, ledger) {
+          keeps_out(clash.failures.first, clash.partners_alone, ledger)
+        }
+      }
+    }
+  }
+
   alone = backlog.combine([group])
   if has_outcome(group, :passed, ledger.runs) {
     return if find_clash(group, backlog, ledger) is some(clash) {
@@ -147,6 +158,20 @@ fn find_clash(group: GroupId, backlog: Backlog, ledger: Ledger) -> Clash? {
       every failures: Confirmation {
         every pass: TrialId {
           failures.first >= id or not is_clash(group, failures, pass, runs)
+        }
+      }
+    }
+
+    invariant if best is some(clash) {
+      if not best_rank.0 and not best_rank.1 {
+        keeps_out(clash.failures.first, clash.partners_alone, ledger)
+      } else {
+        every failures: Confirmation {
+          every pass: TrialId {
+            not (failures.first < id
+              and is_clash(group, failures, pass, runs)
+              and keeps_out(failures.first, pass, ledger))
+          }
         }
       }
     }
@@ -186,6 +211,16 @@ spec fn is_clash(group: GroupId, failures: Confirmation, pass: TrialId, runs: [R
     and trust.confirms(runs, failures, together)
     and is_pass(runs, pass, together.without(group))
     and every id in 0..runs.size { not is_pass(runs, id, together) }
+}
+
+// The set that failed has never passed within a larger one, and the partners are all released.
+spec fn keeps_out(failure: TrialId, partners_alone: TrialId, ledger: Ledger) -> Bool {
+  failure < ledger.runs.size
+    and partners_alone < ledger.runs.size
+    and not trust.is_within_a_pass(ledger.runs, ledger.runs[failure].combination)
+    and every group: GroupId {
+      if ledger.runs[partners_alone].combination.has(group) { ledger.holds(group) }
+    }
 }
 
 spec fn has_no_clash(group: GroupId, runs: [Run]) -> Bool {
