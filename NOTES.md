@@ -1,7 +1,11 @@
 # Notes
 
 ## Open questions
-None.
+- **Can a change's failure upset rigs other than its own?** Rules 6 and 9 are kept for the spells
+  that it sets off on its own rig. If it takes the whole lab down again and again, another rig's
+  failures come straight after a pass, so they can be confirmed or count as wrecks, and a good change
+  can be blamed or left out. To rule that out, a failure would have to be repeated only once the
+  lab's latest trial had passed, which would leave the other rigs idle for each verdict.
 
 ## Rules that must always hold
 1. The exact set that's released has passed a test as a whole.
@@ -12,7 +16,7 @@ None.
    given up for rig faults.
 6. One spell of trouble never gets a change blamed, whether it's a run of trials on one rig or an
    unbroken run of trials across the lab. Nor do the spells that another change sets off by failing,
-   however often it does so.
+   however often it does so. A run is in the order that trials were handed out.
 7. Every change is either released, or left out with its evidence.
 8. Innocent changes return to the queue. The work goes on until the trials are against every change
    that's left out, by itself or with changes that are released.
@@ -38,9 +42,9 @@ None.
 - A new batch also has what's held, and what has passed on other rigs since.
 - Failed batches are followed up, oldest first, before new ones are formed. After `wind_down`, once
   something is held, merging what has passed goes first, then new batches, and then follow-ups.
-- A failure is repeated only once a trial that was handed out since has passed, and not
-  on a rig whose last trial didn't pass. Meanwhile rigs get other work, or else a check. The baseline
-  doesn't wait.
+- A failure is repeated only once a trial that was handed out since has passed, and not on a rig
+  whose last trial didn't pass. Meanwhile rigs get other work, or else a check. The baseline doesn't
+  wait, and nor does a set that has had only recorded rig faults.
 - A change displaces those that it clashes with only if it's worth more than they are together.
   Changes are weighed one at a time, so the release may not be the best that could have passed. If a
   change that would stay has failed by itself, the swap waits until there's nothing else to test.
@@ -52,8 +56,8 @@ None.
 - A rig runs one trial at a time. After four trials in a row without a pass, it's checked on the
   baseline. If it doesn't pass a check, it gets only checks until it does, for as long as there's
   work left, so a coordinator needs a cutoff to stop a lab in which every rig is broken.
-- Once a set has had a wreck, a rig that takes it after a pass and doesn't pass it is checked at once.
-  So a set that merely fails isn't given up for the wrecks of those that follow it.
+- Once a set has had a wreck, a rig whose first setback since a pass is that set is checked at once.
+  So a set that merely fails isn't charged again and again with the wrecks of those that follow it.
 - A batch that has caused two rig faults is split like one that failed. A change that keeps causing
   them by itself is left out, but isn't called faulty.
 - A set caused a rig fault if the rig had passed its previous trial, however long it then stays

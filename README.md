@@ -16,8 +16,8 @@ cutoff, so try 3 as well.
 
 The report ends:
 
-    Left out night-theme: clashes with camera-driver (passed alone in trial 16, failed together in 29 and 31)
-    Left out seat-memory: faulty (failed alone in trials 27 and 30)
+    Left out night-theme: clashes with camera-driver (passed alone in trial 16, failed together in 29 and 33)
+    Left out seat-memory: faulty (failed alone in trials 27 and 34)
     Out of order: old-bench
 
 ## Call it
@@ -70,7 +70,7 @@ has one of these verdicts, and the ids of the finished trials that it was in.
 | `Untested` | No trial that had it passed or failed. |
 
 A failure is *confirmed* when the same set has failed twice, and all of these hold:
-- A trial that was handed out between the two has passed. If they were on one rig, so was that trial.
+- A trial that was handed out between the two has passed, on their own rig if they shared one.
 - At least one of the two came straight after a pass on its own rig. A rig's first trial doesn't.
 - Each rig then passed something without first failing a check on the baseline.
 
@@ -80,9 +80,12 @@ caused. It confirms nothing, and the evidence still lists it as a failure.
 
 ## Limits
 - Two unrelated false failures can still blame a good set, so report `RigFault` whenever you know.
+- So can a change that keeps taking down rigs other than its own. So can one outage, if a slow trial
+  was already running when it began, and a faster one that was handed out later had passed.
 - A set that the rigs keep letting down is given up after four rig faults, or eight if it has passed
   within a larger set. That's neither a fault nor a clash, so an innocent change may be left out, or
-  a real clash go unreported. Its trials are in the evidence.
+  a real clash go unreported. Its trials are in the evidence. A real failure counts as a wreck if
+  its rig happens to fail the next check, so very flaky rigs can leave a fault unnamed too.
 - Priority is a weight, so no change is sure to outrank several lesser ones together.
 - A pass is final, so a change that fails only now and then can be released.
 - The baseline has to pass. If it doesn't, no change is called faulty, rigs are listed as out of
@@ -147,7 +150,9 @@ counting wrecks.
 - Which batches are formed, how they're split, which side of a clash is released, and `wind_down`.
 - That a set which has passed within a larger one takes twice the evidence to give up, and that rig
   faults count only against the set that caused them.
-- That a rig which keeps failing gets checked.
+- That four wrecks get a set given up, and that no change is left out for following another's wreck,
+  or for one outage that's recorded as failures.
+- That a rig which keeps failing gets checked, and when a failure is repeated.
 - The rest of how a clash is chosen from several, the order of the lists, and which error a refusal
   has.
 - The Rust coordinator.
@@ -158,7 +163,9 @@ tests/flaky_rigs.tests on up to 40 changes and six rigs, with clashes of up to f
 failures and rig faults throughout. Every verdict has to be true, unless false outcomes were enough
 to get the baseline given up, or a set that has that change. In other labs, changes put their rigs
 out of order, or need others without saying so. The work has to end there too, with no change left
-out that works both alone and with the release.
+out that works both alone and with the release. tests/spells.tests has outages of up to six rigs, and
+changes that set off spells on their own rig, all recorded as failures. No report along the way may
+blame a good change.
 
 In the Rust tests, 40 trials on four rigs release at least 85% of the good priority among 200 changes
 whose risks average 3%, and planning for 5,000 changes takes a few seconds in all.

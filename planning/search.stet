@@ -108,8 +108,8 @@ pub fn Search.next_request(edit self, rig: Str, backlog: Backlog, ledger: Ledger
     return rig_check(backlog)
   }
 
-  // The set's earlier wreck may have been the work of the trial after it, so this time there's
-  // none.
+  // A wreck may really be the work of the trial that came next. So a set that has had one is
+  // followed by a check, which can't be the cause.
   if setbacks is [id] and trust.has_had_a_wreck(ledger.runs, ledger.runs[id].combination) {
     return rig_check(backlog)
   }
