@@ -1,26 +1,28 @@
 # Notes
 
 ## Open questions
-- **Can a change's failure upset rigs other than its own?** Rules 6 and 9 are kept for the spells
-  that it sets off on its own rig. If it takes the whole lab down again and again, another rig's
-  failures come straight after a pass, so they can be confirmed or count as wrecks, and a good change
-  can be blamed or left out. To rule that out, a failure would have to be repeated only once the
-  lab's latest trial had passed, which would leave the other rigs idle for each verdict.
+None.
 
 ## Rules that must always hold
 1. The exact set that's released has passed a test as a whole.
-2. Once something has passed there's always a release to be had, and it never gets worse.
-3. Changes that were declared inseparable are tested, released and left out together.
-4. A change that wasn't tested is never called faulty, and nor is one that ever passed.
+2. The release is the best pass that isn't stale. Only a withdrawal can make it worse, or leave none.
+3. Changes that were declared inseparable are tested, released and left out together. A revision
+   takes its predecessor's place among them.
+4. A change that wasn't tested is never called faulty, and nor is one that ever passed. Inseparable
+   changes are judged as one, and afresh whenever one of them is replaced.
 5. A change that passes alone but fails with another is reported as a clash, unless their set is
-   given up for rig faults.
+   given up for rig faults, or is stale. No clash names a stale trial.
 6. One spell of trouble never gets a change blamed, whether it's a run of trials on one rig or an
-   unbroken run of trials across the lab. Nor do the spells that another change sets off by failing,
-   however often it does so. A run is in the order that trials were handed out.
-7. Every change is either released, or left out with its evidence.
-8. Innocent changes return to the queue. The work goes on until the trials are against every change
-   that's left out, by itself or with changes that are released.
-9. On rigs that recover, the work ends, and no change is left out just for following another's wreck.
+   unbroken run of trials across the lab. Nor do the spells that another change sets off on its own
+   rig by failing, however often it does so. A run is in the order that trials were handed out.
+7. Every change that was ever proposed is either released, or reported once with its evidence.
+8. Innocent changes return to the queue. The work goes on until every change that's left out is
+   withdrawn or replaced, or the trials are against it, by itself or with changes that are released.
+9. On rigs that recover, the work ends after the last request, and no change is left out just for
+   following another's wreck on that same rig.
+10. Once a change is withdrawn or replaced, no new trial and no release has it.
+11. No revision is blamed for its predecessor's failures.
+12. A request that's refused changes nothing. None changes a trial, or a rig's record.
 
 ## Other rules
 - Priority is a weight. The best release has the highest total, so two changes of priority 3
@@ -28,7 +30,19 @@
 - A pass is final. A rig may fail good software, but it's never taken to have passed bad software.
 - The baseline has to pass. If it needs a change to mend it, the coordinator builds that into the
   baseline and starts again.
-- A planner gets all its changes at the start. None can be added or withdrawn.
+- Changes can be proposed, withdrawn and replaced at any time. Work that had ended then resumes, and
+  a planner that was wound down stays so.
+- A trial is stale if it has a withdrawn or replaced change. It still vouches for its rig, and counts
+  as a pass or a failure of its other changes, apart from a group that has started afresh.
+- A stale pass's remainder is its set without those changes and their groups. The one with the most
+  priority, or of equals the earliest trial's, is the next trial if it's worth more than the release
+  and has never been handed out. If it has been, no lesser or later one takes its turn. Only a rig's
+  check goes before it. It's handed out as a batch, and followed up like one.
+- A failed batch is followed up until it needs a trial that would be stale. Then its other changes
+  go back to the queue.
+- `Replaced` names the change's own revision, even if that has been replaced in turn.
+- The report lists a group where its first change was proposed. In the queue, a group that starts
+  afresh goes behind its equals.
 - The planner doesn't know the rigs' speeds. The Rust coordinator winds down when any rig starts its
   last trial.
 - A fault or a clash takes a confirmed failure, as README.md defines it. If the cutoff comes first,
