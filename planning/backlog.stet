@@ -208,7 +208,7 @@ pub fn Backlog.combine(self, groups: [GroupId]) -> Combination {
   claim every group: GroupId { result.has(group) == groups.has(group) }
   claim @has_groups(groups) and @owns(result)
 
-  Combination.of(groups, @groups.size)
+  Combination.of(groups)
 }
 
 pub spec fn Backlog.has_groups(self, groups: [GroupId]) -> Bool {
@@ -219,9 +219,10 @@ pub spec fn Backlog.is_exactly(self, combination: Combination, groups: [GroupId]
   @has_groups(groups) and combination == @combine(groups)
 }
 
-// Two such combinations are equal whenever they have the same groups.
 pub spec fn Backlog.owns(self, combination: Combination) -> Bool {
-  combination.group_count() == @groups.size
+  every group: GroupId {
+    if combination.has(group) { group < @groups.size }
+  }
 }
 
 // So what's proved of a combination's trials is true of all the trials that list its changes.

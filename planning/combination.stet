@@ -4,19 +4,19 @@
 // The position of a group of inseparable changes in the backlog. Most groups have just one change.
 pub type GroupId = Size
 
-// The combinations of one backlog all have a flag for each of its groups, so `==` compares them.
+// The flags stop at the last group that's included. So `==` compares two combinations, however many
+// groups the backlog had when each was made.
 pub type Combination { includes: List<Bool> }
+  claim @includes.is_empty() or @includes[@includes.size - 1]
 
-pub fn Combination.of(groups: [GroupId], group_count: Size) -> Combination {
+pub fn Combination.of(groups: [GroupId]) -> Combination {
   claim every group: GroupId { result.has(group) == groups.has(group) }
-  claim result.group_count() == group_count
 
-  var includes = List.filled(group_count, false)
+  last = groups.max() else return Combination { includes: [] }
+  var includes = List.filled(last + 1, false)
   for group in groups { includes[group] = true }
   Combination { includes }
 }
-
-pub spec fn Combination.group_count(self) -> Int { @includes.size }
 
 pub fn Combination.has(self, group: GroupId) -> Bool { group < @includes.size and @includes[group] }
 
@@ -33,13 +33,16 @@ pub fn Combination.groups(self) -> List<GroupId> {
 
 pub fn Combination.has_all(self, groups: [GroupId]) -> Bool { groups.all(group => @has(group)) }
 
-pub fn Combination.add(edit self, group: GroupId) { @includes[group] = true }
+pub fn Combination.add(edit self, group: GroupId) {
+  @includes.grow_to(group + 1, false)
+  @includes[group] = true
+}
 
 pub fn Combination.without(self, group: GroupId) -> Combination {
   claim every other: GroupId { result.has(other) == (@has(other) and other != group) }
-  claim result.group_count() == @group_count()
 
   var includes = copy @includes
   if @has(group) { includes[group] = false }
+  while includes.last() == false { _ = includes.pop() }
   Combination { includes }
 }

@@ -3,7 +3,7 @@
 import ./combination { Combination, GroupId }
 import ./ledger { Ledger, Outcome, Run }
 
-pub fn set_of(groups: [GroupId]) -> Combination { Combination.of(groups, 8) }
+pub fn set_of(groups: [GroupId]) -> Combination { Combination.of(groups) }
 
 pub fn ran(rig: Str, groups: [GroupId], outcome: Outcome?) -> Run {
   Run { rig, purpose: :batch, combination: set_of(groups), priority: groups.size, outcome }

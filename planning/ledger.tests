@@ -1,5 +1,5 @@
 fn Ledger.start_one(edit self, group: Size, priority: Int) -> TrialId {
-  combination = Combination.of([group], 4)
+  combination = Combination.of([group])
   @start(Run { rig: "rig {group}", purpose: :batch, combination, priority })
 }
 
