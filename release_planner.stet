@@ -73,7 +73,7 @@ pub type Planner { backlog: Backlog, ledger: Ledger, search: Search }
     batch.is_isolated(conflict, @backlog, @ledger.runs)
   }
 
-  claim every method { identical(@backlog, old @backlog) }
+  claim every method except [propose] { identical(@backlog, old @backlog) }
 
   // **Never worse.** Nothing gives up a release, except for a better one.
   claim every method {
@@ -93,6 +93,13 @@ export fn Planner.new(changes: [Change], inseparable: [List<Text>]) -> Planner f
 
   proposed = Backlog.new(changes, inseparable)
   Planner { backlog: proposed, ledger: Ledger.new(), search: Search.new(proposed) }
+}
+
+// Takes more changes, which are listed after the earlier ones. Their ids must never have been used,
+// and `inseparable` can name only them.
+export fn Planner.propose(edit self, changes: [Change], inseparable: [List<Text>])
+    fails BacklogError {
+  @backlog.propose(changes, inseparable)
 }
 
 // Hands a free rig its next trial. If there's none for it now, ask again after the next `record`.

@@ -1,5 +1,9 @@
 fn planner_for(ids: Str, risk: Risk, inseparable: [List<Text>] = []) -> Planner {
-  Planner.new(ids.words().map(id => Change { id, priority: 1, risk }), inseparable)
+  Planner.new(changes_of(ids, risk), inseparable)
+}
+
+fn changes_of(ids: Str, risk: Risk = 0.1) -> List<Change> {
+  ids.words().map(id => Change { id, priority: 1, risk })
 }
 
 fn planner_with(estimates: [(Str, Priority, Risk)]) -> Planner {
@@ -543,4 +547,51 @@ test "a batch is dropped once another has explained its failure" {
   expect planner.released() == "a c d"
   planner.record(slow, :failed)
   expect planner.next_trial("r1") is none
+}
+
+test "work that has ended resumes for changes that are proposed late" {
+  var planner = planner_for("a b", 0.1)
+  planner.finish("r1", [])
+  planner.propose(changes_of("c d"), [["c", "d"]])
+  expect planner.release() == Release { changes: ["a", "b"], priority: 2, trial: 1 }
+  expect planner.verdicts() == "c d: untested"
+  planner.run("r1", "a b c d", :passed)
+  expect planner.release() == Release { changes: ["a", "b", "c", "d"], priority: 4, trial: 2 }
+}
+
+test "failures from before and after a proposal confirm each other" {
+  var planner = planner_for("a", 0.1)
+  planner.run("r1", "", :passed)
+  first = planner.start("r1", "a")
+  planner.propose(changes_of("b"), [])
+  planner.record(first, :failed)
+  planner.run("r1", "b", :passed)
+  planner.run("r1", "a", :failed)
+  planner.run("r1", "", :passed)
+  expect planner.verdicts() == "a: faulty" and planner.next_trial("r1") is none
+}
+
+test "proposing before the first trial is the same as giving the changes at the start" {
+  var at_once = planner_for("a b c d e f g", 0.1, [["a", "c"], ["g", "e"]])
+  var in_parts = planner_for("", 0.1)
+  in_parts.propose(changes_of("a b c"), [["a", "c"]])
+  in_parts.propose([], [])
+  in_parts.propose(changes_of("d e f g"), [["g", "e"]])
+  expect in_parts == at_once
+
+  rigs = each("r1", "r1 r2 r3")
+  at_once.finish(rigs, ["b", "d g"])
+  in_parts.finish(rigs, ["b", "d g"])
+  expect in_parts.report() == at_once.report()
+}
+
+test "a proposal is refused whole if it reuses an id, or ties anything but its own changes" {
+  var planner = planner_for("a b", 0.1)
+  planner.finish("r1", [])
+  before = copy planner
+  expect planner.propose(changes_of("x a"), []) fails :duplicate_change("a")
+  expect planner.propose(changes_of("x y x"), []) fails :duplicate_change("x")
+  expect planner.propose(changes_of("x y"), [["x", "b"]]) fails :earlier_change("b")
+  expect planner.propose(changes_of("x y"), [["x", "y"], ["z"]]) fails :unknown_change("z")
+  expect planner == before
 }

@@ -10,13 +10,20 @@ pub type Risk = F64 where 0.0 <= it <= 1.0
 
 pub data Change { id: Text, priority: Priority, risk: Risk }
 
-pub type BacklogError = duplicate_change(Text) | unknown_change(Text)
+pub type BacklogError =
+  // The id is given twice, or has been used before.
+  | duplicate_change(Text)
+  // A declaration names a change that was never proposed.
+  | unknown_change(Text)
+  // A declaration names a change from an earlier request.
+  | earlier_change(Text)
 
 BacklogError is Shown {
   fn text(self) -> Text {
     match self {
       :duplicate_change(id) => "two changes have the id {id}"
       :unknown_change(id) => "{id} is declared inseparable, but isn't among the changes"
+      :earlier_change(id) => "{id} is declared inseparable, but was proposed earlier"
     }
   }
 }
@@ -99,6 +106,26 @@ pub fn Backlog.new(changes: [Change], inseparable: [List<Text>]) -> Backlog {
   prove every id, _ in positions { is_listed(id, entries) }
   Backlog { entries, groups, inseparable }
 }
+
+// Adds changes after the earlier ones, in groups of their own.
+pub fn Backlog.propose(edit self, changes: [Change], inseparable: [List<Text>]) {
+  ids = Set.of(changes.map(change => change.id))
+  if @entries.first_where(entry => ids.has(entry.id)) is some(used) {
+    fail BacklogError.duplicate_change(used.id)
+  }
+
+  added = Backlog.new(changes, inseparable) catch e {
+    if e is :unknown_change(id) and @find(id) is not none { fail BacklogError.earlier_change(id) }
+    fail e
+  }
+
+  offset = @groups.size
+  @entries += added.entries.map(entry => Entry { ..entry, group: offset + entry.group })
+  @groups += added.groups
+  @inseparable += added.inseparable
+}
+
+fn Backlog.find(self, id: Str) -> Size? { @entries.find_where(entry => entry.id == id) }
 
 pub spec fn Backlog.lists(self, changes: [Change]) -> Bool {
   @entries.size == changes.size and every i in 0..changes.size {
