@@ -31,6 +31,7 @@ pub proof fn a_verdict_fits_its_evidence(planner: Planner) {
       :untested => item.passed_in.is_empty() and item.failed_in.is_empty()
       :unresolved | :faulty(_) => item.passed_in.is_empty() and not item.failed_in.is_empty()
       :passed_elsewhere | :clash(_) => not item.passed_in.is_empty()
+      :withdrawn(_) => true
     }
   }
 }
@@ -63,7 +64,7 @@ spec fn blame(verdict: Verdict) -> Confirmation? {
   match verdict {
     :faulty(fault) => fault.failures
     :clash(clash) => clash.failures
-    :untested | :unresolved | :passed_elsewhere => none
+    :untested | :unresolved | :passed_elsewhere | :withdrawn(_) => none
   }
 }
 

@@ -73,10 +73,10 @@ pub type Planner { backlog: Backlog, ledger: Ledger, search: Search }
     batch.is_isolated(conflict, @backlog, @ledger.runs)
   }
 
-  claim every method except [propose] { identical(@backlog, old @backlog) }
+  claim every method except [propose, withdraw] { identical(@backlog, old @backlog) }
 
-  // **Never worse.** Nothing gives up a release, except for a better one.
-  claim every method {
+  // **Never worse.** Only a withdrawal gives up a release for anything but a better one.
+  claim every method except [withdraw] {
     if (old self).release() is some(before) {
       @release() is some(after) and (after == before or after.priority > before.priority)
     }
@@ -100,6 +100,13 @@ export fn Planner.new(changes: [Change], inseparable: [List<Text>]) -> Planner f
 export fn Planner.propose(edit self, changes: [Change], inseparable: [List<Text>])
     fails BacklogError {
   @backlog.propose(changes, inseparable)
+}
+
+// Takes a change out for good, and leaves out those that are inseparable from it. If it's in the
+// release, the best pass without it takes over. Withdrawing it again does nothing.
+export fn Planner.withdraw(edit self, id: Str) fails BacklogError {
+  @ledger.retire(@backlog.withdraw(id))
+  @search.drop_stale(@ledger)
 }
 
 // Hands a free rig its next trial. If there's none for it now, ask again after the next `record`.

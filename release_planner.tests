@@ -190,6 +190,7 @@ fn Planner.verdicts(self) -> Text {
       :passed_elsewhere => "passed elsewhere"
       :faulty(_) => "faulty"
       :clash(clash) => "clash with {clash.partners.join(" ")}"
+      :withdrawn(ids) => "withdrawn {ids.join(" ")}"
     }
 
     "{item.changes.join(" ")}: {words}"
@@ -594,4 +595,69 @@ test "a proposal is refused whole if it reuses an id, or ties anything but its o
   expect planner.propose(changes_of("x y"), [["x", "b"]]) fails :earlier_change("b")
   expect planner.propose(changes_of("x y"), [["x", "y"], ["z"]]) fails :unknown_change("z")
   expect planner == before
+}
+
+test "a withdrawn change takes its group out, which keeps its evidence" {
+  var planner = planner_for("a b c d", 0.1, [["b", "c", "d"]])
+  planner.finish("r1", [])
+  planner.withdraw("d")
+  expect planner.release() == Release { changes: [], priority: 0, trial: 0 }
+  expect planner.verdicts() == "a: passed elsewhere, b c d: withdrawn d"
+  expect planner.report().left_out[1].passed_in == [1]
+
+  before = copy planner
+  planner.withdraw("d")
+  expect planner.withdraw("z") fails :never_proposed("z")
+  expect planner == before
+
+  planner.withdraw("b")
+  planner.finish("r1", [])
+  expect planner.released() == "a" and planner.verdicts() == "b c d: withdrawn b d"
+}
+
+test "a withdrawal can leave no release" {
+  var planner = planner_for("a", 0.1)
+  baseline = planner.start("r1", "")
+  planner.run("r2", "a", :passed)
+  planner.withdraw("a")
+  expect planner.release() is none
+  planner.record(baseline, :passed)
+  expect planner.released() == ""
+}
+
+test "a stale trial is recorded and vouches for its rig, but is never released" {
+  var planner = planner_for("a b", 0.4)
+  planner.run("r1", "", :passed)
+  planner.run("r1", "a", :failed)
+  planner.run("r2", "b", :rig_fault)
+  planner.run("r2", "", :passed)
+  planner.run("r2", "a", :failed)
+  planner.run("r1", "b", :rig_fault)
+  stale = planner.start("r2", "b")
+  planner.withdraw("b")
+  planner.record(stale, :passed)
+  planner.run("r1", "", :passed)
+  expect planner.released() == "" and planner.verdicts() == "a: faulty, b: withdrawn b"
+  expect planner.report().left_out[1].passed_in == [stale]
+}
+
+test "a change that a withdrawn one kept out returns, and no report names their clash" {
+  var planner = planner_with([("a", 5, 0.1), ("b", 2, 0.1), ("c", 1, 0.1)])
+  planner.finish("r1", ["a c"])
+  expect planner.released() == "a b" and planner.verdicts() == "c: clash with a"
+  planner.withdraw("a")
+  expect planner.release() == Release { changes: ["c"], priority: 1, trial: 4 }
+  expect planner.verdicts() == "a: withdrawn a, b: passed elsewhere"
+  planner.finish("r1", ["a c"])
+  expect planner.released() == "b c" and planner.verdicts() == "a: withdrawn a"
+}
+
+test "a failed batch is followed up until it needs a withdrawn change" {
+  var planner = planner_for("a b c d e f g h", 0.05)
+  planner.run("r1", "", :passed)
+  planner.run("r1", "a b c d e f g h", :failed)
+  planner.withdraw("f")
+  planner.run("r1", "a b c d", :passed)
+  planner.run("r1", "a b c d e g h", :passed)
+  expect planner.next_trial("r1") is none
 }

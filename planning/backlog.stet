@@ -17,6 +17,8 @@ pub type BacklogError =
   | unknown_change(Text)
   // A declaration names a change from an earlier request.
   | earlier_change(Text)
+  // The change to withdraw was never proposed.
+  | never_proposed(Text)
 
 BacklogError is Shown {
   fn text(self) -> Text {
@@ -24,6 +26,7 @@ BacklogError is Shown {
       :duplicate_change(id) => "two changes have the id {id}"
       :unknown_change(id) => "{id} is declared inseparable, but isn't among the changes"
       :earlier_change(id) => "{id} is declared inseparable, but was proposed earlier"
+      :never_proposed(id) => "{id} was never proposed"
     }
   }
 }
@@ -31,7 +34,9 @@ BacklogError is Shown {
 // A group's priority is the total of its changes', and its risk is the chance that any is faulty.
 pub data Group { priority: Int = 0, risk: F64 = 0.0 }
 
-pub data Entry { id: Text, priority: Priority, group: GroupId }
+pub type Status = active | withdrawn
+
+pub data Entry { id: Text, priority: Priority, group: GroupId, status: Status = :active }
 
 pub type Backlog {
   pub readonly entries: List<Entry>,
@@ -123,6 +128,18 @@ pub fn Backlog.propose(edit self, changes: [Change], inseparable: [List<Text>]) 
   @entries += added.entries.map(entry => Entry { ..entry, group: offset + entry.group })
   @groups += added.groups
   @inseparable += added.inseparable
+}
+
+// Returns the change's group, which must never be tested or released again.
+pub fn Backlog.withdraw(edit self, id: Str) -> GroupId {
+  at = @find(id) else fail BacklogError.never_proposed(id)
+  @entries[at].status = :withdrawn
+  @entries[at].group
+}
+
+// Returns a group's changes, in the order that they were proposed.
+pub fn Backlog.members(self, group: GroupId) -> List<Entry> {
+  @entries.filter(entry => entry.group == group)
 }
 
 fn Backlog.find(self, id: Str) -> Size? { @entries.find_where(entry => entry.id == id) }

@@ -50,14 +50,29 @@ pub data Run {
   outcome: Outcome? = none,
 }
 
-pub type Ledger { pub readonly runs: List<Run> = [], pub readonly held: TrialId? = none }
-  // What's held has passed, and nothing better has.
-  claim if @held is some(id) { id < @runs.size and @runs[id].outcome == :passed }
+pub type Ledger {
+  pub readonly runs: List<Run> = [],
+  pub readonly held: TrialId? = none,
+  // The groups that have a withdrawn or replaced change. A trial that has one of them is stale.
+  pub readonly retired: Set<GroupId> = Set(),
+  // The passes that aren't stale, in the order that they were recorded.
+  releasable: List<TrialId> = [],
+}
+  claim every id: TrialId {
+    @releasable.has(id) == (id < @runs.size and is_releasable(@runs[id], @retired))
+  }
+
+  // What's held has passed and isn't stale, and no such trial is better.
+  claim if @held is some(id) { id < @runs.size and is_releasable(@runs[id], @retired) }
   claim every run in @runs {
-    if run.outcome == :passed { @held is some(id) and run.priority <= @runs[id].priority }
+    if is_releasable(run, @retired) { @held is some(id) and run.priority <= @runs[id].priority }
   }
 
   claim runs_one_at_a_time(@runs)
+
+spec fn is_releasable(run: Run, retired: Set<GroupId>) -> Bool {
+  run.outcome == :passed and every group in retired { not run.combination.has(group) }
+}
 
 // A rig has finished each of its trials before it gets the next.
 pub spec fn runs_one_at_a_time(runs: [Run]) -> Bool {
@@ -104,8 +119,24 @@ pub fn Ledger.record(edit self, id: TrialId, outcome: Outcome) fails TrialError 
   if @runs[id].outcome is not none { fail :already_recorded(id) }
 
   is_best = @held is none or @held is some(held) and @runs[id].priority > @runs[held].priority
+  can_release = outcome == :passed and not @is_stale(@runs[id].combination)
   @runs[id].outcome = outcome
-  if outcome == :passed and is_best { @held = id }
+  if can_release {
+    @releasable.push(id)
+    if is_best { @held = id }
+  }
+}
+
+// Makes the group's trials stale for good. If one was held, the best of the others takes its place.
+pub fn Ledger.retire(edit self, group: GroupId) {
+  was_held = @holds(group)
+  @retired.add(group)
+  @releasable.retain(id => not @runs[id].combination.has(group))
+  if was_held { @held = @releasable.max_by(id => @runs[id].priority) }
+}
+
+pub fn Ledger.is_stale(self, combination: Combination) -> Bool {
+  @retired.any(group => combination.has(group))
 }
 
 pub fn Ledger.running_on(self, rig: Str) -> TrialId? {

@@ -24,3 +24,17 @@ test "a trial has one outcome, which frees its rig" {
   expect ledger.running_on("rig 2") is none
   expect ledger.record(id, :passed) fails :already_recorded(0)
 }
+
+test "when what's held goes stale, the best other pass is held, and of equals the first recorded" {
+  var ledger = Ledger.new()
+  for group, priority in [5, 5, 2, 9] { _ = ledger.start_one(group, priority) }
+  for id in [2, 1, 3, 0] { ledger.record(id, :passed) }
+  ledger.retire(3)
+  expect ledger.held == 1
+  ledger.retire(0)
+  expect ledger.held == 1
+  ledger.retire(1)
+  expect ledger.held == 2
+  ledger.retire(2)
+  expect ledger.held is none
+}

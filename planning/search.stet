@@ -77,6 +77,15 @@ pub fn Search.learn(edit self, run: Run, backlog: Backlog, ledger: Ledger) {
   @open.retain(open => {
     not explained.any(groups => backlog.combine(open.batch.groups()).has_all(groups))
   })
+
+  @drop_stale(ledger)
+}
+
+// Call this whenever the ledger has retired a group. A batch that has such a group goes on until it
+// needs a trial with it, so what it has narrowed down isn't lost. A conflict that has one can stay,
+// since no new batch could complete it.
+pub fn Search.drop_stale(edit self, ledger: Ledger) {
+  @open.retain(open => not ledger.is_stale(open.question.combination))
 }
 
 pub spec fn passes(run: Run, groups: [GroupId], backlog: Backlog) -> Bool {
@@ -170,10 +179,15 @@ fn held_combination(backlog: Backlog, ledger: Ledger) -> Combination {
   ledger.held.map(id => ledger.runs[id].combination) else backlog.combine([])
 }
 
-// Every group that isn't held would complete a conflict if it were added.
+// Returns the groups that aren't held, and still could be.
+fn candidates(backlog: Backlog, ledger: Ledger) -> List<GroupId> {
+  backlog.group_ids().filter(group => not ledger.holds(group) and not ledger.retired.has(group))
+}
+
+// Every group that isn't held or retired would complete a conflict if it were added.
 pub spec fn Search.is_exhausted(self, backlog: Backlog, ledger: Ledger) -> Bool {
   every group in 0..backlog.groups.size {
-    ledger.holds(group) or any conflict in @conflicts.known {
+    ledger.holds(group) or ledger.retired.has(group) or any conflict in @conflicts.known {
       conflict.group == group
         and every other in conflict.set { other == group or ledger.holds(other) }
     }
@@ -183,8 +197,7 @@ pub spec fn Search.is_exhausted(self, backlog: Backlog, ledger: Ledger) -> Bool 
 // With nothing else to do, each swap that was too risky for a batch is tried by itself.
 fn Search.doubtful_swap(self, backlog: Backlog, ledger: Ledger) -> Batch? {
   held = held_combination(backlog, ledger)
-  left_out = backlog.group_ids().filter(group => not held.has(group))
-  for group in left_out.sorted_by(group => -backlog.groups[group].priority) {
+  for group in candidates(backlog, ledger).sorted_by(group => -backlog.groups[group].priority) {
     swapped = @conflicts.swap_in(group, held, backlog.groups) else continue
     if Standing.of(ledger.runs, swapped).is_settled { continue }
     in_order = swapped.without(group).groups() + [group]
@@ -201,7 +214,7 @@ fn Search.next_batch(self, backlog: Backlog, ledger: Ledger, takes_new: Bool) ->
 
   held = held_combination(backlog, ledger)
   reserved = Set.of(@open.flat_map(open => open.batch.reserved(@cleared)))
-  free = backlog.group_ids().filter(group => not held.has(group) and not reserved.has(group))
+  free = candidates(backlog, ledger).filter(group => not reserved.has(group))
 
   var base = copy held
   cleared = free.filter(group => @cleared.has(group))
@@ -225,7 +238,10 @@ fn Search.next_batch(self, backlog: Backlog, ledger: Ledger, takes_new: Bool) ->
   prove if combination == held and takes_new and @open.is_empty() {
     @is_exhausted(backlog, ledger)
   } by {
-    prove every group in 0..backlog.groups.size { held.has(group) or free.has(group) }
+    prove every group in 0..backlog.groups.size {
+      held.has(group) or ledger.retired.has(group) or free.has(group)
+    }
+
     prove every group in chosen { combination.has(group) and not held.has(group) }
     prove chosen.is_empty()
     prove every group in free { @conflicts.blocks(group, held) }

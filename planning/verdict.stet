@@ -1,6 +1,6 @@
 // Says why a group was left out, from the record of trials alone.
 
-import ./backlog { Backlog }
+import ./backlog { Backlog, Entry }
 import ./combination { Combination, GroupId }
 import ./ledger { Ledger, Outcome, Run, TrialId }
 import ./trust { Confirmation }
@@ -16,6 +16,8 @@ pub type Verdict =
   | faulty(Fault)
   // It passes by itself, and fails with changes that pass without it.
   | clash(Clash)
+  // These of its changes were withdrawn.
+  | withdrawn(List<Text>)
 
 pub data Fault {
   // Two trials in which it failed by itself.
@@ -52,18 +54,25 @@ pub fn explain(group: GroupId, backlog: Backlog, ledger: Ledger) -> LeftOut {
   claim never panics
   claim every entry in backlog.entries { result.changes.has(entry.id) == (entry.group == group) }
   claim backlog.is_selection(result.changes)
-  claim result.verdict == judge(group, backlog, ledger)
+  claim result.verdict == (requested(backlog.members(group)) else judge(group, backlog, ledger))
   claim result.passed_in == trials_with(group, :passed, ledger.runs)
   claim result.failed_in == trials_with(group, :failed, ledger.runs)
   claim result.rig_faults_in == trials_with(group, :rig_fault, ledger.runs)
 
+  members = backlog.members(group)
   LeftOut {
-    changes: backlog.ids_in(backlog.combine([group])),
-    verdict: judge(group, backlog, ledger),
+    changes: members.map(entry => entry.id),
+    verdict: requested(members) else judge(group, backlog, ledger),
     passed_in: trials_with(group, :passed, ledger.runs),
     failed_in: trials_with(group, :failed, ledger.runs),
     rig_faults_in: trials_with(group, :rig_fault, ledger.runs),
   }
+}
+
+// Returns the verdict of a group that the coordinator took out, whatever its trials show.
+fn requested(members: [Entry]) -> Verdict? {
+  withdrawn = members.filter(entry => entry.status == :withdrawn).map(entry => entry.id)
+  if withdrawn.is_empty() { none } else { :withdrawn(withdrawn) }
 }
 
 fn trials_with(group: GroupId, outcome: Outcome, runs: [Run]) -> List<TrialId> {
@@ -177,6 +186,7 @@ fn find_clash(group: GroupId, backlog: Backlog, ledger: Ledger) -> Clash? {
     }
 
     if run.outcome != :failed or not run.combination.has(group) { continue }
+    if ledger.is_stale(run.combination) { continue }
     if trust.first_pass(runs, run.combination) is not none { continue }
     others = run.combination.without(group)
     partners_alone = trust.first_pass(runs, others) else continue

@@ -77,6 +77,7 @@ fn print_report(report: &Report) {
                 clash.failures.first,
                 clash.failures.second
             ),
+            Verdict::Withdrawn(ids) => format!("{} withdrawn", ids.join(" + ")),
         };
         println!("Left out {}: {reason}", item.changes.join(" + "));
     }
