@@ -648,6 +648,8 @@ test "a change that a withdrawn one kept out returns, and no report names their 
   planner.withdraw("a")
   expect planner.release() == Release { changes: ["c"], priority: 1, trial: 4 }
   expect planner.verdicts() == "a: withdrawn a, b: passed elsewhere"
+  planner.run("r1", "b", :passed)
+  expect planner.verdicts() == "a: withdrawn a, c: passed elsewhere"
   planner.finish("r1", ["a c"])
   expect planner.released() == "b c" and planner.verdicts() == "a: withdrawn a"
 }
@@ -660,4 +662,69 @@ test "a failed batch is followed up until it needs a withdrawn change" {
   planner.run("r1", "a b c d", :passed)
   planner.run("r1", "a b c d e g h", :passed)
   expect planner.next_trial("r1") is none
+}
+
+test "what's left of the release is tried next, with nothing added, even after winding down" {
+  var planner = planner_for("a b c d", 0.1)
+  planner.finish("r1", [])
+  planner.wind_down()
+  planner.withdraw("b")
+  planner.withdraw("d")
+  planner.propose(changes_of("e"), [])
+  expect planner.release() == Release { changes: [], priority: 0, trial: 0 }
+  expect planner.verdicts()
+    == "a: passed elsewhere, b: withdrawn b, c: passed elsewhere, d: withdrawn d, e: untested"
+  left_out = planner.report().left_out
+  expect left_out[1].passed_in == [1] and left_out[3].passed_in == [1]
+
+  planner.run("r1", "a c", :passed)
+  expect planner.release() == Release { changes: ["a", "c"], priority: 2, trial: 2 }
+  planner.finish("r1", [])
+  expect planner.released() == "a c e"
+}
+
+// Trial 1 has a and b, and trial 2 has c and d. Both pass, and trial 2 is recorded first.
+fn planner_with_two_passes(ids: Str) -> Planner {
+  var planner = planner_for(ids, 0.25)
+  planner.run("r1", "", :passed)
+  (first, second) = (planner.start("r1", "a b"), planner.start("r2", "c d"))
+  for id in [second, first] { planner.record(id, :passed) }
+  planner
+}
+
+test "of equal remainders only the earliest trial's is tried, and a rig fault gets it retried" {
+  var planner = planner_with_two_passes("a b c d e")
+  for id in ["d", "b"] { planner.withdraw(id) }
+  remainder = planner.start("r1", "a")
+  expect planner.last_purpose() == :batch
+  _ = planner.start("r2", "a c e")
+  planner.record(remainder, :rig_fault)
+  planner.run("r3", "a", :passed)
+}
+
+test "a remainder that's worth no more than the release gets no trial of its own" {
+  var planner = planner_with_two_passes("a b c d")
+  planner.withdraw("d")
+  planner.run("r1", "a b c", :passed)
+}
+
+test "a remainder goes before a failed batch" {
+  var planner = planner_for("a b c d", 0.25)
+  planner.run("r1", "", :passed)
+  (first, second) = (planner.start("r1", "a b"), planner.start("r2", "c d"))
+  planner.record(first, :passed)
+  planner.record(second, :failed)
+  planner.withdraw("a")
+  _ = planner.start("r2", "b")
+  _ = planner.start("r1", "c")
+}
+
+test "a rig's check goes before a remainder" {
+  var planner = planner_for("a b c d e f g", 0.25)
+  planner.run("r1", "", :passed)
+  planner.run("r1", "a b", :passed)
+  for changes in ["a b c d", "a b e f", "a b g", ""] { planner.run("r1", changes, :rig_fault) }
+  planner.withdraw("a")
+  planner.run("r1", "", :passed)
+  planner.run("r1", "b", :passed)
 }

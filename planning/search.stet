@@ -5,7 +5,7 @@ import ./backlog { Backlog }
 import ./batch { Batch, Question, Suspect, is_isolated }
 import ./combination { Combination, GroupId }
 import ./conflicts { Conflicts }
-import ./ledger { Ledger, Purpose, Run }
+import ./ledger { Ledger, Purpose, Run, TrialId }
 import ./queue
 import ./standing { Standing }
 import ./trust
@@ -105,6 +105,11 @@ pub fn Search.next_request(edit self, rig: Str, backlog: Backlog, ledger: Ledger
   // The work doesn't stop while any change could still be added to what's held.
   claim if result is none and ledger.is_idle() { @is_exhausted(backlog, ledger) }
 
+  if remainder_to_try(backlog, ledger) is some(remainder) {
+    if needs_check(ledger.runs, rig) { return rig_check(backlog) }
+    return @open_batch(remainder, backlog, ledger)
+  }
+
   // Near the cutoff, the surest gain is to merge what has passed, with nothing new to spoil it.
   merge = if @is_winding_down { @next_batch(backlog, ledger, takes_new: false) } else { none }
   new_batch = merge else @next_batch(backlog, ledger, takes_new: true)
@@ -112,20 +117,12 @@ pub fn Search.next_request(edit self, rig: Str, backlog: Backlog, ledger: Ledger
     @open.push(OpenBatch.new(try @doubtful_swap(backlog, ledger), :batch, backlog))
   }
 
-  setbacks = trust.setbacks_of(ledger.runs, rig)
-  if setbacks.size >= setbacks_before_rig_check or trust.is_out_of_order(ledger.runs, rig) {
-    return rig_check(backlog)
-  }
-
-  // A wreck may really be the work of the trial that came next. So a set that has had one is
-  // followed by a check, which can't be the cause.
-  if setbacks is [id] and trust.has_had_a_wreck(ledger.runs, ledger.runs[id].combination) {
-    return rig_check(backlog)
-  }
+  if needs_check(ledger.runs, rig) { return rig_check(backlog) }
 
   // It would prove nothing for a rig to repeat its own setback before it has passed something. Nor
   // is a failure repeated while the trouble may last, or one outage could be four wrecks. But the
   // baseline can't wait for a pass, since there may be none without it.
+  setbacks = trust.setbacks_of(ledger.runs, rig)
   questions = @open.map(open => open.question).filter(question => not is_running(question, ledger))
   suitable = questions.filter(question => {
     not setbacks.any(id => ledger.runs[id].combination == question.combination)
@@ -141,16 +138,49 @@ pub fn Search.next_request(edit self, rig: Str, backlog: Backlog, ledger: Ledger
     }
   }
 
-  if new_batch is some(batch) {
-    opened = OpenBatch.new(batch, :batch, backlog)
-    @open.push(opened)
-    return request_for(opened.question, ledger)
-  }
+  if new_batch is some(batch) { return @open_batch(batch, backlog, ledger) }
 
   // With nothing else to do, the rig seeks the pass that a question is waiting for. Or else it
   // repeats another rig's setback, since that rig may never come back.
   if suitable.size < questions.size { return rig_check(backlog) }
   request_for(try suitable.first(), ledger)
+}
+
+fn Search.open_batch(edit self, take batch: Batch, backlog: Backlog, ledger: Ledger) -> Request {
+  opened = OpenBatch.new(batch, :batch, backlog)
+  @open.push(opened)
+  request_for(opened.question, ledger)
+}
+
+fn needs_check(runs: [Run], rig: Str) -> Bool {
+  setbacks = trust.setbacks_of(runs, rig)
+  if setbacks.size >= setbacks_before_rig_check or trust.is_out_of_order(runs, rig) { return true }
+
+  // A wreck may really be the work of the trial that came next. So a set that has had one is
+  // followed by a check, which can't be the cause.
+  setbacks is [id] and trust.has_had_a_wreck(runs, runs[id].combination)
+}
+
+// What's left of a stale pass is the surest way to win back a release. Only the best remainder
+// counts, and only until it has been handed out.
+fn remainder_to_try(backlog: Backlog, ledger: Ledger) -> Batch? {
+  var best: TrialId? = none, to_beat = ledger.held.map(id => ledger.runs[id].priority) else 0
+  for id, run in ledger.runs {
+    // A pass that's worth more than the release has to be stale.
+    if run.outcome != :passed or run.priority <= to_beat { continue }
+    var worth = run.priority
+    for group in ledger.retired {
+      if run.combination.has(group) { worth -= backlog.groups[group].priority }
+    }
+
+    if worth > to_beat { (best, to_beat) = (id, worth) }
+  }
+
+  groups = ledger.runs[try best].combination.groups().filter(group => not ledger.retired.has(group))
+  remainder = backlog.combine(groups)
+  if ledger.runs.any(run => run.combination == remainder) { return none }
+  by_priority = groups.sorted_by(group => -backlog.groups[group].priority)
+  Batch.new(by_priority.map(group => Suspect { group, risk: queue.least_risk }), 0)
 }
 
 // Rig checks don't count, or a broken rig could keep the baseline to itself.
