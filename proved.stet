@@ -10,18 +10,19 @@ spec fn shows(planner: Planner, id: TrialId, changes: [Text], outcome: Outcome) 
     and every change: Text { trial.changes.has(change) == changes.has(change) }
 }
 
-// The trial had this change among others, and this outcome.
-spec fn includes(planner: Planner, id: TrialId, change: Text, outcome: Outcome) -> Bool {
-  planner.trial(id) is some(trial) and trial.outcome == outcome and trial.changes.has(change)
+// The trial had all these changes among others, and this outcome.
+spec fn includes(planner: Planner, id: TrialId, changes: [Text], outcome: Outcome) -> Bool {
+  planner.trial(id) is some(trial)
+    and trial.outcome == outcome
+    and every change in changes { trial.changes.has(change) }
 }
 
 pub proof fn the_evidence_is_complete(planner: Planner, id: TrialId) {
   claim every item in planner.report().left_out {
-    not item.changes.is_empty() and every change in item.changes {
-      item.passed_in.has(id) == includes(planner, id, change, :passed)
-        and item.failed_in.has(id) == includes(planner, id, change, :failed)
-        and item.rig_faults_in.has(id) == includes(planner, id, change, :rig_fault)
-    }
+    not item.changes.is_empty()
+      and item.passed_in.has(id) == includes(planner, id, item.changes, :passed)
+      and item.failed_in.has(id) == includes(planner, id, item.changes, :failed)
+      and item.rig_faults_in.has(id) == includes(planner, id, item.changes, :rig_fault)
   }
 }
 
@@ -31,7 +32,7 @@ pub proof fn a_verdict_fits_its_evidence(planner: Planner) {
       :untested => item.passed_in.is_empty() and item.failed_in.is_empty()
       :unresolved | :faulty(_) => item.passed_in.is_empty() and not item.failed_in.is_empty()
       :passed_elsewhere | :clash(_) => not item.passed_in.is_empty()
-      :withdrawn(_) => true
+      :withdrawn(_) | :replaced(_) => true
     }
   }
 }
@@ -64,7 +65,7 @@ spec fn blame(verdict: Verdict) -> Confirmation? {
   match verdict {
     :faulty(fault) => fault.failures
     :clash(clash) => clash.failures
-    :untested | :unresolved | :passed_elsewhere | :withdrawn(_) => none
+    :untested | :unresolved | :passed_elsewhere | :withdrawn(_) | :replaced(_) => none
   }
 }
 

@@ -73,7 +73,7 @@ pub type Planner { backlog: Backlog, ledger: Ledger, search: Search }
     batch.is_isolated(conflict, @backlog, @ledger.runs)
   }
 
-  claim every method except [propose, withdraw] { identical(@backlog, old @backlog) }
+  claim every method except [propose, withdraw, replace] { identical(@backlog, old @backlog) }
 
   // **Never worse.** Only a withdrawal gives up a release for anything but a better one.
   claim every method except [withdraw] {
@@ -106,6 +106,19 @@ export fn Planner.propose(edit self, changes: [Change], inseparable: [List<Text>
 // release, the best pass without it takes over. Withdrawing it again does nothing.
 export fn Planner.withdraw(edit self, id: Str) fails BacklogError {
   @ledger.retire(@backlog.withdraw(id))
+  @search.drop_stale(@ledger)
+}
+
+// Puts a revision, which is listed last, in a change's place among those that are inseparable from
+// it. They start afresh. A change that's in the release has to be withdrawn first.
+export fn Planner.replace(edit self, id: Str, revision: Change) fails BacklogError {
+  former = @backlog.entries[@backlog.find_unreplaced(id)].group
+  if @ledger.holds(former) { fail BacklogError.in_release(id) }
+  fresh = @backlog.replace(id, revision)
+  @ledger.retire(former)
+
+  // Another of its changes may be withdrawn.
+  if @backlog.is_retired(fresh) { @ledger.retire(fresh) }
   @search.drop_stale(@ledger)
 }
 
@@ -287,14 +300,15 @@ export fn Planner.report(self) -> Report {
 
   runs = @ledger.runs
   var left_out = List<LeftOut>()
-  for group in 0..@backlog.groups.size {
-    invariant every done in 0..group {
+  groups = @backlog.groups_in_order()
+  for at, group in groups {
+    invariant every done in groups[..at] {
       @ledger.holds(done) or left_out.has(verdict.explain(done, @backlog, @ledger))
     }
 
     invariant every entry in @backlog.entries {
       left_out.count(item => item.changes.has(entry.id))
-        == if @ledger.holds(entry.group) or entry.group >= group { 0 } else { 1 }
+        == if @ledger.holds(entry.group) or not groups[..at].has(entry.group) { 0 } else { 1 }
     }
 
     if not @ledger.holds(group) { left_out.push(verdict.explain(group, @backlog, @ledger)) }

@@ -17,8 +17,12 @@ pub type BacklogError =
   | unknown_change(Text)
   // A declaration names a change from an earlier request.
   | earlier_change(Text)
-  // The change to withdraw was never proposed.
+  // The change to withdraw or replace was never proposed.
   | never_proposed(Text)
+  // The change to withdraw or replace has been replaced.
+  | already_replaced(Text)
+  // The change to replace is in the release, so it has to be withdrawn first.
+  | in_release(Text)
 
 BacklogError is Shown {
   fn text(self) -> Text {
@@ -27,16 +31,38 @@ BacklogError is Shown {
       :unknown_change(id) => "{id} is declared inseparable, but isn't among the changes"
       :earlier_change(id) => "{id} is declared inseparable, but was proposed earlier"
       :never_proposed(id) => "{id} was never proposed"
+      :already_replaced(id) => "{id} has already been replaced"
+      :in_release(id) => "{id} is in the release, so it has to be withdrawn before it's replaced"
     }
   }
 }
 
 // A group's priority is the total of its changes', and its risk is the chance that any is faulty.
+// Both are of the changes that it was formed with.
 pub data Group { priority: Int = 0, risk: F64 = 0.0 }
 
-pub type Status = active | withdrawn
+// A replaced change names its revision.
+pub type Status = active | withdrawn | replaced(Text)
 
-pub data Entry { id: Text, priority: Priority, group: GroupId, status: Status = :active }
+// When a change is replaced, it stays in its group by itself, and the others move to a new group
+// with the revision. So no earlier trial counts for or against them.
+pub data Entry {
+  id: Text,
+  priority: Priority,
+  risk: Risk,
+  group: GroupId,
+  // The groups that it has moved from, by which earlier trials have it.
+  former_groups: List<GroupId> = [],
+  status: Status = :active,
+}
+
+fn Entry.new(change: Change, group: GroupId) -> Entry {
+  Entry { id: change.id, priority: change.priority, risk: change.risk, group }
+}
+
+pub fn Entry.is_in(self, combination: Combination) -> Bool {
+  combination.has(@group) or @former_groups.any(group => combination.has(group))
+}
 
 pub type Backlog {
   pub readonly entries: List<Entry>,
@@ -104,8 +130,9 @@ pub fn Backlog.new(changes: [Change], inseparable: [List<Text>]) -> Backlog {
     }
 
     group = group_by_label[labels[at]]
-    groups[group].add(change)
-    entries.push(Entry { id: change.id, priority: change.priority, group })
+    entry = Entry.new(change, group)
+    groups[group].add(entry)
+    entries.push(entry)
   }
 
   prove every id, _ in positions { is_listed(id, entries) }
@@ -132,9 +159,49 @@ pub fn Backlog.propose(edit self, changes: [Change], inseparable: [List<Text>]) 
 
 // Returns the change's group, which must never be tested or released again.
 pub fn Backlog.withdraw(edit self, id: Str) -> GroupId {
-  at = @find(id) else fail BacklogError.never_proposed(id)
+  at = @find_unreplaced(id)
   @entries[at].status = :withdrawn
   @entries[at].group
+}
+
+// Returns the revision's group.
+pub fn Backlog.replace(edit self, id: Str, revision: Change) -> GroupId {
+  at = @find_unreplaced(id)
+  if @find(revision.id) is not none { fail BacklogError.duplicate_change(revision.id) }
+
+  (former, fresh) = (@entries[at].group, @groups.size)
+  var entries = @entries.map(entry => {
+    if entry.id == id {
+      Entry { ..entry, status: :replaced(revision.id) }
+    } else if entry.group == former {
+      Entry { ..entry, group: fresh, former_groups: entry.former_groups + [former] }
+    } else {
+      entry
+    }
+  })
+
+  entries.push(Entry.new(revision, fresh))
+  var group = Group {}
+  for entry in entries {
+    if entry.group == fresh { group.add(entry) }
+  }
+
+  @entries = entries
+  @groups.push(group)
+  @inseparable =
+    @inseparable.map(ids => ids.map(other => if other == id { revision.id } else { other }))
+  fresh
+}
+
+// Returns true if the group has a withdrawn or replaced change.
+pub fn Backlog.is_retired(self, group: GroupId) -> Bool {
+  @entries.any(entry => entry.group == group and entry.status != :active)
+}
+
+pub fn Backlog.find_unreplaced(self, id: Str) -> Size {
+  at = @find(id) else fail BacklogError.never_proposed(id)
+  if @entries[at].status is :replaced(_) { fail BacklogError.already_replaced(id) }
+  at
 }
 
 // Returns a group's changes, in the order that they were proposed.
@@ -241,9 +308,9 @@ fn joined(labels: [Int], merging: [Int]) -> List<Int> {
   labels.map(label => if merging.has(label) { merging[0] } else { label })
 }
 
-fn Group.add(edit self, change: Change) {
-  @priority += change.priority
-  @risk += (1.0 - @risk) * change.risk
+fn Group.add(edit self, entry: Entry) {
+  @priority += entry.priority
+  @risk += (1.0 - @risk) * entry.risk
 }
 
 pub fn Backlog.combine(self, groups: [GroupId]) -> Combination {
@@ -278,12 +345,12 @@ pub proof fn same_changes_same_combination(backlog: Backlog, a: Combination, b: 
 
 // Returns the ids of a combination's changes, in the order that they were proposed.
 pub fn Backlog.ids_in(self, combination: Combination) -> List<Text> {
-  claim every entry in @entries { result.has(entry.id) == combination.has(entry.group) }
+  claim every entry in @entries { result.has(entry.id) == entry.is_in(combination) }
   claim every ids in @inseparable { has_all_or_none(result, ids) }
   claim @is_selection(result)
   claim @worth(result) == @total_priority(combination)
 
-  @entries.filter(entry => combination.has(entry.group)).map(entry => entry.id)
+  @entries.filter(entry => entry.is_in(combination)).map(entry => entry.id)
 }
 
 pub fn Backlog.group_ids(self) -> List<GroupId> {
@@ -292,14 +359,19 @@ pub fn Backlog.group_ids(self) -> List<GroupId> {
   List<GroupId>.filled_by(@groups.size, at => at)
 }
 
+// Lists each group where its first change was proposed.
+pub fn Backlog.groups_in_order(self) -> List<GroupId> {
+  Set.of(@entries.map(entry => entry.group)).keys()
+}
+
 pub fn Backlog.priority_of(self, combination: Combination) -> Int {
   claim result == @total_priority(combination)
 
-  @entries.sum(entry => if combination.has(entry.group) { Int(entry.priority) } else { 0 })
+  @entries.sum(entry => if entry.is_in(combination) { Int(entry.priority) } else { 0 })
 }
 
 pub spec fn Backlog.total_priority(self, combination: Combination) -> Int {
-  @entries.sum(entry => if combination.has(entry.group) { Int(entry.priority) } else { 0 })
+  @entries.sum(entry => if entry.is_in(combination) { Int(entry.priority) } else { 0 })
 }
 
 // The total of the priorities that the caller gave these changes.

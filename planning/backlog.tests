@@ -25,3 +25,12 @@ test "an id that's repeated or unknown is refused" {
   expect Backlog.new(changes("a b"), [["a", "x"]]) fails :unknown_change("x")
   expect Backlog.new(changes("a b"), [["x"]]) fails :unknown_change("x")
 }
+
+test "a revision's group has its priority and risk, and an old combination keeps its changes" {
+  var backlog = Backlog.new(changes("a b c"), [["a", "b"]])
+  tested = backlog.combine([0, 1])
+  _ = backlog.replace("a", Change { id: "a2", priority: 7, risk: 0.0 })
+  expect backlog.groups[2] == Group { priority: 9, risk: 0.5 }
+  expect backlog.ids_in(backlog.combine([1, 2])) == ["b", "c", "a2"]
+  expect backlog.ids_in(tested) == ["a", "b", "c"] and backlog.priority_of(tested) == 6
+}

@@ -18,6 +18,8 @@ pub type Verdict =
   | clash(Clash)
   // These of its changes were withdrawn.
   | withdrawn(List<Text>)
+  // This revision took its place.
+  | replaced(Text)
 
 pub data Fault {
   // Two trials in which it failed by itself.
@@ -43,7 +45,7 @@ pub data Clash {
 pub data LeftOut {
   changes: List<Text>,
   verdict: Verdict,
-  // Every finished trial that had these changes, by its outcome.
+  // Every finished trial that had all these changes, by its outcome.
   passed_in: List<TrialId>,
   failed_in: List<TrialId>,
   rig_faults_in: List<TrialId>,
@@ -55,37 +57,40 @@ pub fn explain(group: GroupId, backlog: Backlog, ledger: Ledger) -> LeftOut {
   claim every entry in backlog.entries { result.changes.has(entry.id) == (entry.group == group) }
   claim backlog.is_selection(result.changes)
   claim result.verdict == (requested(backlog.members(group)) else judge(group, backlog, ledger))
-  claim result.passed_in == trials_with(group, :passed, ledger.runs)
-  claim result.failed_in == trials_with(group, :failed, ledger.runs)
-  claim result.rig_faults_in == trials_with(group, :rig_fault, ledger.runs)
+  claim result.passed_in == trials_with(backlog.members(group), :passed, ledger.runs)
+  claim result.failed_in == trials_with(backlog.members(group), :failed, ledger.runs)
+  claim result.rig_faults_in == trials_with(backlog.members(group), :rig_fault, ledger.runs)
 
   members = backlog.members(group)
   LeftOut {
     changes: members.map(entry => entry.id),
     verdict: requested(members) else judge(group, backlog, ledger),
-    passed_in: trials_with(group, :passed, ledger.runs),
-    failed_in: trials_with(group, :failed, ledger.runs),
-    rig_faults_in: trials_with(group, :rig_fault, ledger.runs),
+    passed_in: trials_with(members, :passed, ledger.runs),
+    failed_in: trials_with(members, :failed, ledger.runs),
+    rig_faults_in: trials_with(members, :rig_fault, ledger.runs),
   }
 }
 
 // Returns the verdict of a group that the coordinator took out, whatever its trials show.
 fn requested(members: [Entry]) -> Verdict? {
+  if members is [entry] and entry.status is :replaced(revision) { return :replaced(revision) }
   withdrawn = members.filter(entry => entry.status == :withdrawn).map(entry => entry.id)
   if withdrawn.is_empty() { none } else { :withdrawn(withdrawn) }
 }
 
-fn trials_with(group: GroupId, outcome: Outcome, runs: [Run]) -> List<TrialId> {
+fn trials_with(members: [Entry], outcome: Outcome, runs: [Run]) -> List<TrialId> {
   claim every id: TrialId {
     result.has(id)
-      == (id < runs.size and runs[id].outcome == outcome and runs[id].combination.has(group))
+      == (id < runs.size
+        and runs[id].outcome == outcome
+        and every entry in members { entry.is_in(runs[id].combination) })
   }
-
-  claim result.is_empty() == not ever(group, outcome, runs)
 
   var ids = List<TrialId>()
   for id, run in runs {
-    if run.outcome == outcome and run.combination.has(group) { ids.push(id) }
+    if run.outcome == outcome and members.all(entry => entry.is_in(run.combination)) {
+      ids.push(id)
+    }
   }
 
   ids

@@ -176,7 +176,7 @@ fn Lab.expect_evidence(self, item: LeftOut) {
     :untested => expect item.passed_in.is_empty() and item.failed_in.is_empty()
     :unresolved => expect item.passed_in.is_empty() and not item.failed_in.is_empty()
     :passed_elsewhere => expect not item.passed_in.is_empty()
-    :withdrawn(_) => panic("this lab withdraws nothing")
+    :withdrawn(_) | :replaced(_) => panic("this lab makes no requests")
     :faulty(fault) => {
       expect item.passed_in.is_empty()
       @expect_trial(fault.baseline, [], :passed)

@@ -78,6 +78,7 @@ fn print_report(report: &Report) {
                 clash.failures.second
             ),
             Verdict::Withdrawn(ids) => format!("{} withdrawn", ids.join(" + ")),
+            Verdict::Replaced(revision) => format!("replaced by {revision}"),
         };
         println!("Left out {}: {reason}", item.changes.join(" + "));
     }
