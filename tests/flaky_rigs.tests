@@ -26,9 +26,9 @@ pub fn draw_world(edit rng: Rng, size: Size) -> World {
 }
 
 // The chances that a trial ends in a rig fault, and that one fails whatever it has.
-data Flakiness { faults: F64, failures: F64 }
+pub data Flakiness { faults: F64, failures: F64 }
 
-fn Flakiness.mishap(self, edit rng: Rng) -> Outcome? {
+pub fn Flakiness.mishap(self, edit rng: Rng) -> Outcome? {
   if rng.chance(@faults) { :rig_fault } else if rng.chance(@failures) { :failed } else { none }
 }
 

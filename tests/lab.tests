@@ -19,6 +19,24 @@ pub data World {
   trouble: Outcome = :rig_fault,
   // From the first of these ids up to the second, every trial fails, on any rig.
   outage: (TrialId, TrialId) = (0, 0),
+  withdrawn: Set<Text> = Set(),
+  // The revision of each change that was replaced.
+  revisions: Map<Text, Text> = Map(),
+}
+
+fn World.is_gone(self, id: Str) -> Bool { @withdrawn.has(id) or @revisions.has(id) }
+
+fn World.is_stale(self, ids: [Text]) -> Bool { ids.any(id => @is_gone(id)) }
+
+// Returns the change's latest revision, or the change itself if it has none.
+fn World.latest(self, id: Str) -> Text {
+  if @revisions.get(id) is some(revision) { @latest(revision) } else { id }
+}
+
+// Returns the set without its withdrawn and replaced changes, and without their groups.
+fn World.remainder(self, ids: [Text]) -> List<Text> {
+  lost = ids.filter(id => @is_gone(id)).flat_map(id => @group_of(@latest(id)))
+  ids.filter(id => not lost.has(@latest(id)))
 }
 
 fn is_within(some_ids: [Text], ids: [Text]) -> Bool { some_ids.all(id => ids.has(id)) }
@@ -58,10 +76,12 @@ fn World.group_of(self, id: Str) -> List<Text> {
 }
 
 pub type Lab {
-  world: World,
+  pub readonly world: World,
   pub planner: Planner,
   pub readonly trials: List<Trial> = [],
   running: Map<Text, TrialId> = Map(),
+  // The trials that passed, in the order that they were recorded.
+  passes: List<TrialId> = [],
   // These rigs fail every trial.
   pub broken: Set<Text> = Set(),
   // For each rig, the trials that it has yet to lose to a wreck.
@@ -74,9 +94,75 @@ pub fn Lab.new(take world: World) -> Lab {
   Lab { planner: Planner.new(world.changes, world.ties), world }
 }
 
+pub fn Lab.add_defect(edit self, take defect: List<Text>) { @world.defects.push(defect) }
+
+pub fn Lab.propose(edit self, changes: [Change], ties: [List<Text>]) {
+  release = @planner.release()
+  @planner.propose(changes, ties)
+  @world.changes.extend(changes)
+  @world.ties.extend(ties)
+  expect @planner.release() == release
+  @expect_request_taken()
+}
+
+pub fn Lab.withdraw(edit self, id: Str) {
+  if @world.revisions.has(id) {
+    expect @planner.withdraw(id) fails :already_replaced(_)
+  } else {
+    @planner.withdraw(id)
+    @world.withdrawn.add(id)
+  }
+
+  @expect_request_taken()
+}
+
+// Returns false if it's rightly refused.
+pub fn Lab.replace(edit self, id: Str, revision: Change) -> Bool {
+  release = @planner.release()
+  if @world.revisions.has(id) {
+    expect @planner.replace(id, revision) fails :already_replaced(_)
+  } else if release is some(held) and held.changes.has(id) {
+    expect @planner.replace(id, revision) fails :in_release(_)
+  } else {
+    @planner.replace(id, revision)
+    @world.changes.push(revision)
+    @world.revisions[id] = revision.id
+    @world.ties = @world.ties.map(tie => tie.map(other => @world.latest(other)))
+  }
+
+  expect @planner.release() == release
+  @expect_request_taken()
+  @world.revisions.get(id) == revision.id
+}
+
+fn Lab.expect_request_taken(self) {
+  for trial in @trials { expect @planner.trial(trial.id) == trial }
+  @expect_rules_kept(@planner.report())
+}
+
+// Returns the remainder that has to be tried next, if there is one.
+fn Lab.due_remainder(self) -> List<Text>? {
+  stale = @trials.filter(trial => trial.outcome == :passed and @world.is_stale(trial.changes))
+  best = try stale.map(pass => @world.remainder(pass.changes)).max_by(ids => @world.worth(ids))
+  is_better = @world.worth(best) > (@planner.release()?.priority else 0)
+  if is_better and not @trials.any(trial => trial.changes == best) { best } else { none }
+}
+
 pub fn Lab.start(edit self, rig: Str) {
   if @running.has(rig) { return }
-  trial = @planner.next_trial(rig) else return
+  remainder = @due_remainder()
+  trial = @planner.next_trial(rig) else {
+    expect remainder is none
+    return
+  }
+
+  if remainder is some(changes) {
+    previous = @trials.last_where(earlier => earlier.rig == rig)
+    is_in_trouble = previous is some(last) and last.outcome != :passed
+    expect trial.changes == changes or trial.purpose == :rig_check and is_in_trouble
+  }
+
+  expect not @world.is_stale(trial.changes)
   expect trial.id == @trials.size and trial.changes == @world.in_order(trial.changes)
   for tie in @world.ties {
     expect is_within(tie, trial.changes) or not tie.any(id => trial.changes.has(id))
@@ -98,6 +184,7 @@ pub fn Lab.finish(edit self, rig: Str, forced: Outcome? = none) {
   outcome = forced else @run(id)
   @planner.record(id, outcome)
   @trials[id].outcome = outcome
+  if outcome == :passed { @passes.push(id) }
   report = @planner.report()
   @expect_rules_kept(report)
   if report.left_out.any(item => @world.is_false_blame(item)) { @has_blamed_falsely = true }
@@ -139,8 +226,8 @@ pub fn Lab.drain(edit self, rigs: [Str], rounds: Size = 200) {
 
 // These rules hold whatever the rigs report.
 fn Lab.expect_rules_kept(self, report: Report) {
-  passes = @trials.filter(trial => trial.outcome == :passed)
-  expect report.release?.priority == passes.map(pass => @world.worth(pass.changes)).max()
+  passes = @passes.filter(id => not @world.is_stale(@trials[id].changes))
+  expect report.release?.trial == passes.max_by(id => @world.worth(@trials[id].changes))
 
   var accounted = List<Text>()
   if report.release is some(release) {
@@ -155,6 +242,8 @@ fn Lab.expect_rules_kept(self, report: Report) {
   }
 
   expect accounted.sorted() == @world.changes.map(change => change.id).sorted()
+  firsts = report.left_out.map(item => item.changes[0])
+  expect firsts == @world.in_order(firsts)
 
   rigs = Set.of(@trials.map(trial => trial.rig)).keys()
   expect report.rigs_out_of_order.sorted() == rigs.filter(rig => @is_out_of_order(rig)).sorted()
@@ -172,17 +261,29 @@ fn Lab.expect_evidence(self, item: LeftOut) {
   expect item.failed_in == @trials_with(item.changes, :failed)
   expect item.rig_faults_in == @trials_with(item.changes, :rig_fault)
 
+  if @world.revisions.get(item.changes[0]) is some(revision) {
+    expect item.verdict == :replaced(revision)
+    return
+  }
+
+  withdrawn = item.changes.filter(id => @world.withdrawn.has(id))
+  if not withdrawn.is_empty() {
+    expect item.verdict == :withdrawn(withdrawn)
+    return
+  }
+
   match item.verdict {
     :untested => expect item.passed_in.is_empty() and item.failed_in.is_empty()
     :unresolved => expect item.passed_in.is_empty() and not item.failed_in.is_empty()
     :passed_elsewhere => expect not item.passed_in.is_empty()
-    :withdrawn(_) | :replaced(_) => panic("this lab makes no requests")
+    :withdrawn(_) | :replaced(_) => panic("no request took it out")
     :faulty(fault) => {
       expect item.passed_in.is_empty()
       @expect_trial(fault.baseline, [], :passed)
       @expect_confirmed(fault.failures, item.changes)
     }
     :clash(clash) => {
+      expect not @world.is_stale(clash.partners)
       @expect_trial(clash.alone, item.changes, :passed)
       @expect_trial(clash.partners_alone, clash.partners, :passed)
       @expect_confirmed(clash.failures, @world.in_order(item.changes + clash.partners))
@@ -237,12 +338,17 @@ fn counts_as_rig_fault(trials: [Trial], id: TrialId) -> Bool {
       and check.outcome != :passed
 }
 
+// Returns what's left out, apart from what the requests took out.
+fn Lab.kept_out(self, report: Report) -> List<LeftOut> {
+  report.left_out.filter(item => not @world.is_stale(item.changes))
+}
+
 // With time to finish, everything that's left out has to be, and for the reason that's given.
 pub fn Lab.expect_the_truth(self) {
   @expect_nothing_to_add()
   report = @planner.report()
   release = report.release else panic("the baseline is good")
-  for item in report.left_out {
+  for item in @kept_out(report) {
     @expect_true_verdict(item)
     if item.verdict is :clash(clash) { expect is_within(clash.partners, release.changes) }
   }
@@ -251,7 +357,7 @@ pub fn Lab.expect_the_truth(self) {
 pub fn Lab.expect_nothing_to_add(self) {
   report = @planner.report()
   release = report.release else panic("the baseline is good")
-  for item in report.left_out { expect not @world.is_good(release.changes + item.changes) }
+  for item in @kept_out(report) { expect not @world.is_good(release.changes + item.changes) }
 }
 
 // A change that needs another may be misjudged, but that mustn't spread to those that work alone.
@@ -292,7 +398,7 @@ pub fn Lab.expect_the_truth_unless_framed(self) {
   report = @planner.report()
   release = report.release else panic("the baseline is good")
   framed = @trials.map(trial => trial.changes).filter(set => @world.is_framed(set, @trials))
-  for item in report.left_out {
+  for item in @kept_out(report) {
     with_it = release.changes + item.changes
     if @world.is_good(with_it) {
       expect framed.any(set => is_within(item.changes, set) and is_within(set, with_it))
