@@ -15,7 +15,19 @@ pub fn run_until(
     cutoff_minutes: u32,
     planner: &mut Planner,
     rigs: &[Rig],
+    test: impl FnMut(&Trial) -> Outcome,
+) -> Result<(), Box<dyn Error>> {
+    run_with_requests(cutoff_minutes, planner, rigs, test, |_, _| Ok(()))
+}
+
+/// Like `run_until`, but whenever trials have ended, `request` is given the minute and the planner,
+/// so that it can propose, withdraw or replace changes.
+pub fn run_with_requests(
+    cutoff_minutes: u32,
+    planner: &mut Planner,
+    rigs: &[Rig],
     mut test: impl FnMut(&Trial) -> Outcome,
+    mut request: impl FnMut(u32, &mut Planner) -> Result<(), Box<dyn Error>>,
 ) -> Result<(), Box<dyn Error>> {
     // For each rig, the minute at which its trial ends, and the trial.
     let mut running: Vec<Option<(u32, Trial)>> = vec![None; rigs.len()];
@@ -40,5 +52,6 @@ pub fn run_until(
                 planner.record(trial.id, test(&trial))?;
             }
         }
+        request(now, planner)?;
     }
 }

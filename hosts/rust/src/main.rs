@@ -1,6 +1,6 @@
 //! Plans a release in a made-up lab, and prints the report.
 //! The argument is the hours until the cutoff.
-use coordinator::{lab::Lab, run_until, Rig};
+use coordinator::{lab::Lab, run_with_requests, Rig};
 use std::error::Error;
 use stet_release_planner::{Change, Planner, Report, Verdict};
 
@@ -39,8 +39,23 @@ fn main() -> Result<(), Box<dyn Error>> {
         broken_rigs: vec!["old-bench"],
         ..Lab::default()
     };
-    run_until(u32::from(hours) * 60, &mut planner, &RIGS, |trial| lab.test(trial))?;
+    let cutoff = u32::from(hours) * 60;
+    run_with_requests(cutoff, &mut planner, &RIGS, |trial| lab.test(trial), send_fix)?;
     print_report(&planner.report()?);
+    Ok(())
+}
+
+/// The team behind seat-memory fixes it as soon as it's called faulty.
+fn send_fix(minute: u32, planner: &mut Planner) -> Result<(), Box<dyn Error>> {
+    let is_called_faulty =
+        planner.report()?.left_out.iter().any(|item| {
+            item.changes == ["seat-memory"] && matches!(item.verdict, Verdict::Faulty(_))
+        });
+    if is_called_faulty {
+        println!("After {minute} minutes, seat-memory is called faulty, and a fix replaces it.");
+        let fix = Change { id: "seat-memory-2".into(), priority: 2, risk: 0.10 };
+        planner.replace("seat-memory", &fix)?;
+    }
     Ok(())
 }
 

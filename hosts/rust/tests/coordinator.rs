@@ -45,6 +45,29 @@ fn a_refused_call_leaves_the_planner_usable() {
 }
 
 #[test]
+fn a_refused_request_says_which_id_and_why() {
+    let mut planner = Planner::new(&changes(2, 0.1), &[]).unwrap();
+    run_until(600, &mut planner, &RIGS, |_| Outcome::Passed).unwrap();
+    let [c0, _, c2] = changes(3, 0.1).try_into().unwrap();
+    let why = |result: Result<(), stet::Error<BacklogError>>| result.unwrap_err().to_string();
+
+    assert_eq!(why(planner.propose(&[c0], &[])), "two changes have the id c0");
+    assert_eq!(
+        why(planner.propose(&[], &[vec!["c1".into()]])),
+        "c1 is declared inseparable, but was proposed earlier"
+    );
+    assert_eq!(why(planner.withdraw("z")), "z was never proposed");
+    assert_eq!(
+        why(planner.replace("c0", &c2)),
+        "c0 is in the release, so it has to be withdrawn before it's replaced"
+    );
+
+    planner.withdraw("c0").unwrap();
+    planner.replace("c0", &c2).unwrap();
+    assert_eq!(why(planner.withdraw("c0")), "c0 has already been replaced");
+}
+
+#[test]
 fn rigs_on_their_own_threads_share_a_planner() {
     let planner = Mutex::new(Planner::new(&changes(100, 0.05), &[]).unwrap());
     let lab = Lab {
@@ -90,6 +113,28 @@ fn forty_trials_release_most_of_two_hundred_changes() {
 }
 
 #[test]
+fn a_withdrawal_with_five_rounds_left_costs_little_of_the_release() {
+    let (mut released, mut good) = (0, 0);
+    for seed in 0..50 {
+        let mut lab = Lab { seed, ..Lab::default() };
+        let proposed = lab.propose(200, 0.03);
+        let mut planner = Planner::new(&proposed, &[]).unwrap();
+        let rigs = ["a", "b", "c", "d"].map(|name| Rig { name, minutes_per_trial: 60 });
+        run_until(15 * 60, &mut planner, &rigs, |trial| lab.test(trial)).unwrap();
+        let withdrawn = planner.release().unwrap().unwrap().changes.remove(0);
+        planner.withdraw(&withdrawn).unwrap();
+        run_until(5 * 60, &mut planner, &rigs, |trial| lab.test(trial)).unwrap();
+
+        let release = planner.release().unwrap().unwrap();
+        assert!(!release.changes.contains(&withdrawn));
+        released += release.priority;
+        let good_changes = proposed.iter().filter(|change| lab.is_good(&[change.id.clone()]));
+        good += good_changes.map(|change| i64::from(change.priority)).sum::<i64>();
+    }
+    assert!(released * 100 >= good * 90, "released {released} of {good}");
+}
+
+#[test]
 fn five_thousand_changes_are_sorted_out_on_flaky_rigs() {
     let mut lab = Lab { flakiness: 0.02, broken_rigs: vec!["h"], ..Lab::default() };
     let proposed = lab.propose(5000, 0.03);
@@ -117,11 +162,13 @@ fn five_thousand_changes_are_sorted_out_on_flaky_rigs() {
 }
 
 #[test]
-fn the_demo_finds_what_is_wrong_with_its_lab() {
+fn the_demo_finds_what_is_wrong_with_its_lab_and_releases_the_fix() {
     let output = Command::new(env!("CARGO_BIN_EXE_coordinator")).output().unwrap();
     let text = String::from_utf8(output.stdout).unwrap();
     assert_eq!(text.matches("Left out").count(), 2);
     assert!(text.contains("Left out night-theme: clashes with camera-driver"));
-    assert!(text.contains("Left out seat-memory: faulty"));
+    assert!(text.contains("seat-memory is called faulty"));
+    assert!(text.contains("Left out seat-memory: replaced by seat-memory-2"));
+    assert!(text.contains("\n  seat-memory-2\n"));
     assert!(text.contains("Out of order: old-bench"));
 }
