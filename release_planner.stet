@@ -61,7 +61,8 @@ pub data Report {
 pub type Planner { backlog: Backlog, ledger: Ledger, search: Search }
   claim every run in @ledger.runs { run.priority == @backlog.total_priority(run.combination) }
   claim every run in @ledger.runs { @backlog.owns(run.combination) }
-  claim @search.is_for(@backlog)
+  claim @search.is_for(@backlog) and @search.is_current(@ledger)
+  claim every group: GroupId { @ledger.retired.has(group) == @backlog.is_retired(group) }
 
   // A check has no changes, so a faulty change can't get a working rig listed as out of order.
   claim every run in @ledger.runs {
@@ -89,6 +90,10 @@ export fn Planner.new(changes: [Change], inseparable: [List<Text>]) -> Planner f
   }
 
   claim if succeeds { result.backlog.inseparable == inseparable }
+  claim if succeeds {
+    every entry in result.backlog.entries { entry.status == :active }
+  }
+
   claim succeeds == backlog.is_valid(changes, inseparable)
 
   proposed = Backlog.new(changes, inseparable)
@@ -99,19 +104,50 @@ export fn Planner.new(changes: [Change], inseparable: [List<Text>]) -> Planner f
 // and `inseparable` can name only them.
 export fn Planner.propose(edit self, changes: [Change], inseparable: [List<Text>])
     fails BacklogError {
+  claim succeeds
+    == (backlog.is_valid(changes, inseparable)
+      and every change in changes { not backlog.is_listed(change.id, old @backlog.entries) })
+  claim if fails { identical(self, old self) }
+  claim if succeeds {
+    @backlog.has_added(changes, old @backlog)
+      and @backlog.inseparable == old @backlog.inseparable + inseparable
+  }
+
+  claim @keeps_the_trials_of(old self) and @release() == (old self).release()
+
   @backlog.propose(changes, inseparable)
+  proof trials_last(old self, @backlog)
 }
 
 // Takes a change out for good, and leaves out those that are inseparable from it. If it's in the
 // release, the best pass without it takes over. Withdrawing it again does nothing.
 export fn Planner.withdraw(edit self, id: Str) fails BacklogError {
+  claim succeeds == (old @backlog).has_unreplaced(id)
+  claim if fails { identical(self, old self) }
+  claim if succeeds { @backlog.has_marked(id, :withdrawn, old @backlog) }
+  claim @backlog.entries.size == old @backlog.entries.size
+  claim @backlog.inseparable == old @backlog.inseparable
+  claim @keeps_the_trials_of(old self)
+
+  // It costs the release nothing unless it's in it.
+  claim (old self).releases(id) or @release() == (old self).release()
+
   @ledger.retire(@backlog.withdraw(id))
   @search.drop_stale(@ledger)
+  proof trials_last(old self, @backlog)
 }
 
 // Puts a revision, which is listed last, in a change's place among those that are inseparable from
 // it. They start afresh. A change that's in the release has to be withdrawn first.
 export fn Planner.replace(edit self, id: Str, revision: Change) fails BacklogError {
+  claim succeeds
+    == ((old @backlog).has_unreplaced(id)
+      and not (old self).releases(id)
+      and not backlog.is_listed(revision.id, old @backlog.entries))
+  claim if fails { identical(self, old self) }
+  claim if succeeds { @backlog.has_revised(id, revision, old @backlog) }
+  claim @keeps_the_trials_of(old self) and @release() == (old self).release()
+
   former = @backlog.entries[@backlog.find_unreplaced(id)].group
   if @ledger.holds(former) { fail BacklogError.in_release(id) }
   fresh = @backlog.replace(id, revision)
@@ -120,6 +156,7 @@ export fn Planner.replace(edit self, id: Str, revision: Change) fails BacklogErr
   // Another of its changes may be withdrawn.
   if @backlog.is_retired(fresh) { @ledger.retire(fresh) }
   @search.drop_stale(@ledger)
+  proof trials_last(old self, @backlog)
 }
 
 // Hands a free rig its next trial. If there's none for it now, ask again after the next `record`.
@@ -139,6 +176,12 @@ export fn Planner.next_trial(edit self, rig: Str) -> Trial? fails TrialError {
 
   claim fails == ledger.is_busy(old @ledger.runs, rig)
 
+  // **Withdrawn and replaced changes stay out,** and the others travel together.
+  claim if succeeds and result is some(trial) {
+    not @backlog.is_stale(trial.changes)
+      and backlog.keeps_together(trial.changes, @backlog.inseparable)
+  }
+
   // A rig that's out of order is never given a change to test.
   claim if succeeds and result is some(trial) and trust.is_down(old @ledger.runs, rig) {
     trial.purpose == :rig_check and trial.changes.is_empty()
@@ -151,7 +194,9 @@ export fn Planner.next_trial(edit self, rig: Str) -> Trial? fails TrialError {
   request = @search.next_request(rig, @backlog, @ledger) else {
     prove every group in 0..@backlog.groups.size {
       if @ledger.is_idle() {
-        @ledger.holds(group) or any set: Combination { @is_kept_out_by(group, set) }
+        @ledger.holds(group)
+          or @backlog.is_retired(group)
+          or any set: Combination { @is_kept_out_by(group, set) }
       }
     } by {
       a_conflict_keeps_out(self, group)
@@ -219,8 +264,8 @@ export fn Planner.trial(self, id: TrialId) -> Trial? {
 
   claim if result is some(trial) { @backlog.is_selection(trial.changes) }
 
-  // **Inseparable.** What's handed out and what's released are both such trials.
-  claim if result is some(trial) {
+  // **Inseparable.** No trial is stale when it's handed out, and the release never is.
+  claim if result is some(trial) and not @backlog.is_stale(trial.changes) {
     every ids in @backlog.inseparable { backlog.has_all_or_none(trial.changes, ids) }
   }
 
@@ -238,6 +283,8 @@ export fn Planner.release(self) -> Release? {
       and trial.changes == release.changes
   }
 
+  claim if result is some(release) { not @backlog.is_stale(release.changes) }
+
   claim every entry in @backlog.entries {
     @ledger.holds(entry.group) == (result is some(release) and release.changes.has(entry.id))
   }
@@ -245,16 +292,21 @@ export fn Planner.release(self) -> Release? {
   // **The best.**
   claim if result is some(release) { release.priority == @backlog.worth(release.changes) }
   claim every id: TrialId {
-    if @trial(id) is some(trial) and trial.outcome == :passed {
+    if @trial(id) is some(trial)
+        and trial.outcome == :passed
+        and not @backlog.is_stale(trial.changes) {
       result is some(release) and release.priority >= @backlog.worth(trial.changes)
     }
   }
 
   claim if result is some(release) { release.priority == @ledger.runs[release.trial].priority }
   claim every run in @ledger.runs {
-    if run.outcome == :passed { result is some(release) and release.priority >= run.priority }
+    if run.outcome == :passed and not @ledger.is_stale(run.combination) {
+      result is some(release) and release.priority >= run.priority
+    }
   }
 
+  proof staleness_agrees(self)
   id = try @ledger.held
   run = @ledger.runs[id]
   Release { changes: @backlog.ids_in(run.combination), priority: run.priority, trial: id }
@@ -283,6 +335,16 @@ export fn Planner.report(self) -> Report {
     }
   }
 
+  claim every item in result.left_out { verdict.rests_on_its_trials(item, @backlog, @ledger.runs) }
+
+  // A change is reported as replaced or withdrawn exactly when it is.
+  claim every item in result.left_out { verdict.fits_the_requests(item, @backlog) }
+
+  // No clash names a stale trial, since those that it names have just the change and its partners.
+  claim every item in result.left_out {
+    if item.verdict is :clash(clash) { not @backlog.is_stale(clash.partners) }
+  }
+
   // Changes share a verdict only if there's no way to part them that the declarations allow.
   claim every item in result.left_out {
     every side: List<Text> {
@@ -298,6 +360,7 @@ export fn Planner.report(self) -> Report {
 
   claim every rig in result.rigs_out_of_order { result.rigs_out_of_order.count_of(rig) == 1 }
 
+  proof staleness_agrees(self)
   runs = @ledger.runs
   var left_out = List<LeftOut>()
   groups = @backlog.groups_in_order()
@@ -322,9 +385,41 @@ export fn Planner.report(self) -> Report {
   }
 }
 
+spec fn Planner.releases(self, id: Str) -> Bool {
+  @release() is some(release) and release.changes.has(id)
+}
+
+// Every trial keeps its number, rig, changes and outcome, and so every rig keeps its record.
+spec fn Planner.keeps_the_trials_of(self, before: Planner) -> Bool {
+  @ledger.runs == before.ledger.runs and every id: TrialId { @trial(id) == before.trial(id) }
+}
+
+proof fn trials_last(before: Planner, after: Backlog) {
+  require after.extends(before.backlog)
+  claim every run in before.ledger.runs {
+    after.ids_in(run.combination) == before.backlog.ids_in(run.combination)
+      and after.total_priority(run.combination) == run.priority
+  } by {
+    backlog.combinations_last(before.backlog, after, run.combination)
+  }
+}
+
+proof fn staleness_agrees(planner: Planner) {
+  claim every run in planner.ledger.runs {
+    planner.ledger.is_stale(run.combination) == not planner.backlog.is_current(run.combination)
+  } by {
+    prove every entry in planner.backlog.entries {
+      entry.status == :active
+        or planner.backlog.is_retired(entry.group) and planner.ledger.retired.has(entry.group)
+    }
+  }
+}
+
 spec fn Planner.is_finished(self) -> Bool {
   every group in 0..@backlog.groups.size {
-    @ledger.holds(group) or any set: Combination { @is_kept_out_by(group, set) }
+    @ledger.holds(group)
+      or @backlog.is_retired(group)
+      or any set: Combination { @is_kept_out_by(group, set) }
   }
 }
 
@@ -351,7 +446,9 @@ spec fn Planner.is_given_up(self, set: Combination) -> Bool {
 proof fn a_conflict_keeps_out(planner: Planner, group: GroupId) {
   require group < planner.backlog.groups.size
   require planner.search.is_exhausted(planner.backlog, planner.ledger)
-  claim planner.ledger.holds(group) or any set: Combination { planner.is_kept_out_by(group, set) }
+  claim planner.ledger.holds(group)
+    or planner.backlog.is_retired(group)
+    or any set: Combination { planner.is_kept_out_by(group, set) }
 
   // The set is that of the conflict which blocks the group.
   prove every conflict in planner.search.conflicts.known {
@@ -368,11 +465,23 @@ pub proof fn clashes_are_found(planner: Planner, group: GroupId) {
   spec runs = planner.ledger.runs
 
   require planner.is_finished() and group < planner.backlog.groups.size
-  require not planner.ledger.holds(group)
+  require not planner.ledger.holds(group) and not planner.backlog.is_retired(group)
   require standing.ever_passed(runs, planner.backlog.combine([group]))
 
   claim verdict.explain(group, planner.backlog, planner.ledger).verdict is :clash(_)
     or any set: Combination {
       planner.is_kept_out_by(group, set) and standing.rig_faults(runs, set) >= 4
     }
+
+  prove every set: Combination {
+    if planner.is_kept_out_by(group, set) {
+      not planner.ledger.is_stale(set) and standing.ever_passed(runs, set.without(group))
+    }
+  } by {
+    prove every other: GroupId {
+      if set.has(other) and other != group {
+        set.without(group).has(other) and planner.ledger.holds(other)
+      }
+    }
+  }
 }

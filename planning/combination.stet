@@ -7,9 +7,12 @@ pub type GroupId = Size
 // The flags stop at the last group that's included. So `==` compares two combinations, however many
 // groups the backlog had when each was made.
 pub type Combination { includes: List<Bool> }
-  claim @includes.is_empty() or @includes[@includes.size - 1]
+  where includes.is_empty() or includes[includes.size - 1]
 
 pub fn Combination.of(groups: [GroupId]) -> Combination {
+  proved require every group in groups { group < 1 << 48 }
+  claim never panics
+  claim terminates
   claim every group: GroupId { result.has(group) == groups.has(group) }
 
   last = groups.max() else return Combination { includes: [] }
@@ -19,6 +22,13 @@ pub fn Combination.of(groups: [GroupId]) -> Combination {
 }
 
 pub fn Combination.has(self, group: GroupId) -> Bool { group < @includes.size and @includes[group] }
+
+pub proof fn same_groups_same_combination(a: Combination, b: Combination) {
+  claim if every group: GroupId { a.has(group) == b.has(group) } { a == b }
+
+  if a.includes.size > 0 { prove a.has(a.includes.size - 1) }
+  if b.includes.size > 0 { prove b.has(b.includes.size - 1) }
+}
 
 pub fn Combination.groups(self) -> List<GroupId> {
   claim every group: GroupId { result.has(group) == @has(group) }
@@ -43,6 +53,6 @@ pub fn Combination.without(self, group: GroupId) -> Combination {
 
   var includes = copy @includes
   if @has(group) { includes[group] = false }
-  while includes.last() == false { _ = includes.pop() }
+  includes.truncate(includes.find_last_where(flag => flag).map(last => last + 1) else 0)
   Combination { includes }
 }

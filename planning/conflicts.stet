@@ -31,6 +31,7 @@ pub fn Conflicts.reconsider(edit self, passed: Combination, backlog: Backlog, ru
   }
 
   for conflict in replace(edit @known, []) {
+    prove if backlog.is_exactly(passed, conflict.set) { passed.has_all(conflict.set) }
     if not passed.has_all(conflict.set)
         or Standing.of(runs, backlog.combine(conflict.set)).is_given_up() {
       @known.push(conflict)
@@ -51,6 +52,9 @@ pub fn Conflicts.blocks(self, group: GroupId, combination: Combination) -> Bool 
 // Adds a group if nothing blocks it, or if it's worth more than the rivals that it would displace.
 pub fn Conflicts.admit(self, group: GroupId, edit combination: Combination, groups: [Group]) {
   claim combination.has(group) or combination == old combination and @blocks(group, combination)
+  claim every other: GroupId {
+    if combination.has(other) { other == group or (old combination).has(other) }
+  }
 
   if not @blocks(group, combination) {
     combination.add(group)
@@ -71,6 +75,11 @@ pub fn Conflicts.swap_in(
   groups: [Group],
 ) -> Combination? {
   claim if result is some(swapped) { swapped.has(group) }
+  claim if result is some(swapped) {
+    every other: GroupId {
+      if swapped.has(other) { other == group or combination.has(other) }
+    }
+  }
 
   // The smallest sets go first, since a rival that's dropped for one may settle a larger one too.
   var swapped = combination, lost = 0

@@ -129,6 +129,13 @@ pub fn Ledger.record(edit self, id: TrialId, outcome: Outcome) fails TrialError 
 
 // Makes the group's trials stale for good. If one was held, the best of the others takes its place.
 pub fn Ledger.retire(edit self, group: GroupId) {
+  claim @runs == old @runs
+  claim every other: GroupId {
+    @retired.has(other) == (other == group or (old @retired).has(other))
+  }
+
+  claim (old self).holds(group) or @held == old @held
+
   was_held = @holds(group)
   @retired.add(group)
   @releasable.retain(id => not @runs[id].combination.has(group))
@@ -136,6 +143,8 @@ pub fn Ledger.retire(edit self, group: GroupId) {
 }
 
 pub fn Ledger.is_stale(self, combination: Combination) -> Bool {
+  claim result == any group: GroupId { @retired.has(group) and combination.has(group) }
+
   @retired.any(group => combination.has(group))
 }
 

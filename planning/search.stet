@@ -31,6 +31,11 @@ pub spec fn Search.is_for(self, backlog: Backlog) -> Bool {
   every open in @open { open.question.is_for(backlog) }
 }
 
+// No batch is waiting for a trial that would be stale.
+pub spec fn Search.is_current(self, ledger: Ledger) -> Bool {
+  every open in @open { not ledger.is_stale(open.question.combination) }
+}
+
 // The baseline is followed like any batch, so it's retried like one.
 pub fn Search.new(backlog: Backlog) -> Search {
   claim result.is_for(backlog) and result.conflicts.known.is_empty()
@@ -46,7 +51,7 @@ fn OpenBatch.new(take batch: Batch, purpose: Purpose, backlog: Backlog) -> OpenB
 // Call this whenever the ledger has recorded an outcome, with that trial.
 pub fn Search.learn(edit self, run: Run, backlog: Backlog, ledger: Ledger) {
   proved require ledger.runs.has(run)
-  claim @is_for(backlog)
+  claim @is_for(backlog) and @is_current(ledger)
 
   // A conflict is either newly isolated, or an old one that this trial hasn't just passed.
   claim every conflict in @conflicts.known {
@@ -85,6 +90,8 @@ pub fn Search.learn(edit self, run: Run, backlog: Backlog, ledger: Ledger) {
 // needs a trial with it, so what it has narrowed down isn't lost. A conflict that has one can stay,
 // since no new batch could complete it.
 pub fn Search.drop_stale(edit self, ledger: Ledger) {
+  claim @is_current(ledger) and @conflicts == old @conflicts
+
   @open.retain(open => not ledger.is_stale(open.question.combination))
 }
 
@@ -95,9 +102,12 @@ pub spec fn passes(run: Run, groups: [GroupId], backlog: Backlog) -> Bool {
 pub fn Search.wind_down(edit self) { @is_winding_down = true }
 
 pub fn Search.next_request(edit self, rig: Str, backlog: Backlog, ledger: Ledger) -> Request? {
-  proved require @is_for(backlog)
-  claim @is_for(backlog) and @conflicts == old @conflicts
-  claim if result is some(request) { backlog.owns(request.combination) }
+  proved require @is_for(backlog) and @is_current(ledger)
+  claim @is_for(backlog) and @is_current(ledger) and @conflicts == old @conflicts
+  claim if result is some(request) {
+    backlog.owns(request.combination) and not ledger.is_stale(request.combination)
+  }
+
   claim if result is some(request) and request.purpose == :rig_check {
     request.combination == backlog.combine([])
   }
@@ -124,9 +134,10 @@ pub fn Search.next_request(edit self, rig: Str, backlog: Backlog, ledger: Ledger
   // baseline can't wait for a pass, since there may be none without it.
   setbacks = trust.setbacks_of(ledger.runs, rig)
   questions = @open.map(open => open.question).filter(question => not is_running(question, ledger))
+  baseline = backlog.combine([])
   suitable = questions.filter(question => {
     not setbacks.any(id => ledger.runs[id].combination == question.combination)
-      and (question.combination == backlog.combine([])
+      and (question.combination == baseline
         or not trust.is_too_soon_to_repeat(ledger.runs, rig, question.combination))
   })
 
@@ -164,6 +175,8 @@ fn needs_check(runs: [Run], rig: Str) -> Bool {
 // What's left of a stale pass is the surest way to win back a release. Only the best remainder
 // counts, and only until it has been handed out.
 fn remainder_to_try(backlog: Backlog, ledger: Ledger) -> Batch? {
+  claim if result is some(batch) { has_none_retired(batch.groups(), ledger) }
+
   var best: TrialId? = none, to_beat = ledger.held.map(id => ledger.runs[id].priority) else 0
   for id, run in ledger.runs {
     // A pass that's worth more than the release has to be stale.
@@ -209,6 +222,10 @@ fn held_combination(backlog: Backlog, ledger: Ledger) -> Combination {
   ledger.held.map(id => ledger.runs[id].combination) else backlog.combine([])
 }
 
+spec fn has_none_retired(groups: [GroupId], ledger: Ledger) -> Bool {
+  every group in groups { not ledger.retired.has(group) }
+}
+
 // Returns the groups that aren't held, and still could be.
 fn candidates(backlog: Backlog, ledger: Ledger) -> List<GroupId> {
   backlog.group_ids().filter(group => not ledger.holds(group) and not ledger.retired.has(group))
@@ -226,6 +243,8 @@ pub spec fn Search.is_exhausted(self, backlog: Backlog, ledger: Ledger) -> Bool 
 
 // With nothing else to do, each swap that was too risky for a batch is tried by itself.
 fn Search.doubtful_swap(self, backlog: Backlog, ledger: Ledger) -> Batch? {
+  claim if result is some(batch) { has_none_retired(batch.groups(), ledger) }
+
   held = held_combination(backlog, ledger)
   for group in candidates(backlog, ledger).sorted_by(group => -backlog.groups[group].priority) {
     swapped = @conflicts.swap_in(group, held, backlog.groups) else continue
@@ -241,6 +260,7 @@ fn Search.doubtful_swap(self, backlog: Backlog, ledger: Ledger) -> Batch? {
 // So passes that were made side by side are merged without a trial of their own.
 fn Search.next_batch(self, backlog: Backlog, ledger: Ledger, takes_new: Bool) -> Batch? {
   claim if result is none and takes_new and @open.is_empty() { @is_exhausted(backlog, ledger) }
+  claim if result is some(batch) { has_none_retired(batch.groups(), ledger) }
 
   held = held_combination(backlog, ledger)
   reserved = Set.of(@open.flat_map(open => open.batch.reserved(@cleared)))
@@ -252,6 +272,8 @@ fn Search.next_batch(self, backlog: Backlog, ledger: Ledger, takes_new: Bool) ->
   for at, group in by_priority {
     invariant (any added in by_priority[..at] { base.has(added) })
       or base == held and every done in by_priority[..at] { @conflicts.blocks(done, held) }
+
+    invariant not ledger.is_stale(base)
 
     @conflicts.admit(group, edit base, backlog.groups)
   }

@@ -1,6 +1,6 @@
 // Says why a group was left out, from the record of trials alone.
 
-import ./backlog { Backlog, Entry }
+import ./backlog { Backlog, Entry, has_all_or_none, keeps_together }
 import ./combination { Combination, GroupId }
 import ./ledger { Ledger, Outcome, Run, TrialId }
 import ./trust { Confirmation }
@@ -56,23 +56,142 @@ pub fn explain(group: GroupId, backlog: Backlog, ledger: Ledger) -> LeftOut {
   claim never panics
   claim every entry in backlog.entries { result.changes.has(entry.id) == (entry.group == group) }
   claim backlog.is_selection(result.changes)
-  claim result.verdict == (requested(backlog.members(group)) else judge(group, backlog, ledger))
-  claim result.passed_in == trials_with(backlog.members(group), :passed, ledger.runs)
-  claim result.failed_in == trials_with(backlog.members(group), :failed, ledger.runs)
-  claim result.rig_faults_in == trials_with(backlog.members(group), :rig_fault, ledger.runs)
+  claim every side: List<Text> {
+    if keeps_together(side, backlog.inseparable) { has_all_or_none(side, result.changes) }
+  }
+
+  claim fits_the_requests(result, backlog)
+  claim (result.verdict is :withdrawn(_) | :replaced(_)) == backlog.is_retired(group)
+  claim backlog.is_retired(group) or result.verdict == judge(group, backlog, ledger)
+  claim not result.changes.is_empty()
+  claim lists_trials(result.passed_in, result.changes, :passed, backlog, ledger.runs)
+  claim lists_trials(result.failed_in, result.changes, :failed, backlog, ledger.runs)
+  claim lists_trials(result.rig_faults_in, result.changes, :rig_fault, backlog, ledger.runs)
+  claim rests_on_its_trials(result, backlog, ledger.runs)
+  claim if not backlog.is_retired(group) {
+    result.passed_in.is_empty() == not ever(group, :passed, ledger.runs)
+      and result.failed_in.is_empty() == not ever(group, :failed, ledger.runs)
+  }
 
   members = backlog.members(group)
-  LeftOut {
+  prove if not backlog.is_retired(group) {
+    every run in ledger.runs {
+      run.combination.has(group) == every entry in members { entry.is_in(run.combination) }
+    }
+  }
+
+  item = LeftOut {
     changes: members.map(entry => entry.id),
     verdict: requested(members) else judge(group, backlog, ledger),
     passed_in: trials_with(members, :passed, ledger.runs),
     failed_in: trials_with(members, :failed, ledger.runs),
     rig_faults_in: trials_with(members, :rig_fault, ledger.runs),
   }
+
+  prove if not backlog.is_retired(group) { rests_on_its_trials(item, backlog, ledger.runs) } by {
+    a_judgment_rests_on_its_trials(item, group, backlog, ledger)
+  }
+
+  item
+}
+
+proof fn a_judgment_rests_on_its_trials(
+  item: LeftOut,
+  group: GroupId,
+  backlog: Backlog,
+  ledger: Ledger,
+) {
+  require group < backlog.groups.size and not backlog.is_retired(group)
+  require backlog.is_just(backlog.combine([group]), item.changes)
+  require item.verdict == judge(group, backlog, ledger)
+  claim rests_on_its_trials(item, backlog, ledger.runs)
+
+  alone = backlog.combine([group])
+  prove backlog.is_just(alone, item.changes) and backlog.is_just(backlog.combine([]), [])
+  if item.verdict is :clash(clash) {
+    together = ledger.runs[clash.failures.first].combination
+    others = together.without(group)
+    prove every entry in backlog.entries {
+      entry.is_in(together) == (entry.is_in(alone) or entry.is_in(others))
+    }
+
+    prove backlog.is_just(others, clash.partners)
+    prove backlog.is_just(together, item.changes + clash.partners)
+  }
+}
+
+// The ids are those of the trials that had all the changes, and this outcome.
+pub spec fn lists_trials(
+  ids: [TrialId],
+  changes: [Text],
+  outcome: Outcome,
+  backlog: Backlog,
+  runs: [Run],
+) -> Bool {
+  every id: TrialId {
+    ids.has(id)
+      == (id < runs.size
+        and runs[id].outcome == outcome
+        and backlog.includes(runs[id].combination, changes))
+  }
+}
+
+// The trials that a verdict names had just the changes that it says, and its failures are
+// confirmed.
+pub spec fn rests_on_its_trials(item: LeftOut, backlog: Backlog, runs: [Run]) -> Bool {
+  match item.verdict {
+    :faulty(fault) => failed_twice(fault.failures, item.changes, backlog, runs)
+      and passed(fault.baseline, [], backlog, runs)
+    :clash(clash) => failed_twice(clash.failures, item.changes + clash.partners, backlog, runs)
+      and passed(clash.alone, item.changes, backlog, runs)
+      and passed(clash.partners_alone, clash.partners, backlog, runs)
+    :untested | :unresolved | :passed_elsewhere | :withdrawn(_) | :replaced(_) => true
+  }
+}
+
+spec fn failed_twice(
+  failures: Confirmation,
+  changes: [Text],
+  backlog: Backlog,
+  runs: [Run],
+) -> Bool {
+  failures.first < runs.size
+    and trust.confirms(runs, failures, runs[failures.first].combination)
+    and backlog.is_just(runs[failures.first].combination, changes)
+}
+
+spec fn passed(id: TrialId, changes: [Text], backlog: Backlog, runs: [Run]) -> Bool {
+  id < runs.size and runs[id].outcome == :passed and backlog.is_just(runs[id].combination, changes)
+}
+
+pub spec fn fits_the_requests(item: LeftOut, backlog: Backlog) -> Bool {
+  every entry in backlog.entries {
+    if item.changes.has(entry.id) {
+      match item.verdict {
+        :replaced(revision) => entry.status == :replaced(revision) and item.changes == [entry.id]
+        :withdrawn(ids) => not ids.is_empty()
+          and entry.status is not :replaced(_)
+          and ids.has(entry.id) == (entry.status == :withdrawn)
+          and every id in ids { item.changes.has(id) }
+        :untested | :unresolved | :passed_elsewhere | :faulty(_) | :clash(_) =>
+          entry.status == :active
+      }
+    }
+  }
 }
 
 // Returns the verdict of a group that the coordinator took out, whatever its trials show.
 fn requested(members: [Entry]) -> Verdict? {
+  claim match result {
+    none => every entry in members { entry.status != :withdrawn }
+      and not (members.size == 1 and members[0].status is :replaced(_))
+    some(:replaced(revision)) => members.size == 1 and members[0].status == :replaced(revision)
+    some(:withdrawn(ids)) => not ids.is_empty() and every id: Text {
+      ids.has(id) == any entry in members { entry.id == id and entry.status == :withdrawn }
+    }
+    else => false
+  }
+
   if members is [entry] and entry.status is :replaced(revision) { return :replaced(revision) }
   withdrawn = members.filter(entry => entry.status == :withdrawn).map(entry => entry.id)
   if withdrawn.is_empty() { none } else { :withdrawn(withdrawn) }
@@ -84,6 +203,10 @@ fn trials_with(members: [Entry], outcome: Outcome, runs: [Run]) -> List<TrialId>
       == (id < runs.size
         and runs[id].outcome == outcome
         and every entry in members { entry.is_in(runs[id].combination) })
+  }
+
+  claim result.is_empty() == not any run in runs {
+    run.outcome == outcome and every entry in members { entry.is_in(run.combination) }
   }
 
   var ids = List<TrialId>()
@@ -101,6 +224,8 @@ fn judge(group: GroupId, backlog: Backlog, ledger: Ledger) -> Verdict {
   claim never panics
   spec runs = ledger.runs
   spec just_it = backlog.combine([group])
+
+  claim result is not :withdrawn(_) | :replaced(_)
 
   // **No false blame.**
   claim (result is :untested) == not (ever(group, :passed, runs) or ever(group, :failed, runs))
@@ -121,19 +246,21 @@ fn judge(group: GroupId, backlog: Backlog, ledger: Ledger) -> Verdict {
   // **Clashes.** One that's reported is real, and one that the trials show is reported.
   claim if result is :clash(clash) {
     is_pass(runs, clash.alone, just_it)
-      and is_clash(group, clash.failures, clash.partners_alone, runs)
+      and is_clash(group, clash.failures, clash.partners_alone, ledger)
       and clash.partners == backlog.ids_in(runs[clash.partners_alone].combination)
   }
 
+  claim if result is :clash(clash) { not ledger.is_stale(runs[clash.partners_alone].combination) }
+
   claim if runs.any(run => run.outcome == :passed and run.combination == just_it) {
-    result is :clash(_) or has_no_clash(group, runs)
+    result is :clash(_) or has_no_clash(group, ledger)
   }
 
   // It's one that keeps the group out of this release, if the trials show any that's undisputed.
   claim if result is :clash(clash) {
     every failures: Confirmation {
       every pass: TrialId {
-        if is_clash(group, failures, pass, runs) and keeps_out(failures.first, pass, ledger) {
+        if is_clash(group, failures, pass, ledger) and keeps_out(failures.first, pass, ledger) {
           keeps_out(clash.failures.first, clash.partners_alone, ledger)
         }
       }
@@ -166,12 +293,12 @@ fn find_clash(group: GroupId, backlog: Backlog, ledger: Ledger) -> Clash? {
   for id, run in runs {
     invariant if best is some(clash) {
       clash.alone == alone
-        and is_clash(group, clash.failures, clash.partners_alone, runs)
+        and is_clash(group, clash.failures, clash.partners_alone, ledger)
         and clash.partners == backlog.ids_in(runs[clash.partners_alone].combination)
     } else {
       every failures: Confirmation {
         every pass: TrialId {
-          failures.first >= id or not is_clash(group, failures, pass, runs)
+          failures.first >= id or not is_clash(group, failures, pass, ledger)
         }
       }
     }
@@ -183,7 +310,7 @@ fn find_clash(group: GroupId, backlog: Backlog, ledger: Ledger) -> Clash? {
         every failures: Confirmation {
           every pass: TrialId {
             not (failures.first < id
-              and is_clash(group, failures, pass, runs)
+              and is_clash(group, failures, pass, ledger)
               and keeps_out(failures.first, pass, ledger))
           }
         }
@@ -218,11 +345,14 @@ spec fn is_pass(runs: [Run], id: TrialId, combination: Combination) -> Bool {
   id < runs.size and runs[id].outcome == :passed and runs[id].combination == combination
 }
 
-// A set that has the group failed twice and never passed, and it passed without the group.
-spec fn is_clash(group: GroupId, failures: Confirmation, pass: TrialId, runs: [Run]) -> Bool {
+// A set that has the group failed twice and never passed, and it passed without the group. It isn't
+// stale.
+spec fn is_clash(group: GroupId, failures: Confirmation, pass: TrialId, ledger: Ledger) -> Bool {
+  runs = ledger.runs
   if failures.first >= runs.size { return false }
   together = runs[failures.first].combination
   together.has(group)
+    and not ledger.is_stale(together)
     and trust.confirms(runs, failures, together)
     and is_pass(runs, pass, together.without(group))
     and every id in 0..runs.size { not is_pass(runs, id, together) }
@@ -238,8 +368,8 @@ spec fn keeps_out(failure: TrialId, partners_alone: TrialId, ledger: Ledger) -> 
     }
 }
 
-spec fn has_no_clash(group: GroupId, runs: [Run]) -> Bool {
+spec fn has_no_clash(group: GroupId, ledger: Ledger) -> Bool {
   every failures: Confirmation {
-    every pass: TrialId { not is_clash(group, failures, pass, runs) }
+    every pass: TrialId { not is_clash(group, failures, pass, ledger) }
   }
 }
