@@ -407,11 +407,6 @@ proof fn trials_last(before: Planner, after: Backlog) {
 proof fn staleness_agrees(planner: Planner) {
   claim every run in planner.ledger.runs {
     planner.ledger.is_stale(run.combination) == not planner.backlog.is_current(run.combination)
-  } by {
-    prove every entry in planner.backlog.entries {
-      entry.status == :active
-        or planner.backlog.is_retired(entry.group) and planner.ledger.retired.has(entry.group)
-    }
   }
 }
 

@@ -410,12 +410,7 @@ proof fn groups_follow_the_revision(
     earlier.has(entry.id) == side.has(renamed(entry.id, id, revision))
   }
 
-  prove every i, ids in before.inseparable {
-    every j, other in ids { earlier.has(other) == side.has(inseparable[i][j]) }
-  }
-
   prove keeps_together(earlier, before.inseparable)
-  prove has_whole_groups(earlier, before.entries)
 }
 
 // The combination has no withdrawn or replaced change.
@@ -620,8 +615,6 @@ pub proof fn same_changes_same_combination(backlog: Backlog, a: Combination, b: 
   require backlog.owns(a) and backlog.owns(b) and backlog.is_current(a)
   require backlog.ids_in(a) == backlog.ids_in(b)
   claim a == b
-
-  prove backlog.is_current(b)
 
   combination.same_groups_same_combination(a, b)
 }

@@ -25,9 +25,6 @@ pub fn Combination.has(self, group: GroupId) -> Bool { group < @includes.size an
 
 pub proof fn same_groups_same_combination(a: Combination, b: Combination) {
   claim if every group: GroupId { a.has(group) == b.has(group) } { a == b }
-
-  if a.includes.size > 0 { prove a.has(a.includes.size - 1) }
-  if b.includes.size > 0 { prove b.has(b.includes.size - 1) }
 }
 
 pub fn Combination.groups(self) -> List<GroupId> {

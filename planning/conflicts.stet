@@ -31,7 +31,6 @@ pub fn Conflicts.reconsider(edit self, passed: Combination, backlog: Backlog, ru
   }
 
   for conflict in replace(edit @known, []) {
-    prove if backlog.is_exactly(passed, conflict.set) { passed.has_all(conflict.set) }
     if not passed.has_all(conflict.set)
         or Standing.of(runs, backlog.combine(conflict.set)).is_given_up() {
       @known.push(conflict)

@@ -107,7 +107,6 @@ proof fn a_judgment_rests_on_its_trials(
   claim rests_on_its_trials(item, backlog, ledger.runs)
 
   alone = backlog.combine([group])
-  prove backlog.is_just(alone, item.changes) and backlog.is_just(backlog.combine([]), [])
   if item.verdict is :clash(clash) {
     together = ledger.runs[clash.failures.first].combination
     others = together.without(group)
@@ -116,7 +115,6 @@ proof fn a_judgment_rests_on_its_trials(
     }
 
     prove backlog.is_just(others, clash.partners)
-    prove backlog.is_just(together, item.changes + clash.partners)
   }
 }
 
