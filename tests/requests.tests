@@ -3,7 +3,7 @@
 import random { Rng }
 import release_planner { Change }
 import ./flaky_rigs { Flakiness, draw_world }
-import ./lab { Lab }
+import ./lab { Lab, World }
 
 const most_changes = 40
 
@@ -38,9 +38,15 @@ fn make_request(edit lab: Lab, edit rng: Rng) {
   }
 }
 
-fn run_lab(edit rng: Rng, flakiness: Flakiness) -> Lab {
+fn first_world(edit rng: Rng) -> World {
   size = rng.between(3, 25)
-  var lab = Lab.new(draw_world(edit rng, size))
+  draw_world(edit rng, size)
+}
+
+const steady = Flakiness { faults: 0.0, failures: 0.0 }
+
+fn run_lab(edit rng: Rng, take world: World, flakiness: Flakiness, rounds: Size = 200) -> Lab {
+  var lab = Lab.new(world)
   rigs = "r1 r2 r3 r4 r5 r6".words().list().first_items(rng.between(1, 6))
   speeds = rigs.map(_ => [1.0, 0.5, 0.1][rng.below(3)])
 
@@ -55,19 +61,20 @@ fn run_lab(edit rng: Rng, flakiness: Flakiness) -> Lab {
       }
     }
 
-    if rng.chance(0.1) { lab.drain(rigs) }
+    if rng.chance(0.1) { lab.drain(rigs, rounds) }
     if rng.chance(0.05) { lab.planner.wind_down() }
     make_request(edit lab, edit rng)
   }
 
-  lab.drain(rigs)
+  lab.drain(rigs, rounds)
   lab
 }
 
 test "on steady rigs, the work ends with the truth, whatever is requested and when" (seed: u64) {
   set_time_limit(120s)
   var rng = random.new(seed)
-  lab = run_lab(edit rng, Flakiness { faults: 0.0, failures: 0.0 })
+  world = first_world(edit rng)
+  lab = run_lab(edit rng, world, steady)
   expect not lab.has_blamed_falsely
   lab.expect_the_truth()
 }
@@ -76,5 +83,23 @@ test "on flaky rigs, requests hide nothing that a framed set doesn't" (seed: u64
   set_time_limit(120s)
   var rng = random.new(seed)
   flakiness = Flakiness { faults: rng.float() * 0.4, failures: rng.float() * 0.5 }
-  run_lab(edit rng, flakiness).expect_the_truth_unless_framed()
+  world = first_world(edit rng)
+  run_lab(edit rng, world, flakiness).expect_the_truth_unless_framed()
+}
+
+test "the work ends after the last request, though changes need others or wreck rigs" (seed: u64) {
+  set_time_limit(120s)
+  var rng = random.new(seed)
+  size = rng.between(3, 8)
+  var world = draw_world(edit rng, size)
+  ids = world.changes.map(change => change.id)
+  for _ in 0..3 {
+    world.needs.push((ids[rng.below(size)], ids[rng.below(size)]))
+  }
+
+  world.wrecks = world.defects.first_items(rng.below(2))
+  world.downtime = rng.below(4)
+  world.trouble = if rng.chance(0.5) { :failed } else { :rig_fault }
+  lab = run_lab(edit rng, world, steady, rounds: 1000)
+  expect not lab.has_blamed_falsely
 }
