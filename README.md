@@ -3,7 +3,8 @@
 Chooses which proposed changes to test together on scarce rigs, and which to release. It forms
 batches by priority and risk, splits the ones that fail, retries suspected rig faults, and puts
 innocent changes back in the queue. At the cutoff it returns the best set that has passed as a whole,
-and the evidence for everything that's left out.
+and the evidence for everything that's left out. Changes can be added, withdrawn or fixed while
+testing goes on.
 
 It's a Stet library for a coordinator in Rust, which keeps the builds, the rigs and the clock.
 
@@ -14,10 +15,10 @@ cutoff, so try 3 as well.
     stet release --lib rust release_planner.stet -o dist/rust
     cargo run --quiet --manifest-path hosts/rust/Cargo.toml -- 24
 
-The report ends:
+Partway through, seat-memory is called faulty, and a fix replaces it. The report ends:
 
     Left out night-theme: clashes with camera-driver (passed alone in trial 16, failed together in 29 and 33)
-    Left out seat-memory: faulty (failed alone in trials 27 and 34)
+    Left out seat-memory: replaced by seat-memory-2
     Out of order: old-bench
 
 ## Call it
@@ -54,20 +55,35 @@ fn main() -> Result<(), Box<dyn std::error::Error>> {
 | `Planner::new(changes, inseparable)` | Once. A priority is a weight of 1 or more, and a risk is the chance of a fault, from 0 to 1. |
 | `next_trial(rig)` | Whenever a rig is free. If there's none, ask again after the next `record`. Rigs can come and go, but each has to keep its name, since its later trials vouch for its failures. |
 | `record(id, outcome)` | When a trial ends, in any order. Say `RigFault` if the rig misbehaved or was left unusable, or the result was lost. |
+| `propose(changes, inseparable)` | At any time, to add changes. Their ids have to be new, and the declarations can name only them. |
+| `withdraw(id)` | At any time, to take a change out, with those that are inseparable from it. This alone can make the release worse. |
+| `replace(id, revision)` | At any time, to put a fix with a new id in a change's place. A change that's in the release has to be withdrawn first. |
 | `wind_down()` | When the rigs have time for one more trial each, so that those go to the release. |
 | `report()` | At the cutoff, or at any time before. `release()` returns just the release. |
 | `trial(id)` | To look up a trial that the evidence names. |
 
+After a request, ask `next_trial` again for each idle rig, even if the work had ended. A request
+that's refused returns a `BacklogError` with the id and the reason, and changes nothing.
+
 hosts/rust/src/lib.rs is a short loop that does this for several rigs. Each change that's left out
-has one of these verdicts, and the ids of the finished trials that it was in.
+has one of these verdicts, and the ids of the finished trials that it was in. Inseparable changes are
+a *group*, and are judged as one, by the trials that had them all. So a group starts afresh when one
+of its changes is replaced. The first two verdicts go before the others.
 
 | Verdict | Meaning |
 |-|-|
+| `Replaced` | The revision that's named took its place. It's reported by itself, with its own trials. |
+| `Withdrawn` | The members that are named were withdrawn. The group returns once those are all replaced. |
 | `Faulty` | Its failure by itself was confirmed, it has never passed, and the baseline (no changes) has. |
 | `Clash` | It passed by itself, and so did its partners, but their failure together was confirmed. |
 | `PassedElsewhere` | It passed, but not in the set that's released, and no clash was shown. |
 | `Unresolved` | It has failed and never passed, but wasn't shown to be the cause. |
 | `Untested` | No trial that had it passed or failed. |
+
+A trial is *stale* if it has a withdrawn or replaced change. It's still recorded, and stays in the
+evidence, but it's never released or named in a clash. If the best *remainder* of a stale pass, which
+is its set without those changes and their groups, would be a better release and has never been
+handed out, it's tried next.
 
 A failure is *confirmed* when the same set has failed twice, and all of these hold:
 - A trial that was handed out between the two has passed, on their own rig if they shared one.
@@ -94,38 +110,49 @@ caused. It confirms nothing, and the evidence still lists it as a failure.
 - The planner doesn't know the rigs' speeds, so a slow rig can hold the best batch until the cutoff.
   The Rust coordinator winds down when any rig starts its last trial.
 - Changes are weighed one at a time, so the release may not be the best that could have passed.
-- All changes are given at the start.
+- Withdrawing a released change can leave just the baseline, or no release, until the remainder has
+  passed. So leave time for one more trial.
 
 ## What's proved
-These hold for any changes, and any outcomes in any order. They're about calls that return, and of
+These hold for any changes, and any requests and outcomes in any order. They're about calls that return, and of
 the public calls only `report` is proved never to panic. The claims are in release_planner.stet,
 proved.stet and planning/.
 
 **The release**
-- It's exactly the changes of a trial that was recorded as passed. There is one as soon as anything
-  has passed, and it's only ever replaced by a better one.
-- Its priority is the total of those that you gave its changes, and no trial that passed has more.
+- It's exactly the changes of a trial that was recorded as passed, and isn't stale. There is one
+  whenever there's such a trial. It only ever gives way to a better one, unless one of its own
+  changes is withdrawn.
+- Its priority is the total of those that you gave its changes, and no such trial has more.
+
+**The requests**
+- Each is refused exactly when a new id has been used, a declaration names anything but that
+  request's changes, or the change is unknown or already replaced, or is to be replaced while it's in
+  the release. A refusal changes nothing.
+- New changes and revisions are listed last, and a revision takes its predecessor's place in the
+  declarations. Every trial keeps its number, rig, changes and outcome.
+- Once a change is withdrawn or replaced, no new trial and no release has it.
 
 **Changes and trials**
 - `new` returns a `BacklogError` exactly when two changes have one id, or a declaration names an
   unknown one.
-- Every trial, and so every release, lists only proposed changes, each once. It has all or none of
-  the changes that were declared inseparable.
+- Every trial, and so every release, lists only proposed changes, each once. When it's handed out,
+  and until it's stale, it has all or none of the changes that were declared inseparable.
 - Changes share a verdict only if the declarations join them.
 - An outcome goes to the trial that it's for, and is never overwritten. `record` is refused exactly
   when the trial isn't running, and `next_trial` exactly when the rig is busy.
 
 **The report**
-- Every change is either released or reported once as left out, with exactly the finished trials that
-  had it.
-- A left-out change is called `Faulty` or `Untested` exactly when the table says. So a change that
-  wasn't tested, or that ever passed, is never called faulty.
+- Every change that was ever proposed is either released or reported once as left out, with exactly
+  the finished trials that had its whole group. So a revision's evidence is only trials that had it.
+- A left-out group is called `Replaced`, `Withdrawn`, `Faulty` or `Untested` exactly when the table
+  says. So one that wasn't tested, or that ever passed, is never called faulty.
 - The trials that a verdict names had just the changes and the outcome that it says: the change by
-  itself, its partners by themselves, both together, or no changes. The failures are confirmed.
+  itself, its partners by themselves, both together, or no changes. The failures are confirmed,
+  and no clash names a stale trial.
 - So no verdict rests on failures from just one run of trials in which the lab passed nothing, or
   their rig did. Nor does one rest only on failures that followed other trouble on their rigs.
 - A left-out change that passed alone is reported as a clash whenever the trials show one: a set with
-  it never passed, that failure was confirmed, and the same set without it passed.
+  it isn't stale and never passed, that failure was confirmed, and the same set without it passed.
 - If there's such a set that has never passed within a larger one, and whose other changes are all
   released, then the clash that's named is like that too.
 - A rig is listed as out of order exactly when it has failed a check, or had a fault in one, and has
@@ -134,9 +161,9 @@ proved.stet and planning/.
 **When the work is over,** which is when `next_trial` returns none with no trial running. Say that a
 set is *given up* if it never passed, and either its failure was confirmed or it had four rig faults,
 counting wrecks.
-- For each change that's left out, a set was given up that has just that change, or has it with
-  released ones that passed without it. So no change is left waiting, or dropped just for having
-  been in a failed batch.
+- For each change that's left out, and isn't `Withdrawn` or `Replaced`, a set was given up that has
+  just that change, or has it with released ones that passed without it. So no change is left
+  waiting, kept out by one that has gone, or dropped just for having been in a failed batch.
 - If that change passed alone, it's reported as a clash. The one exception is that the set had four
   rig faults. Then it may be `PassedElsewhere`.
 
@@ -148,6 +175,8 @@ counting wrecks.
 ## What's only tested
 - That the work ends, and that the other calls don't panic.
 - Which batches are formed, how they're split, which side of a clash is released, and `wind_down`.
+- Which remainder is tried and when, which of two equal passes is released, and that proposing before
+  the first trial is the same as giving the changes at the start.
 - That a set which has passed within a larger one takes twice the evidence to give up, and that rig
   faults count only against the set that caused them.
 - That four wrecks get a set given up, and that no change is left out for following another's wreck,
@@ -165,7 +194,9 @@ to get the baseline given up, or a set that has that change. In other labs, chan
 out of order, or need others without saying so. The work has to end there too, with no change left
 out that works both alone and with the release. tests/spells.tests has outages of up to six rigs, and
 changes that set off spells on their own rig, all recorded as failures. No report along the way may
-blame a good change.
+blame a good change. tests/requests.tests proposes, withdraws and replaces up to 40 changes at drawn
+moments, on up to six rigs, steady or flaky.
 
 In the Rust tests, 40 trials on four rigs release at least 85% of the good priority among 200 changes
-whose risks average 3%, and planning for 5,000 changes takes a few seconds in all.
+whose risks average 3%. 80 trials release at least 90%, though a released change is withdrawn with 20
+of them left. Planning for 5,000 changes takes a few seconds in all.
