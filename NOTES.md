@@ -22,7 +22,9 @@ None.
    following another's wreck on that same rig.
 10. Once a change is withdrawn or replaced, no new trial and no release has it.
 11. No revision is blamed for its predecessor's failures.
-12. A request that's refused changes nothing. None changes a trial, or a rig's record.
+12. A request that's refused changes nothing. None changes an earlier trial, or a rig's record.
+13. A chosen trial has exactly the changes that were named.
+14. A coordinator that chooses no trial gets the answers that it got before `choose` was added.
 
 ## Other rules
 - Priority is a weight. The best release has the highest total, so two changes of priority 3
@@ -32,12 +34,20 @@ None.
   baseline and starts again.
 - Changes can be proposed, withdrawn and replaced at any time. Work that had ended then resumes, and
   a planner that was wound down stays so.
+- A trial can be chosen at any time, for a free rig that isn't out of order. It goes ahead of all
+  that the rig would have been given, even a check, and its outcome counts like any other. An empty
+  one tries the baseline, and isn't a check.
+- A choice that names only part of an inseparable group is refused, since no trial could keep both
+  rule 3 and rule 13. So a change can't be chosen while another in its group is withdrawn.
+- A chosen trial isn't followed up, and its changes keep their places in the queue, even while it
+  runs. If a new batch comes to the same set, it's handed out as usual, with the purpose `Retry`.
 - A trial is stale if it has a withdrawn or replaced change. It still vouches for its rig, and counts
   as a pass or a failure of its other changes, apart from a group that has started afresh.
 - A stale pass's remainder is its set without those changes and their groups. The one with the most
   priority, or of equals the earliest trial's, is the next trial if it's worth more than the release
-  and has never been handed out. If it has been, no lesser or later one takes its turn. Only a rig's
-  check goes before it. It's handed out as a batch, and followed up like one.
+  and has never been handed out, even by choice. If it has been, no lesser or later one takes its
+  turn. Only a chosen trial or a rig's check goes before it. It's handed out as a batch, and followed
+  up like one.
 - A failed batch is followed up until it needs a trial that would be stale. Then its other changes
   go back to the queue.
 - `Replaced` names the change's own revision, even if that has been replaced in turn.
@@ -50,7 +60,8 @@ None.
 - A set that's given up for rig faults is neither a fault nor a clash. Its trials are in the
   evidence.
 - Declarations of inseparable changes join up if they share a change. Such a group gets one verdict.
-- The first trial is the baseline. Other rigs start on batches without waiting for it.
+- The first trial that isn't chosen is the baseline, unless a chosen one has tried that or a remainder
+  is due. Other rigs start on batches without waiting for it.
 - A batch takes changes in order of priority × (1 − risk) / risk, while its chance of passing stays
   at a half or more. A risk under 0.1% counts as 0.1%. Estimates aren't corrected by results.
 - A new batch also has what's held, and what has passed on other rigs since.
@@ -58,7 +69,7 @@ None.
   something is held, merging what has passed goes first, then new batches, and then follow-ups.
 - A failure is repeated only once a trial that was handed out since has passed, and not on a rig
   whose last trial didn't pass. Meanwhile rigs get other work, or else a check. The baseline doesn't
-  wait, and nor does a set that has had only recorded rig faults.
+  wait, and nor does a chosen trial, a new batch, or a set that has had only recorded rig faults.
 - A change displaces those that it clashes with only if it's worth more than they are together.
   Changes are weighed one at a time, so the release may not be the best that could have passed. If a
   change that would stay has failed by itself, the swap waits until there's nothing else to test.
