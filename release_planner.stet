@@ -7,6 +7,7 @@ pub module
 
 import ./planning/backlog { Backlog }
 import ./planning/batch
+import ./planning/choice
 import ./planning/combination { Combination, GroupId }
 import ./planning/ledger { Ledger, Run }
 import ./planning/search { Search }
@@ -22,6 +23,7 @@ pub type TrialId = ledger.TrialId
 pub type Outcome = ledger.Outcome
 pub type Purpose = ledger.Purpose
 pub type TrialError = ledger.TrialError
+pub type ChoiceError = choice.ChoiceError
 pub type LeftOut = verdict.LeftOut
 pub type Verdict = verdict.Verdict
 pub type Fault = verdict.Fault
@@ -205,20 +207,26 @@ export fn Planner.next_trial(edit self, rig: Str) -> Trial? fails TrialError {
     return none
   }
 
-  id = @ledger.start(Run {
-    rig,
-    purpose: request.purpose,
-    combination: request.combination,
-    priority: @backlog.priority_of(request.combination),
-  })
+  @hand_out(rig, request.purpose, request.combination)
+}
 
+// Starts a trial of exactly these changes on a free rig, ahead of whatever it would have been
+// given. Its outcome counts like any other, but a failure isn't followed up.
+export fn Planner.choose(edit self, rig: Str, changes: [Text]) -> Trial fails ChoiceError {
+  if @ledger.running_on(rig) is some(id) { fail ChoiceError.rig_busy(id) }
+  if trust.is_out_of_order(@ledger.runs, rig) { fail ChoiceError.rig_out_of_order(rig) }
+  @hand_out(rig, :chosen, choice.combination_of(changes, @backlog))
+}
+
+fn Planner.hand_out(edit self, rig: Str, purpose: Purpose, combination: Combination) -> Trial {
+  id = @ledger.start(Run { rig, purpose, combination, priority: @backlog.priority_of(combination) })
   prove every conflict in @search.conflicts.known {
     batch.is_isolated(conflict, @backlog, @ledger.runs)
   } by {
     batch.stays_isolated(conflict, @backlog, old @ledger.runs, @ledger.runs)
   }
 
-  @trial(id)
+  @trial(id) else panic("it has just been started")
 }
 
 // Takes the outcome of a running trial, which frees its rig.

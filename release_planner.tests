@@ -825,3 +825,129 @@ test "a revision can be faulty with a change that passed with its predecessor" {
   expect planner.released() == "a b3"
   expect planner.verdicts() == "b: replaced by b2, b2: replaced by b3"
 }
+
+fn ids_of(changes: Str) -> List<Text> { changes.words().map(id => "{id}") }
+
+fn Planner.run_chosen(edit self, rig: Str, changes: Str, outcome: Outcome) {
+  trial = @choose(rig, ids_of(changes))
+  @record(trial.id, outcome)
+}
+
+test "the first trial can be chosen, and lists its changes in the order that they were proposed" {
+  var planner = planner_for("a b c", 0.1)
+  trial = planner.choose("r1", ["c", "a"])
+  expect trial == Trial { id: 0, rig: "r1", purpose: :chosen, changes: ["a", "c"], outcome: none }
+  planner.record(0, :passed)
+  expect planner.release() == Release { changes: ["a", "c"], priority: 2, trial: 0 }
+  expect planner.verdicts() == "b: untested"
+  planner.finish("r1", [])
+  expect planner.released() == "a b c"
+}
+
+test "an urgent fix is chosen after winding down, and the next batch builds on it" {
+  var planner = planner_for("a b", 0.1)
+  planner.finish("r1", [])
+  expect planner.release()?.trial == 1
+  planner.propose([Change { id: "f", priority: 50, risk: 0.4 }] + changes_of("g"), [])
+  planner.wind_down()
+  planner.run_chosen("r1", "a b f", :passed)
+  expect planner.release() == Release { changes: ["a", "b", "f"], priority: 52, trial: 2 }
+  _ = planner.start("r1", "a b f g")
+}
+
+test "the release is tried without a change, and takes over as soon as that's withdrawn" {
+  var planner = planner_for("a b c", 0.1)
+  planner.finish("r1", [])
+  planner.run_chosen("r1", "a c", :passed)
+  expect planner.release()?.trial == 1
+  planner.withdraw("b")
+  expect planner.release() == Release { changes: ["a", "c"], priority: 2, trial: 2 }
+  expect planner.next_trial("r1") is none
+}
+
+test "a chosen failure isn't followed up, but it's evidence" {
+  var planner = planner_for("a b", 0.1)
+  planner.run("r1", "", :passed)
+  planner.run_chosen("r1", "b", :failed)
+  expect planner.verdicts() == "a: untested, b: unresolved"
+  expect planner.report().left_out[1].failed_in == [1]
+  planner.run("r1", "a b", :failed)
+  expect planner.last_purpose() == :batch
+
+  planner.finish("r1", ["b"])
+  expect planner.released() == "a"
+  expect planner.report().left_out[0].verdict is :faulty(fault) and fault.failures.first == 1
+}
+
+test "a chosen pass clears a faulty change, and the work resumes" {
+  var planner = planner_for("a b", 0.1)
+  planner.finish("r1", ["b"])
+  expect planner.released() == "a" and planner.verdicts() == "b: faulty"
+  release = planner.release()
+  planner.run_chosen("r1", "b", :passed)
+  expect planner.release() == release and planner.verdicts() == "b: passed elsewhere"
+  planner.run("r1", "a b", :passed)
+  expect planner.released() == "a b"
+}
+
+test "a choice is refused for its ids or its rig, and that changes nothing" {
+  var planner = planner_for("a b c", 0.1)
+  planner.finish("r1", [])
+  for id in ["b", "c"] { planner.withdraw(id) }
+  planner.replace("c", revision("c2"))
+  for _ in 0..4 { planner.run_chosen("broken", "", :failed) }
+  planner.run("broken", "", :failed)
+  expect planner.report().rigs_out_of_order == ["broken"]
+  running = planner.start("busy", "a")
+
+  before = copy planner
+  expect planner.choose("r1", ["z"]) fails :never_proposed("z")
+  expect planner.choose("r1", ["a", "a"]) fails :given_twice("a")
+  expect planner.choose("r1", ["a", "b"]) fails :withdrawn("b")
+  expect planner.choose("r1", ["c"]) fails :replaced("c")
+  expect running == 7 and planner.choose("busy", ["a"]) fails :rig_busy(7)
+  expect planner.choose("broken", ids_of(each("a", ""))) fails :rig_out_of_order("broken")
+  expect planner == before
+}
+
+test "inseparable changes are chosen together or not at all" {
+  var planner = planner_for("a b c d", 0.1, [["a", "b"], ["b", "c"]])
+  expect planner.choose("r1", ["d", "c", "b"]) fails :inseparable("b", "a")
+  expect planner.choose("r1", ["c", "b", "a"]).changes == ["a", "b", "c"]
+
+  planner.withdraw("b")
+  expect planner.choose("r2", ["a", "c"]) fails :inseparable("a", "b")
+  expect planner.choose("r2", ["a", "b", "c"]) fails :withdrawn("b")
+
+  planner.replace("b", revision("b2"))
+  expect planner.choose("r2", ["a", "c"]) fails :inseparable("a", "b2")
+  expect planner.choose("r2", ["b2", "a", "c"]).changes == ["a", "c", "b2"]
+}
+
+test "a chosen trial goes before a check and a remainder, which are still due afterward" {
+  var planner = planner_for("a b c", 0.1)
+  planner.finish("r1", [])
+  planner.withdraw("b")
+  for _ in 0..5 { planner.run_chosen("r1", "a", :rig_fault) }
+  planner.run("r1", "", :passed)
+  expect planner.last_purpose() == :rig_check
+  planner.run("r1", "a c", :passed)
+}
+
+test "an empty choice tries the baseline, and isn't a check" {
+  var planner = planner_for("a", 0.1)
+  planner.run_chosen("r1", "", each(:failed, :rig_fault))
+  expect planner.last_purpose() == :chosen and planner.report().rigs_out_of_order.is_empty()
+  planner.run_chosen("r1", "", :passed)
+  expect planner.release() == Release { changes: [], priority: 0, trial: 1 }
+  planner.run("r1", "a", :passed)
+}
+
+test "a new batch is handed out as usual, though a chosen trial has the same set" {
+  var planner = planner_for("a b", 0.1)
+  planner.run("r1", "", :passed)
+  chosen = planner.choose("r1", ["a", "b"])
+  if each(true, false) { planner.record(chosen.id, :failed) }
+  _ = planner.start("r2", "a b")
+  expect planner.last_purpose() == :retry
+}

@@ -27,6 +27,8 @@ pub type Purpose =
   | retry
   // To see whether a rig can still pass the baseline.
   | rig_check
+  // The coordinator named its changes.
+  | chosen
 
 pub type TrialError = unknown_trial(TrialId) | already_recorded(TrialId) | rig_busy(TrialId)
 
