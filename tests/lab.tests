@@ -2,7 +2,9 @@
 // trials, and compares every answer with that log.
 
 import random { Rng }
-import release_planner { Change, Confirmation, LeftOut, Outcome, Planner, Report, Trial, TrialId }
+import release_planner {
+  Change, ChoiceError, Confirmation, LeftOut, Outcome, Planner, Report, Trial, TrialId,
+}
 
 // What's proposed, and what's really wrong with it.
 pub data World {
@@ -26,7 +28,7 @@ pub data World {
 
 fn World.is_gone(self, id: Str) -> Bool { @withdrawn.has(id) or @revisions.has(id) }
 
-fn World.is_stale(self, ids: [Text]) -> Bool { ids.any(id => @is_gone(id)) }
+pub fn World.is_stale(self, ids: [Text]) -> Bool { ids.any(id => @is_gone(id)) }
 
 // Returns the change's latest revision, or the change itself if it has none.
 fn World.latest(self, id: Str) -> Text {
@@ -64,7 +66,7 @@ fn World.in_order(self, ids: [Text]) -> List<Text> {
 }
 
 // Returns a change and all that the ties join it to.
-fn World.group_of(self, id: Str) -> List<Text> {
+pub fn World.group_of(self, id: Str) -> List<Text> {
   var group: List<Text> = [id]
   for _ in @ties {
     for tie in @ties {
@@ -135,6 +137,40 @@ pub fn Lab.replace(edit self, id: Str, revision: Change) -> Bool {
   @world.revisions.get(id) == revision.id
 }
 
+pub fn Lab.choose(edit self, rig: Str, ids: [Text]) {
+  before = copy @planner
+  objections = @objections_to(rig, ids)
+  trial = @planner.choose(rig, ids) catch e {
+    expect objections.has(e) and @planner == before
+    return
+  }
+
+  expect objections.is_empty()
+  changes = @world.in_order(ids)
+  expect trial == Trial { id: @trials.size, rig, purpose: :chosen, changes, outcome: none }
+  @running[rig] = trial.id
+  @trials.push(trial)
+  @expect_request_taken()
+}
+
+// Returns every reason that there is to refuse a choice.
+fn Lab.objections_to(self, rig: Str, ids: [Text]) -> List<ChoiceError> {
+  var objections = List<ChoiceError>()
+  if @running.get(rig) is some(id) { objections.push(:rig_busy(id)) }
+  if @is_out_of_order(rig) { objections.push(:rig_out_of_order(rig)) }
+  for id in ids {
+    if not @world.changes.any(change => change.id == id) { objections.push(:never_proposed(id)) }
+    if ids.count(other => other == id) > 1 { objections.push(:given_twice(id)) }
+    if @world.withdrawn.has(id) and not @world.revisions.has(id) { objections.push(:withdrawn(id)) }
+    if @world.revisions.has(id) { objections.push(:replaced(id)) }
+    for other in @world.group_of(id) {
+      if not ids.has(other) { objections.push(:inseparable(id, other)) }
+    }
+  }
+
+  objections
+}
+
 fn Lab.expect_request_taken(self) {
   for trial in @trials { expect @planner.trial(trial.id) == trial }
   @expect_rules_kept(@planner.report())
@@ -162,7 +198,7 @@ pub fn Lab.start(edit self, rig: Str) {
     expect trial.changes == changes or trial.purpose == :rig_check and is_in_trouble
   }
 
-  expect not @world.is_stale(trial.changes)
+  expect not @world.is_stale(trial.changes) and trial.purpose != :chosen
   expect trial.id == @trials.size and trial.changes == @world.in_order(trial.changes)
   for tie in @world.ties {
     expect is_within(tie, trial.changes) or not tie.any(id => trial.changes.has(id))

@@ -12,7 +12,7 @@ fn draw_change(edit rng: Rng, number: Size) -> Change {
 }
 
 // Makes one request, which may be one that's refused. A new change may be faulty, or clash.
-fn make_request(edit lab: Lab, edit rng: Rng) {
+pub fn make_request(edit lab: Lab, edit rng: Rng) {
   count = lab.world.changes.size
   room = most_changes - count
 
@@ -43,7 +43,7 @@ fn first_world(edit rng: Rng) -> World {
   draw_world(edit rng, size)
 }
 
-const steady = Flakiness { faults: 0.0, failures: 0.0 }
+pub const steady = Flakiness { faults: 0.0, failures: 0.0 }
 
 fn run_lab(edit rng: Rng, take world: World, flakiness: Flakiness, rounds: Size = 200) -> Lab {
   var lab = Lab.new(world)
