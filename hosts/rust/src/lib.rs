@@ -2,7 +2,7 @@
 pub mod lab;
 
 use std::error::Error;
-use stet_release_planner::{Outcome, Planner, Trial};
+use stet_release_planner::{stet, Outcome, Planner, Trial, TrialError};
 
 pub struct Rig {
     pub name: &'static str,
@@ -21,7 +21,7 @@ pub fn run_until(
 }
 
 /// Like `run_until`, but whenever trials have ended, `request` is given the minute and the planner,
-/// so that it can propose, withdraw or replace changes.
+/// so that it can propose, withdraw or replace changes, or choose a trial for a free rig.
 pub fn run_with_requests(
     cutoff_minutes: u32,
     planner: &mut Planner,
@@ -39,7 +39,12 @@ pub fn run_with_requests(
                 if end + rig.minutes_per_trial > cutoff_minutes {
                     planner.wind_down()?;
                 }
-                *slot = planner.next_trial(rig.name)?.map(|trial| (end, trial));
+                let trial = match planner.next_trial(rig.name) {
+                    // A trial has been chosen for this rig.
+                    Err(stet::Error::Failed(TrialError::RigBusy(id))) => planner.trial(id)?,
+                    answer => answer?,
+                };
+                *slot = trial.map(|trial| (end, trial));
             }
         }
 

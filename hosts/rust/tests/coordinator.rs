@@ -1,6 +1,8 @@
-use coordinator::{lab::Lab, run_until, Rig};
+use coordinator::{lab::Lab, run_until, run_with_requests, Rig};
 use std::{process::Command, sync::Mutex, thread};
-use stet_release_planner::{stet, BacklogError, Change, Outcome, Planner, TrialError, Verdict};
+use stet_release_planner::{
+    stet, BacklogError, Change, Outcome, Planner, Purpose, TrialError, Verdict,
+};
 
 const RIGS: [Rig; 2] =
     [Rig { name: "fast", minutes_per_trial: 40 }, Rig { name: "slow", minutes_per_trial: 60 }];
@@ -65,6 +67,52 @@ fn a_refused_request_says_which_id_and_why() {
     planner.withdraw("c0").unwrap();
     planner.replace("c0", &c2).unwrap();
     assert_eq!(why(planner.withdraw("c0")), "c0 has already been replaced");
+}
+
+#[test]
+fn a_refused_choice_says_which_id_and_why() {
+    let mut planner = Planner::new(&changes(4, 0.1), &[vec!["c0".into(), "c1".into()]]).unwrap();
+    planner.withdraw("c2").unwrap();
+    planner.replace("c3", &changes(5, 0.1)[4]).unwrap();
+    for _ in 0..4 {
+        let trial = planner.choose("broken", &[]).unwrap();
+        planner.record(trial.id, Outcome::Failed).unwrap();
+    }
+    let check = planner.next_trial("broken").unwrap().unwrap();
+    planner.record(check.id, Outcome::Failed).unwrap();
+    assert_eq!(planner.choose("busy", &[]).unwrap().purpose, Purpose::Chosen);
+
+    let mut why = |rig: &str, ids: &str| {
+        let ids: Vec<String> = ids.split(' ').map(String::from).collect();
+        planner.choose(rig, &ids).unwrap_err().to_string()
+    };
+    assert_eq!(why("busy", "c4"), "the rig is still running trial 5");
+    assert_eq!(why("broken", "c4"), "broken is out of order");
+    assert_eq!(why("free", "z"), "z was never proposed");
+    assert_eq!(why("free", "c4 c4"), "c4 is given twice");
+    assert_eq!(why("free", "c2"), "c2 has been withdrawn");
+    assert_eq!(why("free", "c3"), "c3 has been replaced");
+    assert_eq!(why("free", "c1"), "c1 is chosen without c0, which is inseparable from it");
+}
+
+#[test]
+fn an_urgent_fix_ships_when_it_is_chosen_on_top_of_the_release() {
+    for seed in 0..60 {
+        let mut lab = Lab { seed, ..Lab::default() };
+        let mut planner = Planner::new(&lab.propose(200, 0.03), &[]).unwrap();
+        let rigs = ["a", "b", "c", "d"].map(|name| Rig { name, minutes_per_trial: 60 });
+        let send_fix = |minute, planner: &mut Planner| {
+            if minute == 5 * 60 {
+                planner.propose(&[Change { id: "fix".into(), priority: 50, risk: 0.4 }], &[])?;
+                let mut ids = planner.release()?.unwrap().changes;
+                ids.push("fix".into());
+                planner.choose("a", &ids)?;
+            }
+            Ok(())
+        };
+        run_with_requests(10 * 60, &mut planner, &rigs, |trial| lab.test(trial), send_fix).unwrap();
+        assert!(planner.release().unwrap().unwrap().changes.contains(&"fix".into()), "lab {seed}");
+    }
 }
 
 #[test]
