@@ -166,12 +166,7 @@ export fn Planner.replace(edit self, id: Str, revision: Change) fails BacklogErr
 export fn Planner.next_trial(edit self, rig: Str) -> Trial? fails TrialError {
   // What's handed out is what goes on record, under a new id.
   claim if succeeds and result is some(trial) {
-    trial.id == old @ledger.runs.size
-      and trial.rig == rig
-      and trial.outcome is none
-      and @trial(trial.id) == trial
-      and @ledger.runs.size == trial.id + 1
-      and @ledger.runs[..trial.id] == old @ledger.runs
+    @has_handed_out(trial, rig, old self)
   } else {
     @ledger.runs == old @ledger.runs
   }
@@ -213,12 +208,42 @@ export fn Planner.next_trial(edit self, rig: Str) -> Trial? fails TrialError {
 // Starts a trial of exactly these changes on a free rig, ahead of whatever it would have been
 // given. Its outcome counts like any other, but a failure isn't followed up.
 export fn Planner.choose(edit self, rig: Str, changes: [Text]) -> Trial fails ChoiceError {
+  claim succeeds
+    == (not ledger.is_busy(old @ledger.runs, rig)
+      and not trust.is_down(old @ledger.runs, rig)
+      and choice.can_be_chosen(changes, @backlog))
+  claim if fails { identical(self, old self) }
+
+  // **Exactly what was named.**
+  claim if succeeds {
+    every id: Text { result.changes.has(id) == changes.has(id) }
+  }
+
+  claim if succeeds {
+    result.purpose == :chosen and @has_handed_out(result, rig, old self)
+  }
+
+  // The queue and the batches that are being followed are as they were.
+  claim identical(@search, old @search) and @release() == (old self).release()
+
+  // No choice gets in a withdrawn or replaced change, or parts those that are inseparable.
+  claim if succeeds {
+    not @backlog.is_stale(result.changes)
+      and backlog.keeps_together(result.changes, @backlog.inseparable)
+  }
+
   if @ledger.running_on(rig) is some(id) { fail ChoiceError.rig_busy(id) }
   if trust.is_out_of_order(@ledger.runs, rig) { fail ChoiceError.rig_out_of_order(rig) }
   @hand_out(rig, :chosen, choice.combination_of(changes, @backlog))
 }
 
 fn Planner.hand_out(edit self, rig: Str, purpose: Purpose, combination: Combination) -> Trial {
+  proved require not ledger.is_busy(@ledger.runs, rig) and @backlog.owns(combination)
+  proved require purpose != :rig_check or combination == @backlog.combine([])
+  claim @has_handed_out(result, rig, old self)
+  claim result.purpose == purpose and result.changes == @backlog.ids_in(combination)
+  claim identical(@search, old @search) and @release() == (old self).release()
+
   id = @ledger.start(Run { rig, purpose, combination, priority: @backlog.priority_of(combination) })
   prove every conflict in @search.conflicts.known {
     batch.is_isolated(conflict, @backlog, @ledger.runs)
@@ -391,6 +416,16 @@ export fn Planner.report(self) -> Report {
     left_out,
     rigs_out_of_order: rigs.filter(rig => trust.is_out_of_order(runs, rig)),
   }
+}
+
+// The trial is on record under the next id, and is running on the rig. The others are as they were.
+spec fn Planner.has_handed_out(self, trial: Trial, rig: Str, before: Planner) -> Bool {
+  trial.id == before.ledger.runs.size
+    and trial.rig == rig
+    and trial.outcome is none
+    and @trial(trial.id) == trial
+    and @ledger.runs.size == trial.id + 1
+    and @ledger.runs[..trial.id] == before.ledger.runs
 }
 
 spec fn Planner.releases(self, id: Str) -> Bool {

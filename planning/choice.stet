@@ -1,6 +1,6 @@
 // Reads the list of changes that the coordinator has chosen for a trial.
 
-import ./backlog { Backlog }
+import ./backlog { Backlog, keeps_together }
 import ./combination { Combination }
 import ./ledger { TrialId }
 
@@ -30,11 +30,27 @@ ChoiceError is Shown {
   }
 }
 
+// Each id is given once, and is that of a proposed change that isn't withdrawn or replaced. No
+// declaration is parted.
+pub spec fn can_be_chosen(ids: [Text], backlog: Backlog) -> Bool {
+  backlog.is_selection(ids)
+    and not backlog.is_stale(ids)
+    and keeps_together(ids, backlog.inseparable)
+}
+
 // Returns the combination that has exactly these changes.
 pub fn combination_of(ids: [Text], backlog: Backlog) -> Combination fails ChoiceError {
+  claim succeeds == can_be_chosen(ids, backlog)
+  claim if succeeds {
+    backlog.owns(result) and backlog.is_current(result) and backlog.is_just(result, ids)
+  }
+
   proposed = Set.of(backlog.entries.map(entry => entry.id))
   var named = Set<Text>()
-  for id in ids {
+  for at, id in ids {
+    invariant every other: Text { named.has(other) == ids[..at].has(other) }
+    invariant backlog.is_selection(ids[..at])
+
     if not proposed.has(id) { fail :never_proposed(id) }
     if named.has(id) { fail :given_twice(id) }
     named.add(id)
@@ -48,7 +64,11 @@ pub fn combination_of(ids: [Text], backlog: Backlog) -> Combination fails Choice
 
   // A group can't be parted, and filling it up would test changes that weren't named.
   combination = backlog.combine(chosen.map(entry => entry.group))
-  for entry in backlog.entries {
+  for at, entry in backlog.entries {
+    invariant every done in backlog.entries[..at] {
+      combination.has(done.group) == ids.has(done.id)
+    }
+
     if combination.has(entry.group) and not named.has(entry.id) {
       partner = chosen.first_where(other => other.group == entry.group)
         else panic("a chosen change brought the group in")
@@ -56,5 +76,7 @@ pub fn combination_of(ids: [Text], backlog: Backlog) -> Combination fails Choice
     }
   }
 
+  prove backlog.is_current(combination)
+  prove every entry in backlog.entries { entry.is_in(combination) == ids.has(entry.id) }
   combination
 }
