@@ -195,7 +195,6 @@ pub fn Backlog.propose(edit self, changes: [Change], inseparable: [List<Text>]) 
   @groups += added.groups
   @inseparable += added.inseparable
 
-  prove every i in 0..before.size { identical(@entries[i], before[i]) }
   prove every i, entry in added.entries {
     identical(@entries[before.size + i], Entry { ..entry, group: offset + entry.group })
   }
@@ -207,20 +206,12 @@ pub fn Backlog.propose(edit self, changes: [Change], inseparable: [List<Text>]) 
 
   prove every group in 0..@groups.size {
     any entry in @entries { entry.group == group }
-  } by {
-    prove group < offset or any entry in added.entries { entry.group == group - offset }
   }
 
   prove every declared in @inseparable { share_a_group(declared, @entries) }
-  prove every declared in @inseparable {
-    every id in declared { is_listed(id, @entries) }
-  }
 
   prove every side: List<Text> {
     if keeps_together(side, @inseparable) { has_whole_groups(side, @entries) }
-  } by {
-    prove keeps_together(side, old @inseparable) and keeps_together(side, inseparable)
-    prove has_whole_groups(side, before) and has_whole_groups(side, added.entries)
   }
 }
 

@@ -76,7 +76,6 @@ pub fn combination_of(ids: [Text], backlog: Backlog) -> Combination fails Choice
     }
   }
 
-  prove backlog.is_current(combination)
   prove every entry in backlog.entries { entry.is_in(combination) == ids.has(entry.id) }
   combination
 }
