@@ -4,7 +4,7 @@ Chooses which proposed changes to test together on scarce rigs, and which to rel
 batches by priority and risk, splits the ones that fail, retries suspected rig faults, and puts
 innocent changes back in the queue. At the cutoff it returns the best set that has passed as a whole,
 and the evidence for everything that's left out. Changes can be added, withdrawn or fixed while
-testing goes on.
+testing goes on, and the coordinator can choose a trial of its own.
 
 It's a Stet library for a coordinator in Rust, which keeps the builds, the rigs and the clock.
 
@@ -58,12 +58,18 @@ fn main() -> Result<(), Box<dyn std::error::Error>> {
 | `propose(changes, inseparable)` | At any time, to add changes. Their ids have to be new, and the declarations can name only them. |
 | `withdraw(id)` | At any time, to take a change out, with those that are inseparable from it. This alone can make the release worse. |
 | `replace(id, revision)` | At any time, to put a fix with a new id in a change's place. A change that's in the release has to be withdrawn first. |
+| `choose(rig, changes)` | At any time, to start a trial of exactly these changes on a free rig that isn't out of order. Name all or none of those that are inseparable. Its purpose is `Chosen`, and you `record` it as usual. |
 | `wind_down()` | When the rigs have time for one more trial each, so that those go to the release. |
 | `report()` | At the cutoff, or at any time before. `release()` returns just the release. |
 | `trial(id)` | To look up a trial that the evidence names. |
 
 After a request, ask `next_trial` again for each idle rig, even if the work had ended. A request
-that's refused returns a `BacklogError` with the id and the reason, and changes nothing.
+that's refused returns a `BacklogError`, or from `choose` a `ChoiceError`, with the reason and any id
+at fault, and changes nothing.
+
+A chosen trial goes ahead of whatever its rig would have been given, and counts like any other. If it
+passes and is the best, it's the release, and later batches build on it. If it fails, it isn't
+followed up, and its changes keep their places in the queue.
 
 hosts/rust/src/lib.rs is a short loop that does this for several rigs. Each change that's left out
 has one of these verdicts, and the ids of the finished trials that it was in. Inseparable changes are
@@ -111,7 +117,12 @@ caused. It confirms nothing, and the evidence still lists it as a failure.
   The Rust coordinator winds down when any rig starts its last trial.
 - Changes are weighed one at a time, so the release may not be the best that could have passed.
 - Withdrawing a released change can leave just the baseline, or no release, until the remainder has
-  passed. So leave time for one more trial.
+  passed. So leave time for one more trial, or choose the release without that change first.
+- A chosen trial doesn't wait for trouble to pass. A good set that's chosen for several rigs during
+  one outage can have four wrecks and be given up, though not blamed. Choose it again afterward.
+- A batch isn't held back for a chosen trial of the same set, so two rigs may run it at once.
+- A rig that's out of order when the work ends gets no check until the work resumes, so no trial can
+  be chosen for it meanwhile.
 
 ## What's proved
 These hold for any changes, and any requests and outcomes in any order. They're about calls that return, and of
@@ -124,13 +135,21 @@ proved.stet and planning/.
   changes is withdrawn.
 - Its priority is the total of those that you gave its changes, and no such trial has more.
 
-**The requests**
+**Proposing, withdrawing and replacing**
 - Each is refused exactly when a new id has been used, a declaration names anything but that
   request's changes, or the change is unknown or already replaced, or is to be replaced while it's in
   the release. A refusal changes nothing.
 - New changes and revisions are listed last, and a revision takes its predecessor's place in the
   declarations. Every trial keeps its number, rig, changes and outcome.
 - Once a change is withdrawn or replaced, no new trial and no release has it.
+
+**Choosing a trial**
+- The trial has exactly the changes that were named, the rig that was given, the next number and the
+  purpose `Chosen`. Starting it leaves the earlier trials, the release and the queue as they were.
+- A choice is refused exactly when the rig is busy or out of order, an id is unknown, given twice,
+  withdrawn or replaced, or it names only some of the changes that were declared inseparable. A
+  refusal changes nothing.
+- All the other rules here hold with chosen trials too.
 
 **Changes and trials**
 - `new` returns a `BacklogError` exactly when two changes have one id, or a declaration names an
@@ -177,10 +196,11 @@ counting wrecks.
 - Which batches are formed, how they're split, which side of a clash is released, and `wind_down`.
 - Which remainder is tried and when, which of two equal passes is released, and that proposing before
   the first trial is the same as giving the changes at the start.
+- That a chosen failure isn't followed up, and that later batches build on a chosen pass.
 - That a set which has passed within a larger one takes twice the evidence to give up, and that rig
   faults count only against the set that caused them.
 - That four wrecks get a set given up, and that no change is left out for following another's wreck,
-  or for one outage that's recorded as failures.
+  or, unless it's chosen during it, for one outage that's recorded as failures.
 - That a rig which keeps failing gets checked, and when a failure is repeated.
 - The rest of how a clash is chosen from several, the order of the lists, and which error a refusal
   has.
@@ -195,8 +215,10 @@ out of order, or need others without saying so. The work has to end there too, w
 out that works both alone and with the release. tests/spells.tests has outages of up to six rigs, and
 changes that set off spells on their own rig, all recorded as failures. No report along the way may
 blame a good change. tests/requests.tests proposes, withdraws and replaces up to 40 changes at drawn
-moments, on up to six rigs, steady or flaky.
+moments, on up to six rigs, steady or flaky. tests/choices.tests chooses drawn sets at drawn moments,
+among up to 40 changes on steady rigs, and in smaller labs with each of those troubles.
 
 In the Rust tests, 40 trials on four rigs release at least 85% of the good priority among 200 changes
 whose risks average 3%. 80 trials release at least 90%, though a released change is withdrawn with 20
-of them left. Planning for 5,000 changes takes a few seconds in all.
+of them left. A good but risky fix that's chosen on top of the release, halfway through 40 trials,
+ships in all of 60 labs. Planning for 5,000 changes takes a few seconds in all.
