@@ -60,8 +60,8 @@ None.
 - A set that's given up for rig faults is neither a fault nor a clash. Its trials are in the
   evidence.
 - Declarations of inseparable changes join up if they share a change. Such a group gets one verdict.
-- The first trial that isn't chosen is the baseline, unless a chosen one has tried that or a remainder
-  is due. Other rigs start on batches without waiting for it.
+- The first trial is the baseline, unless it's chosen. Then the baseline is still tried, as the oldest
+  follow-up. Other rigs start on batches without waiting for it.
 - A batch takes changes in order of priority × (1 − risk) / risk, while its chance of passing stays
   at a half or more. A risk under 0.1% counts as 0.1%. Estimates aren't corrected by results.
 - A new batch also has what's held, and what has passed on other rigs since.
