@@ -125,9 +125,9 @@ caused. It confirms nothing, and the evidence still lists it as a failure.
   be chosen for it meanwhile.
 
 ## What's proved
-These hold for any changes, and any requests and outcomes in any order. They're about calls that return, and of
-the public calls only `report` is proved never to panic. The claims are in release_planner.stet,
-proved.stet and planning/.
+These hold for any changes, and for any requests, chosen trials and outcomes, in any order. They're
+about calls that return: of the public calls, only `report` is proved never to panic. The claims are
+in release_planner.stet, proved.stet and planning/.
 
 **The release**
 - It's exactly the changes of a trial that was recorded as passed, and isn't stale. There is one
@@ -136,20 +136,21 @@ proved.stet and planning/.
 - Its priority is the total of those that you gave its changes, and no such trial has more.
 
 **Proposing, withdrawing and replacing**
-- Each is refused exactly when a new id has been used, a declaration names anything but that
-  request's changes, or the change is unknown or already replaced, or is to be replaced while it's in
-  the release. A refusal changes nothing.
+- `propose` is refused exactly when an id isn't new, or a declaration names anything but that
+  request's changes.
+- `withdraw` is refused exactly when the change is unknown or already replaced. `replace` is refused
+  then too, and otherwise only when the change is in the release or the revision's id isn't new.
+- A refusal changes nothing.
 - New changes and revisions are listed last, and a revision takes its predecessor's place in the
   declarations. Every trial keeps its number, rig, changes and outcome.
 - Once a change is withdrawn or replaced, no new trial and no release has it.
 
 **Choosing a trial**
 - The trial has exactly the changes that were named, the rig that was given, the next number and the
-  purpose `Chosen`. Starting it leaves the earlier trials, the release and the queue as they were.
+  purpose `Chosen`. Starting it leaves the earlier trials and the release as they were.
 - A choice is refused exactly when the rig is busy or out of order, an id is unknown, given twice,
   withdrawn or replaced, or it names only some of the changes that were declared inseparable. A
   refusal changes nothing.
-- All the other rules here hold with chosen trials too.
 
 **Changes and trials**
 - `new` returns a `BacklogError` exactly when two changes have one id, or a declaration names an
@@ -168,23 +169,28 @@ proved.stet and planning/.
 - The trials that a verdict names had just the changes and the outcome that it says: the change by
   itself, its partners by themselves, both together, or no changes. The failures are confirmed,
   and no clash names a stale trial.
-- So no verdict rests on failures from just one run of trials in which the lab passed nothing, or
-  their rig did. Nor does one rest only on failures that followed other trouble on their rigs.
+- So one spell of trouble gets no change blamed. A spell is a run of trials with no pass, on one rig
+  or across the lab. It goes by the order in which trials were handed out, so an outage that catches
+  a slow trial may count as two.
+- Nor is a change blamed only for failures that followed other trouble on their rigs.
 - A left-out change that passed alone is reported as a clash whenever the trials show one: a set with
   it isn't stale and never passed, that failure was confirmed, and the same set without it passed.
-- If there's such a set that has never passed within a larger one, and whose other changes are all
-  released, then the clash that's named is like that too.
+- Of several clashes, it names one whose partners are all released and whose set has never passed
+  within a larger one, if there's such a clash.
 - A rig is listed as out of order exactly when it has failed a check, or had a fault in one, and has
   passed nothing since. A check has no changes, and such a rig is given nothing else.
 
 **When the work is over,** which is when `next_trial` returns none with no trial running. Say that a
 set is *given up* if it never passed, and either its failure was confirmed or it had four rig faults,
 counting wrecks.
-- For each change that's left out, and isn't `Withdrawn` or `Replaced`, a set was given up that has
-  just that change, or has it with released ones that passed without it. So no change is left
-  waiting, kept out by one that has gone, or dropped just for having been in a failed batch.
-- If that change passed alone, it's reported as a clash. The one exception is that the set had four
-  rig faults. Then it may be `PassedElsewhere`.
+- Each change that's left out is `Withdrawn` or `Replaced`, or is in a set that was given up. That set
+  is the change by itself, or with released changes that passed without it. So no change is forgotten,
+  kept out by one that has gone, or dropped just for having been in a failed batch.
+- If a change is kept out by such a set but passed alone, it's reported as a clash, unless the set had
+  four rig faults. Then it may be `PassedElsewhere`.
+
+A set that's given up may still be good. One outage that's recorded as `RigFault` on several rigs can
+be enough, so the work can end with a good change `Untested`.
 
 ## What's checked on every call
 - A priority is 1 or more, and a risk is from 0 to 1.
@@ -196,7 +202,8 @@ counting wrecks.
 - Which batches are formed, how they're split, which side of a clash is released, and `wind_down`.
 - Which remainder is tried and when, which of two equal passes is released, and that proposing before
   the first trial is the same as giving the changes at the start.
-- That a chosen failure isn't followed up, and that later batches build on a chosen pass.
+- That a chosen trial's changes keep their places in the queue, that a chosen failure isn't followed
+  up, and that later batches build on a chosen pass.
 - That a set which has passed within a larger one takes twice the evidence to give up, and that rig
   faults count only against the set that caused them.
 - That four wrecks get a set given up, and that no change is left out for following another's wreck,
