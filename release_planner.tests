@@ -951,3 +951,35 @@ test "a new batch is handed out as usual, though a chosen trial has the same set
   _ = planner.start("r2", "a b")
   expect planner.last_purpose() == :retry
 }
+
+test "a set that's running as a split isn't also handed out as a new batch" {
+  var planner = planner_with([("a", 1, 0.5), ("b", 1, 0.5), ("c", 1, 0.5), ("d", 1, 0.1)])
+  for rig in ["r0", "r1", "r2"] { _ = planner.next_trial(rig) }
+  for id in [1, 2] { planner.record(id, :passed) }
+  for rig in ["r1", "r2"] { _ = planner.next_trial(rig) }
+  planner.record(0, :passed)
+  for id in [3, 4] { planner.record(id, :failed) }
+  expect planner.start("r0", "a d") == 5
+
+  if planner.next_trial("r1") is some(other) {
+    expect other.changes != ["a", "d"]
+    is_bad = other.changes.has("a") and other.changes.has("d")
+    planner.record(other.id, if is_bad { :failed } else { :passed })
+  }
+
+  planner.record(5, :failed)
+  planner.finish("r0 r1 r2", ["a d"])
+  expect planner.verdicts() is "a: clash with d" | "d: clash with a"
+}
+
+test "a batch is held back while a chosen trial of the same set runs" {
+  var planner = planner_for("a b", 0.1)
+  planner.finish("r1", [])
+  planner.propose([Change { id: "f", priority: 50, risk: 0.4 }], [])
+  chosen = planner.choose("r1", ["a", "b", "f"])
+  expect planner.next_trial("r2") is none
+
+  planner.record(chosen.id, each(Outcome.all))
+  planner.finish("r1 r2", [])
+  expect planner.released() == "a b f"
+}
