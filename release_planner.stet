@@ -179,6 +179,15 @@ export fn Planner.next_trial(edit self, rig: Str) -> Trial? fails TrialError {
       and backlog.keeps_together(trial.changes, @backlog.inseparable)
   }
 
+  // **No set runs twice at once,** unless one of the two is a check.
+  claim if succeeds and result is some(trial) and trial.purpose != :rig_check {
+    every run in old @ledger.runs {
+      if run.outcome is none and run.purpose != :rig_check {
+        @backlog.ids_in(run.combination) != trial.changes
+      }
+    }
+  }
+
   // A rig that's out of order is never given a change to test.
   claim if succeeds and result is some(trial) and trust.is_down(old @ledger.runs, rig) {
     trial.purpose == :rig_check and trial.changes.is_empty()

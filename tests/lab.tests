@@ -184,6 +184,12 @@ fn Lab.due_remainder(self) -> List<Text>? {
   if is_better and not @trials.any(trial => trial.changes == best) { best } else { none }
 }
 
+fn Lab.is_running(self, ids: [Text]) -> Bool {
+  @trials.any(
+    trial => trial.outcome is none and trial.purpose != :rig_check and trial.changes == ids
+  )
+}
+
 pub fn Lab.start(edit self, rig: Str) {
   if @running.has(rig) { return }
   remainder = @due_remainder()
@@ -210,6 +216,7 @@ pub fn Lab.start(edit self, rig: Str) {
   }
 
   expect trial.purpose != :rig_check or trial.changes.is_empty()
+  expect trial.purpose == :rig_check or not @is_running(trial.changes)
   @running[rig] = trial.id
   @trials.push(trial)
 }
