@@ -24,7 +24,8 @@ None.
 11. No revision is blamed for its predecessor's failures.
 12. A request that's refused changes nothing. None changes an earlier trial, or a rig's record.
 13. A chosen trial has exactly the changes that were named.
-14. A coordinator that chooses no trial gets the answers that it got before `choose` was added.
+14. Checks aside, the planner never hands out a set while a trial of that set is running, even a
+    chosen one. The coordinator may still choose such a set.
 
 ## Other rules
 - Priority is a weight. The best release has the highest total, so two changes of priority 3
@@ -40,7 +41,8 @@ None.
 - A choice that names only part of an inseparable group is refused, since no trial could keep both
   rule 3 and rule 13. So a change can't be chosen while another in its group is withdrawn.
 - A chosen trial isn't followed up, and its changes keep their places in the queue, even while it
-  runs. If a new batch comes to the same set, it's handed out as usual, with the purpose `Retry`.
+  runs. If a new batch comes to the same set after it has ended, that's handed out as a `Retry`.
+- If a new batch would be a set that's running, its changes are passed over for the next in the queue.
 - A trial is stale if it has a withdrawn or replaced change. It still vouches for its rig, and counts
   as a pass or a failure of its other changes, apart from a group that has started afresh.
 - A stale pass's remainder is its set without those changes and their groups. The one with the most

@@ -120,7 +120,6 @@ caused. It confirms nothing, and the evidence still lists it as a failure.
   passed. So leave time for one more trial, or choose the release without that change first.
 - A chosen trial doesn't wait for trouble to pass. A good set that's chosen for several rigs during
   one outage can have four wrecks and be given up, though not blamed. Choose it again afterward.
-- A batch isn't held back for a chosen trial of the same set, so two rigs may run it at once.
 - A rig that's out of order when the work ends gets no check until the work resumes, so no trial can
   be chosen for it meanwhile.
 
@@ -157,6 +156,8 @@ in release_planner.stet, proved.stet and planning/.
   unknown one.
 - Every trial, and so every release, lists only proposed changes, each once. When it's handed out,
   and until it's stale, it has all or none of the changes that were declared inseparable.
+- Checks aside, `next_trial` never hands out a set while a trial of that set is running, even a chosen
+  one.
 - Changes share a verdict only if the declarations join them.
 - An outcome goes to the trial that it's for, and is never overwritten. `record` is refused exactly
   when the trial isn't running, and `next_trial` exactly when the rig is busy.

@@ -211,6 +211,17 @@ export fn Planner.next_trial(edit self, rig: Str) -> Trial? fails TrialError {
     return none
   }
 
+  prove every run in @ledger.runs {
+    run.combination == request.combination
+      or @backlog.ids_in(run.combination) != @backlog.ids_in(request.combination)
+  } by {
+    prove if @backlog.ids_in(run.combination) == @backlog.ids_in(request.combination) {
+      run.combination == request.combination
+    } by {
+      backlog.same_changes_same_combination(@backlog, request.combination, run.combination)
+    }
+  }
+
   @hand_out(rig, request.purpose, request.combination)
 }
 

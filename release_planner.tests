@@ -943,11 +943,10 @@ test "an empty choice tries the baseline, and isn't a check" {
   planner.run("r1", "a", :passed)
 }
 
-test "a new batch is handed out as usual, though a chosen trial has the same set" {
+test "a new batch is handed out as usual, though a chosen trial of the same set has failed" {
   var planner = planner_for("a b", 0.1)
   planner.run("r1", "", :passed)
-  chosen = planner.choose("r1", ["a", "b"])
-  if each(true, false) { planner.record(chosen.id, :failed) }
+  planner.run_chosen("r1", "a b", :failed)
   _ = planner.start("r2", "a b")
   expect planner.last_purpose() == :retry
 }
@@ -960,12 +959,7 @@ test "a set that's running as a split isn't also handed out as a new batch" {
   planner.record(0, :passed)
   for id in [3, 4] { planner.record(id, :failed) }
   expect planner.start("r0", "a d") == 5
-
-  if planner.next_trial("r1") is some(other) {
-    expect other.changes != ["a", "d"]
-    is_bad = other.changes.has("a") and other.changes.has("d")
-    planner.record(other.id, if is_bad { :failed } else { :passed })
-  }
+  expect planner.next_trial("r1") is none
 
   planner.record(5, :failed)
   planner.finish("r0 r1 r2", ["a d"])
@@ -982,4 +976,14 @@ test "a batch is held back while a chosen trial of the same set runs" {
   planner.record(chosen.id, each(Outcome.all))
   planner.finish("r1 r2", [])
   expect planner.released() == "a b f"
+}
+
+test "a batch that's held back keeps its place, and doesn't hold up the rest of the queue" {
+  var planner = planner_for("a b c d", 0.25)
+  planner.run("r1", "", :passed)
+  chosen = planner.choose("r1", ["a", "b"])
+  _ = planner.start("r2", "c d")
+  expect planner.next_trial("r3") is none
+  planner.record(chosen.id, :failed)
+  _ = planner.start("r3", "a b")
 }

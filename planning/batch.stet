@@ -43,6 +43,10 @@ pub type Batch {
 
 // The first `passing` suspects have already passed as a set.
 pub fn Batch.new(take suspects: List<Suspect>, passing: Size) -> Batch {
+  claim every group: GroupId {
+    result.groups().has(group) == any suspect in suspects { suspect.group == group }
+  }
+
   Batch { suspects, passing }
 }
 

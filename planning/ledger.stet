@@ -154,6 +154,13 @@ pub fn Ledger.running_on(self, rig: Str) -> TrialId? {
   @runs.find_last_where(run => run.outcome is none and run.rig == rig)
 }
 
+// Rig checks don't count, or a broken rig could keep the baseline to itself.
+pub fn Ledger.is_running(self, combination: Combination) -> Bool {
+  @runs.any(run => {
+    run.outcome is none and run.purpose != :rig_check and run.combination == combination
+  })
+}
+
 pub fn Ledger.holds(self, group: GroupId) -> Bool {
   @held is some(id) and @runs[id].combination.has(group)
 }

@@ -3,7 +3,7 @@
 
 import ./backlog { Backlog }
 import ./batch { Batch, Question, Suspect, is_isolated }
-import ./combination { Combination, GroupId }
+import ./combination { Combination, GroupId, same_groups_same_combination }
 import ./conflicts { Conflicts }
 import ./ledger { Ledger, Purpose, Run, TrialId }
 import ./queue
@@ -112,6 +112,14 @@ pub fn Search.next_request(edit self, rig: Str, backlog: Backlog, ledger: Ledger
     request.combination == backlog.combine([])
   }
 
+  claim if result is some(request) and request.purpose != :rig_check {
+    not ledger.is_running(request.combination)
+  }
+
+  claim if result is some(request) and trust.is_down(ledger.runs, rig) {
+    request.purpose == :rig_check
+  }
+
   // The work doesn't stop while any change could still be added to what's held.
   claim if result is none and ledger.is_idle() { @is_exhausted(backlog, ledger) }
 
@@ -133,7 +141,8 @@ pub fn Search.next_request(edit self, rig: Str, backlog: Backlog, ledger: Ledger
   // is a failure repeated while the trouble may last, or one outage could be four wrecks. But the
   // baseline can't wait for a pass, since there may be none without it.
   setbacks = trust.setbacks_of(ledger.runs, rig)
-  questions = @open.map(open => open.question).filter(question => not is_running(question, ledger))
+  questions =
+    @open.map(open => open.question).filter(question => not ledger.is_running(question.combination))
   baseline = backlog.combine([])
   suitable = questions.filter(question => {
     not setbacks.any(id => ledger.runs[id].combination == question.combination)
@@ -176,6 +185,7 @@ fn needs_check(runs: [Run], rig: Str) -> Bool {
 // counts, and only until it has been handed out.
 fn remainder_to_try(backlog: Backlog, ledger: Ledger) -> Batch? {
   claim if result is some(batch) { has_none_retired(batch.groups(), ledger) }
+  claim if result is some(batch) { not ledger.is_running(backlog.combine(batch.groups())) }
 
   var best: TrialId? = none, to_beat = ledger.held.map(id => ledger.runs[id].priority) else 0
   for id, run in ledger.runs {
@@ -193,14 +203,9 @@ fn remainder_to_try(backlog: Backlog, ledger: Ledger) -> Batch? {
   remainder = backlog.combine(groups)
   if ledger.runs.any(run => run.combination == remainder) { return none }
   by_priority = groups.sorted_by(group => -backlog.groups[group].priority)
-  Batch.new(by_priority.map(group => Suspect { group, risk: queue.least_risk }), 0)
-}
-
-// Rig checks don't count, or a broken rig could keep the baseline to itself.
-fn is_running(question: Question, ledger: Ledger) -> Bool {
-  ledger.runs.any(run => {
-    run.outcome is none and run.purpose != :rig_check and run.combination == question.combination
-  })
+  opened = Batch.new(by_priority.map(group => Suspect { group, risk: queue.least_risk }), 0)
+  proof same_groups_same_combination(backlog.combine(opened.groups()), remainder)
+  opened
 }
 
 fn request_for(question: Question, ledger: Ledger) -> Request {
@@ -247,8 +252,9 @@ fn Search.doubtful_swap(self, backlog: Backlog, ledger: Ledger) -> Batch? {
 
   held = held_combination(backlog, ledger)
   for group in candidates(backlog, ledger).sorted_by(group => -backlog.groups[group].priority) {
+    if not @conflicts.blocks(group, held) { continue }
     swapped = @conflicts.swap_in(group, held, backlog.groups) else continue
-    if Standing.of(ledger.runs, swapped).is_settled { continue }
+    if Standing.of(ledger.runs, swapped).is_settled or ledger.is_running(swapped) { continue }
     in_order = swapped.without(group).groups() + [group]
     return Batch.new(in_order.map(member => Suspect { group: member, risk: queue.least_risk }), 0)
   }
@@ -259,8 +265,11 @@ fn Search.doubtful_swap(self, backlog: Backlog, ledger: Ledger) -> Batch? {
 // A batch is what's held, then what has passed on other rigs, and then new groups from the queue.
 // So passes that were made side by side are merged without a trial of their own.
 fn Search.next_batch(self, backlog: Backlog, ledger: Ledger, takes_new: Bool) -> Batch? {
-  claim if result is none and takes_new and @open.is_empty() { @is_exhausted(backlog, ledger) }
+  spec is_last_resort = takes_new and @open.is_empty() and ledger.is_idle()
+
+  claim if result is none and is_last_resort { @is_exhausted(backlog, ledger) }
   claim if result is some(batch) { has_none_retired(batch.groups(), ledger) }
+  claim if result is some(batch) { not ledger.is_running(backlog.combine(batch.groups())) }
 
   held = held_combination(backlog, ledger)
   reserved = Set.of(@open.flat_map(open => open.batch.reserved(@cleared)))
@@ -279,7 +288,12 @@ fn Search.next_batch(self, backlog: Backlog, ledger: Ledger, takes_new: Bool) ->
   }
 
   waiting = free.filter(group => not @cleared.has(group) and not @conflicts.blocks(group, base))
-  chosen: List<GroupId> = if takes_new { queue.choose(waiting, backlog.groups) } else { [] }
+  chosen: List<GroupId> = if takes_new {
+    take_from_queue(waiting, base, backlog, ledger)
+  } else {
+    []
+  }
+
   combination = backlog.combine(base.groups() + chosen)
   is_open = @open.any(open => {
     open.proposed == combination or backlog.combine(open.batch.groups()) == combination
@@ -287,9 +301,7 @@ fn Search.next_batch(self, backlog: Backlog, ledger: Ledger, takes_new: Bool) ->
 
   // If the batch adds nothing, no cleared group was admitted and none was waiting, so all are
   // blocked.
-  prove if combination == held and takes_new and @open.is_empty() {
-    @is_exhausted(backlog, ledger)
-  } by {
+  prove if combination == held and is_last_resort { @is_exhausted(backlog, ledger) } by {
     prove every group in 0..backlog.groups.size {
       held.has(group) or ledger.retired.has(group) or free.has(group)
     }
@@ -306,6 +318,33 @@ fn Search.next_batch(self, backlog: Backlog, ledger: Ledger, takes_new: Bool) ->
   suspects = trusted.map(group => Suspect { group, risk: queue.least_risk })
     + chosen.map(group => Suspect { group, risk: queue.risk_of(backlog.groups[group]) })
 
+  prove has_none_retired(trusted, ledger) and has_none_retired(chosen, ledger)
+  prove every suspect in suspects { not ledger.retired.has(suspect.group) }
+
   // If a held group was displaced, what's left of the held set has never passed.
-  Batch.new(suspects, passing: if base.has_all(held.groups()) { held.groups().size } else { 0 })
+  opened =
+    Batch.new(suspects, passing: if base.has_all(held.groups()) { held.groups().size } else { 0 })
+  if ledger.is_running(backlog.combine(opened.groups())) { none } else { opened }
+}
+
+// Returns the groups to add to the base. Those that are already running on top of it are passed
+// over, so that a slow trial doesn't hold up the rest of the queue.
+fn take_from_queue(
+  waiting: [GroupId],
+  base: Combination,
+  backlog: Backlog,
+  ledger: Ledger,
+) -> List<GroupId> {
+  claim if ledger.is_idle() { result.is_empty() == waiting.is_empty() }
+  claim every group in result { waiting.has(group) }
+
+  var rest = copy waiting
+  loop {
+    chosen = queue.choose(rest, backlog.groups)
+    if chosen.is_empty() or not ledger.is_running(backlog.combine(base.groups() + chosen)) {
+      return chosen
+    }
+
+    rest.retain(group => not chosen.has(group))
+  }
 }
