@@ -987,3 +987,17 @@ test "a batch that's held back keeps its place, and doesn't hold up the rest of 
   planner.record(chosen.id, :failed)
   _ = planner.start("r3", "a b")
 }
+
+test "an outage that's recorded as rig faults drops no change, however many rigs it hits" {
+  rigs = List.filled_by(each(1..=16), at => "r{at}")
+  var planner = planner_for("a b", 0.1)
+  planner.finish("r0", [])
+  for rig in rigs { planner.run_chosen(rig, "a b", :passed) }
+  planner.propose([Change { id: "f", priority: 50, risk: 0.1 }], [])
+  for rig in rigs {
+    if planner.next_trial(rig) is some(trial) { planner.record(trial.id, :rig_fault) }
+  }
+
+  planner.finish(rigs.join(" "), [])
+  expect planner.released() == "a b f"
+}
