@@ -5,6 +5,7 @@ import release_planner { Change }
 import ./flaky_rigs { Flakiness, draw_world }
 import ./lab { Lab, World }
 import ./requests { make_request, steady }
+import ./spells { draw_outage_outcomes }
 
 // Most sets are near one that matters, since a large one that's drawn afresh would seldom pass. A
 // few are spoiled, and have to be refused.
@@ -97,7 +98,8 @@ test "one outage gets no change blamed, whatever is chosen during it" (seed: u64
   set_time_limit(120s)
   var rng = random.new(seed)
   start = rng.below(20)
-  world = World { ..world_of_up_to(edit rng, 8), outage: (start, start + rng.below(40)) }
+  var world = World { ..world_of_up_to(edit rng, 8), outage: (start, start + rng.below(40)) }
+  world.outage_outcomes = draw_outage_outcomes(edit rng)
   lab = run_lab(edit rng, world)
   expect not lab.has_blamed_falsely
   lab.expect_the_truth_unless_framed()

@@ -19,8 +19,10 @@ pub data World {
   wrecks: List<List<Text>> = [],
   downtime: Size = 0,
   trouble: Outcome = :rig_fault,
-  // From the first of these ids up to the second, every trial fails, on any rig.
+  // From the first of these ids up to the second, no trial passes, on any rig. They're recorded
+  // with these outcomes in turn.
   outage: (TrialId, TrialId) = (0, 0),
+  outage_outcomes: List<Outcome> = [:failed],
   withdrawn: Set<Text> = Set(),
   // The revision of each change that was replaced.
   revisions: Map<Text, Text> = Map(),
@@ -242,7 +244,10 @@ fn Lab.run(edit self, id: TrialId) -> Outcome {
     return @world.trouble
   }
 
-  if @world.outage.0 <= id < @world.outage.1 { return :failed }
+  if @world.outage.0 <= id < @world.outage.1 {
+    return @world.outage_outcomes[id % @world.outage_outcomes.size]
+  }
+
   if @world.is_good(trial.changes) and not @broken.has(trial.rig) { :passed } else { :failed }
 }
 

@@ -1,7 +1,7 @@
-// Runs releases in labs whose rigs have spells of trouble, which are recorded as failures.
+// Runs releases in labs whose rigs have spells of trouble.
 
-import random
-import release_planner { Change }
+import random { Rng }
+import release_planner { Change, Outcome }
 import ./flaky_rigs { draw_world }
 import ./lab { Lab, World }
 
@@ -9,7 +9,20 @@ fn changes_of(ids: Str, risk: F64) -> List<Change> {
   ids.words().map(id => Change { id, priority: 1, risk })
 }
 
-fn rigs_of(count: Size) -> List<Str> { "r1 r2 r3 r4 r5 r6".words().list().first_items(count) }
+fn rigs_of(count: Size) -> List<Str> {
+  "r1 r2 r3 r4 r5 r6 r7 r8 r9 r10 r11 r12 r13 r14 r15 r16".words().list().first_items(count)
+}
+
+// Returns failures, rig faults or a mix of the two.
+pub fn draw_outage_outcomes(edit rng: Rng) -> List<Outcome> {
+  share_of_faults = [0.0, 0.5, 1.0][rng.below(3)]
+  var outcomes = List<Outcome>()
+  for _ in 0..20 {
+    outcomes.push(if rng.chance(share_of_faults) { :rig_fault } else { :failed })
+  }
+
+  outcomes
+}
 
 test "a change isn't blamed for following one whose failure upsets the rig" {
   var lab = Lab.new(World {
@@ -97,6 +110,32 @@ test "one outage of any length, on any number of rigs, hides nothing of the trut
     var lab =
       Lab.new(World { ..draw_world(edit rng, size), outage: (start, start + rng.below(40)) })
     rigs = rigs_of(rng.between(1, 6))
+    lab.shuffle(edit rng, rigs)
+    lab.drain(rigs)
+    expect not lab.has_blamed_falsely
+    lab.expect_the_truth()
+  }
+}
+
+test "one outage gets no change left out, however many working rigs it hits and however it's recorded" (
+  seed: u64,
+) {
+  set_time_limit(120s)
+  var rng = random.new(seed)
+  for size in 2..=6 {
+    rigs = rigs_of(rng.between(1, 16))
+    start = rigs.size + rng.below(20)
+    var world = draw_world(edit rng, size)
+    world.outage = (start, start + rng.below(60))
+    world.outage_outcomes = draw_outage_outcomes(edit rng)
+
+    // Trouble counts the most against a set when its rig has just passed.
+    var lab = Lab.new(world)
+    for rig in rigs {
+      lab.choose(rig, [])
+      lab.finish(rig)
+    }
+
     lab.shuffle(edit rng, rigs)
     lab.drain(rigs)
     expect not lab.has_blamed_falsely
