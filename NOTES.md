@@ -26,6 +26,8 @@ None.
 13. A chosen trial has exactly the changes that were named.
 14. Checks aside, the planner never hands out a set while a trial of that set is running, even a
     chosen one. The coordinator may still choose such a set.
+15. One outage gets no change left out, however many rigs it hits and however it's recorded, unless
+    that change is chosen during it. An outage is an unbroken run of trials, as in rule 6.
 
 ## Other rules
 - Priority is a weight. The best release has the highest total, so two changes of priority 3
@@ -69,9 +71,9 @@ None.
 - A new batch also has what's held, and what has passed on other rigs since.
 - Failed batches are followed up, oldest first, before new ones are formed. After `wind_down`, once
   something is held, merging what has passed goes first, then new batches, and then follow-ups.
-- A failure is repeated only once a trial that was handed out since has passed, and not on a rig
-  whose last trial didn't pass. Meanwhile rigs get other work, or else a check. The baseline doesn't
-  wait, and nor does a chosen trial, a new batch, or a set that has had only recorded rig faults.
+- A set that has had a failure or a rig fault is repeated only once a trial that was handed out since
+  has passed, and not on a rig whose last trial didn't pass. Meanwhile rigs get other work, or else a
+  check. The baseline doesn't wait, and nor does a chosen trial or a new batch.
 - A change displaces those that it clashes with only if it's worth more than they are together.
   Changes are weighed one at a time, so the release may not be the best that could have passed. If a
   change that would stay has failed by itself, the swap waits until there's nothing else to test.

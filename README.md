@@ -119,7 +119,7 @@ caused. It confirms nothing, and the evidence still lists it as a failure.
 - Withdrawing a released change can leave just the baseline, or no release, until the remainder has
   passed. So leave time for one more trial, or choose the release without that change first.
 - A chosen trial doesn't wait for trouble to pass. A good set that's chosen for several rigs during
-  one outage can have four wrecks and be given up, though not blamed. Choose it again afterward.
+  one outage can have four rig faults and be given up, though not blamed. Choose it again afterward.
 - A rig that's out of order when the work ends gets no check until the work resumes, so no trial can
   be chosen for it meanwhile.
 
@@ -190,8 +190,7 @@ counting wrecks.
 - If a change is kept out by such a set but passed alone, it's reported as a clash, unless the set had
   four rig faults. Then it may be `PassedElsewhere`.
 
-A set that's given up may still be good. One outage that's recorded as `RigFault` on several rigs can
-be enough, so the work can end with a good change `Untested`.
+A set that's given up may still be good, as the limits say.
 
 ## What's checked on every call
 - A priority is 1 or more, and a risk is from 0 to 1.
@@ -208,8 +207,8 @@ be enough, so the work can end with a good change `Untested`.
 - That a set which has passed within a larger one takes twice the evidence to give up, and that rig
   faults count only against the set that caused them.
 - That four wrecks get a set given up, and that no change is left out for following another's wreck,
-  or, unless it's chosen during it, for one outage that's recorded as failures.
-- That a rig which keeps failing gets checked, and when a failure is repeated.
+  or, unless it's chosen during it, for one outage, however that's recorded.
+- That a rig which keeps failing gets checked, and when a failure or a rig fault is repeated.
 - The rest of how a clash is chosen from several, the order of the lists, and which error a refusal
   has.
 - The Rust coordinator.
@@ -220,9 +219,9 @@ tests/flaky_rigs.tests on up to 40 changes and six rigs, with clashes of up to f
 failures and rig faults throughout. Every verdict has to be true, unless false outcomes were enough
 to get the baseline given up, or a set that has that change. In other labs, changes put their rigs
 out of order, or need others without saying so. The work has to end there too, with no change left
-out that works both alone and with the release. tests/spells.tests has outages of up to six rigs, and
-changes that set off spells on their own rig, all recorded as failures. No report along the way may
-blame a good change. tests/requests.tests proposes, withdraws and replaces up to 40 changes at drawn
+out that works both alone and with the release. tests/spells.tests has outages of up to 16 rigs,
+recorded as failures, rig faults or both, and changes that set off spells of failures on their own
+rig. No report along the way may blame a good change. tests/requests.tests proposes, withdraws and replaces up to 40 changes at drawn
 moments, on up to six rigs, steady or flaky. tests/choices.tests chooses drawn sets at drawn moments,
 among up to 40 changes on steady rigs, and in smaller labs with each of those troubles.
 

@@ -66,10 +66,12 @@ test "a rig runs one trial at a time" {
 
 fn Planner.last_purpose(self) -> Purpose? { @ledger.runs.last()?.purpose }
 
-test "a rig fault is retried on another rig" {
+test "a rig fault is retried on another rig, once a trial has passed since" {
   var planner = planner_for("a b", 0.1)
   planner.run("r1", "", :passed)
   planner.run("r1", "a b", :rig_fault)
+  planner.run("r2", "", :passed)
+  expect planner.last_purpose() == :rig_check
   planner.run("r2", "a b", :passed)
   expect planner.last_purpose() == :retry and planner.released() == "a b"
 }
@@ -84,11 +86,11 @@ test "a lone rig is checked before it retries" {
   expect planner.released() == "a" and planner.next_trial("r1") is none
 }
 
-test "a failure is repeated only after a pass, and on a rig that has no setback" {
+test "a failure or a rig fault is repeated only after a pass, and on a rig that has no setback" {
   var planner = planner_for("a b", 0.4)
   planner.run("r1", "", :passed)
   (a, b) = (planner.start("r1", "a"), planner.start("r2", "b"))
-  for id in [a, b] { planner.record(id, :failed) }
+  for id in [a, b] { planner.record(id, each(:failed, :rig_fault)) }
   planner.run("r3", "", :passed)
   _ = planner.start("r2", "")
   _ = planner.start("r3", "a")
@@ -334,7 +336,7 @@ test "a merge that failed isn't proposed again while it's being split" {
 
 test "a change that crashes every rig is left out, and isn't called faulty" {
   var planner = planner_for("a b c d", 0.1)
-  planner.finish(each("r1", "r1 r2 r3"), ["b"], :rig_fault)
+  planner.finish(List.filled_by(each(1..=6), at => "r{at}").join(" "), ["b"], :rig_fault)
   expect planner.released() == "a c d" and planner.verdicts() == "b: untested"
   expect planner.report().left_out[0].rig_faults_in.size >= 4
 }
@@ -633,8 +635,7 @@ test "a stale trial is recorded and vouches for its rig, but is never released" 
   planner.run("r2", "b", :rig_fault)
   planner.run("r2", "", :passed)
   planner.run("r2", "a", :failed)
-  planner.run("r1", "b", :rig_fault)
-  stale = planner.start("r2", "b")
+  stale = planner.choose("r2", ["b"]).id
   planner.withdraw("b")
   planner.record(stale, :passed)
   planner.run("r1", "", :passed)
@@ -700,6 +701,7 @@ test "of equal remainders only the earliest trial's is tried, and a rig fault ge
   expect planner.last_purpose() == :batch
   _ = planner.start("r2", "a c e")
   planner.record(remainder, :rig_fault)
+  planner.run_chosen("r3", "", :passed)
   planner.run("r3", "a", :passed)
 }
 

@@ -138,7 +138,7 @@ pub fn Search.next_request(edit self, rig: Str, backlog: Backlog, ledger: Ledger
   if needs_check(ledger.runs, rig) { return rig_check(backlog) }
 
   // It would prove nothing for a rig to repeat its own setback before it has passed something. Nor
-  // is a failure repeated while the trouble may last, or one outage could be four wrecks. But the
+  // is a set repeated while the trouble may last, or one outage could be four rig faults. But the
   // baseline can't wait for a pass, since there may be none without it.
   setbacks = trust.setbacks_of(ledger.runs, rig)
   questions =

@@ -169,10 +169,13 @@ fn has_pass_between(runs: [Run], first: TrialId, second: TrialId) -> Bool {
   })
 }
 
-// Returns true if the set has failed, and a trial on this rig now could be in the same spell of
-// trouble as its last failure, or in one that's just the rig's.
+// Returns true if the set has had a failure or a rig fault, and a trial on this rig now could be in
+// the same spell of trouble as the last of those, or in one that's just the rig's.
 pub fn is_too_soon_to_repeat(runs: [Run], rig: Str, combination: Combination) -> Bool {
-  latest = runs.find_last_where(run => run.outcome == :failed and run.combination == combination)
+  latest = runs.find_last_where(run => {
+    run.outcome is some(outcome) and outcome != :passed and run.combination == combination
+  })
+
   latest is some(id)
     and not (setbacks_of(runs, rig).is_empty() and runs[id..].any(run => run.outcome == :passed))
 }
