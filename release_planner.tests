@@ -1003,3 +1003,23 @@ test "an outage that's recorded as rig faults drops no change, however many rigs
   planner.finish(rigs.join(" "), [])
   expect planner.released() == "a b f"
 }
+
+// Chooses b and then the baseline, so many times over. Each trial of b fails.
+fn planner_with_chosen_fault(times: Size) -> Planner {
+  var planner = planner_for("a b c", 0.1)
+  planner.run("r1", "", :passed)
+  for _ in 0..times {
+    planner.run_chosen("r1", "b", :failed)
+    planner.run_chosen("r1", "", :passed)
+  }
+
+  expect planner.verdicts() == "a: untested, b: faulty, c: untested"
+  planner
+}
+
+test "a change that chosen trials have shown to be faulty stays out of the next batch" {
+  var planner = planner_with_chosen_fault(2)
+  if each(true, false) { planner.wind_down() }
+  planner.run("r1", "a c", :passed)
+  expect planner.released() == "a c" and planner.next_trial("r1") is none
+}
