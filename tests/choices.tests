@@ -129,6 +129,32 @@ test "the truth is found of changes that work alone, though chosen ones need oth
   run_lab(edit rng, world, rounds: 1000).expect_the_truth_of_what_works_alone()
 }
 
+test "no batch has a faulty change, whichever mix of chosen and planned trials showed it" (
+  seed: u64,
+) {
+  set_time_limit(120s)
+  var rng = random.new(seed)
+  var lab = Lab.new(world_of_up_to(edit rng, 12))
+  rigs = "r1 r2 r3".words().list().first_items(rng.between(1, 3))
+
+  // A fault is shown by trials of a group by itself, and of the baseline.
+  suspects = lab.world.defects.map(defect => lab.world.group_of(defect[0]))
+  share_chosen = rng.float()
+  for _ in 0..40 {
+    rig = rigs[rng.below(rigs.size)]
+    lab.finish(rig)
+    if rng.chance(0.02) { lab.planner.wind_down() }
+    if not rng.chance(share_chosen) {
+      lab.start(rig)
+    } else {
+      lab.choose(rig, if rng.chance(0.5) { [] } else { rng.choice(suspects) else [] })
+    }
+  }
+
+  lab.drain(rigs)
+  lab.expect_the_truth()
+}
+
 test "a set that's chosen for four rigs in one outage is given up unblamed, until it passes" {
   changes = [Change { id: "a", priority: 1, risk: 0.1 }, Change { id: "b", priority: 1, risk: 0.1 }]
   var lab = Lab.new(World { changes, defects: [["b"]], outage: (4, 40) })

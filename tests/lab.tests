@@ -219,6 +219,11 @@ pub fn Lab.start(edit self, rig: Str) {
 
   expect trial.purpose != :rig_check or trial.changes.is_empty()
   expect trial.purpose == :rig_check or not @is_running(trial.changes)
+  if trial.purpose == :batch {
+    faulty = @planner.report().left_out.filter(item => item.verdict is :faulty(_))
+    expect not faulty.any(item => is_within(item.changes, trial.changes))
+  }
+
   @running[rig] = trial.id
   @trials.push(trial)
 }
