@@ -28,6 +28,7 @@ None.
     chosen one. The coordinator may still choose such a set.
 15. One outage gets no change left out, however many rigs it hits and however it's recorded, unless
     that change is chosen during it. An outage is an unbroken run of trials, as in rule 6.
+16. No new batch has a change that's faulty at that moment, whichever trials showed it.
 
 ## Other rules
 - Priority is a weight. The best release has the highest total, so two changes of priority 3
@@ -43,7 +44,10 @@ None.
 - A choice that names only part of an inseparable group is refused, since no trial could keep both
   rule 3 and rule 13. So a change can't be chosen while another in its group is withdrawn.
 - A chosen trial isn't followed up, and its changes keep their places in the queue, even while it
-  runs. If a new batch comes to the same set after it has ended, that's handed out as a `Retry`.
+  runs, unless it gets one called faulty. If a new batch comes to the same set after it has ended,
+  that's handed out as a `Retry`.
+- Once a change is faulty, a batch that has it is no longer followed up, and its other changes go back
+  to the queue. A change that has failed by itself goes back with its first pass, even in a larger set.
 - If a new batch would be a set that's running, its changes are passed over for the next in the queue.
 - A trial is stale if it has a withdrawn or replaced change. It still vouches for its rig, and counts
   as a pass or a failure of its other changes, apart from a group that has started afresh.

@@ -69,7 +69,8 @@ at fault, and changes nothing.
 
 A chosen trial goes ahead of whatever its rig would have been given, and counts like any other. If it
 passes and is the best, it's the release, and later batches build on it. If it fails, it isn't
-followed up, and its changes keep their places in the queue.
+followed up, and its changes keep their places in the queue. But a change that's `Faulty` is in no new
+batch until it has passed, whichever trials showed it.
 
 hosts/rust/src/lib.rs is a short loop that does this for several rigs. Each change that's left out
 has one of these verdicts, and the ids of the finished trials that it was in. Inseparable changes are
@@ -204,6 +205,7 @@ A set that's given up may still be good, as the limits say.
   the first trial is the same as giving the changes at the start.
 - That a chosen trial's changes keep their places in the queue, that a chosen failure isn't followed
   up, and that later batches build on a chosen pass.
+- That no new batch has a change that's `Faulty`, and that it returns if it passes.
 - That a set which has passed within a larger one takes twice the evidence to give up, and that rig
   faults count only against the set that caused them.
 - That four wrecks get a set given up, and that no change is left out for following another's wreck,

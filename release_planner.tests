@@ -1023,3 +1023,35 @@ test "a change that chosen trials have shown to be faulty stays out of the next 
   planner.run("r1", "a c", :passed)
   expect planner.released() == "a c" and planner.next_trial("r1") is none
 }
+
+test "a faulty change returns once it passes within a larger set, however often it has failed" {
+  var planner = planner_with_chosen_fault(each(2..6))
+  planner.finish("r1", ["b"])
+  planner.run_chosen("r1", "a b", :passed)
+  expect planner.released() == "a c"
+  planner.run("r1", "a b c", :passed)
+}
+
+test "a failed batch is dropped once chosen trials have shown that one of its changes is faulty" {
+  var planner = planner_for("a b c", 0.1)
+  planner.run("r1", "", :passed)
+  planner.run("r1", "a b c", :failed)
+  for _ in 0..2 {
+    planner.run_chosen("r1", "b", :failed)
+    planner.run_chosen("r1", "", :passed)
+  }
+
+  planner.run("r1", "a c", :passed)
+}
+
+test "a clash that only chosen trials have shown leaves the queue as it was" {
+  var planner = planner_for("a b c", 0.1)
+  planner.run("r1", "", :passed)
+  for alone in ["a", "b"] {
+    planner.run_chosen("r1", "a b", :failed)
+    planner.run_chosen("r1", alone, :passed)
+  }
+
+  expect planner.verdicts() == "b: clash with a, c: untested"
+  _ = planner.start("r1", "a b c")
+}

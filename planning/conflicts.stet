@@ -23,6 +23,11 @@ pub fn Conflicts.new() -> Conflicts { Conflicts { known: [] } }
 
 pub fn Conflicts.add(edit self, take conflict: Conflict) { @known.push_unique(conflict) }
 
+// Drops those that are against the group.
+pub fn Conflicts.forget(edit self, group: GroupId) {
+  @known.retain(conflict => conflict.group != group)
+}
+
 // Drops those that a pass overturns. A slow rig can pass what other rigs have failed meanwhile.
 pub fn Conflicts.reconsider(edit self, passed: Combination, backlog: Backlog, runs: [Run]) {
   proved require standing.ever_passed(runs, passed)

@@ -4,11 +4,12 @@
 import ./backlog { Backlog }
 import ./batch { Batch, Question, Suspect, is_isolated }
 import ./combination { Combination, GroupId, same_groups_same_combination }
-import ./conflicts { Conflicts }
+import ./conflicts { Conflict, Conflicts }
 import ./ledger { Ledger, Purpose, Run, TrialId }
 import ./queue
 import ./standing { Standing }
 import ./trust
+import ./verdict
 
 // A working rig often fails two or three trials in a row while a batch is being split.
 const setbacks_before_rig_check = 4
@@ -23,6 +24,8 @@ pub type Search {
   open: List<OpenBatch>,
   // The groups that have been in a combination that passed.
   cleared: Set<GroupId> = Set(),
+  // The groups that have failed by themselves, and aren't cleared. Only these can be faulty.
+  failed_alone: Set<GroupId> = Set(),
   pub readonly conflicts: Conflicts = Conflicts.new(),
   is_winding_down: Bool = false,
 }
@@ -59,12 +62,18 @@ pub fn Search.learn(edit self, run: Run, backlog: Backlog, ledger: Ledger) {
       or (old @conflicts.known).has(conflict) and not passes(run, conflict.set, backlog)
   }
 
-  if run.outcome == :passed {
-    @cleared.extend(run.combination.groups())
-    @conflicts.reconsider(run.combination, backlog, ledger.runs)
+  groups = run.combination.groups()
+  if run.outcome == :failed and groups is [group] and not @cleared.has(group) {
+    @failed_alone.add(group)
   }
 
   var explained = List<List<GroupId>>()
+  if run.outcome == :passed {
+    @cleared.extend(groups)
+    @conflicts.reconsider(run.combination, backlog, ledger.runs)
+    explained = @track_faults(groups, backlog, ledger).map(group => List.filled(1, group))
+  }
+
   for open in replace(edit @open, []) {
     var batch = open.batch
     match batch.advance(backlog, ledger.runs) {
@@ -80,10 +89,37 @@ pub fn Search.learn(edit self, run: Run, backlog: Backlog, ledger: Ledger) {
   }
 
   @open.retain(open => {
-    not explained.any(groups => backlog.combine(open.batch.groups()).has_all(groups))
+    not explained.any(set => backlog.combine(open.batch.groups()).has_all(set))
   })
 
   @drop_stale(ledger)
+}
+
+// Keeps out each group that a pass has just shown to be faulty, whichever trials it failed, and
+// returns those. A group that's in the pass returns to the queue, however often it has failed.
+fn Search.track_faults(
+  edit self,
+  passed: [GroupId],
+  backlog: Backlog,
+  ledger: Ledger,
+) -> List<GroupId> {
+  claim every conflict in @conflicts.known {
+    is_isolated(conflict, backlog, ledger.runs) or (old @conflicts.known).has(conflict)
+  }
+
+  for group in passed {
+    if @failed_alone.swap_remove(group) { @conflicts.forget(group) }
+  }
+
+  var faulty = List<GroupId>()
+  for group in @failed_alone {
+    if @conflicts.blocks(group, backlog.combine([])) { continue }
+    if not verdict.is_faulty(group, backlog, ledger) { continue }
+    @conflicts.add(Conflict { group, set: [group], rivals: [] })
+    faulty.push(group)
+  }
+
+  faulty
 }
 
 // Call this whenever the ledger has retired a group. A batch that has such a group goes on until it

@@ -217,6 +217,17 @@ fn trials_with(members: [Entry], outcome: Outcome, runs: [Run]) -> List<TrialId>
   ids
 }
 
+pub fn is_faulty(group: GroupId, backlog: Backlog, ledger: Ledger) -> Bool {
+  require group < backlog.groups.size
+  claim if result {
+    not ever(group, :passed, ledger.runs) and any failures: Confirmation {
+      trust.confirms(ledger.runs, failures, backlog.combine([group]))
+    }
+  }
+
+  judge(group, backlog, ledger) is :faulty(_)
+}
+
 fn judge(group: GroupId, backlog: Backlog, ledger: Ledger) -> Verdict {
   require group < backlog.groups.size
   claim never panics
