@@ -1055,3 +1055,35 @@ test "a clash that only chosen trials have shown leaves the queue as it was" {
   expect planner.verdicts() == "b: clash with a, c: untested"
   _ = planner.start("r1", "a b c")
 }
+
+// Like `finish`, but every trial that has a change ends in `trouble` on the bad rigs.
+fn Planner.finish_with_bad_rigs(edit self, rigs: [Str], bad: [Str], trouble: Outcome) {
+  loop {
+    var trials = List<Trial>()
+    for rig in rigs {
+      if @next_trial(rig) is some(trial) { trials.push(trial) }
+    }
+
+    if trials.is_empty() { return }
+    expect @ledger.runs.size < 2000
+    for trial in trials {
+      is_bad = bad.has(trial.rig) and not trial.changes.is_empty()
+      @record(trial.id, if is_bad { trouble } else { :passed })
+    }
+  }
+}
+
+test "a good change isn't lost to a rig that passes only the baseline" {
+  var planner = planner_for("a", 0.1)
+  planner.run("r1", "", :passed)
+  planner.finish_with_bad_rigs(["r0", "r1"], ["r0"], each(:failed, :rig_fault))
+  expect planner.released() == "a"
+}
+
+test "a change that fails on both rigs is faulty, and both have tried it" {
+  var planner = planner_for("a", 0.1)
+  planner.run("r1", "", :passed)
+  planner.finish("r0 r1", ["a"])
+  expect planner.verdicts() == "a: faulty"
+  expect planner.report().left_out[0].failed_in.any(id => planner.trial(id)?.rig == "r1")
+}
