@@ -196,6 +196,15 @@ export fn Planner.next_trial(edit self, rig: Str) -> Trial? fails TrialError {
   // **Innocent changes return.** The work goes on until the trials are against all that's left out.
   claim if succeeds and result is none and @ledger.is_idle() { @is_finished() }
 
+  // **One rig doesn't decide.** A working rig isn't left idle at the end, while one other rig's
+  // trials are all that keeps a change out.
+  claim if succeeds
+      and result is none
+      and @ledger.is_idle()
+      and trust.has_just_passed(@ledger.runs, rig) {
+    @is_finished_for(rig)
+  }
+
   if @ledger.running_on(rig) is some(id) { fail TrialError.rig_busy(id) }
   request = @search.next_request(rig, @backlog, @ledger) else {
     prove every group in 0..@backlog.groups.size {
@@ -478,6 +487,14 @@ spec fn Planner.is_finished(self) -> Bool {
     @ledger.holds(group)
       or @backlog.is_retired(group)
       or any set: Combination { @is_kept_out_by(group, set) }
+  }
+}
+
+spec fn Planner.is_finished_for(self, rig: Str) -> Bool {
+  every group in 0..@backlog.groups.size {
+    @ledger.holds(group) or @backlog.is_retired(group) or any set: Combination {
+      @is_kept_out_by(group, set) and not trust.rests_on_another_rig(@ledger.runs, set, rig)
+    }
   }
 }
 

@@ -180,6 +180,24 @@ pub fn is_too_soon_to_repeat(runs: [Run], rig: Str, combination: Combination) ->
     and not (setbacks_of(runs, rig).is_empty() and runs[id..].any(run => run.outcome == :passed))
 }
 
+// The rig's last trial passed.
+pub spec fn has_just_passed(runs: [Run], rig: Str) -> Bool {
+  any id in 0..runs.size {
+    runs[id].rig == rig
+      and runs[id].outcome == :passed
+      and every later in id + 1..runs.size { runs[later].rig != rig }
+  }
+}
+
+// The set has been tried on just one rig, which isn't this one.
+pub spec fn rests_on_another_rig(runs: [Run], combination: Combination, rig: Str) -> Bool {
+  any first in runs {
+    first.combination == combination and first.rig != rig and every run in runs {
+      if run.combination == combination { run.rig == first.rig }
+    }
+  }
+}
+
 pub fn first_pass(runs: [Run], combination: Combination) -> TrialId? {
   runs.find_where(run => run.outcome == :passed and run.combination == combination)
 }

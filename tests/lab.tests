@@ -23,6 +23,8 @@ pub data World {
   // with these outcomes in turn.
   outage: (TrialId, TrialId) = (0, 0),
   outage_outcomes: List<Outcome> = [:failed],
+  // This rig passes the baseline, but ends every trial that has a change in `trouble`.
+  bad_rig: Text? = none,
   withdrawn: Set<Text> = Set(),
   // The revision of each change that was replaced.
   revisions: Map<Text, Text> = Map(),
@@ -192,11 +194,22 @@ fn Lab.is_running(self, ids: [Text]) -> Bool {
   )
 }
 
+// A rig whose last trial passed isn't idle while a fault rests on one other rig alone.
+fn Lab.expect_no_fault_to_try(self, rig: Str) {
+  if @trials.last_where(trial => trial.rig == rig)?.outcome != :passed { return }
+  for item in @planner.report().left_out {
+    if item.verdict is not :faulty(_) or @is_running(item.changes) { continue }
+    rigs = Set.of(@trials.filter(trial => trial.changes == item.changes).map(trial => trial.rig))
+    expect rigs.size > 1 or rigs.has(rig)
+  }
+}
+
 pub fn Lab.start(edit self, rig: Str) {
   if @running.has(rig) { return }
   remainder = @due_remainder()
   trial = @planner.next_trial(rig) else {
     expect remainder is none
+    @expect_no_fault_to_try(rig)
     return
   }
 
@@ -253,6 +266,7 @@ fn Lab.run(edit self, id: TrialId) -> Outcome {
     return @world.outage_outcomes[id % @world.outage_outcomes.size]
   }
 
+  if @world.bad_rig == trial.rig and not trial.changes.is_empty() { return @world.trouble }
   if @world.is_good(trial.changes) and not @broken.has(trial.rig) { :passed } else { :failed }
 }
 
