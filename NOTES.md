@@ -29,6 +29,8 @@ None.
 15. One outage gets no change left out, however many rigs it hits and however it's recorded, unless
     that change is chosen during it. An outage is an unbroken run of trials, as in rule 6.
 16. No new batch has a change that's faulty at that moment, whichever trials showed it.
+17. A set that's given up on just one rig's trials doesn't keep a change out while another rig, whose
+    last trial passed, stands idle.
 
 ## Other rules
 - Priority is a weight. The best release has the highest total, so two changes of priority 3
@@ -99,6 +101,12 @@ None.
 - The search gives up on a set once its failure is confirmed, or it has caused four rig faults. If it
   has passed within a larger set, that takes four failures or eight rig faults, and a set that has
   itself passed is never given up. Either kind of pass counts however late it's recorded.
+- A set that's given up, keeps a change out and has been tried on only one rig gets its `Retry` on
+  another without waiting for a pass, and the most important change goes first. Any trial on a second
+  rig uses that up, even one that ends in a rig fault.
+- Such a set is a faulty change, or one that the search has narrowed a failure down to, with nothing
+  else in it but released changes. It's also the release with a change in place of lesser ones that
+  it clashes with. A wider failure that's still being narrowed down isn't due such a trial.
 - A change that only works with another has to be declared inseparable from it, or it may be called
   faulty.
 - The planner saves nothing. The same calls in the same order give the same answers, so a

@@ -101,7 +101,16 @@ A failure is a *wreck* when it came straight after a pass on its rig, and that r
 check, or had a fault in one, before it passed anything. A wreck counts as a rig fault that its set
 caused. It confirms nothing, and the evidence still lists it as a failure.
 
+A bad rig may pass the baseline and fail everything else. So if a set that's given up, for failures or
+for rig faults, keeps a change out and has been tried on only one rig, it's due one trial on another.
+That goes, as a `Retry`, to a rig whose last trial passed and that would otherwise get no trial. It
+counts like any other, so a pass brings the change back.
+
 ## Limits
+- One bad rig can still blame a good change. The verdict stands until another rig has passed the set,
+  and the work can end if no idle rig whose last trial passed asks. A rig that has just failed a really
+  bad set isn't such a rig, until you choose the baseline for it. And a set gets no more once any second
+  rig has tried it, even if that one was bad too, or the result was lost.
 - Two unrelated false failures can still blame a good set, so report `RigFault` whenever you know.
 - So can a change that keeps taking down rigs other than its own. So can one outage, if a slow trial
   was already running when it began, and a faster one that was handed out later had passed.
@@ -188,6 +197,8 @@ counting wrecks.
 - Each change that's left out is `Withdrawn` or `Replaced`, or is in a set that was given up. That set
   is the change by itself, or with released changes that passed without it. So no change is forgotten,
   kept out by one that has gone, or dropped just for having been in a failed batch.
+- If the rig that asked had passed its last trial, each such change has such a set that wasn't tried on
+  just one other rig.
 - If a change is kept out by such a set but passed alone, it's reported as a clash, unless the set had
   four rig faults. Then it may be `PassedElsewhere`.
 
@@ -196,7 +207,7 @@ A set that's given up may still be good, as the limits say.
 ## What's checked on every call
 - A priority is 1 or more, and a risk is from 0 to 1.
 - When a clash can't be narrowed down, the search falls back on wider partners, and checks that they
-  have passed. The two rules for when the work is over rest on that check.
+  have passed. The rules for when the work is over rest on that check.
 
 ## What's only tested
 - That the work ends, and that the other calls don't panic.
@@ -205,6 +216,8 @@ A set that's given up may still be good, as the limits say.
   the first trial is the same as giving the changes at the start.
 - That a chosen trial's changes keep their places in the queue, that a chosen failure isn't followed
   up, and that later batches build on a chosen pass.
+- That a set which one rig gave up goes to another while trials are still running, that it goes just
+  once, and that a pass there brings the change back.
 - That no new batch has a change that's `Faulty`, and that it returns if it passes.
 - That a set which has passed within a larger one takes twice the evidence to give up, and that rig
   faults count only against the set that caused them.
@@ -226,6 +239,8 @@ recorded as failures, rig faults or both, and changes that set off spells of fai
 rig. No report along the way may blame a good change. tests/requests.tests proposes, withdraws and replaces up to 40 changes at drawn
 moments, on up to six rigs, steady or flaky. tests/choices.tests chooses drawn sets at drawn moments,
 among up to 40 changes on steady rigs, and in smaller labs with each of those troubles.
+tests/bad_rig.tests has two to four rigs, of which one passes only the baseline. All of 20 or 200 good
+changes have to be released there.
 
 In the Rust tests, 40 trials on four rigs release at least 85% of the good priority among 200 changes
 whose risks average 3%. 80 trials release at least 90%, though a released change is withdrawn with 20

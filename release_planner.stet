@@ -217,6 +217,12 @@ export fn Planner.next_trial(edit self, rig: Str) -> Trial? fails TrialError {
       a_conflict_keeps_out(self, group)
     }
 
+    prove if @ledger.is_idle() and trust.has_just_passed(@ledger.runs, rig) {
+      @is_finished_for(rig)
+    } by {
+      no_rig_decides_alone(self, rig)
+    }
+
     return none
   }
 
@@ -530,6 +536,18 @@ proof fn a_conflict_keeps_out(planner: Planner, group: GroupId) {
     if conflict.group == group
         and every other in conflict.set { other == group or planner.ledger.holds(other) } {
       planner.is_kept_out_by(group, planner.backlog.combine(conflict.set))
+    }
+  }
+}
+
+proof fn no_rig_decides_alone(planner: Planner, rig: Str) {
+  require planner.search.is_exhausted(planner.backlog, planner.ledger)
+  require planner.search.has_no_retry_for(rig, planner.backlog, planner.ledger)
+  claim planner.is_finished_for(rig)
+
+  prove every conflict in planner.search.conflicts.known {
+    if every other in conflict.set { other == conflict.group or planner.ledger.holds(other) } {
+      planner.is_kept_out_by(conflict.group, planner.backlog.combine(conflict.set))
     }
   }
 }

@@ -1087,3 +1087,73 @@ test "a change that fails on both rigs is faulty, and both have tried it" {
   expect planner.verdicts() == "a: faulty"
   expect planner.report().left_out[0].failed_in.any(id => planner.trial(id)?.rig == "r1")
 }
+
+// The work has ended on r0, the only rig that has been asked so far.
+fn planner_after_one_rig(bad: [Str], trouble: Outcome = :failed) -> Planner {
+  var planner = planner_with([("a", 1, 0.1), ("b", 2, 0.1), ("c", 5, 0.1)])
+  planner.finish("r0", bad, trouble)
+  planner
+}
+
+test "a set that one rig gave up gets one trial on another, whatever comes of it" {
+  set = each("a", "a c")
+  var planner = planner_after_one_rig([set], each(:failed, :rig_fault))
+  verdicts = planner.verdicts()
+  for rig in ["r1", "r2"] { planner.run_chosen(rig, "", :passed) }
+  expect planner.next_trial("r0") is none
+
+  retry = planner.start("r1", set)
+  expect planner.last_purpose() == :retry and planner.verdicts() == verdicts
+  expect planner.next_trial("r2") is none
+
+  outcome = each(Outcome.all)
+  planner.record(retry, outcome)
+  planner.finish("r0 r1 r2", [])
+  expect planner.released() == if outcome == :passed { "a b c" } else { "b c" }
+}
+
+test "that trial waits for a rig whose last trial passed, and that has no other work" {
+  var planner = planner_after_one_rig(["a"])
+  expect planner.next_trial("r1") is none
+  planner.run_chosen("r1", "", each(:failed, :rig_fault))
+  expect planner.next_trial("r1") is none
+
+  planner.run_chosen("r1", "", :passed)
+  planner.propose(changes_of("d"), [])
+  planner.run("r1", "b c d", :passed)
+  chosen = planner.choose("r0", ["a"])
+  expect planner.next_trial("r1") is none
+  planner.record(chosen.id, :failed)
+  planner.run("r1", "a", :passed)
+}
+
+test "the most important change gets its other rig first, and one that's withdrawn gets none" {
+  var planner = planner_after_one_rig(["a", "b", "c"])
+  planner.withdraw("c")
+  for rig in ["r1", "r2", "r3"] { planner.run_chosen(rig, "", :passed) }
+  _ = planner.start("r1", "b")
+  _ = planner.start("r2", "a")
+  expect planner.next_trial("r3") is none
+}
+
+test "a fault that was shown by chosen trials on one rig is tried on another too" {
+  var planner = planner_with_chosen_fault(2)
+  planner.run("r2", "a c", :passed)
+  planner.run("r2", "b", :passed)
+  planner.run("r2", "a b c", :passed)
+}
+
+test "a swap that one rig gave up is tried on another" {
+  var planner = planner_with([("a", 1, 0.001), ("b", 9, 0.01), ("c", 5, 0.6)])
+  planner.run("r0", "", :passed)
+  planner.run("r0", "a b", :passed)
+  planner.finish_with_need("r0", ["a c"], need: ("b", "a"))
+  expect planner.released() == "a b"
+
+  for (set, outcome) in [("a c", Outcome.failed), ("b c", :passed)] {
+    planner.run_chosen("r1", "", :passed)
+    planner.run("r1", set, outcome)
+  }
+
+  expect planner.released() == "b c"
+}

@@ -17,6 +17,10 @@ fn Conflict.blocks(self, group: GroupId, combination: Combination) -> Bool {
   @group == group and @set.all(other => other == group or combination.has(other))
 }
 
+pub fn Conflict.keeps_out_of(self, combination: Combination) -> Bool {
+  not combination.has(@group) and @blocks(@group, combination)
+}
+
 pub type Conflicts { pub readonly known: List<Conflict> }
 
 pub fn Conflicts.new() -> Conflicts { Conflicts { known: [] } }

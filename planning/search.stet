@@ -158,6 +158,9 @@ pub fn Search.next_request(edit self, rig: Str, backlog: Backlog, ledger: Ledger
 
   // The work doesn't stop while any change could still be added to what's held.
   claim if result is none and ledger.is_idle() { @is_exhausted(backlog, ledger) }
+  claim if result is none and ledger.is_idle() and trust.has_just_passed(ledger.runs, rig) {
+    @has_no_retry_for(rig, backlog, ledger)
+  }
 
   if remainder_to_try(backlog, ledger) is some(remainder) {
     if needs_check(ledger.runs, rig) { return rig_check(backlog) }
@@ -168,7 +171,8 @@ pub fn Search.next_request(edit self, rig: Str, backlog: Backlog, ledger: Ledger
   merge = if @is_winding_down { @next_batch(backlog, ledger, takes_new: false) } else { none }
   new_batch = merge else @next_batch(backlog, ledger, takes_new: true)
   if @open.is_empty() and new_batch is none {
-    @open.push(OpenBatch.new(try @doubtful_swap(backlog, ledger), :batch, backlog))
+    swap = @doubtful_swap(backlog, ledger) else return @second_opinion(rig, backlog, ledger)
+    @open.push(OpenBatch.new(swap, :batch, backlog))
   }
 
   if needs_check(ledger.runs, rig) { return rig_check(backlog) }
@@ -199,7 +203,59 @@ pub fn Search.next_request(edit self, rig: Str, backlog: Backlog, ledger: Ledger
   // With nothing else to do, the rig seeks the pass that a question is waiting for. Or else it
   // repeats another rig's setback, since that rig may never come back.
   if suitable.size < questions.size { return rig_check(backlog) }
-  request_for(try suitable.first(), ledger)
+  question = suitable.first() else return @second_opinion(rig, backlog, ledger)
+  request_for(question, ledger)
+}
+
+// A bad rig can pass its checks and fail all else. So a set that was given up on one rig, and keeps
+// a group out, gets one trial on a working rig that has nothing else to do.
+fn Search.second_opinion(self, rig: Str, backlog: Backlog, ledger: Ledger) -> Request? {
+  claim if result is some(request) {
+    request.purpose == :retry
+      and trust.has_just_passed(ledger.runs, rig)
+      and backlog.owns(request.combination)
+      and not ledger.is_stale(request.combination)
+      and not ledger.is_running(request.combination)
+  }
+
+  claim if result is none and ledger.is_idle() and trust.has_just_passed(ledger.runs, rig) {
+    @has_no_retry_for(rig, backlog, ledger)
+  }
+
+  if not trust.did_last_trial_pass(ledger.runs, rig) { return none }
+  held = held_combination(backlog, ledger)
+  in_the_way = @conflicts.known.filter(conflict => {
+    conflict.keeps_out_of(held) and not ledger.retired.has(conflict.group)
+  })
+
+  for conflict in in_the_way.sorted_by(conflict => -backlog.groups[conflict.group].priority) {
+    set = backlog.combine(conflict.set)
+    if is_due_on(rig, set, ledger) { return Request { combination: set, purpose: :retry } }
+
+    // A group that could displace its rivals is also kept out by that swap, if it was given up.
+    swapped = @conflicts.swap_in(conflict.group, held, backlog.groups) else continue
+    if is_due_on(rig, swapped, ledger) and Standing.of(ledger.runs, swapped).is_given_up() {
+      return Request { combination: backlog.combine(swapped.groups()), purpose: :retry }
+    }
+  }
+
+  none
+}
+
+fn is_due_on(rig: Str, set: Combination, ledger: Ledger) -> Bool {
+  trust.is_tried_on_one_other_rig(ledger.runs, set, rig) and not ledger.is_running(set)
+}
+
+// No conflict that keeps a group out rests on one other rig.
+pub spec fn Search.has_no_retry_for(self, rig: Str, backlog: Backlog, ledger: Ledger) -> Bool {
+  every conflict in @conflicts.known {
+    if not ledger.holds(conflict.group)
+        and not ledger.retired.has(conflict.group)
+        and backlog.has_groups(conflict.set)
+        and every other in conflict.set { other == conflict.group or ledger.holds(other) } {
+      not trust.rests_on_another_rig(ledger.runs, backlog.combine(conflict.set), rig)
+    }
+  }
 }
 
 fn Search.open_batch(edit self, take batch: Batch, backlog: Backlog, ledger: Ledger) -> Request {

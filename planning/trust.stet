@@ -180,7 +180,12 @@ pub fn is_too_soon_to_repeat(runs: [Run], rig: Str, combination: Combination) ->
     and not (setbacks_of(runs, rig).is_empty() and runs[id..].any(run => run.outcome == :passed))
 }
 
-// The rig's last trial passed.
+pub fn did_last_trial_pass(runs: [Run], rig: Str) -> Bool {
+  claim result == has_just_passed(runs, rig)
+
+  runs.last_where(run => run.rig == rig)?.outcome == :passed
+}
+
 pub spec fn has_just_passed(runs: [Run], rig: Str) -> Bool {
   any id in 0..runs.size {
     runs[id].rig == rig
@@ -189,7 +194,14 @@ pub spec fn has_just_passed(runs: [Run], rig: Str) -> Bool {
   }
 }
 
-// The set has been tried on just one rig, which isn't this one.
+// Returns true if the set has been tried on just one rig, which isn't this one.
+pub fn is_tried_on_one_other_rig(runs: [Run], combination: Combination, rig: Str) -> Bool {
+  claim result == rests_on_another_rig(runs, combination, rig)
+
+  first = runs.first_where(run => run.combination == combination) else return false
+  first.rig != rig and runs.all(run => run.combination != combination or run.rig == first.rig)
+}
+
 pub spec fn rests_on_another_rig(runs: [Run], combination: Combination, rig: Str) -> Bool {
   any first in runs {
     first.combination == combination and first.rig != rig and every run in runs {

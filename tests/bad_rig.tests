@@ -40,6 +40,10 @@ test "among real faults and clashes, the bad rig costs nothing while a good rig 
   var lab = lab_with_a_bad_rig(edit rng, world, rigs)
   good_rig = rigs.first_where(rig => lab.world.bad_rig != rig) else panic("only one is bad")
   lab.shuffle(edit rng, rigs)
+  if rng.chance(0.5) {
+    lab.drain(rigs.filter(rig => lab.world.bad_rig == rig), rounds: 1000)
+  }
+
   lab.drain(rigs, rounds: 1000)
 
   // The work can end on a real failure of each good rig, so one of them is given a pass.
