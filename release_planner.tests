@@ -1157,3 +1157,18 @@ test "a swap that one rig gave up is tried on another" {
 
   expect planner.released() == "b c"
 }
+
+test "a clash names its real partners, and not a chosen set that has an innocent one" {
+  partners = each("b c", "b c d")
+  urgent = partners.words().map(id => Change { id, priority: 2, risk: 0.1 })
+  var planner = Planner.new(changes_of("a") + urgent + changes_of("i x"), [])
+  planner.run_chosen("r1", partners, :passed)
+  for between in ["a i", ""] {
+    planner.run_chosen("r1", "a i x", :failed)
+    planner.run_chosen("r1", between, :passed)
+  }
+
+  planner.finish("r1", ["a x", "{partners} x"])
+  expect planner.released() == "a {partners} i"
+  expect planner.verdicts() == "x: clash with {partners}"
+}
