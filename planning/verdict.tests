@@ -94,3 +94,48 @@ test "partners are counted by their changes, and not by their groups" {
   verdict = explain(0, Backlog.new(changes, [["b", "c", "d"]]), ledger_of(runs)).verdict
   expect verdict is :clash(clash) and clash.partners == ["e", "f"]
 }
+
+// Says which of the groups 1 to 4 are with group 0. One that's narrowed has also passed without
+// each of them, with the `extra` groups added.
+data DrawnClash { partners: [Bool; 4], is_narrowed: Bool, extra: [Bool; 2] }
+
+fn groups_of(flags: [Bool], first: GroupId) -> List<GroupId> {
+  List<GroupId>.filled_by(flags.size, at => first + at).filter(group => flags[group - first])
+}
+
+fn is_within(set: [GroupId], larger: [GroupId]) -> Bool { set.all(group => larger.has(group)) }
+
+test "of several clashes, the report prefers undisputed, then released, exact and small ones" (
+  drawn: [DrawnClash; 3],
+  released: [Bool; 4],
+) {
+  var runs = List<Run>(), passes: List<List<GroupId>> = [[0], groups_of(released, 1) + [5, 6, 7]]
+  clashes = drawn.map(clash => groups_of(clash.partners, 1))
+  for at, partners in clashes {
+    runs += fail_twice([0] + partners, control: partners)
+    if not drawn[at].is_narrowed { continue }
+    for partner in partners {
+      passes.push([0] + partners.filter(other => other != partner) + groups_of(drawn[at].extra, 5))
+    }
+  }
+
+  runs += passes.map(groups => ran("r1", groups, :passed))
+  release = runs[ledger_of(runs).held else panic("something has passed")].combination.groups()
+
+  // The lowest rank is the best.
+  var ranks = Map<List<Text>, (Bool, Bool, Bool, Int)>()
+  for partners in clashes {
+    set = [0] + partners
+    if passes.has(set) { continue }
+    is_disputed = passes.any(pass => is_within(set, pass))
+    is_exact = partners.all(partner => {
+      passes.any(pass => set.all(group => group == partner or pass.has(group)))
+    })
+
+    ids = partners.map(group => "{Char(u8('a' + group))}")
+    ranks[ids] = (is_disputed, not is_within(partners, release), not is_exact, partners.size)
+  }
+
+  named = if verdict_after(runs) is :clash(clash) { ranks.get(clash.partners) } else { none }
+  expect named == ranks.values().min()
+}
