@@ -87,7 +87,9 @@ None.
 - A clash's partners may include innocent changes if the cutoff interrupts the search, or if the
   search comes to a partner that fails by itself.
 - Of several clashes, the report prefers one whose set has never passed within a larger set, then one
-  whose partners are all released, and then the one with the fewest partners.
+  whose partners are all released, then an exact one, and then the one with the fewest partners. A
+  clash is exact if, for each partner, the failing set without it has passed, by itself or within a
+  larger set. Inseparable partners are taken out together.
 - A rig runs one trial at a time. After four trials in a row without a pass, it's checked on the
   baseline. If it doesn't pass a check, it gets only checks until it does, for as long as there's
   work left, so a coordinator needs a cutoff to stop a lab in which every rig is broken.

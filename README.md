@@ -87,6 +87,10 @@ of its changes is replaced. The first two verdicts go before the others.
 | `Unresolved` | It has failed and never passed, but wasn't shown to be the cause. |
 | `Untested` | No trial that had it passed or failed. |
 
+A clash is *exact* if, for each partner, the failing set without that partner has passed, by itself or
+within a larger set. Of several clashes, the report prefers one whose set has never passed within a
+larger one, then one whose partners are all released, then an exact one, and then the smallest.
+
 A trial is *stale* if it has a withdrawn or replaced change. It's still recorded, and stays in the
 evidence, but it's never released or named in a clash. If the best *remainder* of a stale pass, which
 is its set without those changes and their groups, would be a better release and has never been

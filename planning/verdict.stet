@@ -30,8 +30,8 @@ pub data Fault {
 
 pub data Clash {
   // Changes that it was shown to fail with. Of several clashes, one whose set has never passed
-  // within a larger set is preferred, then one whose partners are all released, and then the
-  // smallest.
+  // within a larger set is preferred, then one whose partners are all released, then one
+  // whose set has passed without each partner, and then the smallest.
   partners: List<Text>,
   // Two trials in which it failed with just the partners.
   failures: Confirmation,
@@ -298,7 +298,7 @@ fn has_outcome(group: GroupId, outcome: Outcome, runs: [Run]) -> Bool {
 fn find_clash(group: GroupId, backlog: Backlog, ledger: Ledger) -> Clash? {
   runs = ledger.runs
   alone = try trust.first_pass(runs, backlog.combine([group]))
-  var best: Clash? = none, best_rank = (false, false, 0)
+  var best: Clash? = none, best_rank = (false, false, false, 0)
   for id, run in runs {
     invariant if best is some(clash) {
       clash.alone == alone
@@ -337,7 +337,13 @@ fn find_clash(group: GroupId, backlog: Backlog, ledger: Ledger) -> Clash? {
     // mending a clash gets the group in only if its partners are released.
     partners = backlog.ids_in(others)
     is_released = others.groups().all(other => ledger.holds(other))
-    rank = (trust.is_within_a_pass(runs, run.combination), not is_released, partners.size)
+    is_disputed = trust.is_within_a_pass(runs, run.combination)
+
+    // A partner may be innocent unless the set has passed without it, as a disputed one has.
+    is_exact = is_disputed
+      or others.groups().all(other => trust.is_within_a_pass(runs, run.combination.without(other)))
+    rank = (is_disputed, not is_released, not is_exact, partners.size)
+    prove keeps_out(failures.first, partners_alone, ledger) == (not rank.0 and not rank.1)
     if best is not none and best_rank <= rank { continue }
     best = Clash { partners, failures, alone, partners_alone }
     best_rank = rank

@@ -90,6 +90,7 @@ test "partners are counted by their changes, and not by their groups" {
   changes = "a b c d e f g h i j".words().map(id => Change { id, priority: 1, risk: 0.1 })
   runs = fail_twice([0, 1], control: [1])
     + fail_twice([0, 2, 3], control: [2, 3])
+    + [ran("r1", [0, 2], :passed), ran("r1", [0, 3], :passed)]
     + [ran("r1", [0], :passed), ran("r1", [1, 2, 3], :passed)]
   verdict = explain(0, Backlog.new(changes, [["b", "c", "d"]]), ledger_of(runs)).verdict
   expect verdict is :clash(clash) and clash.partners == ["e", "f"]
