@@ -1,7 +1,14 @@
 # Notes
 
 ## Open questions
-None.
+- Should a rig whose last trial didn't pass get a check, when a set is due a trial on another rig?
+  Today it gets nothing. So a good rig that has just failed a really faulty change tries no more of
+  what a bad rig gave up, and the work can end with a good change blamed.
+- Should a trial that gave no answer, or that ran on a broken rig, count as a set's trial on a
+  second rig? Today it does, since the set has then been tried on two. Rule 17 is read that way.
+- Is it still one outage if it catches a slow trial, after a later and faster one had passed? Rules
+  6 and 15 go by the order in which trials were handed out, so it counts as two, and can blame a
+  change.
 
 ## Rules that must always hold
 1. The exact set that's released has passed a test as a whole.
@@ -29,8 +36,8 @@ None.
 15. One outage gets no change left out, however many rigs it hits and however it's recorded, unless
     that change is chosen during it. An outage is an unbroken run of trials, as in rule 6.
 16. No new batch has a change that's faulty at that moment, whichever trials showed it.
-17. A set that's given up on just one rig's trials doesn't keep a change out while another rig, whose
-    last trial passed, stands idle.
+17. A set that's given up on just one rig's trials doesn't keep a change out while another rig,
+    whose last trial passed, stands idle.
 
 ## Other rules
 - Priority is a weight. The best release has the highest total, so two changes of priority 3
@@ -48,9 +55,11 @@ None.
 - A chosen trial isn't followed up, and its changes keep their places in the queue, even while it
   runs, unless it gets one called faulty. If a new batch comes to the same set after it has ended,
   that's handed out as a `Retry`.
-- Once a change is faulty, a batch that has it is no longer followed up, and its other changes go back
-  to the queue. A change that has failed by itself goes back with its first pass, even in a larger set.
-- If a new batch would be a set that's running, its changes are passed over for the next in the queue.
+- Once a change is faulty, a batch that has it is no longer followed up, and its other changes go
+  back to the queue. A change that has failed by itself goes back with its first pass, even in a
+  larger set.
+- If a new batch would be a set that's running, its changes are passed over for the next in the
+  queue.
 - A trial is stale if it has a withdrawn or replaced change. It still vouches for its rig, and counts
   as a pass or a failure of its other changes, apart from a group that has started afresh.
 - A stale pass's remainder is its set without those changes and their groups. The one with the most
@@ -77,9 +86,9 @@ None.
 - A new batch also has what's held, and what has passed on other rigs since.
 - Failed batches are followed up, oldest first, before new ones are formed. After `wind_down`, once
   something is held, merging what has passed goes first, then new batches, and then follow-ups.
-- A set that has had a failure or a rig fault is repeated only once a trial that was handed out since
-  has passed, and not on a rig whose last trial didn't pass. Meanwhile rigs get other work, or else a
-  check. The baseline doesn't wait, and nor does a chosen trial or a new batch.
+- A set that has had a failure or a rig fault is repeated only once a trial that was handed out
+  since has passed, and not on a rig whose last trial didn't pass. Meanwhile rigs get other work, or
+  else a check. The baseline doesn't wait, and nor does a chosen trial or a new batch.
 - A change displaces those that it clashes with only if it's worth more than they are together.
   Changes are weighed one at a time, so the release may not be the best that could have passed. If a
   change that would stay has failed by itself, the swap waits until there's nothing else to test.
@@ -104,12 +113,10 @@ None.
   has passed within a larger set, that takes four failures or eight rig faults, and a set that has
   itself passed is never given up. Either kind of pass counts however late it's recorded.
 - A set that's given up, keeps a change out and has been tried on only one rig gets its `Retry` on
-  another without waiting for a pass, and the most important change goes first. Any trial on a second
-  rig uses that up, even one that ends in a rig fault.
+  another without waiting for a pass, and the most important change goes first. Any trial on a
+  second rig uses that up, even one that ends in a rig fault.
 - Such a set is a faulty change, or one that the search has narrowed a failure down to, with nothing
   else in it but released changes. It's also the release with a change in place of lesser ones that
   it clashes with. A wider failure that's still being narrowed down isn't due such a trial.
-- A change that only works with another has to be declared inseparable from it, or it may be called
-  faulty.
 - The planner saves nothing. The same calls in the same order give the same answers, so a
   coordinator that restarts can replay its log.

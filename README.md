@@ -67,10 +67,10 @@ After a request, ask `next_trial` again for each idle rig, even if the work had 
 that's refused returns a `BacklogError`, or from `choose` a `ChoiceError`, with the reason and any id
 at fault, and changes nothing.
 
-A chosen trial goes ahead of whatever its rig would have been given, and counts like any other. If it
-passes and is the best, it's the release, and later batches build on it. If it fails, it isn't
-followed up, and its changes keep their places in the queue. But a change that's `Faulty` is in no new
-batch until it has passed, whichever trials showed it.
+A chosen trial goes ahead of whatever its rig would have been given, and counts like any other. If
+it passes and is the best, it's the release, and later batches build on it. If it fails, it isn't
+followed up, and its changes keep their places in the queue. But a change that's `Faulty` is in no
+new batch until it has passed, whichever trials showed it.
 
 hosts/rust/src/lib.rs is a short loop that does this for several rigs. Each change that's left out
 has one of these verdicts, and the ids of the finished trials that it was in. Inseparable changes are
@@ -87,9 +87,9 @@ of its changes is replaced. The first two verdicts go before the others.
 | `Unresolved` | It has failed and never passed, but wasn't shown to be the cause. |
 | `Untested` | No trial that had it passed or failed. |
 
-A clash is *exact* if, for each partner, the failing set without that partner has passed, by itself or
-within a larger set. Of several clashes, the report prefers one whose set has never passed within a
-larger one, then one whose partners are all released, then an exact one, and then the smallest.
+A clash is *exact* if, for each partner, the failing set without that partner has passed, by itself
+or within a larger set. Of several clashes, the report prefers one whose set has never passed within
+a larger one, then one whose partners are all released, then an exact one, and then the smallest.
 
 A trial is *stale* if it has a withdrawn or replaced change. It's still recorded, and stays in the
 evidence, but it's never released or named in a clash. If the best *remainder* of a stale pass, which
@@ -105,16 +105,19 @@ A failure is a *wreck* when it came straight after a pass on its rig, and that r
 check, or had a fault in one, before it passed anything. A wreck counts as a rig fault that its set
 caused. It confirms nothing, and the evidence still lists it as a failure.
 
-A bad rig may pass the baseline and fail everything else. So if a set that's given up, for failures or
-for rig faults, keeps a change out and has been tried on only one rig, it's due one trial on another.
-That goes, as a `Retry`, to a rig whose last trial passed and that would otherwise get no trial. It
-counts like any other, so a pass brings the change back.
+A bad rig may pass the baseline and fail everything else. So if a set that's given up, for failures
+or for rig faults, keeps a change out and has been tried on only one rig, it's due one trial on
+another. That goes, as a `Retry`, to a rig whose last trial passed and that would otherwise get no
+trial. It counts like any other, so a pass brings the change back.
 
 ## Limits
-- One bad rig can still blame a good change. The verdict stands until another rig has passed the set,
-  and the work can end if no idle rig whose last trial passed asks. A rig that has just failed a really
-  bad set isn't such a rig, until you choose the baseline for it. And a set gets no more once any second
-  rig has tried it, even if that one was bad too, or the result was lost.
+- One bad rig can still blame a good change. The verdict stands until another rig has passed the
+  set, and the work can end if no idle rig whose last trial passed asks. A rig that has just failed
+  a really bad set isn't such a rig, until you choose the baseline for it. And a set gets no more
+  once any second rig has tried it, even if that one was bad too, or the result was lost.
+- A bad rig that asks before the others can also keep taking the repeats of its own failures and rig
+  faults. Sorting that out has taken over 150 rounds among 20 changes, so retire a rig that you know
+  is bad.
 - Two unrelated false failures can still blame a good set, so report `RigFault` whenever you know.
 - So can a change that keeps taking down rigs other than its own. So can one outage, if a slow trial
   was already running when it began, and a faster one that was handed out later had passed.
@@ -123,15 +126,26 @@ counts like any other, so a pass brings the change back.
   a real clash go unreported. Its trials are in the evidence. A real failure counts as a wreck if
   its rig happens to fail the next check, so very flaky rigs can leave a fault unnamed too.
 - Priority is a weight, so no change is sure to outrank several lesser ones together.
-- A pass is final, so a change that fails only now and then can be released.
+- A pass is final, so a change that fails only now and then can be released, and retries give even
+  one that fails most of its trials a fair chance. The report has no evidence for what's released,
+  so it doesn't show those failures, or any later ones of the release itself.
+- A change that only works with another may be called faulty, unless the two are declared
+  inseparable. A late change can't be declared inseparable from an earlier one, so propose it once
+  that's released, or choose the two together.
 - The baseline has to pass. If it doesn't, no change is called faulty, rigs are listed as out of
   order, and testing can stop with no release. If a change mends it, build that into the baseline
   and start again with a new planner.
 - The planner doesn't know the rigs' speeds, so a slow rig can hold the best batch until the cutoff.
-  The Rust coordinator winds down when any rig starts its last trial.
-- Changes are weighed one at a time, so the release may not be the best that could have passed.
+  Adding such a rig can leave only the baseline to release. The Rust coordinator winds down when any
+  rig starts its last trial.
+- Changes are weighed one at a time, so the release may not be the best that could have passed. One
+  change can keep out any number that clash with it, if none of them is worth more by itself. And a
+  change stays out for a clash even if another released change would mend it.
 - Withdrawing a released change can leave just the baseline, or no release, until the remainder has
-  passed. So leave time for one more trial, or choose the release without that change first.
+  passed. So leave time for one more trial, or choose the release without that change first. If that
+  chosen trial's result is lost, choose it again, since the remainder then counts as handed out.
+- If the first trial is chosen, the baseline may be handed out as a `Batch`, and not as a
+  `Baseline`.
 - A chosen trial doesn't wait for trouble to pass. A good set that's chosen for several rigs during
   one outage can have four rig faults and be given up, though not blamed. Choose it again afterward.
 - A rig that's out of order when the work ends gets no check until the work resumes, so no trial can
@@ -170,8 +184,8 @@ in release_planner.stet, proved.stet and planning/.
   unknown one.
 - Every trial, and so every release, lists only proposed changes, each once. When it's handed out,
   and until it's stale, it has all or none of the changes that were declared inseparable.
-- Checks aside, `next_trial` never hands out a set while a trial of that set is running, even a chosen
-  one.
+- Checks aside, `next_trial` never hands out a set while a trial of that set is running, even a
+  chosen one.
 - Changes share a verdict only if the declarations join them.
 - An outcome goes to the trial that it's for, and is never overwritten. `record` is refused exactly
   when the trial isn't running, and `next_trial` exactly when the rig is busy.
@@ -201,8 +215,8 @@ counting wrecks.
 - Each change that's left out is `Withdrawn` or `Replaced`, or is in a set that was given up. That set
   is the change by itself, or with released changes that passed without it. So no change is forgotten,
   kept out by one that has gone, or dropped just for having been in a failed batch.
-- If the rig that asked had passed its last trial, each such change has such a set that wasn't tried on
-  just one other rig.
+- If the rig that asked passed its last trial, no change is kept out only by sets that were each
+  tried on just one other rig.
 - If a change is kept out by such a set but passed alone, it's reported as a clash, unless the set had
   four rig faults. Then it may be `PassedElsewhere`.
 
@@ -228,8 +242,8 @@ A set that's given up may still be good, as the limits say.
 - That four wrecks get a set given up, and that no change is left out for following another's wreck,
   or, unless it's chosen during it, for one outage, however that's recorded.
 - That a rig which keeps failing gets checked, and when a failure or a rig fault is repeated.
-- The rest of how a clash is chosen from several, the order of the lists, and which error a refusal
-  has.
+- The rest of how a clash is chosen from several, such as that an exact one is preferred, the order
+  of the lists, and which error a refusal has.
 - The Rust coordinator.
 
 tests/lab.tests compares each answer with its own log, and the last report with what's really wrong.
@@ -240,11 +254,11 @@ to get the baseline given up, or a set that has that change. In other labs, chan
 out of order, or need others without saying so. The work has to end there too, with no change left
 out that works both alone and with the release. tests/spells.tests has outages of up to 16 rigs,
 recorded as failures, rig faults or both, and changes that set off spells of failures on their own
-rig. No report along the way may blame a good change. tests/requests.tests proposes, withdraws and replaces up to 40 changes at drawn
-moments, on up to six rigs, steady or flaky. tests/choices.tests chooses drawn sets at drawn moments,
-among up to 40 changes on steady rigs, and in smaller labs with each of those troubles.
-tests/bad_rig.tests has two to four rigs, of which one passes only the baseline. All of 20 or 200 good
-changes have to be released there.
+rig. No report along the way may blame a good change. tests/requests.tests proposes, withdraws and
+replaces up to 40 changes at drawn moments, on up to six rigs, steady or flaky. tests/choices.tests
+chooses drawn sets at drawn moments, among up to 40 changes on steady rigs, and in smaller labs with
+each of those troubles. tests/bad_rig.tests has two to four rigs, of which one passes only the
+baseline. All of 20 or 200 good changes have to be released there.
 
 In the Rust tests, 40 trials on four rigs release at least 85% of the good priority among 200 changes
 whose risks average 3%. 80 trials release at least 90%, though a released change is withdrawn with 20
