@@ -79,9 +79,15 @@ test "on steady rigs, the work ends with the truth, whatever is chosen and when"
   set_time_limit(120s)
   var rng = random.new(seed)
   world = world_of_up_to(edit rng, 40)
-  lab = run_lab(edit rng, world)
+  lab = run_lab(edit rng, world, rounds: 1000)
   expect not lab.has_blamed_falsely
   lab.expect_the_truth()
+}
+
+test "one rig sorts out ten faults and clashes among 38 changes" {
+  var rng = random.new(13051235316811832737)
+  world = world_of_up_to(edit rng, 40)
+  run_lab(edit rng, world, rounds: 250).expect_the_truth()
 }
 
 test "on flaky rigs, choices and other requests hide nothing that a framed set doesn't" (

@@ -117,7 +117,7 @@ test "one outage of any length, on any number of rigs, hides nothing of the trut
   }
 }
 
-test "one outage gets no change left out, however many working rigs it hits and however it's recorded" (
+test "one outage gets no change left out, however many rigs it hits and however it's recorded" (
   seed: u64,
 ) {
   set_time_limit(120s)
