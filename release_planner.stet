@@ -577,4 +577,11 @@ pub proof fn clashes_are_found(planner: Planner, group: GroupId) {
       }
     }
   }
+
+  // A set with fewer rig faults was given up for a confirmed failure, which is what a clash takes.
+  prove every set: Combination {
+    if planner.is_kept_out_by(group, set) and standing.rig_faults(runs, set) < 4 {
+      verdict.explain(group, planner.backlog, planner.ledger).verdict is :clash(_)
+    }
+  }
 }
