@@ -1,15 +1,5 @@
 # Notes
 
-## Open questions
-- Should a rig whose last trial didn't pass get a check, when a set is due a trial on another rig?
-  Today it gets nothing. So a good rig that has just failed a really faulty change tries no more of
-  what a bad rig gave up, and the work can end with a good change blamed.
-- Should a trial that gave no answer, or that ran on a broken rig, count as a set's trial on a
-  second rig? Today it does, since the set has then been tried on two. Rule 17 is read that way.
-- Is it still one outage if it catches a slow trial, after a later and faster one had passed? Rules
-  6 and 15 go by the order in which trials were handed out, so it counts as two, and can blame a
-  change.
-
 ## Rules that must always hold
 1. The exact set that's released has passed a test as a whole.
 2. The release is the best pass that isn't stale. Only a withdrawal can make it worse, or leave none.
