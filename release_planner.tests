@@ -126,9 +126,22 @@ test "a baseline that fails is retried" {
   expect planner.released() == "" and planner.next_trial("r1") is none
 }
 
-// Runs trials in rounds until there are none left. A trial has `bad_outcome` if it has all the
-// changes of any entry in `bad`, and otherwise passes.
-fn Planner.finish(edit self, rigs: Str, bad: [Str], bad_outcome: Outcome = :failed) {
+// Runs trials in rounds until there are none left. A trial passes, unless it ends in `trouble` for
+// one of these reasons:
+// - It has all the changes of an entry in `bad`.
+// - It has the first change of `need` without the second.
+// - It has any change, and runs on `bad_rig`.
+// - It's the first here to have exactly the changes of `fails_once`.
+fn Planner.finish(
+  edit self,
+  rigs: Str,
+  bad: [Str],
+  trouble: Outcome = :failed,
+  need: (Str, Str)? = none,
+  bad_rig: Str? = none,
+  fails_once: Str? = none,
+) {
+  var has_failed_once = false
   loop {
     var trials = List<Trial>()
     for rig in rigs.words() {
@@ -138,8 +151,14 @@ fn Planner.finish(edit self, rigs: Str, bad: [Str], bad_outcome: Outcome = :fail
     if trials.is_empty() { return }
     expect @ledger.runs.size < 300
     for trial in trials {
-      is_bad = bad.any(ids => ids.words().all(id => trial.changes.has(id)))
-      @record(trial.id, if is_bad { bad_outcome } else { :passed })
+      changes = trial.changes
+      is_unlucky = not has_failed_once and fails_once == changes.join(" ")
+      if is_unlucky { has_failed_once = true }
+      is_bad = bad.any(ids => ids.words().all(id => changes.has(id)))
+        or need is some((id, needed)) and changes.has(id) and not changes.has(needed)
+        or bad_rig == trial.rig and not changes.is_empty()
+
+      @record(trial.id, if is_bad or is_unlucky { trouble } else { :passed })
     }
   }
 }
@@ -448,30 +467,6 @@ test "a change that puts its rig out of order doesn't hold up the others" {
   expect planner.next_trial("r1") is none
 }
 
-// Like `finish`, but the first change of `need` only works with the second, which nobody declared.
-fn Planner.finish_with_need(
-  edit self,
-  rig: Str,
-  bad: [Str],
-  need: (Str, Str),
-  fails_once: Str? = none,
-) {
-  var has_failed_once = false
-  while @next_trial(rig) is some(trial) {
-    expect trial.id < 300
-    if not has_failed_once and fails_once is some(ids) and trial.changes.join(" ") == ids {
-      has_failed_once = true
-      @record(trial.id, :failed)
-      continue
-    }
-
-    is_bad = bad.any(ids => ids.words().all(id => trial.changes.has(id)))
-      or trial.changes.has(need.0) and not trial.changes.has(need.1)
-
-    @record(trial.id, if is_bad { :failed } else { :passed })
-  }
-}
-
 test "a clash is reported though the partner that's tried first needs another change" {
   var planner = planner_for("a b c", 0.25)
   planner.run("r1", "", :passed)
@@ -479,14 +474,14 @@ test "a clash is reported though the partner that's tried first needs another ch
   planner.run("r1", "a b c", :failed)
   planner.run("r1", "c", :passed)
   planner.run("leaves", "a b c", :failed)
-  planner.finish_with_need("r1", ["b c"], need: ("a", "b"))
+  planner.finish("r1", ["b c"], need: ("a", "b"))
   expect planner.verdicts() == "c: clash with a b"
 }
 
 test "a failure for want of another change isn't taken for a clash" {
   var planner =
     planner_with([("a", 1, 0.01), ("b", 1, 0.01), ("c", 1, 0.6), ("d", 9, 0.99), ("e", 1, 0.01)])
-  planner.finish_with_need("r1", ["c e", "d e"], need: ("a", "b"))
+  planner.finish("r1", ["c e", "d e"], need: ("a", "b"))
   expect planner.released() == "a b c d"
 }
 
@@ -506,15 +501,15 @@ test "a held change that fails alone doesn't stop an unrelated one from being di
   planner.record(first, :failed)
 
   // Putting c in place of a shows that b fails by itself.
-  planner.finish_with_need("r1", bad, need: ("b", "a"))
+  planner.finish("r1", bad, need: ("b", "a"))
   planner.record(slow, :failed)
-  planner.finish_with_need("r1", bad, need: ("b", "a"), fails_once: each(none, "a b brakes"))
+  planner.finish("r1", bad, need: ("b", "a"), fails_once: each(none, "a b brakes"))
   expect planner.released() == "a b brakes"
 }
 
 test "a doubtful swap is tried again after one false failure" {
   var planner = planner_with([("a", 5, 0.6), ("b", 1, 0.1), ("c", 5, 0.1), ("d", 1, 0.01)])
-  planner.finish_with_need("r1", ["a b"], need: ("c", "d"), fails_once: "a c d")
+  planner.finish("r1", ["a b"], need: ("c", "d"), fails_once: "a c d")
   expect planner.released() == "a c d" and planner.release()?.priority == 11
 }
 
@@ -1056,27 +1051,10 @@ test "a clash that only chosen trials have shown leaves the queue as it was" {
   _ = planner.start("r1", "a b c")
 }
 
-// Like `finish`, but every trial that has a change ends in `trouble` on the bad rigs.
-fn Planner.finish_with_bad_rigs(edit self, rigs: [Str], bad: [Str], trouble: Outcome) {
-  loop {
-    var trials = List<Trial>()
-    for rig in rigs {
-      if @next_trial(rig) is some(trial) { trials.push(trial) }
-    }
-
-    if trials.is_empty() { return }
-    expect @ledger.runs.size < 2000
-    for trial in trials {
-      is_bad = bad.has(trial.rig) and not trial.changes.is_empty()
-      @record(trial.id, if is_bad { trouble } else { :passed })
-    }
-  }
-}
-
 test "a good change isn't lost to a rig that passes only the baseline" {
   var planner = planner_for("a", 0.1)
   planner.run("r1", "", :passed)
-  planner.finish_with_bad_rigs(["r0", "r1"], ["r0"], each(:failed, :rig_fault))
+  planner.finish("r0 r1", [], each(:failed, :rig_fault), bad_rig: "r0")
   expect planner.released() == "a"
 }
 
@@ -1147,7 +1125,7 @@ test "a swap that one rig gave up is tried on another" {
   var planner = planner_with([("a", 1, 0.001), ("b", 9, 0.01), ("c", 5, 0.6)])
   planner.run("r0", "", :passed)
   planner.run("r0", "a b", :passed)
-  planner.finish_with_need("r0", ["a c"], need: ("b", "a"))
+  planner.finish("r0", ["a c"], need: ("b", "a"))
   expect planner.released() == "a b"
 
   for (set, outcome) in [("a c", Outcome.failed), ("b c", :passed)] {
