@@ -1,265 +1,186 @@
-fn planner_for(ids: Str, risk: Risk, inseparable: [List<Text>] = []) -> Planner {
-  Planner.new(changes_of(ids, risk), inseparable)
+import ./tests/rules/helpers {
+  changes_of, fail_twice, finish, ids_of, last_purpose, planner_for, planner_with, released,
+  revision, run, run_chosen, start, verdicts,
 }
-
-fn changes_of(ids: Str, risk: Risk = 0.1) -> List<Change> {
-  ids.words().map(id => Change { id, priority: 1, risk })
-}
-
-fn planner_with(estimates: [(Str, Priority, Risk)]) -> Planner {
-  Planner.new(estimates.map(((id, priority, risk)) => Change { id, priority, risk }), [])
-}
-
-// Starts a trial, and checks which changes it has.
-fn Planner.start(edit self, rig: Str, changes: Str) -> TrialId {
-  trial = @next_trial(rig) else panic("{rig} should have been given {changes}")
-  expect trial.changes.join(" ") == changes
-  trial.id
-}
-
-fn Planner.run(edit self, rig: Str, changes: Str, outcome: Outcome) {
-  id = @start(rig, changes)
-  @record(id, outcome)
-}
-
-fn Planner.released(self) -> Text? { @release().map(release => release.changes.join(" ")) }
 
 test "the baseline goes first, and each batch builds on what's held" {
   var planner = planner_for("a b c", 0.25)
   expect planner.release() is none
-  planner.run("r1", "", :passed)
-  expect planner.released() == ""
-  planner.run("r1", "a b", :passed)
-  planner.run("r1", "a b c", :passed)
+  run(edit planner, "r1", "", :passed)
+  expect released(planner) == ""
+  run(edit planner, "r1", "a b", :passed)
+  run(edit planner, "r1", "a b c", :passed)
   expect planner.next_trial("r1") is none
   expect planner.release() == Release { changes: ["a", "b", "c"], priority: 3, trial: 2 }
 }
 
 test "passes on two rigs aren't released together until they have passed together" {
   var planner = planner_for("a b c d", 0.25)
-  planner.run("r1", "", :passed)
-  first = planner.start("r1", "a b")
-  second = planner.start("r2", "c d")
+  run(edit planner, "r1", "", :passed)
+  first = start(edit planner, "r1", "a b")
+  second = start(edit planner, "r2", "c d")
   planner.record(second, :passed)
   planner.record(first, :passed)
-  merge = planner.start("r1", "a b c d")
+  merge = start(edit planner, "r1", "a b c d")
   expect planner.next_trial("r2") is none
-  expect planner.released() == "c d"
+  expect released(planner) == "c d"
   planner.record(merge, :passed)
-  expect planner.released() == "a b c d"
+  expect released(planner) == "a b c d"
 }
 
 test "inseparable changes share a batch, however risky that makes it" {
   var planner = planner_for("a b c", 0.4, [["a", "c"]])
-  planner.run("r1", "", :passed)
-  planner.run("r1", "b", :passed)
-  planner.run("r1", "a b c", :failed)
-  expect planner.released() == "b"
+  run(edit planner, "r1", "", :passed)
+  run(edit planner, "r1", "b", :passed)
+  run(edit planner, "r1", "a b c", :failed)
+  expect released(planner) == "b"
 }
 
 test "a rig runs one trial at a time" {
   var planner = planner_for("a", 0.1)
-  id = planner.start("r1", "")
+  id = start(edit planner, "r1", "")
   expect planner.next_trial("r1") fails :rig_busy(0)
   expect planner.trial(id)?.rig == "r1" and planner.trial(id + 1) is none
 }
 
-fn Planner.last_purpose(self) -> Purpose? { @ledger.runs.last()?.purpose }
-
 test "a rig fault is retried on another rig, once a trial has passed since" {
   var planner = planner_for("a b", 0.1)
-  planner.run("r1", "", :passed)
-  planner.run("r1", "a b", :rig_fault)
-  planner.run("r2", "", :passed)
-  expect planner.last_purpose() == :rig_check
-  planner.run("r2", "a b", :passed)
-  expect planner.last_purpose() == :retry and planner.released() == "a b"
+  run(edit planner, "r1", "", :passed)
+  run(edit planner, "r1", "a b", :rig_fault)
+  run(edit planner, "r2", "", :passed)
+  expect last_purpose(planner) == :rig_check
+  run(edit planner, "r2", "a b", :passed)
+  expect last_purpose(planner) == :retry and released(planner) == "a b"
 }
 
 test "a lone rig is checked before it retries" {
   var planner = planner_for("a", 0.1)
-  planner.run("r1", "", :passed)
-  planner.run("r1", "a", each(:failed, :rig_fault))
-  planner.run("r1", "", :passed)
-  expect planner.last_purpose() == :rig_check
-  planner.run("r1", "a", :passed)
-  expect planner.released() == "a" and planner.next_trial("r1") is none
+  run(edit planner, "r1", "", :passed)
+  run(edit planner, "r1", "a", each(:failed, :rig_fault))
+  run(edit planner, "r1", "", :passed)
+  expect last_purpose(planner) == :rig_check
+  run(edit planner, "r1", "a", :passed)
+  expect released(planner) == "a" and planner.next_trial("r1") is none
 }
 
 test "a failure or a rig fault is repeated only after a pass, and on a rig that has no setback" {
   var planner = planner_for("a b", 0.4)
-  planner.run("r1", "", :passed)
-  (a, b) = (planner.start("r1", "a"), planner.start("r2", "b"))
+  run(edit planner, "r1", "", :passed)
+  (a, b) = (start(edit planner, "r1", "a"), start(edit planner, "r2", "b"))
   for id in [a, b] { planner.record(id, each(:failed, :rig_fault)) }
-  planner.run("r3", "", :passed)
-  _ = planner.start("r2", "")
-  _ = planner.start("r3", "a")
+  run(edit planner, "r3", "", :passed)
+  _ = start(edit planner, "r2", "")
+  _ = start(edit planner, "r3", "a")
 }
 
 test "a rig is checked straight after it fails a set that has had a wreck" {
   var planner = planner_for("a b c d e", 0.4)
-  planner.run("r1", "", :passed)
-  for changes in ["a", "b", "c", "d", ""] { planner.run("r1", changes, :failed) }
-  planner.run("r1", "", :passed)
-  planner.run("r1", "a", :failed)
-  planner.run("r1", "", :passed)
-  expect planner.last_purpose() == :rig_check
+  run(edit planner, "r1", "", :passed)
+  for changes in ["a", "b", "c", "d", ""] { run(edit planner, "r1", changes, :failed) }
+  run(edit planner, "r1", "", :passed)
+  run(edit planner, "r1", "a", :failed)
+  run(edit planner, "r1", "", :passed)
+  expect last_purpose(planner) == :rig_check
 }
 
 test "a rig that keeps faulting gets only checks until it passes one" {
   var planner = planner_for("a b c d e", 0.4)
-  planner.run("r1", "", :passed)
-  for id in "a b c d".words() { planner.run("r1", id, :rig_fault) }
+  run(edit planner, "r1", "", :passed)
+  for id in "a b c d".words() { run(edit planner, "r1", id, :rig_fault) }
   for outcome in [Outcome.rig_fault, :failed, :passed] {
-    planner.run("r1", "", outcome)
-    expect planner.last_purpose() == :rig_check
+    run(edit planner, "r1", "", outcome)
+    expect last_purpose(planner) == :rig_check
   }
 
-  planner.run("r1", "a", :passed)
+  run(edit planner, "r1", "a", :passed)
 }
 
 test "a baseline that fails is retried" {
   var planner = planner_for("", 0.1)
-  planner.run("r1", "", :failed)
+  run(edit planner, "r1", "", :failed)
   expect planner.release() is none
-  planner.run("r2", "", :passed)
-  expect planner.released() == "" and planner.next_trial("r1") is none
-}
-
-// Runs trials in rounds until there are none left. A trial passes, unless it ends in `trouble` for
-// one of these reasons:
-// - It has all the changes of an entry in `bad`.
-// - It has the first change of `need` without the second.
-// - It has any change, and runs on `bad_rig`.
-// - It's the first here to have exactly the changes of `fails_once`.
-fn Planner.finish(
-  edit self,
-  rigs: Str,
-  bad: [Str],
-  trouble: Outcome = :failed,
-  need: (Str, Str)? = none,
-  bad_rig: Str? = none,
-  fails_once: Str? = none,
-) {
-  var has_failed_once = false
-  loop {
-    var trials = List<Trial>()
-    for rig in rigs.words() {
-      if @next_trial(rig) is some(trial) { trials.push(trial) }
-    }
-
-    if trials.is_empty() { return }
-    expect @ledger.runs.size < 300
-    for trial in trials {
-      changes = trial.changes
-      is_unlucky = not has_failed_once and fails_once == changes.join(" ")
-      if is_unlucky { has_failed_once = true }
-      is_bad = bad.any(ids => ids.words().all(id => changes.has(id)))
-        or need is some((id, needed)) and changes.has(id) and not changes.has(needed)
-        or bad_rig == trial.rig and not changes.is_empty()
-
-      @record(trial.id, if is_bad or is_unlucky { trouble } else { :passed })
-    }
-  }
+  run(edit planner, "r2", "", :passed)
+  expect released(planner) == "" and planner.next_trial("r1") is none
 }
 
 test "a failed batch is split, and the changes after its culprit go back to the queue" {
   var planner = planner_for("a b c d e f g h", 0.05)
-  planner.run("r1", "", :passed)
-  planner.run("r1", "a b c d e f g h", :failed)
-  planner.run("r1", "a b c d", :failed)
-  split = planner.start("r1", "a b")
-  planner.run("r2", "e f g h", :passed)
+  run(edit planner, "r1", "", :passed)
+  run(edit planner, "r1", "a b c d e f g h", :failed)
+  run(edit planner, "r1", "a b c d", :failed)
+  split = start(edit planner, "r1", "a b")
+  run(edit planner, "r2", "e f g h", :passed)
   planner.record(split, :passed)
-  planner.run("r1", "a b c", :failed)
-  planner.run("r2", "c", :failed)
-  planner.run("r1", "a b d e f g h", :passed)
-  planner.run("r3", "c", :failed)
-  expect planner.released() == "a b d e f g h"
+  run(edit planner, "r1", "a b c", :failed)
+  run(edit planner, "r2", "c", :failed)
+  run(edit planner, "r1", "a b d e f g h", :passed)
+  run(edit planner, "r3", "c", :failed)
+  expect released(planner) == "a b d e f g h"
 }
 
 test "every innocent change is released, whichever are faulty" {
   ids = "a b c d e f".words().list()
   (first, second) = (ids[each(0..6)], ids[each(0..6)])
   var planner = planner_for("a b c d e f", 0.05)
-  planner.finish(each("r1", "r1 r2 r3"), [first, second])
-  expect planner.released() == ids.filter(id => id != first and id != second).join(" ")
+  finish(edit planner, each("r1", "r1 r2 r3"), [first, second])
+  expect released(planner) == ids.filter(id => id != first and id != second).join(" ")
 }
 
 test "one change of a clash is left out, whether they meet in a batch or in a merge" {
   var planner = planner_for("a b c d e f", each(0.05, 0.25))
-  planner.finish(each("r1", "r1 r2 r3"), [each("b e", "a c f")])
+  finish(edit planner, each("r1", "r1 r2 r3"), [each("b e", "a c f")])
   expect planner.release()?.priority == 5
 }
 
 test "a false failure that's been split costs no change its place" {
   var planner = planner_for("a b", 0.1)
-  planner.run("r1", "", :passed)
-  planner.run("r1", "a b", :failed)
-  planner.run("r1", "a", :passed)
-  planner.run("r1", "b", :passed)
-  planner.run("r1", "a b", :passed)
-  expect planner.released() == "a b" and planner.next_trial("r1") is none
-}
-
-// Sums up what's left out, as in "a b: faulty, c: clash with d".
-fn Planner.verdicts(self) -> Text {
-  lines = @report().left_out.map(item => {
-    words = match item.verdict {
-      :untested => "untested"
-      :unresolved => "unresolved"
-      :passed_elsewhere => "passed elsewhere"
-      :faulty(_) => "faulty"
-      :clash(clash) => "clash with {clash.partners.join(" ")}"
-      :withdrawn(ids) => "withdrawn {ids.join(" ")}"
-      :replaced(revision) => "replaced by {revision}"
-    }
-
-    "{item.changes.join(" ")}: {words}"
-  })
-
-  lines.join(", ")
+  run(edit planner, "r1", "", :passed)
+  run(edit planner, "r1", "a b", :failed)
+  run(edit planner, "r1", "a", :passed)
+  run(edit planner, "r1", "b", :passed)
+  run(edit planner, "r1", "a b", :passed)
+  expect released(planner) == "a b" and planner.next_trial("r1") is none
 }
 
 test "the report names faulty changes and clashes" {
   var planner = planner_for("a b c d e f g", 0.05, [["b", "g"]])
-  planner.finish(each("r1", "r1 r2", "r1 r2 r3 r4 r5"), ["g", "a e"])
-  expect planner.released() == "a c d f"
-  expect planner.verdicts() == "b g: faulty, e: clash with a"
+  finish(edit planner, each("r1", "r1 r2", "r1 r2 r3 r4 r5"), ["g", "a e"])
+  expect released(planner) == "a c d f"
+  expect verdicts(planner) == "b g: faulty, e: clash with a"
 }
 
 test "a clash of three is reported with both partners" {
   var planner = planner_for("a b c d e", 0.05)
-  planner.finish("r1 r2", ["a c d"])
-  expect planner.verdicts() == "d: clash with a c"
+  finish(edit planner, "r1 r2", ["a c d"])
+  expect verdicts(planner) == "d: clash with a c"
 }
 
 test "an early cutoff blames nothing" {
   var planner = planner_for("a b c d e", 0.4, [["b", "c"]])
   expect planner.report().release is none
-  planner.run("r1", "", :passed)
-  first = planner.start("r1", "a")
-  planner.run("r2", "d", :passed)
+  run(edit planner, "r1", "", :passed)
+  first = start(edit planner, "r1", "a")
+  run(edit planner, "r2", "d", :passed)
   planner.record(first, :passed)
-  planner.run("r1", "a d e", :failed)
-  _ = planner.start("r1", "a d")
-  expect planner.released() == "d"
-  expect planner.verdicts() == "a: passed elsewhere, b c: untested, e: unresolved"
+  run(edit planner, "r1", "a d e", :failed)
+  _ = start(edit planner, "r1", "a d")
+  expect released(planner) == "d"
+  expect verdicts(planner) == "a: passed elsewhere, b c: untested, e: unresolved"
 }
 
 test "a rig that breaks down is reported, and gets nothing blamed" {
   var planner = planner_for("a b c", 0.1)
-  planner.run("r1", "", :passed)
+  run(edit planner, "r1", "", :passed)
   for _ in 0..20 {
     trial = planner.next_trial("r1") else panic("there's work left")
     planner.record(trial.id, :failed)
   }
 
   expect planner.report().rigs_out_of_order == ["r1"]
-  expect planner.verdicts() == "a: unresolved, b: unresolved, c: unresolved"
+  expect verdicts(planner) == "a: unresolved, b: unresolved, c: unresolved"
 
-  planner.finish("r2", [])
-  expect planner.released() == "a b c"
+  finish(edit planner, "r2", [])
+  expect released(planner) == "a b c"
 }
 
 test "the more important side of a clash is released, even if the other was held first" {
@@ -272,48 +193,52 @@ test "the more important side of a clash is released, even if the other was held
     [],
   )
 
-  planner.run("r1", "", :passed)
-  planner.run("r1", "radio seats", :passed)
-  planner.finish(each("r1", "r1 r2"), ["radio brakes"])
-  expect planner.released() == "seats brakes"
-  expect planner.verdicts() == "radio: clash with brakes"
+  run(edit planner, "r1", "", :passed)
+  run(edit planner, "r1", "radio seats", :passed)
+  finish(edit planner, each("r1", "r1 r2"), ["radio brakes"])
+  expect released(planner) == "seats brakes"
+  expect verdicts(planner) == "radio: clash with brakes"
 }
 
 test "a clash names the change that's released, and not another that's left out" {
   var planner = planner_with([("a", 5, 0.01), ("b", 7, 0.05), ("c", 8, 0.6)])
-  planner.finish("r1", ["a b", "a c", "b c"])
-  expect planner.released() == "c"
-  expect planner.verdicts() == "a: clash with c, b: clash with c"
+  finish(edit planner, "r1", ["a b", "a c", "b c"])
+  expect released(planner) == "c"
+  expect verdicts(planner) == "a: clash with c, b: clash with c"
 }
 
 test "winding down merges what has passed, then tries new changes, and only then splits" {
   var planner = planner_for("a b c d e f g h", 0.25)
-  planner.run("r1", "", :passed)
-  ids = [planner.start("r1", "a b"), planner.start("r2", "c d"), planner.start("r3", "e f")]
+  run(edit planner, "r1", "", :passed)
+  ids = [
+    start(edit planner, "r1", "a b"),
+    start(edit planner, "r2", "c d"),
+    start(edit planner, "r3", "e f"),
+  ]
   for at, outcome in [Outcome.passed, :passed, :failed] { planner.record(ids[at], outcome) }
 
   planner.wind_down()
-  _ = planner.start("r1", "a b c d")
-  _ = planner.start("r2", "a b c d g h")
-  _ = planner.start("r3", "e")
+  _ = start(edit planner, "r1", "a b c d")
+  _ = start(edit planner, "r2", "a b c d g h")
+  _ = start(edit planner, "r3", "e")
 }
 
 test "rigs are checked on the baseline, and not on a held set that may have passed by luck" {
   var planner = planner_for("a b", 0.4)
-  planner.run("r1", "", :failed)
-  planner.run("r1", "a", :passed)
-  planner.run("r1", "", :failed)
-  planner.run("r1", "a b", :rig_fault)
-  planner.run("r1", "", :passed)
-  expect planner.last_purpose() == :rig_check
+  run(edit planner, "r1", "", :failed)
+  run(edit planner, "r1", "a", :passed)
+  run(edit planner, "r1", "", :failed)
+  run(edit planner, "r1", "a b", :rig_fault)
+  run(edit planner, "r1", "", :passed)
+  expect last_purpose(planner) == :rig_check
 }
 
 test "a broken rig's checks don't keep the baseline from a working rig" {
   var planner = planner_for("", 0.1)
-  planner.run("r1", "", :failed)
-  _ = planner.start("r1", "")
-  planner.run("r2", "", :passed)
-  expect planner.released() == ""
+  run(edit planner, "r1", "", :failed)
+  _ = start(edit planner, "r1", "")
+  run(edit planner, "r2", "", :passed)
+  expect released(planner) == ""
 }
 
 test "a baseline that always fails gets no change blamed" {
@@ -324,7 +249,7 @@ test "a baseline that always fails gets no change blamed" {
     }
   }
 
-  expect planner.release() is none and planner.verdicts() == "a: unresolved, b: unresolved"
+  expect planner.release() is none and verdicts(planner) == "a: unresolved, b: unresolved"
 }
 
 test "a merge that failed isn't proposed again while it's being split" {
@@ -335,115 +260,120 @@ test "a merge that failed isn't proposed again while it's being split" {
     [],
   )
 
-  planner.run("r1", "", :passed)
-  planner.run("r1", "a b c d", :passed)
-  planner.run("r1", "a b c d e", :failed)
-  planner.run("r1", "e", :passed)
-  planner.run("r1", "a b c d e", :failed)
-  planner.run("r1", "a b e", :failed)
-  planner.run("r1", "a e", :failed)
-  planner.run("r1", "", :passed)
-  planner.run("r1", "a e", :failed)
-  planner.run("r1", "a", :passed)
+  run(edit planner, "r1", "", :passed)
+  run(edit planner, "r1", "a b c d", :passed)
+  run(edit planner, "r1", "a b c d e", :failed)
+  run(edit planner, "r1", "e", :passed)
+  run(edit planner, "r1", "a b c d e", :failed)
+  run(edit planner, "r1", "a b e", :failed)
+  run(edit planner, "r1", "a e", :failed)
+  run(edit planner, "r1", "", :passed)
+  run(edit planner, "r1", "a e", :failed)
+  run(edit planner, "r1", "a", :passed)
 
   // With e in place of a, the failure leads to held changes, so e itself isn't reserved.
-  planner.run("r1", "b c d e", :failed)
-  planner.run("r1", "b c", :failed)
+  run(edit planner, "r1", "b c d e", :failed)
+  run(edit planner, "r1", "b c", :failed)
   planner.wind_down()
-  planner.run("r1", "b", :passed)
+  run(edit planner, "r1", "b", :passed)
 }
 
 test "a change that crashes every rig is left out, and isn't called faulty" {
   var planner = planner_for("a b c d", 0.1)
-  planner.finish(List.filled_by(each(1..=6), at => "r{at}").join(" "), ["b"], :rig_fault)
-  expect planner.released() == "a c d" and planner.verdicts() == "b: untested"
+  finish(edit planner, List.filled_by(each(1..=6), at => "r{at}").join(" "), ["b"], :rig_fault)
+  expect released(planner) == "a c d" and verdicts(planner) == "b: untested"
   expect planner.report().left_out[0].rig_faults_in.size >= 4
 }
 
 test "the baseline still goes first if there's only time for one round" {
   var planner = planner_for("a b", 0.1)
   planner.wind_down()
-  baseline = planner.start("r1", "")
-  planner.run("r2", "a b", :failed)
+  baseline = start(edit planner, "r1", "")
+  run(edit planner, "r2", "a b", :failed)
   planner.record(baseline, :passed)
-  expect planner.released() == ""
+  expect released(planner) == ""
 }
 
 test "a change that passes after its failure was confirmed goes back to the queue" {
   changes = [Change { id: "a", priority: 9, risk: 0.0 }, Change { id: "b", priority: 1, risk: 0.6 }]
   var planner = Planner.new(changes, [])
-  (baseline, a, b) = (planner.start("x", ""), planner.start("z", "a"), planner.start("y", "b"))
+  (baseline, a, b) =
+    (start(edit planner, "x", ""), start(edit planner, "z", "a"), start(edit planner, "y", "b"))
   planner.record(a, :passed)
   planner.record(baseline, :passed)
   planner.record(b, :failed)
-  planner.run("x", "", :passed)
-  planner.run("x", "b", :failed)
-  planner.run("x", "", :passed)
+  run(edit planner, "x", "", :passed)
+  run(edit planner, "x", "b", :failed)
+  run(edit planner, "x", "", :passed)
 
-  (check, slow) = (planner.start("y", ""), planner.start("z", "b"))
+  (check, slow) = (start(edit planner, "y", ""), start(edit planner, "z", "b"))
   planner.record(check, :passed)
-  expect planner.verdicts() == "b: faulty"
+  expect verdicts(planner) == "b: faulty"
   planner.record(slow, :passed)
-  planner.run("x", "a b", :passed)
-  expect planner.released() == "a b" and planner.next_trial("x") is none
-}
-
-// These two failures are confirmed once r1 and r2 have each passed something.
-fn Planner.fail_twice(edit self, changes: Str) {
-  @run("r1", changes, :failed)
-  @run("r2", "", :passed)
-  @run("r2", changes, :failed)
+  run(edit planner, "x", "a b", :passed)
+  expect released(planner) == "a b" and planner.next_trial("x") is none
 }
 
 test "a change that has passed within a larger set survives two false failures" {
   var planner = planner_for("a b c d", 0.25)
-  planner.run("r1", "", :passed)
-  for id in [planner.start("r1", "a b"), planner.start("r2", "c d")] { planner.record(id, :passed) }
-  planner.run("r1", "a b c d", :failed)
-  planner.run("r1", "a b c", :passed)
-  planner.fail_twice("d")
-  for id in [planner.start("r1", ""), planner.start("r2", "")] { planner.record(id, :passed) }
+  run(edit planner, "r1", "", :passed)
+  for id in [start(edit planner, "r1", "a b"), start(edit planner, "r2", "c d")] {
+    planner.record(id, :passed)
+  }
+
+  run(edit planner, "r1", "a b c d", :failed)
+  run(edit planner, "r1", "a b c", :passed)
+  fail_twice(edit planner, "d")
+  for id in [start(edit planner, "r1", ""), start(edit planner, "r2", "")] {
+    planner.record(id, :passed)
+  }
 
   if each(true, false) {
-    planner.finish("r1 r2", [])
-    expect planner.released() == "a b c d"
+    finish(edit planner, "r1 r2", [])
+    expect released(planner) == "a b c d"
   } else {
-    planner.finish("r1 r2", ["a d"])
-    expect planner.verdicts() == "d: clash with a"
+    finish(edit planner, "r1 r2", ["a d"])
+    expect verdicts(planner) == "d: clash with a"
   }
 }
 
 test "a clash is reported though the released partner has had two false failures" {
   var planner = planner_for("a b c", 0.25)
-  planner.run("r1", "", :passed)
-  planner.run("r1", "a b", :passed)
-  planner.run("r1", "a b c", :failed)
-  planner.run("r1", "c", :passed)
-  planner.run("leaves", "a b c", :failed)
-  for changes in ["a c", "a"] { planner.fail_twice(changes) }
-  for id in [planner.start("r1", ""), planner.start("r2", "")] { planner.record(id, :passed) }
-  planner.finish("r1 r2", ["a c"])
-  expect planner.verdicts() == "c: clash with a"
+  run(edit planner, "r1", "", :passed)
+  run(edit planner, "r1", "a b", :passed)
+  run(edit planner, "r1", "a b c", :failed)
+  run(edit planner, "r1", "c", :passed)
+  run(edit planner, "leaves", "a b c", :failed)
+  for changes in ["a c", "a"] { fail_twice(edit planner, changes) }
+  for id in [start(edit planner, "r1", ""), start(edit planner, "r2", "")] {
+    planner.record(id, :passed)
+  }
+
+  finish(edit planner, "r1 r2", ["a c"])
+  expect verdicts(planner) == "c: clash with a"
 }
 
 test "a false clash is overturned when a slow rig passes a larger set" {
   changes = "a b c".words().map(id => Change { id, priority: 1, risk: 0.4 })
   var planner = Planner.new(changes + [Change { id: "d", priority: 3, risk: 0.9 }], [])
-  planner.run("r1", "", :passed)
-  for id in [planner.start("r1", "a"), planner.start("r2", "b")] { planner.record(id, :passed) }
-  slow = planner.start("slow", "a b c")
-  planner.run("r1", "a b d", :failed)
-  planner.run("r1", "a b", :failed)
-  planner.run("r2", "a d", :passed)
-  planner.run("r2", "a b", :failed)
-  upholding = [planner.start("r1", ""), planner.start("r2", "")]
+  run(edit planner, "r1", "", :passed)
+  for id in [start(edit planner, "r1", "a"), start(edit planner, "r2", "b")] {
+    planner.record(id, :passed)
+  }
+
+  slow = start(edit planner, "slow", "a b c")
+  run(edit planner, "r1", "a b d", :failed)
+  run(edit planner, "r1", "a b", :failed)
+  run(edit planner, "r2", "a d", :passed)
+  run(edit planner, "r2", "a b", :failed)
+  upholding = [start(edit planner, "r1", ""), start(edit planner, "r2", "")]
 
   is_late = each(true, false)
   if not is_late { planner.record(slow, :passed) }
   for id in upholding { planner.record(id, :passed) }
   if is_late { planner.record(slow, :passed) }
-  planner.finish("r1 r2", [])
-  expect planner.released() == "a b c d"
+  finish(edit planner, "r1 r2", [])
+  expect released(planner) == "a b c d"
 }
 
 test "a change that puts its rig out of order doesn't hold up the others" {
@@ -462,27 +392,27 @@ test "a change that puts its rig out of order doesn't hold up the others" {
     }
   }
 
-  expect planner.released() == "a c d"
-  expect planner.verdicts() == if wreck == :failed { "b: unresolved" } else { "b: untested" }
+  expect released(planner) == "a c d"
+  expect verdicts(planner) == if wreck == :failed { "b: unresolved" } else { "b: untested" }
   expect planner.next_trial("r1") is none
 }
 
 test "a clash is reported though the partner that's tried first needs another change" {
   var planner = planner_for("a b c", 0.25)
-  planner.run("r1", "", :passed)
-  planner.run("r1", "a b", :passed)
-  planner.run("r1", "a b c", :failed)
-  planner.run("r1", "c", :passed)
-  planner.run("leaves", "a b c", :failed)
-  planner.finish("r1", ["b c"], need: ("a", "b"))
-  expect planner.verdicts() == "c: clash with a b"
+  run(edit planner, "r1", "", :passed)
+  run(edit planner, "r1", "a b", :passed)
+  run(edit planner, "r1", "a b c", :failed)
+  run(edit planner, "r1", "c", :passed)
+  run(edit planner, "leaves", "a b c", :failed)
+  finish(edit planner, "r1", ["b c"], need: ("a", "b"))
+  expect verdicts(planner) == "c: clash with a b"
 }
 
 test "a failure for want of another change isn't taken for a clash" {
   var planner =
     planner_with([("a", 1, 0.01), ("b", 1, 0.01), ("c", 1, 0.6), ("d", 9, 0.99), ("e", 1, 0.01)])
-  planner.finish("r1", ["c e", "d e"], need: ("a", "b"))
-  expect planner.released() == "a b c d"
+  finish(edit planner, "r1", ["c e", "d e"], need: ("a", "b"))
+  expect released(planner) == "a b c d"
 }
 
 test "a held change that fails alone doesn't stop an unrelated one from being displaced" {
@@ -494,80 +424,87 @@ test "a held change that fails alone doesn't stop an unrelated one from being di
     ("brakes", 2, 0.99),
   ])
   bad = ["a c", "radio brakes"]
-  planner.run("r1", "", :passed)
-  planner.run("r1", "radio a b", :passed)
-  first = planner.start("r1", "radio a b c")
-  slow = planner.start("slow", "radio a b brakes")
+  run(edit planner, "r1", "", :passed)
+  run(edit planner, "r1", "radio a b", :passed)
+  first = start(edit planner, "r1", "radio a b c")
+  slow = start(edit planner, "slow", "radio a b brakes")
   planner.record(first, :failed)
 
   // Putting c in place of a shows that b fails by itself.
-  planner.finish("r1", bad, need: ("b", "a"))
+  finish(edit planner, "r1", bad, need: ("b", "a"))
   planner.record(slow, :failed)
-  planner.finish("r1", bad, need: ("b", "a"), fails_once: each(none, "a b brakes"))
-  expect planner.released() == "a b brakes"
+  finish(edit planner, "r1", bad, need: ("b", "a"), fails_once: each(none, "a b brakes"))
+  expect released(planner) == "a b brakes"
 }
 
 test "a doubtful swap is tried again after one false failure" {
   var planner = planner_with([("a", 5, 0.6), ("b", 1, 0.1), ("c", 5, 0.1), ("d", 1, 0.01)])
-  planner.finish("r1", ["a b"], need: ("c", "d"), fails_once: "a c d")
-  expect planner.released() == "a c d" and planner.release()?.priority == 11
+  finish(edit planner, "r1", ["a b"], need: ("c", "d"), fails_once: "a c d")
+  expect released(planner) == "a c d" and planner.release()?.priority == 11
 }
 
 test "a merge that fails is split with its most important changes first" {
   var planner = planner_with([("a", 9, 0.4), ("b", 1, 0.4), ("c", 5, 0.4)])
-  planner.run("r1", "", :passed)
-  ids = [planner.start("r1", "a"), planner.start("r2", "c"), planner.start("r3", "b")]
+  run(edit planner, "r1", "", :passed)
+  ids = [
+    start(edit planner, "r1", "a"),
+    start(edit planner, "r2", "c"),
+    start(edit planner, "r3", "b"),
+  ]
   for id in ids { planner.record(id, :passed) }
-  planner.run("r1", "a b c", :failed)
-  planner.run("r1", "a c", :passed)
+  run(edit planner, "r1", "a b c", :failed)
+  run(edit planner, "r1", "a c", :passed)
 }
 
 test "partners are sought by halves, and a failure is repeated once more for each culprit" {
   var planner =
     planner_with([("a", 99, 0.3), ("b", 1, 0.01), ("c", 1, 0.01), ("d", 1, 0.01), ("e", 1, 0.1)])
-  planner.run("r1", "", :passed)
-  planner.run("r1", "a b c d e", :failed)
-  for changes in ["a", "a b c d", "e"] { planner.run("r1", changes, :passed) }
-  planner.run("r1", "a b c d e", :failed)
-  planner.run("r1", "a b e", :failed)
-  for changes in ["a e", "b e"] { planner.run("r1", changes, :passed) }
-  planner.run("r1", "a b e", :failed)
-  planner.run("r1", "", :passed)
-  planner.run("r1", "a b e", :failed)
+  run(edit planner, "r1", "", :passed)
+  run(edit planner, "r1", "a b c d e", :failed)
+  for changes in ["a", "a b c d", "e"] { run(edit planner, "r1", changes, :passed) }
+  run(edit planner, "r1", "a b c d e", :failed)
+  run(edit planner, "r1", "a b e", :failed)
+  for changes in ["a e", "b e"] { run(edit planner, "r1", changes, :passed) }
+  run(edit planner, "r1", "a b e", :failed)
+  run(edit planner, "r1", "", :passed)
+  run(edit planner, "r1", "a b e", :failed)
 }
 
 test "a batch is dropped once another has explained its failure" {
   var planner = planner_for("a b c d", 0.4)
-  planner.run("r1", "", :passed)
-  for id in [planner.start("r1", "a"), planner.start("r2", "b")] { planner.record(id, :passed) }
-  (first, slow) = (planner.start("r1", "a b c"), planner.start("slow", "a b d"))
+  run(edit planner, "r1", "", :passed)
+  for id in [start(edit planner, "r1", "a"), start(edit planner, "r2", "b")] {
+    planner.record(id, :passed)
+  }
+
+  (first, slow) = (start(edit planner, "r1", "a b c"), start(edit planner, "slow", "a b d"))
   planner.record(first, :failed)
-  planner.finish("r1", ["a b"])
-  expect planner.released() == "a c d"
+  finish(edit planner, "r1", ["a b"])
+  expect released(planner) == "a c d"
   planner.record(slow, :failed)
   expect planner.next_trial("r1") is none
 }
 
 test "work that has ended resumes for changes that are proposed late" {
   var planner = planner_for("a b", 0.1)
-  planner.finish("r1", [])
+  finish(edit planner, "r1", [])
   planner.propose(changes_of("c d"), [["c", "d"]])
   expect planner.release() == Release { changes: ["a", "b"], priority: 2, trial: 1 }
-  expect planner.verdicts() == "c d: untested"
-  planner.run("r1", "a b c d", :passed)
+  expect verdicts(planner) == "c d: untested"
+  run(edit planner, "r1", "a b c d", :passed)
   expect planner.release() == Release { changes: ["a", "b", "c", "d"], priority: 4, trial: 2 }
 }
 
 test "failures from before and after a proposal confirm each other" {
   var planner = planner_for("a", 0.1)
-  planner.run("r1", "", :passed)
-  first = planner.start("r1", "a")
+  run(edit planner, "r1", "", :passed)
+  first = start(edit planner, "r1", "a")
   planner.propose(changes_of("b"), [])
   planner.record(first, :failed)
-  planner.run("r1", "b", :passed)
-  planner.run("r1", "a", :failed)
-  planner.run("r1", "", :passed)
-  expect planner.verdicts() == "a: faulty" and planner.next_trial("r1") is none
+  run(edit planner, "r1", "b", :passed)
+  run(edit planner, "r1", "a", :failed)
+  run(edit planner, "r1", "", :passed)
+  expect verdicts(planner) == "a: faulty" and planner.next_trial("r1") is none
 }
 
 test "proposing before the first trial is the same as giving the changes at the start" {
@@ -579,14 +516,14 @@ test "proposing before the first trial is the same as giving the changes at the 
   expect in_parts == at_once
 
   rigs = each("r1", "r1 r2 r3")
-  at_once.finish(rigs, ["b", "d g"])
-  in_parts.finish(rigs, ["b", "d g"])
+  finish(edit at_once, rigs, ["b", "d g"])
+  finish(edit in_parts, rigs, ["b", "d g"])
   expect in_parts.report() == at_once.report()
 }
 
 test "a proposal is refused whole if it reuses an id, or ties anything but its own changes" {
   var planner = planner_for("a b", 0.1)
-  planner.finish("r1", [])
+  finish(edit planner, "r1", [])
   before = copy planner
   expect planner.propose(changes_of("x a"), []) fails :duplicate_change("a")
   expect planner.propose(changes_of("x y x"), []) fails :duplicate_change("x")
@@ -597,10 +534,10 @@ test "a proposal is refused whole if it reuses an id, or ties anything but its o
 
 test "a withdrawn change takes its group out, which keeps its evidence" {
   var planner = planner_for("a b c d", 0.1, [["b", "c", "d"]])
-  planner.finish("r1", [])
+  finish(edit planner, "r1", [])
   planner.withdraw("d")
   expect planner.release() == Release { changes: [], priority: 0, trial: 0 }
-  expect planner.verdicts() == "a: passed elsewhere, b c d: withdrawn d"
+  expect verdicts(planner) == "a: passed elsewhere, b c d: withdrawn d"
   expect planner.report().left_out[1].passed_in == [1]
 
   before = copy planner
@@ -609,82 +546,82 @@ test "a withdrawn change takes its group out, which keeps its evidence" {
   expect planner == before
 
   planner.withdraw("b")
-  planner.finish("r1", [])
-  expect planner.released() == "a" and planner.verdicts() == "b c d: withdrawn b d"
+  finish(edit planner, "r1", [])
+  expect released(planner) == "a" and verdicts(planner) == "b c d: withdrawn b d"
 }
 
 test "a withdrawal can leave no release" {
   var planner = planner_for("a", 0.1)
-  baseline = planner.start("r1", "")
-  planner.run("r2", "a", :passed)
+  baseline = start(edit planner, "r1", "")
+  run(edit planner, "r2", "a", :passed)
   planner.withdraw("a")
   expect planner.release() is none
   planner.record(baseline, :passed)
-  expect planner.released() == ""
+  expect released(planner) == ""
 }
 
 test "a stale trial is recorded and vouches for its rig, but is never released" {
   var planner = planner_for("a b", 0.4)
-  planner.run("r1", "", :passed)
-  planner.run("r1", "a", :failed)
-  planner.run("r2", "b", :rig_fault)
-  planner.run("r2", "", :passed)
-  planner.run("r2", "a", :failed)
+  run(edit planner, "r1", "", :passed)
+  run(edit planner, "r1", "a", :failed)
+  run(edit planner, "r2", "b", :rig_fault)
+  run(edit planner, "r2", "", :passed)
+  run(edit planner, "r2", "a", :failed)
   stale = planner.choose("r2", ["b"]).id
   planner.withdraw("b")
   planner.record(stale, :passed)
-  planner.run("r1", "", :passed)
-  expect planner.released() == "" and planner.verdicts() == "a: faulty, b: withdrawn b"
+  run(edit planner, "r1", "", :passed)
+  expect released(planner) == "" and verdicts(planner) == "a: faulty, b: withdrawn b"
   expect planner.report().left_out[1].passed_in == [stale]
 }
 
 test "a change that a withdrawn one kept out returns, and no report names their clash" {
   var planner = planner_with([("a", 5, 0.1), ("b", 2, 0.1), ("c", 1, 0.1)])
-  planner.finish("r1", ["a c"])
-  expect planner.released() == "a b" and planner.verdicts() == "c: clash with a"
+  finish(edit planner, "r1", ["a c"])
+  expect released(planner) == "a b" and verdicts(planner) == "c: clash with a"
   planner.withdraw("a")
   expect planner.release() == Release { changes: ["c"], priority: 1, trial: 4 }
-  expect planner.verdicts() == "a: withdrawn a, b: passed elsewhere"
-  planner.run("r1", "b", :passed)
-  expect planner.verdicts() == "a: withdrawn a, c: passed elsewhere"
-  planner.finish("r1", ["a c"])
-  expect planner.released() == "b c" and planner.verdicts() == "a: withdrawn a"
+  expect verdicts(planner) == "a: withdrawn a, b: passed elsewhere"
+  run(edit planner, "r1", "b", :passed)
+  expect verdicts(planner) == "a: withdrawn a, c: passed elsewhere"
+  finish(edit planner, "r1", ["a c"])
+  expect released(planner) == "b c" and verdicts(planner) == "a: withdrawn a"
 }
 
 test "a failed batch is followed up until it needs a withdrawn change" {
   var planner = planner_for("a b c d e f g h", 0.05)
-  planner.run("r1", "", :passed)
-  planner.run("r1", "a b c d e f g h", :failed)
+  run(edit planner, "r1", "", :passed)
+  run(edit planner, "r1", "a b c d e f g h", :failed)
   planner.withdraw("f")
-  planner.run("r1", "a b c d", :passed)
-  planner.run("r1", "a b c d e g h", :passed)
+  run(edit planner, "r1", "a b c d", :passed)
+  run(edit planner, "r1", "a b c d e g h", :passed)
   expect planner.next_trial("r1") is none
 }
 
 test "what's left of the release is tried next, with nothing added, even after winding down" {
   var planner = planner_for("a b c d", 0.1)
-  planner.finish("r1", [])
+  finish(edit planner, "r1", [])
   planner.wind_down()
   planner.withdraw("b")
   planner.withdraw("d")
   planner.propose(changes_of("e"), [])
   expect planner.release() == Release { changes: [], priority: 0, trial: 0 }
-  expect planner.verdicts()
+  expect verdicts(planner)
     == "a: passed elsewhere, b: withdrawn b, c: passed elsewhere, d: withdrawn d, e: untested"
   left_out = planner.report().left_out
   expect left_out[1].passed_in == [1] and left_out[3].passed_in == [1]
 
-  planner.run("r1", "a c", :passed)
+  run(edit planner, "r1", "a c", :passed)
   expect planner.release() == Release { changes: ["a", "c"], priority: 2, trial: 2 }
-  planner.finish("r1", [])
-  expect planner.released() == "a c e"
+  finish(edit planner, "r1", [])
+  expect released(planner) == "a c e"
 }
 
 // Trial 1 has a and b, and trial 2 has c and d. Both pass, and trial 2 is recorded first.
 fn planner_with_two_passes(ids: Str) -> Planner {
   var planner = planner_for(ids, 0.25)
-  planner.run("r1", "", :passed)
-  (first, second) = (planner.start("r1", "a b"), planner.start("r2", "c d"))
+  run(edit planner, "r1", "", :passed)
+  (first, second) = (start(edit planner, "r1", "a b"), start(edit planner, "r2", "c d"))
   for id in [second, first] { planner.record(id, :passed) }
   planner
 }
@@ -692,64 +629,65 @@ fn planner_with_two_passes(ids: Str) -> Planner {
 test "of equal remainders only the earliest trial's is tried, and a rig fault gets it retried" {
   var planner = planner_with_two_passes("a b c d e")
   for id in ["d", "b"] { planner.withdraw(id) }
-  remainder = planner.start("r1", "a")
-  expect planner.last_purpose() == :batch
-  _ = planner.start("r2", "a c e")
+  remainder = start(edit planner, "r1", "a")
+  expect last_purpose(planner) == :batch
+  _ = start(edit planner, "r2", "a c e")
   planner.record(remainder, :rig_fault)
-  planner.run_chosen("r3", "", :passed)
-  planner.run("r3", "a", :passed)
+  run_chosen(edit planner, "r3", "", :passed)
+  run(edit planner, "r3", "a", :passed)
 }
 
 test "a remainder that's worth no more than the release gets no trial of its own" {
   var planner = planner_with_two_passes("a b c d")
   planner.withdraw("d")
-  planner.run("r1", "a b c", :passed)
+  run(edit planner, "r1", "a b c", :passed)
 }
 
 test "a remainder goes before a failed batch" {
   var planner = planner_for("a b c d", 0.25)
-  planner.run("r1", "", :passed)
-  (first, second) = (planner.start("r1", "a b"), planner.start("r2", "c d"))
+  run(edit planner, "r1", "", :passed)
+  (first, second) = (start(edit planner, "r1", "a b"), start(edit planner, "r2", "c d"))
   planner.record(first, :passed)
   planner.record(second, :failed)
   planner.withdraw("a")
-  _ = planner.start("r2", "b")
-  _ = planner.start("r1", "c")
+  _ = start(edit planner, "r2", "b")
+  _ = start(edit planner, "r1", "c")
 }
 
 test "a rig's check goes before a remainder" {
   var planner = planner_for("a b c d e f g", 0.25)
-  planner.run("r1", "", :passed)
-  planner.run("r1", "a b", :passed)
-  for changes in ["a b c d", "a b e f", "a b g", ""] { planner.run("r1", changes, :rig_fault) }
-  planner.withdraw("a")
-  planner.run("r1", "", :passed)
-  planner.run("r1", "b", :passed)
-}
+  run(edit planner, "r1", "", :passed)
+  run(edit planner, "r1", "a b", :passed)
+  for changes in ["a b c d", "a b e f", "a b g", ""] {
+    run(edit planner, "r1", changes, :rig_fault)
+  }
 
-fn revision(id: Str) -> Change { Change { id, priority: 1, risk: 0.1 } }
+  planner.withdraw("a")
+  run(edit planner, "r1", "", :passed)
+  run(edit planner, "r1", "b", :passed)
+}
 
 fn evidence(item: LeftOut) -> List<TrialId> { item.passed_in + item.failed_in + item.rig_faults_in }
 
 test "a faulty change is replaced, and its group starts afresh" {
   var planner = planner_for("a b c", 0.1, [["b", "c"]])
-  planner.finish("r1", ["b"])
-  expect planner.released() == "a" and planner.verdicts() == "b c: faulty"
+  finish(edit planner, "r1", ["b"])
+  expect released(planner) == "a" and verdicts(planner) == "b c: faulty"
   failures = planner.report().left_out[0].failed_in
 
   planner.replace("b", revision("b2"))
-  expect planner.verdicts() == "b: replaced by b2, c b2: untested"
+  expect verdicts(planner) == "b: replaced by b2, c b2: untested"
   left_out = planner.report().left_out
   expect failures.size == 3 and left_out[0].failed_in == failures
   expect evidence(left_out[1]).is_empty()
   expect planner.trial(failures[0])?.changes == ["a", "b", "c"]
 
   if each(true, false) {
-    planner.run("r1", "a c b2", :passed)
-    expect planner.released() == "a c b2"
+    run(edit planner, "r1", "a c b2", :passed)
+    expect released(planner) == "a c b2"
   } else {
-    planner.finish("r1", ["b2"])
-    expect planner.verdicts() == "b: replaced by b2, c b2: faulty"
+    finish(edit planner, "r1", ["b2"])
+    expect verdicts(planner) == "b: replaced by b2, c b2: faulty"
     for id in evidence(planner.report().left_out[1]) {
       expect planner.trial(id) is some(trial) and trial.changes.has("b2")
     }
@@ -758,23 +696,23 @@ test "a faulty change is replaced, and its group starts afresh" {
 
 test "a change is replaced while its trial runs" {
   var planner = planner_for("a b", 0.1)
-  planner.run("r1", "", :passed)
-  running = planner.start("r1", "a b")
+  run(edit planner, "r1", "", :passed)
+  running = start(edit planner, "r1", "a b")
   planner.replace("b", revision("b2"))
   outcome = each(Outcome.passed, Outcome.failed)
   planner.record(running, outcome)
   expect planner.release()?.trial == 0
-  if outcome == :passed { planner.run("r1", "a", :passed) }
-  planner.finish("r1", [])
-  expect planner.released() == "a b2"
+  if outcome == :passed { run(edit planner, "r1", "a", :passed) }
+  finish(edit planner, "r1", [])
+  expect released(planner) == "a b2"
 }
 
 test "a released change has to be withdrawn before it's replaced, and refusals change nothing" {
   var planner = planner_for("a b", 0.1)
-  planner.finish("r1", [])
-  released = copy planner
+  finish(edit planner, "r1", [])
+  unchanged = copy planner
   expect planner.replace("a", revision("a2")) fails :in_release("a")
-  expect planner == released
+  expect planner == unchanged
   for _ in 0..2 { planner.withdraw("a") }
   planner.replace("a", revision("a2"))
 
@@ -789,45 +727,38 @@ test "a released change has to be withdrawn before it's replaced, and refusals c
   expect planner.propose(changes_of("x y"), [["x", "b"]]) fails :earlier_change("b")
   expect planner == before
 
-  planner.finish("r1", [])
-  expect planner.released() == "b a2"
+  finish(edit planner, "r1", [])
+  expect released(planner) == "b a2"
 }
 
 test "a group returns once no withdrawn member is left in it" {
   var planner = planner_for("a b", 0.1, [["a", "b"]])
-  planner.finish("r1", [])
+  finish(edit planner, "r1", [])
   planner.withdraw("a")
   planner.replace("b", revision("b2"))
-  expect planner.verdicts() == "a b2: withdrawn a, b: replaced by b2"
+  expect verdicts(planner) == "a b2: withdrawn a, b: replaced by b2"
   expect evidence(planner.report().left_out[0]).is_empty()
   expect planner.next_trial("r1") is none
 
   planner.replace("a", revision("a2"))
-  planner.finish("r1", [])
-  expect planner.released() == "b2 a2"
-  expect planner.verdicts() == "a: replaced by a2, b: replaced by b2"
+  finish(edit planner, "r1", [])
+  expect released(planner) == "b2 a2"
+  expect verdicts(planner) == "a: replaced by a2, b: replaced by b2"
   expect planner.report().left_out.all(item => item.passed_in == [1] and evidence(item) == [1])
 }
 
 test "a revision can be faulty with a change that passed with its predecessor" {
   var planner = planner_for("a b", 0.1, [["a", "b"]])
-  planner.finish("r1", [])
+  finish(edit planner, "r1", [])
   planner.withdraw("b")
   planner.replace("b", revision("b2"))
-  planner.finish("r1", ["b2"])
-  expect planner.verdicts() == "a b2: faulty, b: replaced by b2"
+  finish(edit planner, "r1", ["b2"])
+  expect verdicts(planner) == "a b2: faulty, b: replaced by b2"
 
   planner.replace("b2", revision("b3"))
-  planner.finish("r1", ["b2"])
-  expect planner.released() == "a b3"
-  expect planner.verdicts() == "b: replaced by b2, b2: replaced by b3"
-}
-
-fn ids_of(changes: Str) -> List<Text> { changes.words().map(id => "{id}") }
-
-fn Planner.run_chosen(edit self, rig: Str, changes: Str, outcome: Outcome) {
-  trial = @choose(rig, ids_of(changes))
-  @record(trial.id, outcome)
+  finish(edit planner, "r1", ["b2"])
+  expect released(planner) == "a b3"
+  expect verdicts(planner) == "b: replaced by b2, b2: replaced by b3"
 }
 
 test "the first trial can be chosen, and lists its changes in the order that they were proposed" {
@@ -836,26 +767,26 @@ test "the first trial can be chosen, and lists its changes in the order that the
   expect trial == Trial { id: 0, rig: "r1", purpose: :chosen, changes: ["a", "c"], outcome: none }
   planner.record(0, :passed)
   expect planner.release() == Release { changes: ["a", "c"], priority: 2, trial: 0 }
-  expect planner.verdicts() == "b: untested"
-  planner.finish("r1", [])
-  expect planner.released() == "a b c"
+  expect verdicts(planner) == "b: untested"
+  finish(edit planner, "r1", [])
+  expect released(planner) == "a b c"
 }
 
 test "an urgent fix is chosen after winding down, and the next batch builds on it" {
   var planner = planner_for("a b", 0.1)
-  planner.finish("r1", [])
+  finish(edit planner, "r1", [])
   expect planner.release()?.trial == 1
   planner.propose([Change { id: "f", priority: 50, risk: 0.4 }] + changes_of("g"), [])
   planner.wind_down()
-  planner.run_chosen("r1", "a b f", :passed)
+  run_chosen(edit planner, "r1", "a b f", :passed)
   expect planner.release() == Release { changes: ["a", "b", "f"], priority: 52, trial: 2 }
-  _ = planner.start("r1", "a b f g")
+  _ = start(edit planner, "r1", "a b f g")
 }
 
 test "the release is tried without a change, and takes over as soon as that's withdrawn" {
   var planner = planner_for("a b c", 0.1)
-  planner.finish("r1", [])
-  planner.run_chosen("r1", "a c", :passed)
+  finish(edit planner, "r1", [])
+  run_chosen(edit planner, "r1", "a c", :passed)
   expect planner.release()?.trial == 1
   planner.withdraw("b")
   expect planner.release() == Release { changes: ["a", "c"], priority: 2, trial: 2 }
@@ -864,38 +795,38 @@ test "the release is tried without a change, and takes over as soon as that's wi
 
 test "a chosen failure isn't followed up, but it's evidence" {
   var planner = planner_for("a b", 0.1)
-  planner.run("r1", "", :passed)
-  planner.run_chosen("r1", "b", :failed)
-  expect planner.verdicts() == "a: untested, b: unresolved"
+  run(edit planner, "r1", "", :passed)
+  run_chosen(edit planner, "r1", "b", :failed)
+  expect verdicts(planner) == "a: untested, b: unresolved"
   expect planner.report().left_out[1].failed_in == [1]
-  planner.run("r1", "a b", :failed)
-  expect planner.last_purpose() == :batch
+  run(edit planner, "r1", "a b", :failed)
+  expect last_purpose(planner) == :batch
 
-  planner.finish("r1", ["b"])
-  expect planner.released() == "a"
+  finish(edit planner, "r1", ["b"])
+  expect released(planner) == "a"
   expect planner.report().left_out[0].verdict is :faulty(fault) and fault.failures.first == 1
 }
 
 test "a chosen pass clears a faulty change, and the work resumes" {
   var planner = planner_for("a b", 0.1)
-  planner.finish("r1", ["b"])
-  expect planner.released() == "a" and planner.verdicts() == "b: faulty"
+  finish(edit planner, "r1", ["b"])
+  expect released(planner) == "a" and verdicts(planner) == "b: faulty"
   release = planner.release()
-  planner.run_chosen("r1", "b", :passed)
-  expect planner.release() == release and planner.verdicts() == "b: passed elsewhere"
-  planner.run("r1", "a b", :passed)
-  expect planner.released() == "a b"
+  run_chosen(edit planner, "r1", "b", :passed)
+  expect planner.release() == release and verdicts(planner) == "b: passed elsewhere"
+  run(edit planner, "r1", "a b", :passed)
+  expect released(planner) == "a b"
 }
 
 test "a choice is refused for its ids or its rig, and that changes nothing" {
   var planner = planner_for("a b c", 0.1)
-  planner.finish("r1", [])
+  finish(edit planner, "r1", [])
   for id in ["b", "c"] { planner.withdraw(id) }
   planner.replace("c", revision("c2"))
-  for _ in 0..4 { planner.run_chosen("broken", "", :failed) }
-  planner.run("broken", "", :failed)
+  for _ in 0..4 { run_chosen(edit planner, "broken", "", :failed) }
+  run(edit planner, "broken", "", :failed)
   expect planner.report().rigs_out_of_order == ["broken"]
-  running = planner.start("busy", "a")
+  running = start(edit planner, "busy", "a")
 
   before = copy planner
   expect planner.choose("r1", ["z"]) fails :never_proposed("z")
@@ -923,29 +854,29 @@ test "inseparable changes are chosen together or not at all" {
 
 test "a chosen trial goes before a check and a remainder, which are still due afterward" {
   var planner = planner_for("a b c", 0.1)
-  planner.finish("r1", [])
+  finish(edit planner, "r1", [])
   planner.withdraw("b")
-  for _ in 0..5 { planner.run_chosen("r1", "a", :rig_fault) }
-  planner.run("r1", "", :passed)
-  expect planner.last_purpose() == :rig_check
-  planner.run("r1", "a c", :passed)
+  for _ in 0..5 { run_chosen(edit planner, "r1", "a", :rig_fault) }
+  run(edit planner, "r1", "", :passed)
+  expect last_purpose(planner) == :rig_check
+  run(edit planner, "r1", "a c", :passed)
 }
 
 test "an empty choice tries the baseline, and isn't a check" {
   var planner = planner_for("a", 0.1)
-  planner.run_chosen("r1", "", each(:failed, :rig_fault))
-  expect planner.last_purpose() == :chosen and planner.report().rigs_out_of_order.is_empty()
-  planner.run_chosen("r1", "", :passed)
+  run_chosen(edit planner, "r1", "", each(:failed, :rig_fault))
+  expect last_purpose(planner) == :chosen and planner.report().rigs_out_of_order.is_empty()
+  run_chosen(edit planner, "r1", "", :passed)
   expect planner.release() == Release { changes: [], priority: 0, trial: 1 }
-  planner.run("r1", "a", :passed)
+  run(edit planner, "r1", "a", :passed)
 }
 
 test "a new batch is handed out as usual, though a chosen trial of the same set has failed" {
   var planner = planner_for("a b", 0.1)
-  planner.run("r1", "", :passed)
-  planner.run_chosen("r1", "a b", :failed)
-  _ = planner.start("r2", "a b")
-  expect planner.last_purpose() == :retry
+  run(edit planner, "r1", "", :passed)
+  run_chosen(edit planner, "r1", "a b", :failed)
+  _ = start(edit planner, "r2", "a b")
+  expect last_purpose(planner) == :retry
 }
 
 test "a set that's running as a split isn't also handed out as a new batch" {
@@ -955,198 +886,198 @@ test "a set that's running as a split isn't also handed out as a new batch" {
   for rig in ["r1", "r2"] { _ = planner.next_trial(rig) }
   planner.record(0, :passed)
   for id in [3, 4] { planner.record(id, :failed) }
-  expect planner.start("r0", "a d") == 5
+  expect start(edit planner, "r0", "a d") == 5
   expect planner.next_trial("r1") is none
 
   planner.record(5, :failed)
-  planner.finish("r0 r1 r2", ["a d"])
-  expect planner.verdicts() is "a: clash with d" | "d: clash with a"
+  finish(edit planner, "r0 r1 r2", ["a d"])
+  expect verdicts(planner) is "a: clash with d" | "d: clash with a"
 }
 
 test "a batch is held back while a chosen trial of the same set runs" {
   var planner = planner_for("a b", 0.1)
-  planner.finish("r1", [])
+  finish(edit planner, "r1", [])
   planner.propose([Change { id: "f", priority: 50, risk: 0.4 }], [])
   chosen = planner.choose("r1", ["a", "b", "f"])
   expect planner.next_trial("r2") is none
 
   planner.record(chosen.id, each(Outcome.all))
-  planner.finish("r1 r2", [])
-  expect planner.released() == "a b f"
+  finish(edit planner, "r1 r2", [])
+  expect released(planner) == "a b f"
 }
 
 test "a batch that's held back keeps its place, and doesn't hold up the rest of the queue" {
   var planner = planner_for("a b c d", 0.25)
-  planner.run("r1", "", :passed)
+  run(edit planner, "r1", "", :passed)
   chosen = planner.choose("r1", ["a", "b"])
-  _ = planner.start("r2", "c d")
+  _ = start(edit planner, "r2", "c d")
   expect planner.next_trial("r3") is none
   planner.record(chosen.id, :failed)
-  _ = planner.start("r3", "a b")
+  _ = start(edit planner, "r3", "a b")
 }
 
 test "an outage that's recorded as rig faults drops no change, however many rigs it hits" {
   rigs = List.filled_by(each(1..=16), at => "r{at}")
   var planner = planner_for("a b", 0.1)
-  planner.finish("r0", [])
-  for rig in rigs { planner.run_chosen(rig, "a b", :passed) }
+  finish(edit planner, "r0", [])
+  for rig in rigs { run_chosen(edit planner, rig, "a b", :passed) }
   planner.propose([Change { id: "f", priority: 50, risk: 0.1 }], [])
   for rig in rigs {
     if planner.next_trial(rig) is some(trial) { planner.record(trial.id, :rig_fault) }
   }
 
-  planner.finish(rigs.join(" "), [])
-  expect planner.released() == "a b f"
+  finish(edit planner, rigs.join(" "), [])
+  expect released(planner) == "a b f"
 }
 
 // Chooses b and then the baseline, so many times over. Each trial of b fails.
 fn planner_with_chosen_fault(times: Size) -> Planner {
   var planner = planner_for("a b c", 0.1)
-  planner.run("r1", "", :passed)
+  run(edit planner, "r1", "", :passed)
   for _ in 0..times {
-    planner.run_chosen("r1", "b", :failed)
-    planner.run_chosen("r1", "", :passed)
+    run_chosen(edit planner, "r1", "b", :failed)
+    run_chosen(edit planner, "r1", "", :passed)
   }
 
-  expect planner.verdicts() == "a: untested, b: faulty, c: untested"
+  expect verdicts(planner) == "a: untested, b: faulty, c: untested"
   planner
 }
 
 test "a change that chosen trials have shown to be faulty stays out of the next batch" {
   var planner = planner_with_chosen_fault(2)
   if each(true, false) { planner.wind_down() }
-  planner.run("r1", "a c", :passed)
-  expect planner.released() == "a c" and planner.next_trial("r1") is none
+  run(edit planner, "r1", "a c", :passed)
+  expect released(planner) == "a c" and planner.next_trial("r1") is none
 }
 
 test "a faulty change returns once it passes within a larger set, however often it has failed" {
   var planner = planner_with_chosen_fault(each(2..6))
-  planner.finish("r1", ["b"])
-  planner.run_chosen("r1", "a b", :passed)
-  expect planner.released() == "a c"
-  planner.run("r1", "a b c", :passed)
+  finish(edit planner, "r1", ["b"])
+  run_chosen(edit planner, "r1", "a b", :passed)
+  expect released(planner) == "a c"
+  run(edit planner, "r1", "a b c", :passed)
 }
 
 test "a failed batch is dropped once chosen trials have shown that one of its changes is faulty" {
   var planner = planner_for("a b c", 0.1)
-  planner.run("r1", "", :passed)
-  planner.run("r1", "a b c", :failed)
+  run(edit planner, "r1", "", :passed)
+  run(edit planner, "r1", "a b c", :failed)
   for _ in 0..2 {
-    planner.run_chosen("r1", "b", :failed)
-    planner.run_chosen("r1", "", :passed)
+    run_chosen(edit planner, "r1", "b", :failed)
+    run_chosen(edit planner, "r1", "", :passed)
   }
 
-  planner.run("r1", "a c", :passed)
+  run(edit planner, "r1", "a c", :passed)
 }
 
 test "a clash that only chosen trials have shown leaves the queue as it was" {
   var planner = planner_for("a b c", 0.1)
-  planner.run("r1", "", :passed)
+  run(edit planner, "r1", "", :passed)
   for alone in ["a", "b"] {
-    planner.run_chosen("r1", "a b", :failed)
-    planner.run_chosen("r1", alone, :passed)
+    run_chosen(edit planner, "r1", "a b", :failed)
+    run_chosen(edit planner, "r1", alone, :passed)
   }
 
-  expect planner.verdicts() == "b: clash with a, c: untested"
-  _ = planner.start("r1", "a b c")
+  expect verdicts(planner) == "b: clash with a, c: untested"
+  _ = start(edit planner, "r1", "a b c")
 }
 
 test "a good change isn't lost to a rig that passes only the baseline" {
   var planner = planner_for("a", 0.1)
-  planner.run("r1", "", :passed)
-  planner.finish("r0 r1", [], each(:failed, :rig_fault), bad_rig: "r0")
-  expect planner.released() == "a"
+  run(edit planner, "r1", "", :passed)
+  finish(edit planner, "r0 r1", [], each(:failed, :rig_fault), bad_rig: "r0")
+  expect released(planner) == "a"
 }
 
 test "a change that fails on both rigs is faulty, and both have tried it" {
   var planner = planner_for("a", 0.1)
-  planner.run("r1", "", :passed)
-  planner.finish("r0 r1", ["a"])
-  expect planner.verdicts() == "a: faulty"
+  run(edit planner, "r1", "", :passed)
+  finish(edit planner, "r0 r1", ["a"])
+  expect verdicts(planner) == "a: faulty"
   expect planner.report().left_out[0].failed_in.any(id => planner.trial(id)?.rig == "r1")
 }
 
 // The work has ended on r0, the only rig that has been asked so far.
 fn planner_after_one_rig(bad: [Str], trouble: Outcome = :failed) -> Planner {
   var planner = planner_with([("a", 1, 0.1), ("b", 2, 0.1), ("c", 5, 0.1)])
-  planner.finish("r0", bad, trouble)
+  finish(edit planner, "r0", bad, trouble)
   planner
 }
 
 test "a set that one rig gave up gets one trial on another, whatever comes of it" {
   set = each("a", "a c")
   var planner = planner_after_one_rig([set], each(:failed, :rig_fault))
-  verdicts = planner.verdicts()
-  for rig in ["r1", "r2"] { planner.run_chosen(rig, "", :passed) }
+  before = verdicts(planner)
+  for rig in ["r1", "r2"] { run_chosen(edit planner, rig, "", :passed) }
   expect planner.next_trial("r0") is none
 
-  retry = planner.start("r1", set)
-  expect planner.last_purpose() == :retry and planner.verdicts() == verdicts
+  retry = start(edit planner, "r1", set)
+  expect last_purpose(planner) == :retry and verdicts(planner) == before
   expect planner.next_trial("r2") is none
 
   outcome = each(Outcome.all)
   planner.record(retry, outcome)
-  planner.finish("r0 r1 r2", [])
-  expect planner.released() == if outcome == :passed { "a b c" } else { "b c" }
+  finish(edit planner, "r0 r1 r2", [])
+  expect released(planner) == if outcome == :passed { "a b c" } else { "b c" }
 }
 
 test "that trial waits for a rig whose last trial passed, and that has no other work" {
   var planner = planner_after_one_rig(["a"])
   expect planner.next_trial("r1") is none
-  planner.run_chosen("r1", "", each(:failed, :rig_fault))
+  run_chosen(edit planner, "r1", "", each(:failed, :rig_fault))
   expect planner.next_trial("r1") is none
 
-  planner.run_chosen("r1", "", :passed)
+  run_chosen(edit planner, "r1", "", :passed)
   planner.propose(changes_of("d"), [])
-  planner.run("r1", "b c d", :passed)
+  run(edit planner, "r1", "b c d", :passed)
   chosen = planner.choose("r0", ["a"])
   expect planner.next_trial("r1") is none
   planner.record(chosen.id, :failed)
-  planner.run("r1", "a", :passed)
+  run(edit planner, "r1", "a", :passed)
 }
 
 test "the most important change gets its other rig first, and one that's withdrawn gets none" {
   var planner = planner_after_one_rig(["a", "b", "c"])
   planner.withdraw("c")
-  for rig in ["r1", "r2", "r3"] { planner.run_chosen(rig, "", :passed) }
-  _ = planner.start("r1", "b")
-  _ = planner.start("r2", "a")
+  for rig in ["r1", "r2", "r3"] { run_chosen(edit planner, rig, "", :passed) }
+  _ = start(edit planner, "r1", "b")
+  _ = start(edit planner, "r2", "a")
   expect planner.next_trial("r3") is none
 }
 
 test "a fault that was shown by chosen trials on one rig is tried on another too" {
   var planner = planner_with_chosen_fault(2)
-  planner.run("r2", "a c", :passed)
-  planner.run("r2", "b", :passed)
-  planner.run("r2", "a b c", :passed)
+  run(edit planner, "r2", "a c", :passed)
+  run(edit planner, "r2", "b", :passed)
+  run(edit planner, "r2", "a b c", :passed)
 }
 
 test "a swap that one rig gave up is tried on another" {
   var planner = planner_with([("a", 1, 0.001), ("b", 9, 0.01), ("c", 5, 0.6)])
-  planner.run("r0", "", :passed)
-  planner.run("r0", "a b", :passed)
-  planner.finish("r0", ["a c"], need: ("b", "a"))
-  expect planner.released() == "a b"
+  run(edit planner, "r0", "", :passed)
+  run(edit planner, "r0", "a b", :passed)
+  finish(edit planner, "r0", ["a c"], need: ("b", "a"))
+  expect released(planner) == "a b"
 
   for (set, outcome) in [("a c", Outcome.failed), ("b c", :passed)] {
-    planner.run_chosen("r1", "", :passed)
-    planner.run("r1", set, outcome)
+    run_chosen(edit planner, "r1", "", :passed)
+    run(edit planner, "r1", set, outcome)
   }
 
-  expect planner.released() == "b c"
+  expect released(planner) == "b c"
 }
 
 test "a clash names its real partners, and not a chosen set that has an innocent one" {
   partners = each("b c", "b c d")
   urgent = partners.words().map(id => Change { id, priority: 2, risk: 0.1 })
   var planner = Planner.new(changes_of("a") + urgent + changes_of("i x"), [])
-  planner.run_chosen("r1", partners, :passed)
+  run_chosen(edit planner, "r1", partners, :passed)
   for between in ["a i", ""] {
-    planner.run_chosen("r1", "a i x", :failed)
-    planner.run_chosen("r1", between, :passed)
+    run_chosen(edit planner, "r1", "a i x", :failed)
+    run_chosen(edit planner, "r1", between, :passed)
   }
 
-  planner.finish("r1", ["a x", "{partners} x"])
-  expect planner.released() == "a {partners} i"
-  expect planner.verdicts() == "x: clash with {partners}"
+  finish(edit planner, "r1", ["a x", "{partners} x"])
+  expect released(planner) == "a {partners} i"
+  expect verdicts(planner) == "x: clash with {partners}"
 }
