@@ -1,46 +1,6 @@
 import ./tests/rules/helpers {
-  changes_of, fail_twice, finish, ids_of, last_purpose, planner_for, planner_with, released,
-  revision, run, run_chosen, start, verdicts,
-}
-
-test "the baseline goes first, and each batch builds on what's held" {
-  var planner = planner_for("a b c", 0.25)
-  expect planner.release() is none
-  run(edit planner, "r1", "", :passed)
-  expect released(planner) == ""
-  run(edit planner, "r1", "a b", :passed)
-  run(edit planner, "r1", "a b c", :passed)
-  expect planner.next_trial("r1") is none
-  expect planner.release() == Release { changes: ["a", "b", "c"], priority: 3, trial: 2 }
-}
-
-test "passes on two rigs aren't released together until they have passed together" {
-  var planner = planner_for("a b c d", 0.25)
-  run(edit planner, "r1", "", :passed)
-  first = start(edit planner, "r1", "a b")
-  second = start(edit planner, "r2", "c d")
-  planner.record(second, :passed)
-  planner.record(first, :passed)
-  merge = start(edit planner, "r1", "a b c d")
-  expect planner.next_trial("r2") is none
-  expect released(planner) == "c d"
-  planner.record(merge, :passed)
-  expect released(planner) == "a b c d"
-}
-
-test "inseparable changes share a batch, however risky that makes it" {
-  var planner = planner_for("a b c", 0.4, [["a", "c"]])
-  run(edit planner, "r1", "", :passed)
-  run(edit planner, "r1", "b", :passed)
-  run(edit planner, "r1", "a b c", :failed)
-  expect released(planner) == "b"
-}
-
-test "a rig runs one trial at a time" {
-  var planner = planner_for("a", 0.1)
-  id = start(edit planner, "r1", "")
-  expect planner.next_trial("r1") fails :rig_busy(0)
-  expect planner.trial(id)?.rig == "r1" and planner.trial(id + 1) is none
+  changes_of, fail_twice, finish, ids_of, last_purpose, planner_for, planner_with,
+  planner_with_chosen_fault, released, revision, run, run_chosen, start, verdicts,
 }
 
 test "a rig fault is retried on another rig, once a trial has passed since" {
@@ -103,69 +63,16 @@ test "a baseline that fails is retried" {
   expect released(planner) == "" and planner.next_trial("r1") is none
 }
 
-test "a failed batch is split, and the changes after its culprit go back to the queue" {
-  var planner = planner_for("a b c d e f g h", 0.05)
-  run(edit planner, "r1", "", :passed)
-  run(edit planner, "r1", "a b c d e f g h", :failed)
-  run(edit planner, "r1", "a b c d", :failed)
-  split = start(edit planner, "r1", "a b")
-  run(edit planner, "r2", "e f g h", :passed)
-  planner.record(split, :passed)
-  run(edit planner, "r1", "a b c", :failed)
-  run(edit planner, "r2", "c", :failed)
-  run(edit planner, "r1", "a b d e f g h", :passed)
-  run(edit planner, "r3", "c", :failed)
-  expect released(planner) == "a b d e f g h"
-}
-
-test "every innocent change is released, whichever are faulty" {
-  ids = "a b c d e f".words().list()
-  (first, second) = (ids[each(0..6)], ids[each(0..6)])
-  var planner = planner_for("a b c d e f", 0.05)
-  finish(edit planner, each("r1", "r1 r2 r3"), [first, second])
-  expect released(planner) == ids.filter(id => id != first and id != second).join(" ")
-}
-
 test "one change of a clash is left out, whether they meet in a batch or in a merge" {
   var planner = planner_for("a b c d e f", each(0.05, 0.25))
   finish(edit planner, each("r1", "r1 r2 r3"), [each("b e", "a c f")])
   expect planner.release()?.priority == 5
 }
 
-test "a false failure that's been split costs no change its place" {
-  var planner = planner_for("a b", 0.1)
-  run(edit planner, "r1", "", :passed)
-  run(edit planner, "r1", "a b", :failed)
-  run(edit planner, "r1", "a", :passed)
-  run(edit planner, "r1", "b", :passed)
-  run(edit planner, "r1", "a b", :passed)
-  expect released(planner) == "a b" and planner.next_trial("r1") is none
-}
-
-test "the report names faulty changes and clashes" {
-  var planner = planner_for("a b c d e f g", 0.05, [["b", "g"]])
-  finish(edit planner, each("r1", "r1 r2", "r1 r2 r3 r4 r5"), ["g", "a e"])
-  expect released(planner) == "a c d f"
-  expect verdicts(planner) == "b g: faulty, e: clash with a"
-}
-
 test "a clash of three is reported with both partners" {
   var planner = planner_for("a b c d e", 0.05)
   finish(edit planner, "r1 r2", ["a c d"])
   expect verdicts(planner) == "d: clash with a c"
-}
-
-test "an early cutoff blames nothing" {
-  var planner = planner_for("a b c d e", 0.4, [["b", "c"]])
-  expect planner.report().release is none
-  run(edit planner, "r1", "", :passed)
-  first = start(edit planner, "r1", "a")
-  run(edit planner, "r2", "d", :passed)
-  planner.record(first, :passed)
-  run(edit planner, "r1", "a d e", :failed)
-  _ = start(edit planner, "r1", "a d")
-  expect released(planner) == "d"
-  expect verdicts(planner) == "a: passed elsewhere, b c: untested, e: unresolved"
 }
 
 test "a rig that breaks down is reported, and gets nothing blamed" {
@@ -207,22 +114,6 @@ test "a clash names the change that's released, and not another that's left out"
   expect verdicts(planner) == "a: clash with c, b: clash with c"
 }
 
-test "winding down merges what has passed, then tries new changes, and only then splits" {
-  var planner = planner_for("a b c d e f g h", 0.25)
-  run(edit planner, "r1", "", :passed)
-  ids = [
-    start(edit planner, "r1", "a b"),
-    start(edit planner, "r2", "c d"),
-    start(edit planner, "r3", "e f"),
-  ]
-  for at, outcome in [Outcome.passed, :passed, :failed] { planner.record(ids[at], outcome) }
-
-  planner.wind_down()
-  _ = start(edit planner, "r1", "a b c d")
-  _ = start(edit planner, "r2", "a b c d g h")
-  _ = start(edit planner, "r3", "e")
-}
-
 test "rigs are checked on the baseline, and not on a held set that may have passed by luck" {
   var planner = planner_for("a b", 0.4)
   run(edit planner, "r1", "", :failed)
@@ -252,66 +143,11 @@ test "a baseline that always fails gets no change blamed" {
   expect planner.release() is none and verdicts(planner) == "a: unresolved, b: unresolved"
 }
 
-test "a merge that failed isn't proposed again while it's being split" {
-  var planner = Planner.new(
-    [("a", 1), ("b", 1), ("c", 1), ("d", 1), ("e", 2)].map(((id, priority)) => {
-      Change { id, priority: u32(priority), risk: if id == "e" { 0.6 } else { 0.0 } }
-    }),
-    [],
-  )
-
-  run(edit planner, "r1", "", :passed)
-  run(edit planner, "r1", "a b c d", :passed)
-  run(edit planner, "r1", "a b c d e", :failed)
-  run(edit planner, "r1", "e", :passed)
-  run(edit planner, "r1", "a b c d e", :failed)
-  run(edit planner, "r1", "a b e", :failed)
-  run(edit planner, "r1", "a e", :failed)
-  run(edit planner, "r1", "", :passed)
-  run(edit planner, "r1", "a e", :failed)
-  run(edit planner, "r1", "a", :passed)
-
-  // With e in place of a, the failure leads to held changes, so e itself isn't reserved.
-  run(edit planner, "r1", "b c d e", :failed)
-  run(edit planner, "r1", "b c", :failed)
-  planner.wind_down()
-  run(edit planner, "r1", "b", :passed)
-}
-
 test "a change that crashes every rig is left out, and isn't called faulty" {
   var planner = planner_for("a b c d", 0.1)
   finish(edit planner, List.filled_by(each(1..=6), at => "r{at}").join(" "), ["b"], :rig_fault)
   expect released(planner) == "a c d" and verdicts(planner) == "b: untested"
   expect planner.report().left_out[0].rig_faults_in.size >= 4
-}
-
-test "the baseline still goes first if there's only time for one round" {
-  var planner = planner_for("a b", 0.1)
-  planner.wind_down()
-  baseline = start(edit planner, "r1", "")
-  run(edit planner, "r2", "a b", :failed)
-  planner.record(baseline, :passed)
-  expect released(planner) == ""
-}
-
-test "a change that passes after its failure was confirmed goes back to the queue" {
-  changes = [Change { id: "a", priority: 9, risk: 0.0 }, Change { id: "b", priority: 1, risk: 0.6 }]
-  var planner = Planner.new(changes, [])
-  (baseline, a, b) =
-    (start(edit planner, "x", ""), start(edit planner, "z", "a"), start(edit planner, "y", "b"))
-  planner.record(a, :passed)
-  planner.record(baseline, :passed)
-  planner.record(b, :failed)
-  run(edit planner, "x", "", :passed)
-  run(edit planner, "x", "b", :failed)
-  run(edit planner, "x", "", :passed)
-
-  (check, slow) = (start(edit planner, "y", ""), start(edit planner, "z", "b"))
-  planner.record(check, :passed)
-  expect verdicts(planner) == "b: faulty"
-  planner.record(slow, :passed)
-  run(edit planner, "x", "a b", :passed)
-  expect released(planner) == "a b" and planner.next_trial("x") is none
 }
 
 test "a change that has passed within a larger set survives two false failures" {
@@ -441,48 +277,6 @@ test "a doubtful swap is tried again after one false failure" {
   var planner = planner_with([("a", 5, 0.6), ("b", 1, 0.1), ("c", 5, 0.1), ("d", 1, 0.01)])
   finish(edit planner, "r1", ["a b"], need: ("c", "d"), fails_once: "a c d")
   expect released(planner) == "a c d" and planner.release()?.priority == 11
-}
-
-test "a merge that fails is split with its most important changes first" {
-  var planner = planner_with([("a", 9, 0.4), ("b", 1, 0.4), ("c", 5, 0.4)])
-  run(edit planner, "r1", "", :passed)
-  ids = [
-    start(edit planner, "r1", "a"),
-    start(edit planner, "r2", "c"),
-    start(edit planner, "r3", "b"),
-  ]
-  for id in ids { planner.record(id, :passed) }
-  run(edit planner, "r1", "a b c", :failed)
-  run(edit planner, "r1", "a c", :passed)
-}
-
-test "partners are sought by halves, and a failure is repeated once more for each culprit" {
-  var planner =
-    planner_with([("a", 99, 0.3), ("b", 1, 0.01), ("c", 1, 0.01), ("d", 1, 0.01), ("e", 1, 0.1)])
-  run(edit planner, "r1", "", :passed)
-  run(edit planner, "r1", "a b c d e", :failed)
-  for changes in ["a", "a b c d", "e"] { run(edit planner, "r1", changes, :passed) }
-  run(edit planner, "r1", "a b c d e", :failed)
-  run(edit planner, "r1", "a b e", :failed)
-  for changes in ["a e", "b e"] { run(edit planner, "r1", changes, :passed) }
-  run(edit planner, "r1", "a b e", :failed)
-  run(edit planner, "r1", "", :passed)
-  run(edit planner, "r1", "a b e", :failed)
-}
-
-test "a batch is dropped once another has explained its failure" {
-  var planner = planner_for("a b c d", 0.4)
-  run(edit planner, "r1", "", :passed)
-  for id in [start(edit planner, "r1", "a"), start(edit planner, "r2", "b")] {
-    planner.record(id, :passed)
-  }
-
-  (first, slow) = (start(edit planner, "r1", "a b c"), start(edit planner, "slow", "a b d"))
-  planner.record(first, :failed)
-  finish(edit planner, "r1", ["a b"])
-  expect released(planner) == "a c d"
-  planner.record(slow, :failed)
-  expect planner.next_trial("r1") is none
 }
 
 test "work that has ended resumes for changes that are proposed late" {
@@ -772,17 +566,6 @@ test "the first trial can be chosen, and lists its changes in the order that the
   expect released(planner) == "a b c"
 }
 
-test "an urgent fix is chosen after winding down, and the next batch builds on it" {
-  var planner = planner_for("a b", 0.1)
-  finish(edit planner, "r1", [])
-  expect planner.release()?.trial == 1
-  planner.propose([Change { id: "f", priority: 50, risk: 0.4 }] + changes_of("g"), [])
-  planner.wind_down()
-  run_chosen(edit planner, "r1", "a b f", :passed)
-  expect planner.release() == Release { changes: ["a", "b", "f"], priority: 52, trial: 2 }
-  _ = start(edit planner, "r1", "a b f g")
-}
-
 test "the release is tried without a change, and takes over as soon as that's withdrawn" {
   var planner = planner_for("a b c", 0.1)
   finish(edit planner, "r1", [])
@@ -805,17 +588,6 @@ test "a chosen failure isn't followed up, but it's evidence" {
   finish(edit planner, "r1", ["b"])
   expect released(planner) == "a"
   expect planner.report().left_out[0].verdict is :faulty(fault) and fault.failures.first == 1
-}
-
-test "a chosen pass clears a faulty change, and the work resumes" {
-  var planner = planner_for("a b", 0.1)
-  finish(edit planner, "r1", ["b"])
-  expect released(planner) == "a" and verdicts(planner) == "b: faulty"
-  release = planner.release()
-  run_chosen(edit planner, "r1", "b", :passed)
-  expect planner.release() == release and verdicts(planner) == "b: passed elsewhere"
-  run(edit planner, "r1", "a b", :passed)
-  expect released(planner) == "a b"
 }
 
 test "a choice is refused for its ids or its rig, and that changes nothing" {
@@ -879,43 +651,6 @@ test "a new batch is handed out as usual, though a chosen trial of the same set 
   expect last_purpose(planner) == :retry
 }
 
-test "a set that's running as a split isn't also handed out as a new batch" {
-  var planner = planner_with([("a", 1, 0.5), ("b", 1, 0.5), ("c", 1, 0.5), ("d", 1, 0.1)])
-  for rig in ["r0", "r1", "r2"] { _ = planner.next_trial(rig) }
-  for id in [1, 2] { planner.record(id, :passed) }
-  for rig in ["r1", "r2"] { _ = planner.next_trial(rig) }
-  planner.record(0, :passed)
-  for id in [3, 4] { planner.record(id, :failed) }
-  expect start(edit planner, "r0", "a d") == 5
-  expect planner.next_trial("r1") is none
-
-  planner.record(5, :failed)
-  finish(edit planner, "r0 r1 r2", ["a d"])
-  expect verdicts(planner) is "a: clash with d" | "d: clash with a"
-}
-
-test "a batch is held back while a chosen trial of the same set runs" {
-  var planner = planner_for("a b", 0.1)
-  finish(edit planner, "r1", [])
-  planner.propose([Change { id: "f", priority: 50, risk: 0.4 }], [])
-  chosen = planner.choose("r1", ["a", "b", "f"])
-  expect planner.next_trial("r2") is none
-
-  planner.record(chosen.id, each(Outcome.all))
-  finish(edit planner, "r1 r2", [])
-  expect released(planner) == "a b f"
-}
-
-test "a batch that's held back keeps its place, and doesn't hold up the rest of the queue" {
-  var planner = planner_for("a b c d", 0.25)
-  run(edit planner, "r1", "", :passed)
-  chosen = planner.choose("r1", ["a", "b"])
-  _ = start(edit planner, "r2", "c d")
-  expect planner.next_trial("r3") is none
-  planner.record(chosen.id, :failed)
-  _ = start(edit planner, "r3", "a b")
-}
-
 test "an outage that's recorded as rig faults drops no change, however many rigs it hits" {
   rigs = List.filled_by(each(1..=16), at => "r{at}")
   var planner = planner_for("a b", 0.1)
@@ -928,46 +663,6 @@ test "an outage that's recorded as rig faults drops no change, however many rigs
 
   finish(edit planner, rigs.join(" "), [])
   expect released(planner) == "a b f"
-}
-
-// Chooses b and then the baseline, so many times over. Each trial of b fails.
-fn planner_with_chosen_fault(times: Size) -> Planner {
-  var planner = planner_for("a b c", 0.1)
-  run(edit planner, "r1", "", :passed)
-  for _ in 0..times {
-    run_chosen(edit planner, "r1", "b", :failed)
-    run_chosen(edit planner, "r1", "", :passed)
-  }
-
-  expect verdicts(planner) == "a: untested, b: faulty, c: untested"
-  planner
-}
-
-test "a change that chosen trials have shown to be faulty stays out of the next batch" {
-  var planner = planner_with_chosen_fault(2)
-  if each(true, false) { planner.wind_down() }
-  run(edit planner, "r1", "a c", :passed)
-  expect released(planner) == "a c" and planner.next_trial("r1") is none
-}
-
-test "a faulty change returns once it passes within a larger set, however often it has failed" {
-  var planner = planner_with_chosen_fault(each(2..6))
-  finish(edit planner, "r1", ["b"])
-  run_chosen(edit planner, "r1", "a b", :passed)
-  expect released(planner) == "a c"
-  run(edit planner, "r1", "a b c", :passed)
-}
-
-test "a failed batch is dropped once chosen trials have shown that one of its changes is faulty" {
-  var planner = planner_for("a b c", 0.1)
-  run(edit planner, "r1", "", :passed)
-  run(edit planner, "r1", "a b c", :failed)
-  for _ in 0..2 {
-    run_chosen(edit planner, "r1", "b", :failed)
-    run_chosen(edit planner, "r1", "", :passed)
-  }
-
-  run(edit planner, "r1", "a c", :passed)
 }
 
 test "a clash that only chosen trials have shown leaves the queue as it was" {

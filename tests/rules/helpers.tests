@@ -112,3 +112,16 @@ pub fn verdicts(planner: Planner) -> Text {
 
   lines.join(", ")
 }
+
+// Chooses b and then the baseline, so many times over. Each trial of b fails.
+pub fn planner_with_chosen_fault(times: Size) -> Planner {
+  var planner = planner_for("a b c", 0.1)
+  run(edit planner, "r1", "", :passed)
+  for _ in 0..times {
+    run_chosen(edit planner, "r1", "b", :failed)
+    run_chosen(edit planner, "r1", "", :passed)
+  }
+
+  expect verdicts(planner) == "a: untested, b: faulty, c: untested"
+  planner
+}
