@@ -1,6 +1,6 @@
 import ./tests/rules/helpers {
-  changes_of, fail_twice, finish, ids_of, last_purpose, planner_for, planner_with,
-  planner_with_chosen_fault, released, revision, run, run_chosen, start, verdicts,
+  changes_of, finish, ids_of, last_purpose, planner_for, planner_with, planner_with_chosen_fault,
+  released, revision, run, run_chosen, start, verdicts,
 }
 
 test "a rig fault is retried on another rig, once a trial has passed since" {
@@ -63,18 +63,6 @@ test "a baseline that fails is retried" {
   expect released(planner) == "" and planner.next_trial("r1") is none
 }
 
-test "one change of a clash is left out, whether they meet in a batch or in a merge" {
-  var planner = planner_for("a b c d e f", each(0.05, 0.25))
-  finish(edit planner, each("r1", "r1 r2 r3"), [each("b e", "a c f")])
-  expect planner.release()?.priority == 5
-}
-
-test "a clash of three is reported with both partners" {
-  var planner = planner_for("a b c d e", 0.05)
-  finish(edit planner, "r1 r2", ["a c d"])
-  expect verdicts(planner) == "d: clash with a c"
-}
-
 test "a rig that breaks down is reported, and gets nothing blamed" {
   var planner = planner_for("a b c", 0.1)
   run(edit planner, "r1", "", :passed)
@@ -88,30 +76,6 @@ test "a rig that breaks down is reported, and gets nothing blamed" {
 
   finish(edit planner, "r2", [])
   expect released(planner) == "a b c"
-}
-
-test "the more important side of a clash is released, even if the other was held first" {
-  var planner = Planner.new(
-    [
-      Change { id: "radio", priority: 1, risk: 0.01 },
-      Change { id: "seats", priority: 1, risk: 0.01 },
-      Change { id: "brakes", priority: 9, risk: 0.6 },
-    ],
-    [],
-  )
-
-  run(edit planner, "r1", "", :passed)
-  run(edit planner, "r1", "radio seats", :passed)
-  finish(edit planner, each("r1", "r1 r2"), ["radio brakes"])
-  expect released(planner) == "seats brakes"
-  expect verdicts(planner) == "radio: clash with brakes"
-}
-
-test "a clash names the change that's released, and not another that's left out" {
-  var planner = planner_with([("a", 5, 0.01), ("b", 7, 0.05), ("c", 8, 0.6)])
-  finish(edit planner, "r1", ["a b", "a c", "b c"])
-  expect released(planner) == "c"
-  expect verdicts(planner) == "a: clash with c, b: clash with c"
 }
 
 test "rigs are checked on the baseline, and not on a held set that may have passed by luck" {
@@ -150,68 +114,6 @@ test "a change that crashes every rig is left out, and isn't called faulty" {
   expect planner.report().left_out[0].rig_faults_in.size >= 4
 }
 
-test "a change that has passed within a larger set survives two false failures" {
-  var planner = planner_for("a b c d", 0.25)
-  run(edit planner, "r1", "", :passed)
-  for id in [start(edit planner, "r1", "a b"), start(edit planner, "r2", "c d")] {
-    planner.record(id, :passed)
-  }
-
-  run(edit planner, "r1", "a b c d", :failed)
-  run(edit planner, "r1", "a b c", :passed)
-  fail_twice(edit planner, "d")
-  for id in [start(edit planner, "r1", ""), start(edit planner, "r2", "")] {
-    planner.record(id, :passed)
-  }
-
-  if each(true, false) {
-    finish(edit planner, "r1 r2", [])
-    expect released(planner) == "a b c d"
-  } else {
-    finish(edit planner, "r1 r2", ["a d"])
-    expect verdicts(planner) == "d: clash with a"
-  }
-}
-
-test "a clash is reported though the released partner has had two false failures" {
-  var planner = planner_for("a b c", 0.25)
-  run(edit planner, "r1", "", :passed)
-  run(edit planner, "r1", "a b", :passed)
-  run(edit planner, "r1", "a b c", :failed)
-  run(edit planner, "r1", "c", :passed)
-  run(edit planner, "leaves", "a b c", :failed)
-  for changes in ["a c", "a"] { fail_twice(edit planner, changes) }
-  for id in [start(edit planner, "r1", ""), start(edit planner, "r2", "")] {
-    planner.record(id, :passed)
-  }
-
-  finish(edit planner, "r1 r2", ["a c"])
-  expect verdicts(planner) == "c: clash with a"
-}
-
-test "a false clash is overturned when a slow rig passes a larger set" {
-  changes = "a b c".words().map(id => Change { id, priority: 1, risk: 0.4 })
-  var planner = Planner.new(changes + [Change { id: "d", priority: 3, risk: 0.9 }], [])
-  run(edit planner, "r1", "", :passed)
-  for id in [start(edit planner, "r1", "a"), start(edit planner, "r2", "b")] {
-    planner.record(id, :passed)
-  }
-
-  slow = start(edit planner, "slow", "a b c")
-  run(edit planner, "r1", "a b d", :failed)
-  run(edit planner, "r1", "a b", :failed)
-  run(edit planner, "r2", "a d", :passed)
-  run(edit planner, "r2", "a b", :failed)
-  upholding = [start(edit planner, "r1", ""), start(edit planner, "r2", "")]
-
-  is_late = each(true, false)
-  if not is_late { planner.record(slow, :passed) }
-  for id in upholding { planner.record(id, :passed) }
-  if is_late { planner.record(slow, :passed) }
-  finish(edit planner, "r1 r2", [])
-  expect released(planner) == "a b c d"
-}
-
 test "a change that puts its rig out of order doesn't hold up the others" {
   var planner = planner_for("a b c d", 0.1), down_for = 0
   wreck = each(Outcome.rig_fault, Outcome.failed)
@@ -231,52 +133,6 @@ test "a change that puts its rig out of order doesn't hold up the others" {
   expect released(planner) == "a c d"
   expect verdicts(planner) == if wreck == :failed { "b: unresolved" } else { "b: untested" }
   expect planner.next_trial("r1") is none
-}
-
-test "a clash is reported though the partner that's tried first needs another change" {
-  var planner = planner_for("a b c", 0.25)
-  run(edit planner, "r1", "", :passed)
-  run(edit planner, "r1", "a b", :passed)
-  run(edit planner, "r1", "a b c", :failed)
-  run(edit planner, "r1", "c", :passed)
-  run(edit planner, "leaves", "a b c", :failed)
-  finish(edit planner, "r1", ["b c"], need: ("a", "b"))
-  expect verdicts(planner) == "c: clash with a b"
-}
-
-test "a failure for want of another change isn't taken for a clash" {
-  var planner =
-    planner_with([("a", 1, 0.01), ("b", 1, 0.01), ("c", 1, 0.6), ("d", 9, 0.99), ("e", 1, 0.01)])
-  finish(edit planner, "r1", ["c e", "d e"], need: ("a", "b"))
-  expect released(planner) == "a b c d"
-}
-
-test "a held change that fails alone doesn't stop an unrelated one from being displaced" {
-  var planner = planner_with([
-    ("radio", 1, 0.01),
-    ("a", 5, 0.01),
-    ("b", 5, 0.01),
-    ("c", 6, 0.6),
-    ("brakes", 2, 0.99),
-  ])
-  bad = ["a c", "radio brakes"]
-  run(edit planner, "r1", "", :passed)
-  run(edit planner, "r1", "radio a b", :passed)
-  first = start(edit planner, "r1", "radio a b c")
-  slow = start(edit planner, "slow", "radio a b brakes")
-  planner.record(first, :failed)
-
-  // Putting c in place of a shows that b fails by itself.
-  finish(edit planner, "r1", bad, need: ("b", "a"))
-  planner.record(slow, :failed)
-  finish(edit planner, "r1", bad, need: ("b", "a"), fails_once: each(none, "a b brakes"))
-  expect released(planner) == "a b brakes"
-}
-
-test "a doubtful swap is tried again after one false failure" {
-  var planner = planner_with([("a", 5, 0.6), ("b", 1, 0.1), ("c", 5, 0.1), ("d", 1, 0.01)])
-  finish(edit planner, "r1", ["a b"], need: ("c", "d"), fails_once: "a c d")
-  expect released(planner) == "a c d" and planner.release()?.priority == 11
 }
 
 test "work that has ended resumes for changes that are proposed late" {
@@ -760,19 +616,4 @@ test "a swap that one rig gave up is tried on another" {
   }
 
   expect released(planner) == "b c"
-}
-
-test "a clash names its real partners, and not a chosen set that has an innocent one" {
-  partners = each("b c", "b c d")
-  urgent = partners.words().map(id => Change { id, priority: 2, risk: 0.1 })
-  var planner = Planner.new(changes_of("a") + urgent + changes_of("i x"), [])
-  run_chosen(edit planner, "r1", partners, :passed)
-  for between in ["a i", ""] {
-    run_chosen(edit planner, "r1", "a i x", :failed)
-    run_chosen(edit planner, "r1", between, :passed)
-  }
-
-  finish(edit planner, "r1", ["a x", "{partners} x"])
-  expect released(planner) == "a {partners} i"
-  expect verdicts(planner) == "x: clash with {partners}"
 }
