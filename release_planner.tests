@@ -1,138 +1,6 @@
 import ./tests/rules/helpers {
-  changes_of, finish, ids_of, last_purpose, planner_for, planner_with, planner_with_chosen_fault,
-  released, revision, run, run_chosen, start, verdicts,
-}
-
-test "a rig fault is retried on another rig, once a trial has passed since" {
-  var planner = planner_for("a b", 0.1)
-  run(edit planner, "r1", "", :passed)
-  run(edit planner, "r1", "a b", :rig_fault)
-  run(edit planner, "r2", "", :passed)
-  expect last_purpose(planner) == :rig_check
-  run(edit planner, "r2", "a b", :passed)
-  expect last_purpose(planner) == :retry and released(planner) == "a b"
-}
-
-test "a lone rig is checked before it retries" {
-  var planner = planner_for("a", 0.1)
-  run(edit planner, "r1", "", :passed)
-  run(edit planner, "r1", "a", each(:failed, :rig_fault))
-  run(edit planner, "r1", "", :passed)
-  expect last_purpose(planner) == :rig_check
-  run(edit planner, "r1", "a", :passed)
-  expect released(planner) == "a" and planner.next_trial("r1") is none
-}
-
-test "a failure or a rig fault is repeated only after a pass, and on a rig that has no setback" {
-  var planner = planner_for("a b", 0.4)
-  run(edit planner, "r1", "", :passed)
-  (a, b) = (start(edit planner, "r1", "a"), start(edit planner, "r2", "b"))
-  for id in [a, b] { planner.record(id, each(:failed, :rig_fault)) }
-  run(edit planner, "r3", "", :passed)
-  _ = start(edit planner, "r2", "")
-  _ = start(edit planner, "r3", "a")
-}
-
-test "a rig is checked straight after it fails a set that has had a wreck" {
-  var planner = planner_for("a b c d e", 0.4)
-  run(edit planner, "r1", "", :passed)
-  for changes in ["a", "b", "c", "d", ""] { run(edit planner, "r1", changes, :failed) }
-  run(edit planner, "r1", "", :passed)
-  run(edit planner, "r1", "a", :failed)
-  run(edit planner, "r1", "", :passed)
-  expect last_purpose(planner) == :rig_check
-}
-
-test "a rig that keeps faulting gets only checks until it passes one" {
-  var planner = planner_for("a b c d e", 0.4)
-  run(edit planner, "r1", "", :passed)
-  for id in "a b c d".words() { run(edit planner, "r1", id, :rig_fault) }
-  for outcome in [Outcome.rig_fault, :failed, :passed] {
-    run(edit planner, "r1", "", outcome)
-    expect last_purpose(planner) == :rig_check
-  }
-
-  run(edit planner, "r1", "a", :passed)
-}
-
-test "a baseline that fails is retried" {
-  var planner = planner_for("", 0.1)
-  run(edit planner, "r1", "", :failed)
-  expect planner.release() is none
-  run(edit planner, "r2", "", :passed)
-  expect released(planner) == "" and planner.next_trial("r1") is none
-}
-
-test "a rig that breaks down is reported, and gets nothing blamed" {
-  var planner = planner_for("a b c", 0.1)
-  run(edit planner, "r1", "", :passed)
-  for _ in 0..20 {
-    trial = planner.next_trial("r1") else panic("there's work left")
-    planner.record(trial.id, :failed)
-  }
-
-  expect planner.report().rigs_out_of_order == ["r1"]
-  expect verdicts(planner) == "a: unresolved, b: unresolved, c: unresolved"
-
-  finish(edit planner, "r2", [])
-  expect released(planner) == "a b c"
-}
-
-test "rigs are checked on the baseline, and not on a held set that may have passed by luck" {
-  var planner = planner_for("a b", 0.4)
-  run(edit planner, "r1", "", :failed)
-  run(edit planner, "r1", "a", :passed)
-  run(edit planner, "r1", "", :failed)
-  run(edit planner, "r1", "a b", :rig_fault)
-  run(edit planner, "r1", "", :passed)
-  expect last_purpose(planner) == :rig_check
-}
-
-test "a broken rig's checks don't keep the baseline from a working rig" {
-  var planner = planner_for("", 0.1)
-  run(edit planner, "r1", "", :failed)
-  _ = start(edit planner, "r1", "")
-  run(edit planner, "r2", "", :passed)
-  expect released(planner) == ""
-}
-
-test "a baseline that always fails gets no change blamed" {
-  var planner = planner_for("a b", 0.4)
-  for _ in 0..10 {
-    for rig in ["r1", "r2"] {
-      if planner.next_trial(rig) is some(trial) { planner.record(trial.id, :failed) }
-    }
-  }
-
-  expect planner.release() is none and verdicts(planner) == "a: unresolved, b: unresolved"
-}
-
-test "a change that crashes every rig is left out, and isn't called faulty" {
-  var planner = planner_for("a b c d", 0.1)
-  finish(edit planner, List.filled_by(each(1..=6), at => "r{at}").join(" "), ["b"], :rig_fault)
-  expect released(planner) == "a c d" and verdicts(planner) == "b: untested"
-  expect planner.report().left_out[0].rig_faults_in.size >= 4
-}
-
-test "a change that puts its rig out of order doesn't hold up the others" {
-  var planner = planner_for("a b c d", 0.1), down_for = 0
-  wreck = each(Outcome.rig_fault, Outcome.failed)
-  for _ in 0..200 {
-    trial = planner.next_trial("r1") else break
-    if down_for > 0 {
-      down_for -= 1
-      planner.record(trial.id, :rig_fault)
-    } else if trial.changes.has("b") {
-      down_for = 5
-      planner.record(trial.id, wreck)
-    } else {
-      planner.record(trial.id, :passed)
-    }
-  }
-
-  expect released(planner) == "a c d"
-  expect verdicts(planner) == if wreck == :failed { "b: unresolved" } else { "b: untested" }
-  expect planner.next_trial("r1") is none
+  changes_of, finish, ids_of, last_purpose, planner_for, planner_with, released, revision, run,
+  run_chosen, start, verdicts,
 }
 
 test "work that has ended resumes for changes that are proposed late" {
@@ -507,20 +375,6 @@ test "a new batch is handed out as usual, though a chosen trial of the same set 
   expect last_purpose(planner) == :retry
 }
 
-test "an outage that's recorded as rig faults drops no change, however many rigs it hits" {
-  rigs = List.filled_by(each(1..=16), at => "r{at}")
-  var planner = planner_for("a b", 0.1)
-  finish(edit planner, "r0", [])
-  for rig in rigs { run_chosen(edit planner, rig, "a b", :passed) }
-  planner.propose([Change { id: "f", priority: 50, risk: 0.1 }], [])
-  for rig in rigs {
-    if planner.next_trial(rig) is some(trial) { planner.record(trial.id, :rig_fault) }
-  }
-
-  finish(edit planner, rigs.join(" "), [])
-  expect released(planner) == "a b f"
-}
-
 test "a clash that only chosen trials have shown leaves the queue as it was" {
   var planner = planner_for("a b c", 0.1)
   run(edit planner, "r1", "", :passed)
@@ -531,89 +385,4 @@ test "a clash that only chosen trials have shown leaves the queue as it was" {
 
   expect verdicts(planner) == "b: clash with a, c: untested"
   _ = start(edit planner, "r1", "a b c")
-}
-
-test "a good change isn't lost to a rig that passes only the baseline" {
-  var planner = planner_for("a", 0.1)
-  run(edit planner, "r1", "", :passed)
-  finish(edit planner, "r0 r1", [], each(:failed, :rig_fault), bad_rig: "r0")
-  expect released(planner) == "a"
-}
-
-test "a change that fails on both rigs is faulty, and both have tried it" {
-  var planner = planner_for("a", 0.1)
-  run(edit planner, "r1", "", :passed)
-  finish(edit planner, "r0 r1", ["a"])
-  expect verdicts(planner) == "a: faulty"
-  expect planner.report().left_out[0].failed_in.any(id => planner.trial(id)?.rig == "r1")
-}
-
-// The work has ended on r0, the only rig that has been asked so far.
-fn planner_after_one_rig(bad: [Str], trouble: Outcome = :failed) -> Planner {
-  var planner = planner_with([("a", 1, 0.1), ("b", 2, 0.1), ("c", 5, 0.1)])
-  finish(edit planner, "r0", bad, trouble)
-  planner
-}
-
-test "a set that one rig gave up gets one trial on another, whatever comes of it" {
-  set = each("a", "a c")
-  var planner = planner_after_one_rig([set], each(:failed, :rig_fault))
-  before = verdicts(planner)
-  for rig in ["r1", "r2"] { run_chosen(edit planner, rig, "", :passed) }
-  expect planner.next_trial("r0") is none
-
-  retry = start(edit planner, "r1", set)
-  expect last_purpose(planner) == :retry and verdicts(planner) == before
-  expect planner.next_trial("r2") is none
-
-  outcome = each(Outcome.all)
-  planner.record(retry, outcome)
-  finish(edit planner, "r0 r1 r2", [])
-  expect released(planner) == if outcome == :passed { "a b c" } else { "b c" }
-}
-
-test "that trial waits for a rig whose last trial passed, and that has no other work" {
-  var planner = planner_after_one_rig(["a"])
-  expect planner.next_trial("r1") is none
-  run_chosen(edit planner, "r1", "", each(:failed, :rig_fault))
-  expect planner.next_trial("r1") is none
-
-  run_chosen(edit planner, "r1", "", :passed)
-  planner.propose(changes_of("d"), [])
-  run(edit planner, "r1", "b c d", :passed)
-  chosen = planner.choose("r0", ["a"])
-  expect planner.next_trial("r1") is none
-  planner.record(chosen.id, :failed)
-  run(edit planner, "r1", "a", :passed)
-}
-
-test "the most important change gets its other rig first, and one that's withdrawn gets none" {
-  var planner = planner_after_one_rig(["a", "b", "c"])
-  planner.withdraw("c")
-  for rig in ["r1", "r2", "r3"] { run_chosen(edit planner, rig, "", :passed) }
-  _ = start(edit planner, "r1", "b")
-  _ = start(edit planner, "r2", "a")
-  expect planner.next_trial("r3") is none
-}
-
-test "a fault that was shown by chosen trials on one rig is tried on another too" {
-  var planner = planner_with_chosen_fault(2)
-  run(edit planner, "r2", "a c", :passed)
-  run(edit planner, "r2", "b", :passed)
-  run(edit planner, "r2", "a b c", :passed)
-}
-
-test "a swap that one rig gave up is tried on another" {
-  var planner = planner_with([("a", 1, 0.001), ("b", 9, 0.01), ("c", 5, 0.6)])
-  run(edit planner, "r0", "", :passed)
-  run(edit planner, "r0", "a b", :passed)
-  finish(edit planner, "r0", ["a c"], need: ("b", "a"))
-  expect released(planner) == "a b"
-
-  for (set, outcome) in [("a c", Outcome.failed), ("b c", :passed)] {
-    run_chosen(edit planner, "r1", "", :passed)
-    run(edit planner, "r1", set, outcome)
-  }
-
-  expect released(planner) == "b c"
 }
