@@ -1,6 +1,6 @@
 // How a clash is found, and which partners the report names.
 
-import release_planner { Change, Planner }
+import release_planner { Change, Confirmation, Planner }
 import ./helpers {
   changes_of, fail_twice, finish, planner_for, planner_with, released, run, run_chosen, start,
   verdicts,
@@ -111,4 +111,34 @@ test "a clash names its real partners, and not a chosen set that has an innocent
   finish(edit planner, "r1", ["a x", "{partners} x"])
   expect released(planner) == "a {partners} i"
   expect verdicts(planner) == "x: clash with {partners}"
+}
+
+test "of two clashes that rank equally, the one that failed first is named" {
+  (early, late) = each(("b", "c"), ("c", "b"))
+  var planner = planner_for("a b c", 0.1)
+  for changes in ["a", "b", "c", "b c"] { run_chosen(edit planner, "r1", changes, :passed) }
+  for partner in [early, late, late, early] {
+    run_chosen(edit planner, "r1", "a {partner}", :failed)
+    run_chosen(edit planner, "r1", "", :passed)
+  }
+
+  expect verdicts(planner) == "a: clash with {early}"
+  expect planner.report().left_out[0].verdict is :clash(clash)
+    and clash.failures == Confirmation { first: 4, second: 10 }
+}
+
+test "inseparable partners are taken out together to see whether a clash is exact" {
+  var planner = planner_for("a b c d e x", 0.1, [["b", "c"]])
+  for changes in ["x", "a b c d e", "d e", "a b c", "a x", "b c x"] {
+    run_chosen(edit planner, "r1", changes, :passed)
+  }
+
+  for changes in ["d e x", "d e x", "a b c x", "a b c x"] {
+    run_chosen(edit planner, "r1", changes, :failed)
+    run_chosen(edit planner, "r1", "", :passed)
+  }
+
+  expect verdicts(planner) == "x: clash with a b c"
+  expect planner.report().left_out[0].verdict is :clash(clash)
+    and clash.failures == Confirmation { first: 10, second: 12 }
 }

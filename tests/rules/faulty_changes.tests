@@ -1,6 +1,6 @@
 // When a change is called faulty, how it stays out of new batches, and how it returns.
 
-import release_planner { Change, Planner }
+import release_planner { Change, Confirmation, Planner }
 import ./helpers {
   finish, planner_for, planner_with_chosen_fault, released, run, run_chosen, start, verdicts,
 }
@@ -81,4 +81,22 @@ test "a failed batch is dropped once chosen trials have shown that one of its ch
   }
 
   run(edit planner, "r1", "a c", :passed)
+}
+
+test "failures on two rigs make a change faulty once both rigs have passed, until it passes too" {
+  var planner = planner_for("a", 0.1)
+  run_chosen(edit planner, "r0", "", :passed)
+  expect start(edit planner, "r0", "a") == 1
+  run_chosen(edit planner, "r1", "", :passed)
+  run_chosen(edit planner, "r1", "a", :failed)
+  planner.record(1, :failed)
+  run_chosen(edit planner, "r1", "", :passed)
+  expect verdicts(planner) == "a: unresolved"
+
+  run_chosen(edit planner, "r0", "", :passed)
+  expect planner.report().left_out[0].verdict is :faulty(fault)
+    and fault.failures == Confirmation { first: 1, second: 3 }
+
+  run_chosen(edit planner, "r1", "a", :passed)
+  expect released(planner) == "a"
 }

@@ -1,6 +1,6 @@
 // Changes that are replaced by a fix.
 
-import release_planner { LeftOut, Outcome, TrialId }
+import release_planner { Change, LeftOut, Outcome, Planner, TrialId }
 import ./helpers { changes_of, finish, planner_for, released, revision, run, start, verdicts }
 
 fn evidence(item: LeftOut) -> List<TrialId> { item.passed_in + item.failed_in + item.rig_faults_in }
@@ -95,4 +95,22 @@ test "a revision can be faulty with a change that passed with its predecessor" {
   finish(edit planner, "r1", ["b2"])
   expect released(planner) == "a b3"
   expect verdicts(planner) == "b: replaced by b2, b2: replaced by b3"
+}
+
+test "a group that starts afresh goes behind its equals in the queue, but not in the report" {
+  changes = [
+    Change { id: "a", priority: 1, risk: 0.4 },
+    Change { id: "b", priority: 2, risk: 0.4 },
+    Change { id: "c", priority: 1, risk: 0.0 },
+  ]
+
+  var planner = Planner.new(changes, [["a", "c"]])
+  run(edit planner, "r1", "", :passed)
+  if each(true, false) {
+    _ = start(edit planner, "r1", "a c")
+  } else {
+    planner.replace("c", Change { id: "c2", priority: 1, risk: 0.0 })
+    _ = start(edit planner, "r1", "b")
+    expect verdicts(planner) == "a c2: untested, b: untested, c: replaced by c2"
+  }
 }

@@ -1,7 +1,9 @@
 // When a rig is checked, and what it gets while it's out of order.
 
 import release_planner { Outcome }
-import ./helpers { finish, last_purpose, planner_for, released, run, start, verdicts }
+import ./helpers {
+  changes_of, finish, ids_of, last_purpose, planner_for, released, run, run_chosen, start, verdicts,
+}
 
 test "a rig is checked straight after it fails a set that has had a wreck" {
   var planner = planner_for("a b c d e", 0.4)
@@ -56,4 +58,20 @@ test "a broken rig's checks don't keep the baseline from a working rig" {
   _ = start(edit planner, "r1", "")
   run(edit planner, "r2", "", :passed)
   expect released(planner) == ""
+}
+
+test "a rig that's out of order when the work ends gets no check until the work resumes" {
+  var planner = planner_for("a", 0.1)
+  run(edit planner, "r0", "", :passed)
+  for _ in 0..4 { run_chosen(edit planner, "r1", "", :failed) }
+  run(edit planner, "r1", "", :failed)
+  expect last_purpose(planner) == :rig_check
+  run(edit planner, "r0", "a", :passed)
+  expect planner.next_trial("r1") is none and planner.report().rigs_out_of_order == ["r1"]
+  expect planner.choose("r1", ids_of(each("", "a"))) fails :rig_out_of_order("r1")
+
+  planner.propose(changes_of("b"), [])
+  run(edit planner, "r1", "", :passed)
+  expect last_purpose(planner) == :rig_check
+  _ = start(edit planner, "r1", "a b")
 }

@@ -1,6 +1,6 @@
 // The one trial on another rig that a set is due when a single rig has given it up.
 
-import release_planner { Outcome, Planner }
+import release_planner { Outcome, Planner, Purpose }
 import ./helpers {
   changes_of, finish, last_purpose, planner_for, planner_with, planner_with_chosen_fault, released,
   run, run_chosen, start, verdicts,
@@ -89,4 +89,37 @@ test "a swap that one rig gave up is tried on another" {
   }
 
   expect released(planner) == "b c"
+}
+
+test "that trial is still given after winding down, once the new batches are done" {
+  var planner = planner_for("a b", 0.1)
+  finish(edit planner, "r0", ["b"])
+  expect verdicts(planner) == "b: faulty"
+  planner.wind_down()
+  run_chosen(edit planner, "r1", "", :passed)
+  planner.propose(changes_of("c"), [])
+
+  for (changes, purpose) in [("a c", Purpose.batch), ("b", :retry), ("a b c", :batch)] {
+    run(edit planner, "r1", changes, :passed)
+    expect last_purpose(planner) == purpose
+  }
+
+  expect planner.next_trial("r1") is none
+}
+
+test "a rig that has failed one such trial gets no check, and no other until it passes" {
+  var planner = planner_for("a b", 0.1)
+  finish(edit planner, "r0", [], bad_rig: "r0")
+  expect verdicts(planner) == "a: faulty, b: faulty"
+  run_chosen(edit planner, "r1", "", :passed)
+  run(edit planner, "r1", "a", :failed)
+  expect last_purpose(planner) == :retry
+  expect planner.next_trial("r0") is none and planner.next_trial("r1") is none
+  expect verdicts(planner) == "a: faulty, b: faulty"
+
+  run_chosen(edit planner, "r1", "", :passed)
+  run(edit planner, "r1", "b", :passed)
+  expect last_purpose(planner) == :retry
+  expect planner.next_trial("r0") is none and planner.next_trial("r1") is none
+  expect released(planner) == "b" and verdicts(planner) == "a: faulty"
 }

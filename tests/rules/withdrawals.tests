@@ -140,3 +140,15 @@ test "a rig's check goes before a remainder" {
   run(edit planner, "r1", "", :passed)
   run(edit planner, "r1", "b", :passed)
 }
+
+test "a remainder counts as handed out if it was chosen, even if that result was lost" {
+  var planner = planner_for("a b c", 0.1)
+  finish(edit planner, "r1", [])
+  expect planner.release() == Release { changes: ["a", "b", "c"], priority: 3, trial: 1 }
+  run_chosen(edit planner, "r1", "a c", :rig_fault)
+  planner.propose(changes_of("x"), [])
+  planner.withdraw("b")
+  expect released(planner) == ""
+  _ = start(edit planner, "r1", "a c x")
+  expect last_purpose(planner) == :batch
+}
