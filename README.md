@@ -246,18 +246,18 @@ A set that's given up may still be good, as the limits say.
   of the lists, and which error a refusal has.
 - The Rust coordinator.
 
-tests/lab.tests compares each answer with its own log, and the last report with what's really wrong.
-tests/campaign.tests runs it on six changes with generated steps and a broken rig, and
-tests/flaky_rigs.tests on up to 40 changes and six rigs, with clashes of up to four and with false
+tests/labs/lab.tests compares each answer with its own log, and the last report with what's really wrong.
+tests/labs/campaign.tests runs it on six changes with generated steps and a broken rig, and
+tests/labs/flaky_rigs.tests on up to 40 changes and six rigs, with clashes of up to four and with false
 failures and rig faults throughout. Every verdict has to be true, unless false outcomes were enough
 to get the baseline given up, or a set that has that change. In other labs, changes put their rigs
 out of order, or need others without saying so. The work has to end there too, with no change left
-out that works both alone and with the release. tests/spells.tests has outages of up to 16 rigs,
+out that works both alone and with the release. tests/labs/spells.tests has outages of up to 16 rigs,
 recorded as failures, rig faults or both, and changes that set off spells of failures on their own
-rig. No report along the way may blame a good change. tests/requests.tests proposes, withdraws and
-replaces up to 40 changes at drawn moments, on up to six rigs, steady or flaky. tests/choices.tests
+rig. No report along the way may blame a good change. tests/labs/requests.tests proposes, withdraws and
+replaces up to 40 changes at drawn moments, on up to six rigs, steady or flaky. tests/labs/choices.tests
 chooses drawn sets at drawn moments, among up to 40 changes on steady rigs, and in smaller labs with
-each of those troubles. tests/bad_rig.tests has two to four rigs, of which one passes only the
+each of those troubles. tests/labs/bad_rig.tests has two to four rigs, of which one passes only the
 baseline. All of 20 or 200 good changes have to be released there.
 
 In the Rust tests, 40 trials on four rigs release at least 85% of the good priority among 200 changes

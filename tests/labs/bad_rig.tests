@@ -2,16 +2,12 @@
 
 import random { Rng }
 import release_planner { Change }
-import ./flaky_rigs { draw_world }
+import ./draws { draw_rigs, draw_trouble, draw_world }
 import ./lab { Lab, World }
-
-fn draw_rigs(edit rng: Rng) -> List<Str> {
-  "r1 r2 r3 r4".words().list().first_items(rng.between(2, 4))
-}
 
 fn lab_with_a_bad_rig(edit rng: Rng, take world: World, rigs: [Str]) -> Lab {
   world.bad_rig = rigs[rng.below(rigs.size)]
-  world.trouble = if rng.chance(0.5) { :failed } else { :rig_fault }
+  world.trouble = draw_trouble(edit rng)
   Lab.new(world)
 }
 
@@ -24,7 +20,7 @@ test "good changes are all released, wherever the bad rig comes in the order" (s
     changes.push(Change { id: "c{at}", priority, risk })
   }
 
-  rigs = draw_rigs(edit rng)
+  rigs = draw_rigs(edit rng, 2, 4)
   var lab = lab_with_a_bad_rig(edit rng, World { changes }, rigs)
   lab.drain(rigs, rounds: 1000)
   expect lab.planner.report().left_out.is_empty()
@@ -36,7 +32,7 @@ test "among real faults and clashes, the bad rig costs nothing while a good rig 
   set_time_limit(120s)
   var rng = random.new(seed)
   size = rng.between(2, 8)
-  (world, rigs) = (draw_world(edit rng, size), draw_rigs(edit rng))
+  (world, rigs) = (draw_world(edit rng, size), draw_rigs(edit rng, 2, 4))
   var lab = lab_with_a_bad_rig(edit rng, world, rigs)
   good_rig = rigs.first_where(rig => lab.world.bad_rig != rig) else panic("only one is bad")
   lab.shuffle(edit rng, rigs)

@@ -2,10 +2,12 @@
 
 import random { Rng }
 import release_planner { Change }
-import ./flaky_rigs { Flakiness, draw_world }
+import ./draws {
+  Flakiness, draw_need, draw_outage_outcomes, draw_rigs, draw_trouble, rigs_of, steady,
+  world_of_up_to,
+}
 import ./lab { Lab, World }
-import ./requests { make_request, steady }
-import ./spells { draw_outage_outcomes }
+import ./requests { make_request }
 
 // Most sets are near one that matters, since a large one that's drawn afresh would seldom pass. A
 // few are spoiled, and have to be refused.
@@ -42,7 +44,7 @@ fn run_lab(
   rounds: Size = 200,
 ) -> Lab {
   var lab = Lab.new(world)
-  rigs = "r1 r2 r3 r4 r5 r6".words().list().first_items(rng.between(1, 6))
+  rigs = draw_rigs(edit rng, 1, 6)
   speeds = rigs.map(_ => [1.0, 0.5, 0.1][rng.below(3)])
 
   // The gaps run from none to so long that the work has ended.
@@ -68,11 +70,6 @@ fn run_lab(
 
   lab.drain(rigs, rounds)
   lab
-}
-
-fn world_of_up_to(edit rng: Rng, most: Size) -> World {
-  size = rng.between(3, most)
-  draw_world(edit rng, size)
 }
 
 test "on steady rigs, the work ends with the truth, whatever is chosen and when" (seed: u64) {
@@ -117,7 +114,7 @@ test "no change loses its place for following a wreck, whatever is chosen" (seed
   var world = world_of_up_to(edit rng, 8)
   world.wrecks = world.defects.first_items(rng.between(1, 3))
   world.downtime = rng.below(8)
-  world.trouble = if rng.chance(0.5) { :failed } else { :rig_fault }
+  world.trouble = draw_trouble(edit rng)
   lab = run_lab(edit rng, world, rounds: 1000)
   expect not lab.has_blamed_falsely
   lab.expect_the_truth_of_what_wrecks_nothing()
@@ -127,10 +124,7 @@ test "the truth is found of changes that work alone, though chosen ones need oth
   set_time_limit(120s)
   var rng = random.new(seed)
   var world = world_of_up_to(edit rng, 8)
-  ids = world.changes.map(change => change.id)
-  for _ in 0..3 {
-    world.needs.push((ids[rng.below(ids.size)], ids[rng.below(ids.size)]))
-  }
+  for _ in 0..3 { world.needs.push(draw_need(edit rng, world)) }
 
   run_lab(edit rng, world, rounds: 1000).expect_the_truth_of_what_works_alone()
 }
@@ -141,7 +135,7 @@ test "no batch has a faulty change, whichever mix of chosen and planned trials s
   set_time_limit(120s)
   var rng = random.new(seed)
   var lab = Lab.new(world_of_up_to(edit rng, 12))
-  rigs = "r1 r2 r3".words().list().first_items(rng.between(1, 3))
+  rigs = draw_rigs(edit rng, 1, 3)
 
   // A fault is shown by trials of a group by itself, and of the baseline.
   suspects = lab.world.defects.map(defect => lab.world.group_of(defect[0]))
@@ -164,7 +158,7 @@ test "no batch has a faulty change, whichever mix of chosen and planned trials s
 test "a set that's chosen for four rigs in one outage is given up unblamed, until it passes" {
   changes = [Change { id: "a", priority: 1, risk: 0.1 }, Change { id: "b", priority: 1, risk: 0.1 }]
   var lab = Lab.new(World { changes, defects: [["b"]], outage: (4, 40) })
-  rigs = "r1 r2 r3 r4".words().list()
+  rigs = rigs_of(4)
   for rig in rigs {
     lab.choose(rig, [])
     lab.finish(rig)

@@ -3,39 +3,13 @@
 
 import random { Rng }
 import release_planner { Change, Outcome }
+import ./draws { Flakiness, draw_need, draw_rigs, draw_world }
 import ./lab { Lab, World }
-
-pub fn draw_world(edit rng: Rng, size: Size) -> World {
-  ids = List.filled_by(size, at => "c{at}")
-  var world = World { changes: [] }
-  riskiest = [0.05, 0.3, 1.0][rng.below(3)]
-  for id in ids {
-    world.changes.push(Change {
-      id,
-      priority: u32(rng.between(1, 9)),
-      risk: rng.float() * riskiest,
-    })
-  }
-
-  for _ in 0..rng.below(size / 5 + 1) { world.ties.push(rng.sample(ids, rng.between(2, 3))) }
-  for _ in 0..rng.below(size / 4 + 3) {
-    world.defects.push(rng.sample(ids, rng.between(1, min(4, size))))
-  }
-
-  world
-}
-
-// The chances that a trial ends in a rig fault, and that one fails whatever it has.
-pub data Flakiness { faults: F64, failures: F64 }
-
-pub fn Flakiness.mishap(self, edit rng: Rng) -> Outcome? {
-  if rng.chance(@faults) { :rig_fault } else if rng.chance(@failures) { :failed } else { none }
-}
 
 // Unless `may_frame`, each set is spared the one false outcome that would get it given up.
 fn run_flaky_lab(edit rng: Rng, size: Size, may_frame: Bool) -> Lab {
   var lab = Lab.new(draw_world(edit rng, size))
-  rigs = "r1 r2 r3 r4 r5 r6".words().list().first_items(rng.between(1, 6))
+  rigs = draw_rigs(edit rng, 1, 6)
   speeds = rigs.map(_ => [1.0, 0.5, 0.1][rng.below(3)])
   flakiness = Flakiness { faults: [0.0, 0.1, 0.4][rng.below(3)], failures: rng.float() * 0.6 }
 
@@ -86,11 +60,11 @@ test "the better side of a clash is released, whatever other changes need" (seed
   ids = world.changes.map(change => change.id)
   for _ in 0..3 {
     world.defects.push(rng.sample(ids, 2))
-    world.needs.push((ids[rng.below(size)], ids[rng.below(size)]))
+    world.needs.push(draw_need(edit rng, world))
   }
 
   var lab = Lab.new(world)
-  lab.drain("r1 r2 r3".words().list().first_items(rng.between(1, 3)), rounds: 1000)
+  lab.drain(draw_rigs(edit rng, 1, 3), rounds: 1000)
   lab.expect_the_truth_of_what_works_alone()
   lab.expect_the_better_side_of_each_pair()
 }

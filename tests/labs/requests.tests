@@ -2,7 +2,7 @@
 
 import random { Rng }
 import release_planner { Change }
-import ./flaky_rigs { Flakiness, draw_world }
+import ./draws { Flakiness, draw_need, draw_rigs, draw_trouble, steady, world_of_up_to }
 import ./lab { Lab, World }
 
 const most_changes = 40
@@ -38,16 +38,9 @@ pub fn make_request(edit lab: Lab, edit rng: Rng) {
   }
 }
 
-fn first_world(edit rng: Rng) -> World {
-  size = rng.between(3, 25)
-  draw_world(edit rng, size)
-}
-
-pub const steady = Flakiness { faults: 0.0, failures: 0.0 }
-
 fn run_lab(edit rng: Rng, take world: World, flakiness: Flakiness, rounds: Size = 200) -> Lab {
   var lab = Lab.new(world)
-  rigs = "r1 r2 r3 r4 r5 r6".words().list().first_items(rng.between(1, 6))
+  rigs = draw_rigs(edit rng, 1, 6)
   speeds = rigs.map(_ => [1.0, 0.5, 0.1][rng.below(3)])
 
   // The gaps run from none to so long that the work has ended.
@@ -73,7 +66,7 @@ fn run_lab(edit rng: Rng, take world: World, flakiness: Flakiness, rounds: Size 
 test "on steady rigs, the work ends with the truth, whatever is requested and when" (seed: u64) {
   set_time_limit(120s)
   var rng = random.new(seed)
-  world = first_world(edit rng)
+  world = world_of_up_to(edit rng, 25)
   lab = run_lab(edit rng, world, steady)
   expect not lab.has_blamed_falsely
   lab.expect_the_truth()
@@ -83,23 +76,19 @@ test "on flaky rigs, requests hide nothing that a framed set doesn't" (seed: u64
   set_time_limit(120s)
   var rng = random.new(seed)
   flakiness = Flakiness { faults: rng.float() * 0.4, failures: rng.float() * 0.5 }
-  world = first_world(edit rng)
+  world = world_of_up_to(edit rng, 25)
   run_lab(edit rng, world, flakiness).expect_the_truth_unless_framed()
 }
 
 test "the work ends after the last request, though changes need others or wreck rigs" (seed: u64) {
   set_time_limit(120s)
   var rng = random.new(seed)
-  size = rng.between(3, 8)
-  var world = draw_world(edit rng, size)
-  ids = world.changes.map(change => change.id)
-  for _ in 0..3 {
-    world.needs.push((ids[rng.below(size)], ids[rng.below(size)]))
-  }
+  var world = world_of_up_to(edit rng, 8)
+  for _ in 0..3 { world.needs.push(draw_need(edit rng, world)) }
 
   world.wrecks = world.defects.first_items(rng.below(2))
   world.downtime = rng.below(4)
-  world.trouble = if rng.chance(0.5) { :failed } else { :rig_fault }
+  world.trouble = draw_trouble(edit rng)
   lab = run_lab(edit rng, world, steady, rounds: 1000)
   expect not lab.has_blamed_falsely
 }

@@ -2,27 +2,9 @@
 
 import random { Rng }
 import release_planner { Change, Outcome }
-import ./flaky_rigs { draw_world }
+import ../rules/helpers { changes_of }
+import ./draws { draw_outage_outcomes, draw_rigs, draw_world, rigs_of }
 import ./lab { Lab, World }
-
-fn changes_of(ids: Str, risk: F64) -> List<Change> {
-  ids.words().map(id => Change { id, priority: 1, risk })
-}
-
-fn rigs_of(count: Size) -> List<Str> {
-  "r1 r2 r3 r4 r5 r6 r7 r8 r9 r10 r11 r12 r13 r14 r15 r16".words().list().first_items(count)
-}
-
-// Returns failures, rig faults or a mix of the two.
-pub fn draw_outage_outcomes(edit rng: Rng) -> List<Outcome> {
-  share_of_faults = [0.0, 0.5, 1.0][rng.below(3)]
-  var outcomes = List<Outcome>()
-  for _ in 0..20 {
-    outcomes.push(if rng.chance(share_of_faults) { :rig_fault } else { :failed })
-  }
-
-  outcomes
-}
 
 test "a change isn't blamed for following one whose failure upsets the rig" {
   var lab = Lab.new(World {
@@ -109,7 +91,7 @@ test "one outage of any length, on any number of rigs, hides nothing of the trut
     start = rng.below(20)
     var lab =
       Lab.new(World { ..draw_world(edit rng, size), outage: (start, start + rng.below(40)) })
-    rigs = rigs_of(rng.between(1, 6))
+    rigs = draw_rigs(edit rng, 1, 6)
     lab.shuffle(edit rng, rigs)
     lab.drain(rigs)
     expect not lab.has_blamed_falsely
@@ -123,7 +105,7 @@ test "one outage gets no change left out, however many rigs it hits and however 
   set_time_limit(120s)
   var rng = random.new(seed)
   for size in 2..=6 {
-    rigs = rigs_of(rng.between(1, 16))
+    rigs = draw_rigs(edit rng, 1, 16)
     start = rigs.size + rng.below(20)
     var world = draw_world(edit rng, size)
     world.outage = (start, start + rng.below(60))
@@ -157,7 +139,7 @@ test "the work ends, and the spells that changes set off cost no other its name 
     trouble: :failed,
   })
 
-  rigs = rigs_of(rng.between(1, 3))
+  rigs = draw_rigs(edit rng, 1, 3)
   lab.shuffle(edit rng, rigs)
   lab.drain(rigs, rounds: 1000)
   expect not lab.has_blamed_falsely
