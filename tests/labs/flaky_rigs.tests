@@ -1,35 +1,10 @@
 // Runs releases that a drawn list of steps is too short for, so these labs are made from a seed. In
 // most, the rigs are flaky from start to finish, and finish at very different speeds.
 
-import random { Rng }
-import release_planner { Change, Outcome }
-import ./draws { Flakiness, draw_need, draw_rigs, draw_world }
-import ./lab { Lab, World }
-
-// Unless `may_frame`, each set is spared the one false outcome that would get it given up.
-fn run_flaky_lab(edit rng: Rng, size: Size, may_frame: Bool) -> Lab {
-  var lab = Lab.new(draw_world(edit rng, size))
-  rigs = draw_rigs(edit rng, 1, 6)
-  speeds = rigs.map(_ => [1.0, 0.5, 0.1][rng.below(3)])
-  flakiness = Flakiness { faults: [0.0, 0.1, 0.4][rng.below(3)], failures: rng.float() * 0.6 }
-
-  steps = 60 * size
-  wind_down_at = rng.below(2 * steps)
-  for step in 0..steps {
-    if step == wind_down_at { lab.planner.wind_down() }
-    at = rng.below(rigs.size)
-    if rng.chance(0.5) {
-      lab.start(rigs[at])
-    } else if rng.chance(speeds[at]) {
-      mishap = flakiness.mishap(edit rng)
-      is_spared = not may_frame and lab.would_frame(rigs[at], mishap)
-      lab.finish(rigs[at], if is_spared { none } else { mishap })
-    }
-  }
-
-  lab.drain(rigs)
-  lab
-}
+import random
+import ./draws { draw_need, draw_rigs, draw_world }
+import ./lab { Lab }
+import ./runs { run_flaky_lab }
 
 test "every fault and clash among dozens of changes is found on flaky rigs" (seed: u64) {
   set_time_limit(120s)

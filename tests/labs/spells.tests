@@ -1,7 +1,7 @@
 // Runs releases in labs whose rigs have spells of trouble.
 
-import random { Rng }
-import release_planner { Change, Outcome }
+import random
+import release_planner { Change }
 import ../rules/helpers { changes_of }
 import ./draws { draw_outage_outcomes, draw_rigs, draw_world, rigs_of }
 import ./lab { Lab, World }
