@@ -194,8 +194,30 @@ fn Lab.is_running(self, ids: [Text]) -> Bool {
   )
 }
 
+// Asks for a free rig's next trial, and holds the answer to each rule of handing out work.
+pub fn Lab.start(edit self, rig: Str) {
+  if @running.has(rig) { return }
+  remainder = @due_remainder()
+  trial = @planner.next_trial(rig) else {
+    expect remainder is none
+    @expect_no_second_opinion_due(rig)
+    return
+  }
+
+  if remainder is some(changes) { @expect_remainder_first(trial, rig, changes) }
+  @expect_well_formed(trial)
+  @expect_no_withdrawn_or_replaced_change(trial)
+  @expect_inseparable_changes_together(trial)
+  @expect_check_when_due(trial, rig)
+  @expect_no_set_running_twice(trial)
+  @expect_no_faulty_change_in_batch(trial)
+
+  @running[rig] = trial.id
+  @trials.push(trial)
+}
+
 // A rig whose last trial passed isn't idle while a fault rests on one other rig alone.
-fn Lab.expect_no_fault_to_try(self, rig: Str) {
+fn Lab.expect_no_second_opinion_due(self, rig: Str) {
   if @trials.last_where(trial => trial.rig == rig)?.outcome != :passed { return }
   for item in @planner.report().left_out {
     if item.verdict is not :faulty(_) or @is_running(item.changes) { continue }
@@ -204,41 +226,45 @@ fn Lab.expect_no_fault_to_try(self, rig: Str) {
   }
 }
 
-pub fn Lab.start(edit self, rig: Str) {
-  if @running.has(rig) { return }
-  remainder = @due_remainder()
-  trial = @planner.next_trial(rig) else {
-    expect remainder is none
-    @expect_no_fault_to_try(rig)
-    return
-  }
+// Only a check of a rig that's in trouble goes before a remainder.
+fn Lab.expect_remainder_first(self, trial: Trial, rig: Str, remainder: [Text]) {
+  previous = @trials.last_where(earlier => earlier.rig == rig)
+  is_in_trouble = previous is some(last) and last.outcome != :passed
+  expect trial.changes == remainder or trial.purpose == :rig_check and is_in_trouble
+}
 
-  if remainder is some(changes) {
-    previous = @trials.last_where(earlier => earlier.rig == rig)
-    is_in_trouble = previous is some(last) and last.outcome != :passed
-    expect trial.changes == changes or trial.purpose == :rig_check and is_in_trouble
-  }
-
-  expect not @world.is_stale(trial.changes) and trial.purpose != :chosen
+fn Lab.expect_well_formed(self, trial: Trial) {
   expect trial.id == @trials.size and trial.changes == @world.in_order(trial.changes)
+  expect trial.purpose != :chosen
+  expect trial.purpose != :rig_check or trial.changes.is_empty()
+}
+
+fn Lab.expect_no_withdrawn_or_replaced_change(self, trial: Trial) {
+  expect not @world.is_stale(trial.changes)
+}
+
+fn Lab.expect_inseparable_changes_together(self, trial: Trial) {
   for tie in @world.ties {
     expect is_within(tie, trial.changes) or not tie.any(id => trial.changes.has(id))
   }
+}
 
+// A check is due after four trials in a row without a pass, and while the rig is out of order.
+fn Lab.expect_check_when_due(self, trial: Trial, rig: Str) {
   recent = @trials.filter(earlier => earlier.rig == rig).last_items(4)
   if recent.count(earlier => earlier.outcome != :passed) == 4 or @is_out_of_order(rig) {
     expect trial.purpose == :rig_check
   }
+}
 
-  expect trial.purpose != :rig_check or trial.changes.is_empty()
+fn Lab.expect_no_set_running_twice(self, trial: Trial) {
   expect trial.purpose == :rig_check or not @is_running(trial.changes)
-  if trial.purpose == :batch {
-    faulty = @planner.report().left_out.filter(item => item.verdict is :faulty(_))
-    expect not faulty.any(item => is_within(item.changes, trial.changes))
-  }
+}
 
-  @running[rig] = trial.id
-  @trials.push(trial)
+fn Lab.expect_no_faulty_change_in_batch(self, trial: Trial) {
+  if trial.purpose != :batch { return }
+  faulty = @planner.report().left_out.filter(item => item.verdict is :faulty(_))
+  expect not faulty.any(item => is_within(item.changes, trial.changes))
 }
 
 // Ends a rig's trial, with the true outcome unless another is forced on it.
