@@ -6,7 +6,7 @@ import ./trust { Confirmation }
 
 // A change can hang or crash the rig that tests it. So that the search finds such a change and
 // doesn't retry it forever, rig faults steer it too, but more weakly than failures.
-const faults_per_strike = 2
+const rig_faults_per_strike = 2
 
 // This many strikes are enough to give up on a combination.
 const strikes_to_settle = 2
@@ -29,9 +29,9 @@ pub fn Standing.of(runs: [Run], combination: Combination) -> Standing {
   claim result.has_passed == ever_passed(runs, combination)
   claim if result.is_settled { is_decided(runs, combination) }
 
-  var failures = 0, upheld_failures = 0, faults = 0, upheld_faults = 0
+  var failures = 0, upheld_failures = 0, rig_faults = 0, upheld_rig_faults = 0
   for id, run in runs {
-    invariant 0 <= upheld_faults <= faults_before(runs, id, combination)
+    invariant 0 <= upheld_rig_faults <= rig_faults_before(runs, id, combination)
 
     outcome = run.outcome else continue
     if run.combination != combination { continue }
@@ -42,24 +42,24 @@ pub fn Standing.of(runs: [Run], combination: Combination) -> Standing {
         if credit == :upheld { upheld_failures += 1 }
         if credit != :discounted { failures += 1 }
         if trust.is_wreck(runs, id) {
-          faults += 1
-          upheld_faults += 1
+          rig_faults += 1
+          upheld_rig_faults += 1
         }
       }
       :rig_fault => {
-        credit = trust.credit_of_fault(runs, id)
-        if credit != :discounted { faults += 1 }
-        if credit == :upheld { upheld_faults += 1 }
+        credit = trust.credit_of_rig_fault(runs, id)
+        if credit != :discounted { rig_faults += 1 }
+        if credit == :upheld { upheld_rig_faults += 1 }
       }
     }
   }
 
-  strikes = failures + faults / faults_per_strike
+  strikes = failures + rig_faults / rig_faults_per_strike
   is_disputed = strikes >= strikes_to_settle and trust.is_within_a_pass(runs, combination)
   needed = if is_disputed { strikes_to_outweigh_a_pass } else { strikes_to_settle }
 
   // Only what's upheld settles it, since the rest may yet be discounted.
-  is_settled = upheld_faults / faults_per_strike >= needed
+  is_settled = upheld_rig_faults / rig_faults_per_strike >= needed
     or upheld_failures >= needed and trust.confirmation(runs, combination) is not none
 
   Standing { has_passed: false, strikes, has_enough_strikes: strikes >= needed, is_settled }
@@ -75,16 +75,16 @@ pub spec fn ever_passed(runs: [Run], combination: Combination) -> Bool {
 
 // Those that were recorded, and the failures that were wrecks.
 pub spec fn rig_faults(runs: [Run], combination: Combination) -> Int {
-  faults_before(runs, runs.size, combination)
+  rig_faults_before(runs, runs.size, combination)
 }
 
-spec fn faults_before(runs: [Run], end: Int, combination: Combination) -> Int {
+spec fn rig_faults_before(runs: [Run], end: Int, combination: Combination) -> Int {
   if not 0 < end <= runs.size { return 0 }
-  faults_before(runs, end - 1, combination)
-    + if is_fault(runs, end - 1, combination) { 1 } else { 0 }
+  rig_faults_before(runs, end - 1, combination)
+    + if is_rig_fault(runs, end - 1, combination) { 1 } else { 0 }
 }
 
-spec fn is_fault(runs: [Run], id: Int, combination: Combination) -> Bool {
+spec fn is_rig_fault(runs: [Run], id: Int, combination: Combination) -> Bool {
   0 <= id < runs.size
     and runs[id].combination == combination
     and (runs[id].outcome == :rig_fault or trust.wrecked_its_rig(runs, id))
@@ -107,14 +107,14 @@ pub proof fn evidence_lasts(before: [Run], after: [Run], combination: Combinatio
   claim if ever_passed(before, combination) { ever_passed(after, combination) }
   claim if is_struck_out(before, combination) { is_struck_out(after, combination) }
 
-  faults_last(before, after, after.size, combination)
+  rig_faults_last(before, after, after.size, combination)
 }
 
-proof fn faults_last(before: [Run], after: [Run], count: Int, combination: Combination) {
+proof fn rig_faults_last(before: [Run], after: [Run], count: Int, combination: Combination) {
   require ledger.runs_one_at_a_time(before) and ledger.continues(after, before)
   require 0 <= count <= after.size
-  claim faults_before(before, min(count, before.size), combination)
-    <= faults_before(after, count, combination)
+  claim rig_faults_before(before, min(count, before.size), combination)
+    <= rig_faults_before(after, count, combination)
 
-  if count > 0 { faults_last(before, after, count - 1, combination) }
+  if count > 0 { rig_faults_last(before, after, count - 1, combination) }
 }

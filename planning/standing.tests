@@ -56,18 +56,19 @@ test "a rig's trouble counts against the set that began it, and not those that f
 }
 
 test "wrecks and recorded rig faults add up to the same limits, and confirm nothing" {
-  (is_disputed, wrecks, faults) = (each(false, true), each(0..9), each(0..9))
+  (is_disputed, wrecks, rig_faults) = (each(false, true), each(0..9), each(0..9))
   var runs: List<Run> = [ran("r1", if is_disputed { [0, 1] } else { [1] }, :passed)]
   for _ in 0..wrecks {
     runs += [ran("r1", [0], :failed), checked("r1", :failed), checked("r1", :passed)]
   }
 
-  runs += repeated(:rig_fault, faults)
-  expect standing_after(runs).is_given_up() == (wrecks + faults >= if is_disputed { 8 } else { 4 })
+  runs += repeated(:rig_fault, rig_faults)
+  expect standing_after(runs).is_given_up()
+    == (wrecks + rig_faults >= if is_disputed { 8 } else { 4 })
   expect trust.confirmation(runs, set_of([0])) is none
 }
 
-test "faults that follow another set's don't count, even if the rig then passes its check" {
+test "rig faults that follow another set's don't count, even if the rig then passes its check" {
   spell = [
     ran("r1", [1], each(:failed, :rig_fault)),
     ran("r1", [0], :rig_fault),
@@ -77,7 +78,7 @@ test "faults that follow another set's don't count, even if the rig then passes 
 }
 
 // What a rig does next: a trial of group 0, a check, or a trial of another group.
-type Event = fails_it | faults_on_it | check(Outcome) | other(Outcome)
+type Event = fails_it | rig_fault_on_it | check(Outcome) | other(Outcome)
 
 test "a set that's given up stays so until it passes, alone or within a larger one" (
   events: List<(Bool, Event)>,
@@ -89,7 +90,7 @@ test "a set that's given up stays so until it passes, alone or within a larger o
     rig = if is_first_rig { "r1" } else { "r2" }
     runs.push(match event {
       :fails_it => ran(rig, [0], :failed)
-      :faults_on_it => ran(rig, [0], :rig_fault)
+      :rig_fault_on_it => ran(rig, [0], :rig_fault)
       :check(outcome) => checked(rig, outcome)
       :other(outcome) => ran(rig, [1], outcome)
     })

@@ -25,7 +25,7 @@ pub fn credit_of(runs: [Run], id: TrialId) -> Credit {
 
 // A change can wreck the rig that tests it. So a rig fault is judged by whether the rig worked just
 // before: the set that took it down is to blame, and not those that followed.
-pub fn credit_of_fault(runs: [Run], id: TrialId) -> Credit {
+pub fn credit_of_rig_fault(runs: [Run], id: TrialId) -> Credit {
   require id < runs.size
 
   before = outcome_before(runs, id) else return credit_of(runs, id)
@@ -250,7 +250,7 @@ pub fn is_out_of_order(runs: [Run], rig: Str) -> Bool {
   setbacks_of(runs, rig).any(id => runs[id].purpose == :rig_check)
 }
 
-// The rig failed a check, or had a fault in one, and has passed nothing since.
+// The rig failed a check, or had a rig fault in one, and has passed nothing since.
 pub spec fn is_down(runs: [Run], rig: Str) -> Bool {
   any id in 0..runs.size { runs[id].purpose == :rig_check and is_setback(runs, id, rig) }
 }

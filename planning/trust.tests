@@ -67,7 +67,7 @@ test "one rig has to pass between its two failures" {
 }
 
 test "rig faults confirm nothing" {
-  fault = ran("r1", [0], :rig_fault)
+  rig_fault = ran("r1", [0], :rig_fault)
   pass = checked("r1", :passed)
-  expect confirmation([fault, pass, fault, pass], set_of([0])) is none
+  expect confirmation([rig_fault, pass, rig_fault, pass], set_of([0])) is none
 }

@@ -58,12 +58,12 @@ fn SmallWorld.world(self) -> World {
 // A turn ends a rig's trial, if it has one, and asks for its next.
 type Step = turn(Rig) | false_failure(Rig) | rig_fault(Rig) | breakdown | wind_down
 
-test "the truth is found, despite a false failure, a few faults and a broken rig" (
+test "the truth is found, despite a false failure, a few rig faults and a broken rig" (
   drawn: SmallWorld,
   steps: List<Step>,
   do_others_leave: Bool,
 ) {
-  var lab = Lab.new(drawn.world()), false_failures = 0, faults = 0
+  var lab = Lab.new(drawn.world()), false_failures = 0, rig_faults = 0
   for step in steps {
     match step {
       :turn(rig) => lab.finish(rig.name)
@@ -72,8 +72,8 @@ test "the truth is found, despite a false failure, a few faults and a broken rig
         lab.finish(rig.name, if false_failures == 1 { :failed } else { none })
       }
       :rig_fault(rig) => {
-        faults += 1
-        lab.finish(rig.name, if faults <= 3 { :rig_fault } else { none })
+        rig_faults += 1
+        lab.finish(rig.name, if rig_faults <= 3 { :rig_fault } else { none })
       }
       :breakdown => _ = lab.broken.add("north")
       :wind_down => lab.planner.wind_down()

@@ -28,7 +28,7 @@ test "on flaky rigs, choices and other requests hide nothing that a framed set d
 ) {
   set_time_limit(120s)
   var rng = random.new(seed)
-  flakiness = Flakiness { faults: rng.float() * 0.4, failures: rng.float() * 0.5 }
+  flakiness = Flakiness { rig_faults: rng.float() * 0.4, failures: rng.float() * 0.5 }
   world = world_of_up_to(edit rng, 12)
   run_lab(edit rng, world, :both, flakiness).expect_the_truth_unless_framed()
 }

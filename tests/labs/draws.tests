@@ -42,10 +42,10 @@ pub fn draw_trouble(edit rng: Rng) -> Outcome {
 
 // Returns failures, rig faults or a mix of the two.
 pub fn draw_outage_outcomes(edit rng: Rng) -> List<Outcome> {
-  share_of_faults = [0.0, 0.5, 1.0][rng.below(3)]
+  share_of_rig_faults = [0.0, 0.5, 1.0][rng.below(3)]
   var outcomes = List<Outcome>()
   for _ in 0..20 {
-    outcomes.push(if rng.chance(share_of_faults) { :rig_fault } else { :failed })
+    outcomes.push(if rng.chance(share_of_rig_faults) { :rig_fault } else { :failed })
   }
 
   outcomes
@@ -60,10 +60,10 @@ pub fn draw_rigs(edit rng: Rng, fewest: Size, most: Size) -> List<Str> {
 }
 
 // The chances that a trial ends in a rig fault, and that one fails whatever it has.
-pub data Flakiness { faults: F64, failures: F64 }
+pub data Flakiness { rig_faults: F64, failures: F64 }
 
-pub const steady = Flakiness { faults: 0.0, failures: 0.0 }
+pub const steady = Flakiness { rig_faults: 0.0, failures: 0.0 }
 
 pub fn Flakiness.mishap(self, edit rng: Rng) -> Outcome? {
-  if rng.chance(@faults) { :rig_fault } else if rng.chance(@failures) { :failed } else { none }
+  if rng.chance(@rig_faults) { :rig_fault } else if rng.chance(@failures) { :failed } else { none }
 }

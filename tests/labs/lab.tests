@@ -518,9 +518,9 @@ fn World.is_framed(self, set: [Text], trials: [Trial]) -> Bool {
   if own.any(trial => trial.outcome == :passed) { return false }
 
   is_disputed = trials.any(trial => trial.outcome == :passed and is_within(set, trial.changes))
-  (failures, faults) = if is_disputed { (4, 8) } else { (2, 4) }
+  (failures, rig_faults) = if is_disputed { (4, 8) } else { (2, 4) }
   @is_good(set) and own.count(trial => trial.outcome == :failed) >= failures
-    or own.count(trial => counts_as_rig_fault(trials, trial.id)) >= faults
+    or own.count(trial => counts_as_rig_fault(trials, trial.id)) >= rig_faults
 }
 
 // Returns true if this outcome of a rig's trial would frame its set, or by making a wreck of an

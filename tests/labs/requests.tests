@@ -16,7 +16,7 @@ test "on steady rigs, the work ends with the truth, whatever is requested and wh
 test "on flaky rigs, requests hide nothing that a framed set doesn't" (seed: u64) {
   set_time_limit(120s)
   var rng = random.new(seed)
-  flakiness = Flakiness { faults: rng.float() * 0.4, failures: rng.float() * 0.5 }
+  flakiness = Flakiness { rig_faults: rng.float() * 0.4, failures: rng.float() * 0.5 }
   world = world_of_up_to(edit rng, 25)
   run_lab(edit rng, world, :changes, flakiness).expect_the_truth_unless_framed()
 }

@@ -30,7 +30,7 @@ fn Rigs.take_turn(self, edit lab: Lab, edit rng: Rng, flakiness: Flakiness, may_
 pub fn run_flaky_lab(edit rng: Rng, size: Size, may_frame: Bool) -> Lab {
   var lab = Lab.new(draw_world(edit rng, size))
   rigs = Rigs.draw(edit rng)
-  flakiness = Flakiness { faults: [0.0, 0.1, 0.4][rng.below(3)], failures: rng.float() * 0.6 }
+  flakiness = Flakiness { rig_faults: [0.0, 0.1, 0.4][rng.below(3)], failures: rng.float() * 0.6 }
 
   turns = 60 * size
   wind_down_at = rng.below(2 * turns)

@@ -15,7 +15,7 @@ test "a rig is checked straight after it fails a set that has had a wreck" {
   expect last_purpose(planner) == :rig_check
 }
 
-test "a rig that keeps faulting gets only checks until it passes one" {
+test "a rig that keeps having rig faults gets only checks until it passes one" {
   var planner = planner_for("a b c d e", 0.4)
   run(edit planner, "r1", "", :passed)
   for id in "a b c d".words() { run(edit planner, "r1", id, :rig_fault) }
