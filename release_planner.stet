@@ -1,4 +1,4 @@
-// Chooses which proposed changes to test together on scarce rigs, and which to release.
+// Decides which proposed changes to test together on scarce rigs, and which to release.
 //
 // The caller keeps the builds, the rigs and the clock. It asks `next_trial` for work whenever a rig
 // is free, and gives each outcome to `record`. At the cutoff it asks for the `report`.
@@ -206,7 +206,7 @@ export fn Planner.next_trial(edit self, rig: Str) -> Trial? fails TrialError {
   }
 
   if @ledger.running_on(rig) is some(id) { fail TrialError.rig_busy(id) }
-  request = @search.next_request(rig, @backlog, @ledger) else {
+  assignment = @search.next_assignment(rig, @backlog, @ledger) else {
     prove every group in 0..@backlog.groups.size {
       if @ledger.is_idle() {
         @ledger.holds(group)
@@ -227,17 +227,17 @@ export fn Planner.next_trial(edit self, rig: Str) -> Trial? fails TrialError {
   }
 
   prove every run in @ledger.runs {
-    run.combination == request.combination
-      or @backlog.ids_in(run.combination) != @backlog.ids_in(request.combination)
+    run.combination == assignment.combination
+      or @backlog.ids_in(run.combination) != @backlog.ids_in(assignment.combination)
   } by {
-    prove if @backlog.ids_in(run.combination) == @backlog.ids_in(request.combination) {
-      run.combination == request.combination
+    prove if @backlog.ids_in(run.combination) == @backlog.ids_in(assignment.combination) {
+      run.combination == assignment.combination
     } by {
-      backlog.same_changes_same_combination(@backlog, request.combination, run.combination)
+      backlog.same_changes_same_combination(@backlog, assignment.combination, run.combination)
     }
   }
 
-  @hand_out(rig, request.purpose, request.combination)
+  @hand_out(rig, assignment.purpose, assignment.combination)
 }
 
 // Starts a trial of exactly these changes on a free rig, ahead of whatever it would have been

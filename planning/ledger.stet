@@ -23,7 +23,8 @@ pub type Purpose =
   | split
   // To see whether a suspect fails alone, or only with others.
   | isolate
-  // To repeat a trial whose failure may have been the rig's.
+  // To try a set that has been handed out before. Its failure or rig fault may have been the rig's
+  // doing, or only one rig has tried it, or a new batch has come to the same set.
   | retry
   // To see whether a rig can still pass the baseline.
   | rig_check

@@ -1,4 +1,4 @@
-// Chooses the changes to try next, from those that are waiting.
+// Picks the changes to try next, from those that are waiting.
 
 import ./backlog { Group }
 import ./combination { GroupId }
@@ -11,20 +11,20 @@ pub const least_risk = 0.001
 
 // Returns the groups that bring the most priority for their risk, best first. It's always at least
 // one, if any are waiting.
-pub fn choose(waiting: [GroupId], groups: [Group]) -> List<GroupId> {
+pub fn pick(waiting: [GroupId], groups: [Group]) -> List<GroupId> {
   claim result.is_empty() == waiting.is_empty()
   claim every group in result { waiting.has(group) }
 
-  var chosen = List<GroupId>(), chance_to_pass = 1.0
+  var picked = List<GroupId>(), chance_to_pass = 1.0
   for group in waiting.sorted_by(group => -promise(groups[group])) {
     chance_with_it = chance_to_pass * (1.0 - risk_of(groups[group]))
-    if chosen.is_empty() or chance_with_it >= least_chance_to_pass {
-      chosen.push(group)
+    if picked.is_empty() or chance_with_it >= least_chance_to_pass {
+      picked.push(group)
       chance_to_pass = chance_with_it
     }
   }
 
-  chosen
+  picked
 }
 
 pub fn risk_of(group: Group) -> F64 { max(group.risk, least_risk) }

@@ -14,7 +14,8 @@ import ./verdict
 // A working rig often fails two or three trials in a row while a batch is being split.
 const setbacks_before_rig_check = 4
 
-pub data Request { combination: Combination, purpose: Purpose }
+// The trial that a free rig is to run.
+pub data Assignment { combination: Combination, purpose: Purpose }
 
 // `proposed` is what the batch had before any splitting.
 data OpenBatch { proposed: Combination, batch: Batch, question: Question }
@@ -137,23 +138,28 @@ pub spec fn passes(run: Run, groups: [GroupId], backlog: Backlog) -> Bool {
 
 pub fn Search.wind_down(edit self) { @is_winding_down = true }
 
-pub fn Search.next_request(edit self, rig: Str, backlog: Backlog, ledger: Ledger) -> Request? {
+pub fn Search.next_assignment(
+  edit self,
+  rig: Str,
+  backlog: Backlog,
+  ledger: Ledger,
+) -> Assignment? {
   proved require @is_for(backlog) and @is_current(ledger)
   claim @is_for(backlog) and @is_current(ledger) and @conflicts == old @conflicts
-  claim if result is some(request) {
-    backlog.owns(request.combination) and not ledger.is_stale(request.combination)
+  claim if result is some(assignment) {
+    backlog.owns(assignment.combination) and not ledger.is_stale(assignment.combination)
   }
 
-  claim if result is some(request) and request.purpose == :rig_check {
-    request.combination == backlog.combine([])
+  claim if result is some(assignment) and assignment.purpose == :rig_check {
+    assignment.combination == backlog.combine([])
   }
 
-  claim if result is some(request) and request.purpose != :rig_check {
-    not ledger.is_running(request.combination)
+  claim if result is some(assignment) and assignment.purpose != :rig_check {
+    not ledger.is_running(assignment.combination)
   }
 
-  claim if result is some(request) and trust.is_down(ledger.runs, rig) {
-    request.purpose == :rig_check
+  claim if result is some(assignment) and trust.is_down(ledger.runs, rig) {
+    assignment.purpose == :rig_check
   }
 
   // The work doesn't stop while any change could still be added to what's held.
@@ -194,7 +200,7 @@ pub fn Search.next_request(edit self, rig: Str, backlog: Backlog, ledger: Ledger
   // then, the baseline can't wait if there's nothing else to release.
   if not @is_winding_down or new_batch is none or ledger.held is none {
     if suitable.first_where(question => question.is_urgent) is some(question) {
-      return request_for(question, ledger)
+      return assignment_for(question, ledger)
     }
   }
 
@@ -204,18 +210,18 @@ pub fn Search.next_request(edit self, rig: Str, backlog: Backlog, ledger: Ledger
   // repeats another rig's setback, since that rig may never come back.
   if suitable.size < questions.size { return rig_check(backlog) }
   question = suitable.first() else return @second_opinion(rig, backlog, ledger)
-  request_for(question, ledger)
+  assignment_for(question, ledger)
 }
 
 // A bad rig can pass its checks and fail all else. So a set that was given up on one rig, and keeps
 // a group out, gets one trial on a working rig that has nothing else to do.
-fn Search.second_opinion(self, rig: Str, backlog: Backlog, ledger: Ledger) -> Request? {
-  claim if result is some(request) {
-    request.purpose == :retry
+fn Search.second_opinion(self, rig: Str, backlog: Backlog, ledger: Ledger) -> Assignment? {
+  claim if result is some(assignment) {
+    assignment.purpose == :retry
       and trust.has_just_passed(ledger.runs, rig)
-      and backlog.owns(request.combination)
-      and not ledger.is_stale(request.combination)
-      and not ledger.is_running(request.combination)
+      and backlog.owns(assignment.combination)
+      and not ledger.is_stale(assignment.combination)
+      and not ledger.is_running(assignment.combination)
   }
 
   claim if result is none and ledger.is_idle() and trust.has_just_passed(ledger.runs, rig) {
@@ -230,12 +236,12 @@ fn Search.second_opinion(self, rig: Str, backlog: Backlog, ledger: Ledger) -> Re
 
   for conflict in in_the_way.sorted_by(conflict => -backlog.groups[conflict.group].priority) {
     set = backlog.combine(conflict.set)
-    if is_due_on(rig, set, ledger) { return Request { combination: set, purpose: :retry } }
+    if is_due_on(rig, set, ledger) { return Assignment { combination: set, purpose: :retry } }
 
     // A group that could displace its rivals is also kept out by that swap, if it was given up.
     swapped = @conflicts.swap_in(conflict.group, held, backlog.groups) else continue
     if is_due_on(rig, swapped, ledger) and Standing.of(ledger.runs, swapped).is_given_up() {
-      return Request { combination: backlog.combine(swapped.groups()), purpose: :retry }
+      return Assignment { combination: backlog.combine(swapped.groups()), purpose: :retry }
     }
   }
 
@@ -258,10 +264,10 @@ pub spec fn Search.has_no_retry_for(self, rig: Str, backlog: Backlog, ledger: Le
   }
 }
 
-fn Search.open_batch(edit self, take batch: Batch, backlog: Backlog, ledger: Ledger) -> Request {
+fn Search.open_batch(edit self, take batch: Batch, backlog: Backlog, ledger: Ledger) -> Assignment {
   opened = OpenBatch.new(batch, :batch, backlog)
   @open.push(opened)
-  request_for(opened.question, ledger)
+  assignment_for(opened.question, ledger)
 }
 
 fn needs_check(runs: [Run], rig: Str) -> Bool {
@@ -300,17 +306,17 @@ fn remainder_to_try(backlog: Backlog, ledger: Ledger) -> Batch? {
   opened
 }
 
-fn request_for(question: Question, ledger: Ledger) -> Request {
+fn assignment_for(question: Question, ledger: Ledger) -> Assignment {
   is_repeat = ledger.runs.any(run => run.combination == question.combination)
-  Request {
+  Assignment {
     combination: question.combination,
     purpose: if is_repeat { :retry } else { question.purpose },
   }
 }
 
 // A rig is checked on the baseline, since any other set may have passed by luck.
-fn rig_check(backlog: Backlog) -> Request {
-  Request { combination: backlog.combine([]), purpose: :rig_check }
+fn rig_check(backlog: Backlog) -> Assignment {
+  Assignment { combination: backlog.combine([]), purpose: :rig_check }
 }
 
 fn held_combination(backlog: Backlog, ledger: Ledger) -> Combination {
@@ -380,13 +386,13 @@ fn Search.next_batch(self, backlog: Backlog, ledger: Ledger, takes_new: Bool) ->
   }
 
   waiting = free.filter(group => not @cleared.has(group) and not @conflicts.blocks(group, base))
-  chosen: List<GroupId> = if takes_new {
+  picked: List<GroupId> = if takes_new {
     take_from_queue(waiting, base, backlog, ledger)
   } else {
     []
   }
 
-  combination = backlog.combine(base.groups() + chosen)
+  combination = backlog.combine(base.groups() + picked)
   is_open = @open.any(open => {
     open.proposed == combination or backlog.combine(open.batch.groups()) == combination
   })
@@ -398,8 +404,8 @@ fn Search.next_batch(self, backlog: Backlog, ledger: Ledger, takes_new: Bool) ->
       held.has(group) or ledger.retired.has(group) or free.has(group)
     }
 
-    prove every group in chosen { combination.has(group) and not held.has(group) }
-    prove chosen.is_empty()
+    prove every group in picked { combination.has(group) and not held.has(group) }
+    prove picked.is_empty()
     prove every group in free { @conflicts.blocks(group, held) }
   }
 
@@ -408,9 +414,9 @@ fn Search.next_batch(self, backlog: Backlog, ledger: Ledger, takes_new: Bool) ->
   // They're split in the order that they were admitted, so a culprit is blocked the next time.
   trusted = (held.groups() + by_priority).filter(group => base.has(group))
   suspects = trusted.map(group => Suspect { group, risk: queue.least_risk })
-    + chosen.map(group => Suspect { group, risk: queue.risk_of(backlog.groups[group]) })
+    + picked.map(group => Suspect { group, risk: queue.risk_of(backlog.groups[group]) })
 
-  prove has_none_retired(trusted, ledger) and has_none_retired(chosen, ledger)
+  prove has_none_retired(trusted, ledger) and has_none_retired(picked, ledger)
   prove every suspect in suspects { not ledger.retired.has(suspect.group) }
 
   // If a held group was displaced, what's left of the held set has never passed.
@@ -432,11 +438,11 @@ fn take_from_queue(
 
   var rest = copy waiting
   loop {
-    chosen = queue.choose(rest, backlog.groups)
-    if chosen.is_empty() or not ledger.is_running(backlog.combine(base.groups() + chosen)) {
-      return chosen
+    picked = queue.pick(rest, backlog.groups)
+    if picked.is_empty() or not ledger.is_running(backlog.combine(base.groups() + picked)) {
+      return picked
     }
 
-    rest.retain(group => not chosen.has(group))
+    rest.retain(group => not picked.has(group))
   }
 }
