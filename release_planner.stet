@@ -61,7 +61,7 @@ pub data Report {
 
 // The plan for one release.
 pub type Planner { backlog: Backlog, ledger: Ledger, search: Search }
-  claim every run in @ledger.runs { run.priority == @backlog.total_priority(run.combination) }
+  claim every run in @ledger.runs { run.priority == @backlog.priority_of_spec(run.combination) }
   claim every run in @ledger.runs { @backlog.owns(run.combination) }
   claim @search.is_for(@backlog) and @search.is_current(@ledger)
   claim every group: GroupId { @ledger.retired.has(group) == @backlog.is_retired(group) }
@@ -189,7 +189,9 @@ export fn Planner.next_trial(edit self, rig: Str) -> Trial? fails TrialError {
   }
 
   // A rig that's out of order is never given a change to test.
-  claim if succeeds and result is some(trial) and trust.is_down(old @ledger.runs, rig) {
+  claim if succeeds
+      and result is some(trial)
+      and trust.is_out_of_order_spec(old @ledger.runs, rig) {
     trial.purpose == :rig_check and trial.changes.is_empty()
   }
 
@@ -201,7 +203,7 @@ export fn Planner.next_trial(edit self, rig: Str) -> Trial? fails TrialError {
   claim if succeeds
       and result is none
       and @ledger.is_idle()
-      and trust.has_just_passed(@ledger.runs, rig) {
+      and trust.did_last_trial_pass_spec(@ledger.runs, rig) {
     @is_finished_for(rig)
   }
 
@@ -217,7 +219,7 @@ export fn Planner.next_trial(edit self, rig: Str) -> Trial? fails TrialError {
       a_conflict_keeps_out(self, group)
     }
 
-    prove if @ledger.is_idle() and trust.has_just_passed(@ledger.runs, rig) {
+    prove if @ledger.is_idle() and trust.did_last_trial_pass_spec(@ledger.runs, rig) {
       @is_finished_for(rig)
     } by {
       no_rig_decides_alone(self, rig)
@@ -245,7 +247,7 @@ export fn Planner.next_trial(edit self, rig: Str) -> Trial? fails TrialError {
 export fn Planner.choose(edit self, rig: Str, changes: [Text]) -> Trial fails ChoiceError {
   claim succeeds
     == (not ledger.is_busy(old @ledger.runs, rig)
-      and not trust.is_down(old @ledger.runs, rig)
+      and not trust.is_out_of_order_spec(old @ledger.runs, rig)
       and choice.can_be_chosen(changes, @backlog))
   claim if fails { identical(self, old self) }
 
@@ -423,7 +425,7 @@ export fn Planner.report(self) -> Report {
   }
 
   claim every rig: Text {
-    result.rigs_out_of_order.has(rig) == trust.is_down(@ledger.runs, rig)
+    result.rigs_out_of_order.has(rig) == trust.is_out_of_order_spec(@ledger.runs, rig)
   }
 
   claim every rig in result.rigs_out_of_order { result.rigs_out_of_order.count_of(rig) == 1 }
@@ -476,7 +478,7 @@ proof fn trials_last(before: Planner, after: Backlog) {
   require after.extends(before.backlog)
   claim every run in before.ledger.runs {
     after.ids_in(run.combination) == before.backlog.ids_in(run.combination)
-      and after.total_priority(run.combination) == run.priority
+      and after.priority_of_spec(run.combination) == run.priority
   } by {
     backlog.combinations_last(before.backlog, after, run.combination)
   }
@@ -499,7 +501,8 @@ spec fn Planner.is_finished(self) -> Bool {
 spec fn Planner.is_finished_for(self, rig: Str) -> Bool {
   every group in 0..@backlog.groups.size {
     @ledger.holds(group) or @backlog.is_retired(group) or any set: Combination {
-      @is_kept_out_by(group, set) and not trust.rests_on_another_rig(@ledger.runs, set, rig)
+      @is_kept_out_by(group, set)
+        and not trust.is_tried_on_one_other_rig_spec(@ledger.runs, set, rig)
     }
   }
 }

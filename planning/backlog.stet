@@ -432,7 +432,7 @@ spec fn Backlog.has_change(self, combination: Combination, id: Str) -> Bool {
 pub proof fn combinations_last(before: Backlog, after: Backlog, combination: Combination) {
   require after.extends(before) and before.owns(combination)
   claim after.ids_in(combination) == before.ids_in(combination)
-  claim after.total_priority(combination) == before.total_priority(combination)
+  claim after.priority_of_spec(combination) == before.priority_of_spec(combination)
 
   prove every i in 0..after.entries.size {
     after.entries[i].is_in(combination)
@@ -620,7 +620,7 @@ pub fn Backlog.ids_in(self, combination: Combination) -> List<Text> {
 
   claim @is_stale(result) == not @is_current(combination)
   claim @is_selection(result) and @is_just(combination, result)
-  claim @worth(result) == @total_priority(combination)
+  claim @worth(result) == @priority_of_spec(combination)
 
   @entries.filter(entry => entry.is_in(combination)).map(entry => entry.id)
 }
@@ -641,12 +641,12 @@ pub fn Backlog.groups_in_order(self) -> List<GroupId> {
 }
 
 pub fn Backlog.priority_of(self, combination: Combination) -> Int {
-  claim result == @total_priority(combination)
+  claim result == @priority_of_spec(combination)
 
   @entries.sum(entry => if entry.is_in(combination) { Int(entry.priority) } else { 0 })
 }
 
-pub spec fn Backlog.total_priority(self, combination: Combination) -> Int {
+pub spec fn Backlog.priority_of_spec(self, combination: Combination) -> Int {
   total(@entries, combination)
 }
 

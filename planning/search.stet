@@ -158,13 +158,15 @@ pub fn Search.next_assignment(
     not ledger.is_running(assignment.combination)
   }
 
-  claim if result is some(assignment) and trust.is_down(ledger.runs, rig) {
+  claim if result is some(assignment) and trust.is_out_of_order_spec(ledger.runs, rig) {
     assignment.purpose == :rig_check
   }
 
   // The work doesn't stop while any change could still be added to what's held.
   claim if result is none and ledger.is_idle() { @is_exhausted(backlog, ledger) }
-  claim if result is none and ledger.is_idle() and trust.has_just_passed(ledger.runs, rig) {
+  claim if result is none
+      and ledger.is_idle()
+      and trust.did_last_trial_pass_spec(ledger.runs, rig) {
     @has_no_retry_for(rig, backlog, ledger)
   }
 
@@ -218,13 +220,15 @@ pub fn Search.next_assignment(
 fn Search.second_opinion(self, rig: Str, backlog: Backlog, ledger: Ledger) -> Assignment? {
   claim if result is some(assignment) {
     assignment.purpose == :retry
-      and trust.has_just_passed(ledger.runs, rig)
+      and trust.did_last_trial_pass_spec(ledger.runs, rig)
       and backlog.owns(assignment.combination)
       and not ledger.is_stale(assignment.combination)
       and not ledger.is_running(assignment.combination)
   }
 
-  claim if result is none and ledger.is_idle() and trust.has_just_passed(ledger.runs, rig) {
+  claim if result is none
+      and ledger.is_idle()
+      and trust.did_last_trial_pass_spec(ledger.runs, rig) {
     @has_no_retry_for(rig, backlog, ledger)
   }
 
@@ -259,7 +263,7 @@ pub spec fn Search.has_no_retry_for(self, rig: Str, backlog: Backlog, ledger: Le
         and not ledger.retired.has(conflict.group)
         and backlog.has_groups(conflict.set)
         and every other in conflict.set { other == conflict.group or ledger.holds(other) } {
-      not trust.rests_on_another_rig(ledger.runs, backlog.combine(conflict.set), rig)
+      not trust.is_tried_on_one_other_rig_spec(ledger.runs, backlog.combine(conflict.set), rig)
     }
   }
 }

@@ -87,7 +87,7 @@ spec fn rig_faults_before(runs: [Run], end: Int, combination: Combination) -> In
 spec fn is_rig_fault(runs: [Run], id: Int, combination: Combination) -> Bool {
   0 <= id < runs.size
     and runs[id].combination == combination
-    and (runs[id].outcome == :rig_fault or trust.wrecked_its_rig(runs, id))
+    and (runs[id].outcome == :rig_fault or trust.is_wreck_spec(runs, id))
 }
 
 // The limit is written out, so that lowering a constant above breaks a proof.

@@ -35,7 +35,7 @@ pub fn credit_of_rig_fault(runs: [Run], id: TrialId) -> Credit {
 // A wreck is a failure that took a working rig down. It counts as a rig fault that its set caused.
 pub fn is_wreck(runs: [Run], id: TrialId) -> Bool {
   require id < runs.size
-  claim result == wrecked_its_rig(runs, id)
+  claim result == is_wreck_spec(runs, id)
 
   runs[id].outcome == :failed
     and outcome_before(runs, id) == :passed
@@ -52,7 +52,7 @@ pub fn has_had_a_wreck(runs: [Run], combination: Combination) -> Bool {
   false
 }
 
-pub spec fn wrecked_its_rig(runs: [Run], id: Int) -> Bool {
+pub spec fn is_wreck_spec(runs: [Run], id: Int) -> Bool {
   follows_a_pass(runs, id) and runs[id].outcome == :failed and is_discounted(runs, id)
 }
 
@@ -106,10 +106,10 @@ pub spec fn confirms(runs: [Run], failures: Confirmation, combination: Combinati
     and is_upheld_failure(runs, failures.first, combination)
     and is_upheld_failure(runs, failures.second, combination)
     and (follows_a_pass(runs, failures.first) or follows_a_pass(runs, failures.second))
-    and is_pass_between(runs, failures.first, failures.second)
+    and has_pass_between_spec(runs, failures.first, failures.second)
 }
 
-spec fn is_pass_between(runs: [Run], first: Int, second: Int) -> Bool {
+spec fn has_pass_between_spec(runs: [Run], first: Int, second: Int) -> Bool {
   0 <= first < second < runs.size and any between in first..second {
     runs[between].outcome == :passed
       and (runs[first].rig != runs[second].rig or runs[between].rig == runs[first].rig)
@@ -161,7 +161,7 @@ fn are_independent(runs: [Run], first: TrialId, second: TrialId) -> Bool {
 
 fn has_pass_between(runs: [Run], first: TrialId, second: TrialId) -> Bool {
   require first < second < runs.size
-  claim result == is_pass_between(runs, first, second)
+  claim result == has_pass_between_spec(runs, first, second)
 
   rig = runs[first].rig
   runs[first..second].any(run => {
@@ -181,12 +181,12 @@ pub fn is_too_soon_to_repeat(runs: [Run], rig: Str, combination: Combination) ->
 }
 
 pub fn did_last_trial_pass(runs: [Run], rig: Str) -> Bool {
-  claim result == has_just_passed(runs, rig)
+  claim result == did_last_trial_pass_spec(runs, rig)
 
   runs.last_where(run => run.rig == rig)?.outcome == :passed
 }
 
-pub spec fn has_just_passed(runs: [Run], rig: Str) -> Bool {
+pub spec fn did_last_trial_pass_spec(runs: [Run], rig: Str) -> Bool {
   any id in 0..runs.size {
     runs[id].rig == rig
       and runs[id].outcome == :passed
@@ -196,13 +196,17 @@ pub spec fn has_just_passed(runs: [Run], rig: Str) -> Bool {
 
 // Returns true if the set has been tried on just one rig, which isn't this one.
 pub fn is_tried_on_one_other_rig(runs: [Run], combination: Combination, rig: Str) -> Bool {
-  claim result == rests_on_another_rig(runs, combination, rig)
+  claim result == is_tried_on_one_other_rig_spec(runs, combination, rig)
 
   first = runs.first_where(run => run.combination == combination) else return false
   first.rig != rig and runs.all(run => run.combination != combination or run.rig == first.rig)
 }
 
-pub spec fn rests_on_another_rig(runs: [Run], combination: Combination, rig: Str) -> Bool {
+pub spec fn is_tried_on_one_other_rig_spec(
+  runs: [Run],
+  combination: Combination,
+  rig: Str,
+) -> Bool {
   any first in runs {
     first.combination == combination and first.rig != rig and every run in runs {
       if run.combination == combination { run.rig == first.rig }
@@ -245,13 +249,13 @@ pub fn setbacks_of(runs: [Run], rig: Str) -> List<TrialId> {
 
 // A rig is out of order from when it doesn't pass a rig check until it passes one.
 pub fn is_out_of_order(runs: [Run], rig: Str) -> Bool {
-  claim result == is_down(runs, rig)
+  claim result == is_out_of_order_spec(runs, rig)
 
   setbacks_of(runs, rig).any(id => runs[id].purpose == :rig_check)
 }
 
 // The rig failed a check, or had a rig fault in one, and has passed nothing since.
-pub spec fn is_down(runs: [Run], rig: Str) -> Bool {
+pub spec fn is_out_of_order_spec(runs: [Run], rig: Str) -> Bool {
   any id in 0..runs.size { runs[id].purpose == :rig_check and is_setback(runs, id, rig) }
 }
 
