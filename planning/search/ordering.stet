@@ -1,0 +1,167 @@
+// The order of work: which of the trials that could be run goes to a free rig.
+
+part of search
+
+// A working rig often fails two or three trials in a row while a batch is being split.
+const setbacks_before_rig_check = 4
+
+// The trial that a free rig is to run.
+pub data Assignment { combination: Combination, purpose: Purpose }
+
+pub fn Search.next_assignment(
+  edit self,
+  rig: Str,
+  backlog: Backlog,
+  ledger: Ledger,
+) -> Assignment? {
+  proved require @is_for(backlog) and @is_current(ledger)
+  claim @is_for(backlog) and @is_current(ledger) and @conflicts == old @conflicts
+  claim if result is some(assignment) {
+    backlog.owns(assignment.combination) and not ledger.is_stale(assignment.combination)
+  }
+
+  claim if result is some(assignment) and assignment.purpose == :rig_check {
+    assignment.combination == backlog.combine([])
+  }
+
+  claim if result is some(assignment) and assignment.purpose != :rig_check {
+    not ledger.is_running(assignment.combination)
+  }
+
+  claim if result is some(assignment) and trust.is_out_of_order_spec(ledger.runs, rig) {
+    assignment.purpose == :rig_check
+  }
+
+  // The work doesn't stop while any change could still be added to what's held.
+  claim if result is none and ledger.is_idle() { @is_exhausted(backlog, ledger) }
+  claim if result is none
+      and ledger.is_idle()
+      and trust.did_last_trial_pass_spec(ledger.runs, rig) {
+    @has_no_retry_for(rig, backlog, ledger)
+  }
+
+  if remainder_to_try(backlog, ledger) is some(remainder) {
+    if needs_check(ledger.runs, rig) { return rig_check(backlog) }
+    return @open_batch(remainder, backlog, ledger)
+  }
+
+  // Near the cutoff, the surest gain is to merge what has passed, with nothing new to spoil it.
+  merge = if @is_winding_down { @next_batch(backlog, ledger, takes_new: false) } else { none }
+  new_batch = merge else @next_batch(backlog, ledger, takes_new: true)
+  if @open.is_empty() and new_batch is none {
+    swap = @doubtful_swap(backlog, ledger) else return @second_opinion(rig, backlog, ledger)
+    @open.push(OpenBatch.new(swap, :batch, backlog))
+  }
+
+  if needs_check(ledger.runs, rig) { return rig_check(backlog) }
+
+  // It would prove nothing for a rig to repeat its own setback before it has passed something. Nor
+  // is a set repeated while the trouble may last, or one outage could be four rig faults. But the
+  // baseline can't wait for a pass, since there may be none without it.
+  setbacks = trust.setbacks_of(ledger.runs, rig)
+  questions =
+    @open.map(open => open.question).filter(question => not ledger.is_running(question.combination))
+  baseline = backlog.combine([])
+  suitable = questions.filter(question => {
+    not setbacks.any(id => ledger.runs[id].combination == question.combination)
+      and (question.combination == baseline
+        or not trust.is_too_soon_to_repeat(ledger.runs, rig, question.combination))
+  })
+
+  // Older batches go first, until there's no time left to use what their trials would show. Even
+  // then, the baseline can't wait if there's nothing else to release.
+  if not @is_winding_down or new_batch is none or ledger.held is none {
+    if suitable.first_where(question => question.is_urgent) is some(question) {
+      return assignment_for(question, ledger)
+    }
+  }
+
+  if new_batch is some(batch) { return @open_batch(batch, backlog, ledger) }
+
+  // With nothing else to do, the rig seeks the pass that a question is waiting for. Or else it
+  // repeats another rig's setback, since that rig may never come back.
+  if suitable.size < questions.size { return rig_check(backlog) }
+  question = suitable.first() else return @second_opinion(rig, backlog, ledger)
+  assignment_for(question, ledger)
+}
+
+fn Search.open_batch(edit self, take batch: Batch, backlog: Backlog, ledger: Ledger) -> Assignment {
+  opened = OpenBatch.new(batch, :batch, backlog)
+  @open.push(opened)
+  assignment_for(opened.question, ledger)
+}
+
+fn assignment_for(question: Question, ledger: Ledger) -> Assignment {
+  is_repeat = ledger.runs.any(run => run.combination == question.combination)
+  Assignment {
+    combination: question.combination,
+    purpose: if is_repeat { :retry } else { question.purpose },
+  }
+}
+
+fn needs_check(runs: [Run], rig: Str) -> Bool {
+  setbacks = trust.setbacks_of(runs, rig)
+  if setbacks.size >= setbacks_before_rig_check or trust.is_out_of_order(runs, rig) { return true }
+
+  // A wreck may really be the work of the trial that came next. So a set that has had one is
+  // followed by a check, which can't be the cause.
+  setbacks is [id] and trust.has_had_a_wreck(runs, runs[id].combination)
+}
+
+// A rig is checked on the baseline, since any other set may have passed by luck.
+fn rig_check(backlog: Backlog) -> Assignment {
+  Assignment { combination: backlog.combine([]), purpose: :rig_check }
+}
+
+// A bad rig can pass its checks and fail all else. So a set that was given up on one rig, and keeps
+// a group out, gets one trial on a working rig that has nothing else to do.
+fn Search.second_opinion(self, rig: Str, backlog: Backlog, ledger: Ledger) -> Assignment? {
+  claim if result is some(assignment) {
+    assignment.purpose == :retry
+      and trust.did_last_trial_pass_spec(ledger.runs, rig)
+      and backlog.owns(assignment.combination)
+      and not ledger.is_stale(assignment.combination)
+      and not ledger.is_running(assignment.combination)
+  }
+
+  claim if result is none
+      and ledger.is_idle()
+      and trust.did_last_trial_pass_spec(ledger.runs, rig) {
+    @has_no_retry_for(rig, backlog, ledger)
+  }
+
+  if not trust.did_last_trial_pass(ledger.runs, rig) { return none }
+  held = held_combination(backlog, ledger)
+  in_the_way = @conflicts.known.filter(conflict => {
+    conflict.keeps_out_of(held) and not ledger.retired.has(conflict.group)
+  })
+
+  for conflict in in_the_way.sorted_by(conflict => -backlog.groups[conflict.group].priority) {
+    set = backlog.combine(conflict.set)
+    if is_due_on(rig, set, ledger) { return Assignment { combination: set, purpose: :retry } }
+
+    // A group that could displace its rivals is also kept out by that swap, if it was given up.
+    swapped = @conflicts.swap_in(conflict.group, held, backlog.groups) else continue
+    if is_due_on(rig, swapped, ledger) and Standing.of(ledger.runs, swapped).is_given_up() {
+      return Assignment { combination: backlog.combine(swapped.groups()), purpose: :retry }
+    }
+  }
+
+  none
+}
+
+fn is_due_on(rig: Str, set: Combination, ledger: Ledger) -> Bool {
+  trust.is_tried_on_one_other_rig(ledger.runs, set, rig) and not ledger.is_running(set)
+}
+
+// No conflict that keeps a group out rests on one other rig.
+pub spec fn Search.has_no_retry_for(self, rig: Str, backlog: Backlog, ledger: Ledger) -> Bool {
+  every conflict in @conflicts.known {
+    if not ledger.holds(conflict.group)
+        and not ledger.retired.has(conflict.group)
+        and backlog.has_groups(conflict.set)
+        and every other in conflict.set { other == conflict.group or ledger.holds(other) } {
+      not trust.is_tried_on_one_other_rig_spec(ledger.runs, backlog.combine(conflict.set), rig)
+    }
+  }
+}
