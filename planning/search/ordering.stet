@@ -8,6 +8,7 @@ const setbacks_before_rig_check = 4
 // The trial that a free rig is to run.
 pub data Assignment { combination: Combination, purpose: Purpose }
 
+// A free rig gets the first of the seven kinds of work below that there is for it.
 pub fn Search.next_assignment(
   edit self,
   rig: Str,
@@ -40,55 +41,93 @@ pub fn Search.next_assignment(
     @has_no_retry_for(rig, backlog, ledger)
   }
 
-  if remainder_to_try(backlog, ledger) is some(remainder) {
-    if needs_check(ledger.runs, rig) { return rig_check(backlog) }
-    return @open_batch(remainder, backlog, ledger)
-  }
+  new_work = @new_work(backlog, ledger)
+  if new_work is none and @open.is_empty() { @open_doubtful_swap(backlog, ledger) }
+  has_work = new_work is not none or not @open.is_empty()
+
+  // 1. A check that the rig is due.
+  if has_work and needs_check(ledger.runs, rig) { return rig_check(backlog) }
+
+  // 2. The remainder of a stale pass.
+  if new_work is :remainder(batch) { return assignment_for(@open_batch(batch, backlog), ledger) }
+
+  // 3. The oldest follow-up that's urgent, unless there's no time left to use its answer.
+  follow_ups = @follow_ups_for(rig, backlog, ledger)
+  is_too_late = new_work is not none and @puts_new_batches_first(ledger)
+  if follow_ups.urgent is some(next) and not is_too_late { return assignment_for(next, ledger) }
+
+  // 4. A new batch.
+  if new_work is :batch(batch) { return assignment_for(@open_batch(batch, backlog), ledger) }
+
+  // 5. A check, which may be the pass that a repeat is waiting for.
+  if follow_ups.is_any_waiting { return rig_check(backlog) }
+
+  // 6. Any other follow-up. It repeats another rig's setback, since that rig may never come back.
+  if follow_ups.oldest is some(next) { return assignment_for(next, ledger) }
+
+  // 7. A set that just one other rig has given up.
+  @second_opinion(rig, backlog, ledger)
+}
+
+// A batch that could be opened now. It's forgotten unless the rig takes it.
+type NewWork = remainder(Batch) | batch(Batch)
+
+fn Search.new_work(self, backlog: Backlog, ledger: Ledger) -> NewWork? {
+  if remainder_to_try(backlog, ledger) is some(remainder) { return :remainder(remainder) }
 
   // Near the cutoff, the surest gain is to merge what has passed, with nothing new to spoil it.
   merge = if @is_winding_down { @next_batch(backlog, ledger, takes_new: false) } else { none }
-  new_batch = merge else @next_batch(backlog, ledger, takes_new: true)
-  if @open.is_empty() and new_batch is none {
-    swap = @doubtful_swap(backlog, ledger) else return @second_opinion(rig, backlog, ledger)
-    @open.push(OpenBatch.new(swap, :batch, backlog))
-  }
+  :batch(try (merge else @next_batch(backlog, ledger, takes_new: true)))
+}
 
-  if needs_check(ledger.runs, rig) { return rig_check(backlog) }
+// The swap stays open whatever this rig gets. It may have failed before, so it's handed out as a
+// follow-up, which waits for trouble to pass.
+fn Search.open_doubtful_swap(edit self, backlog: Backlog, ledger: Ledger) {
+  if @doubtful_swap(backlog, ledger) is some(swap) { _ = @open_batch(swap, backlog) }
+}
+
+// Even near the cutoff, the baseline can't wait if there's nothing else to release.
+fn Search.puts_new_batches_first(self, ledger: Ledger) -> Bool {
+  @is_winding_down and ledger.held is not none
+}
+
+// What the open batches ask for, apart from what's running.
+data FollowUps {
+  // The oldest question that the rig can take now, and the oldest such that's urgent.
+  oldest: Question?,
+  urgent: Question?,
+  // True if the rig can't take one of them until something has passed.
+  is_any_waiting: Bool,
+}
+
+fn Search.follow_ups_for(self, rig: Str, backlog: Backlog, ledger: Ledger) -> FollowUps {
+  questions =
+    @open.map(open => open.question).filter(question => not ledger.is_running(question.combination))
 
   // It would prove nothing for a rig to repeat its own setback before it has passed something. Nor
   // is a set repeated while the trouble may last, or one outage could be four rig faults. But the
   // baseline can't wait for a pass, since there may be none without it.
   setbacks = trust.setbacks_of(ledger.runs, rig)
-  questions =
-    @open.map(open => open.question).filter(question => not ledger.is_running(question.combination))
   baseline = backlog.combine([])
-  suitable = questions.filter(question => {
+  ready = questions.filter(question => {
     not setbacks.any(id => ledger.runs[id].combination == question.combination)
       and (question.combination == baseline
         or not trust.is_too_soon_to_repeat(ledger.runs, rig, question.combination))
   })
 
-  // Older batches go first, until there's no time left to use what their trials would show. Even
-  // then, the baseline can't wait if there's nothing else to release.
-  if not @is_winding_down or new_batch is none or ledger.held is none {
-    if suitable.first_where(question => question.is_urgent) is some(question) {
-      return assignment_for(question, ledger)
-    }
+  FollowUps {
+    oldest: ready.first(),
+    urgent: ready.first_where(question => question.is_urgent),
+    is_any_waiting: ready.size < questions.size,
   }
-
-  if new_batch is some(batch) { return @open_batch(batch, backlog, ledger) }
-
-  // With nothing else to do, the rig seeks the pass that a question is waiting for. Or else it
-  // repeats another rig's setback, since that rig may never come back.
-  if suitable.size < questions.size { return rig_check(backlog) }
-  question = suitable.first() else return @second_opinion(rig, backlog, ledger)
-  assignment_for(question, ledger)
 }
 
-fn Search.open_batch(edit self, take batch: Batch, backlog: Backlog, ledger: Ledger) -> Assignment {
+// Starts to follow a batch, and returns its first question.
+fn Search.open_batch(edit self, take batch: Batch, backlog: Backlog) -> Question {
   opened = OpenBatch.new(batch, :batch, backlog)
+  question = copy opened.question
   @open.push(opened)
-  assignment_for(opened.question, ledger)
+  question
 }
 
 fn assignment_for(question: Question, ledger: Ledger) -> Assignment {
