@@ -23,21 +23,18 @@ fn Search.next_batch(self, backlog: Backlog, ledger: Ledger, takes_new: Bool) ->
       or base == held and every done in by_priority[..at] { @conflicts.blocks(done, held) }
 
     invariant not ledger.is_stale(base)
+    invariant every other: GroupId {
+      if base.has(other) { held.has(other) or by_priority.has(other) }
+    }
 
     @conflicts.admit(group, edit base, backlog.groups)
   }
 
-  waiting = free.filter(group => not @cleared.has(group) and not @conflicts.blocks(group, base))
-  picked: List<GroupId> = if takes_new {
-    take_from_queue(waiting, base, backlog, ledger)
-  } else {
-    []
-  }
-
-  combination = backlog.combine(base.groups() + picked)
-  is_open = @open.any(open => {
-    open.proposed == combination or backlog.combine(open.batch.groups()) == combination
+  waiting = free.filter(group => {
+    takes_new and not @cleared.has(group) and not @conflicts.blocks(group, base)
   })
+
+  (picked, combination) = try fill_from_queue(base, waiting, backlog, ledger)
 
   // If the batch adds nothing, no cleared group was admitted and none was waiting, so all are
   // blocked.
@@ -51,7 +48,7 @@ fn Search.next_batch(self, backlog: Backlog, ledger: Ledger, takes_new: Bool) ->
     prove every group in free { @conflicts.blocks(group, held) }
   }
 
-  if combination == held or is_open { return none }
+  if combination == held or @is_open(combination, backlog) { return none }
 
   // They're split in the order that they were admitted, so a culprit is blocked the next time.
   trusted = (held.groups() + by_priority).filter(group => base.has(group))
@@ -64,29 +61,49 @@ fn Search.next_batch(self, backlog: Backlog, ledger: Ledger, takes_new: Bool) ->
   // If a held group was displaced, what's left of the held set has never passed.
   opened =
     Batch.new(suspects, passing: if base.has_all(held.groups()) { held.groups().size } else { 0 })
-  if ledger.is_running(backlog.combine(opened.groups())) { none } else { opened }
+  prove every group: GroupId { trusted.has(group) == base.has(group) }
+  prove every group: GroupId { opened.groups().has(group) == combination.has(group) }
+  proof same_groups_same_combination(backlog.combine(opened.groups()), combination)
+  opened
 }
 
-// Returns the groups to add to the base. Those that are already running on top of it are passed
-// over, so that a slow trial doesn't hold up the rest of the queue.
-fn take_from_queue(
-  waiting: [GroupId],
+// Returns the groups to add to the base, and the set that they make with it. Those that are already
+// running on top of it are passed over, so that a slow trial doesn't hold up the rest of the queue.
+// It's none if that leaves just the base, and the base is running too.
+fn fill_from_queue(
   base: Combination,
+  waiting: [GroupId],
   backlog: Backlog,
   ledger: Ledger,
-) -> List<GroupId> {
-  claim if ledger.is_idle() { result.is_empty() == waiting.is_empty() }
-  claim every group in result { waiting.has(group) }
+) -> (List<GroupId>, Combination)? {
+  claim if ledger.is_idle() {
+    result is some((picked, _)) and picked.is_empty() == waiting.is_empty()
+  }
+
+  claim if result is some((picked, combination)) {
+    backlog.owns(combination)
+      and not ledger.is_running(combination)
+      and (every group in picked { waiting.has(group) })
+      and every group: GroupId {
+        combination.has(group) == (base.has(group) or picked.has(group))
+      }
+  }
 
   var rest = copy waiting
   loop {
     picked = queue.pick(rest, backlog.groups)
-    if picked.is_empty() or not ledger.is_running(backlog.combine(base.groups() + picked)) {
-      return picked
-    }
-
+    combination = backlog.combine(base.groups() + picked)
+    if not ledger.is_running(combination) { return (picked, combination) }
+    if picked.is_empty() { return none }
     rest.retain(group => not picked.has(group))
   }
+}
+
+// Returns true if an open batch began with this set, or has been narrowed down to it.
+fn Search.is_open(self, combination: Combination, backlog: Backlog) -> Bool {
+  @open.any(open => {
+    open.proposed == combination or backlog.combine(open.batch.groups()) == combination
+  })
 }
 
 // What's left of a stale pass is the surest way to win back a release. Only the best remainder
