@@ -27,8 +27,7 @@ pub fn Conflicts.new() -> Conflicts { Conflicts { known: [] } }
 
 pub fn Conflicts.add(edit self, take conflict: Conflict) { @known.push_unique(conflict) }
 
-// Drops those that are against the group.
-pub fn Conflicts.forget(edit self, group: GroupId) {
+pub fn Conflicts.drop_all_against(edit self, group: GroupId) {
   @known.retain(conflict => conflict.group != group)
 }
 
@@ -45,6 +44,11 @@ pub fn Conflicts.reconsider(edit self, passed: Combination, backlog: Backlog, ru
       @known.push(conflict)
     }
   }
+}
+
+// Returns true if the group by itself is the set of a conflict, so that it's blocked everywhere.
+pub fn Conflicts.is_given_up_alone(self, group: GroupId) -> Bool {
+  @known.any(conflict => conflict.group == group and conflict.set == [group])
 }
 
 // Returns true if adding the group would complete a conflict that's against it.
