@@ -5,6 +5,8 @@
 
 pub module
 
+part claims/end_of_work
+
 import ./planning/backlog { Backlog }
 import ./planning/batch
 import ./planning/choice
@@ -196,7 +198,7 @@ export fn Planner.next_trial(edit self, rig: Str) -> Trial? fails TrialError {
   }
 
   // **Innocent changes return.** The work goes on until the trials are against all that's left out.
-  claim if succeeds and result is none and @ledger.is_idle() { @is_finished() }
+  claim if succeeds and result is none and @ledger.is_idle() { @is_finished(idle_rig: none) }
 
   // **One rig doesn't decide.** A working rig isn't left idle at the end, while one other rig's
   // trials are all that keeps a change out.
@@ -204,25 +206,16 @@ export fn Planner.next_trial(edit self, rig: Str) -> Trial? fails TrialError {
       and result is none
       and @ledger.is_idle()
       and trust.did_last_trial_pass_spec(@ledger.runs, rig) {
-    @is_finished_for(rig)
+    @is_finished(idle_rig: rig)
   }
 
   if @ledger.running_on(rig) is some(id) { fail TrialError.rig_busy(id) }
   assignment = @search.next_assignment(rig, @backlog, @ledger) else {
-    prove every group in 0..@backlog.groups.size {
-      if @ledger.is_idle() {
-        @ledger.holds(group)
-          or @backlog.is_retired(group)
-          or any set: Combination { @is_kept_out_by(group, set) }
+    proof if @ledger.is_idle() {
+      an_exhausted_search_is_finished(self, none)
+      if trust.did_last_trial_pass_spec(@ledger.runs, rig) {
+        an_exhausted_search_is_finished(self, rig)
       }
-    } by {
-      a_conflict_keeps_out(self, group)
-    }
-
-    prove if @ledger.is_idle() and trust.did_last_trial_pass_spec(@ledger.runs, rig) {
-      @is_finished_for(rig)
-    } by {
-      no_rig_decides_alone(self, rig)
     }
 
     return none
@@ -487,104 +480,5 @@ proof fn trials_last(before: Planner, after: Backlog) {
 proof fn staleness_agrees(planner: Planner) {
   claim every run in planner.ledger.runs {
     planner.ledger.is_stale(run.combination) == not planner.backlog.is_current(run.combination)
-  }
-}
-
-spec fn Planner.is_finished(self) -> Bool {
-  every group in 0..@backlog.groups.size {
-    @ledger.holds(group)
-      or @backlog.is_retired(group)
-      or any set: Combination { @is_kept_out_by(group, set) }
-  }
-}
-
-spec fn Planner.is_finished_for(self, rig: Str) -> Bool {
-  every group in 0..@backlog.groups.size {
-    @ledger.holds(group) or @backlog.is_retired(group) or any set: Combination {
-      @is_kept_out_by(group, set)
-        and not trust.is_tried_on_one_other_rig_spec(@ledger.runs, set, rig)
-    }
-  }
-}
-
-// The set is the group with some released changes, or none. It has struck out and never passed, and
-// those changes have passed by themselves.
-spec fn Planner.is_kept_out_by(self, group: GroupId, set: Combination) -> Bool {
-  set.has(group)
-    and @is_released(set.without(group))
-    and @is_given_up(set)
-    and (@backlog.is_exactly(set, [group])
-      or standing.ever_passed(@ledger.runs, set.without(group)))
-}
-
-spec fn Planner.is_released(self, set: Combination) -> Bool {
-  every group: GroupId {
-    if set.has(group) { @ledger.holds(group) }
-  }
-}
-
-spec fn Planner.is_given_up(self, set: Combination) -> Bool {
-  standing.is_struck_out(@ledger.runs, set) and not standing.ever_passed(@ledger.runs, set)
-}
-
-proof fn a_conflict_keeps_out(planner: Planner, group: GroupId) {
-  require group < planner.backlog.groups.size
-  require planner.search.is_exhausted(planner.backlog, planner.ledger)
-  claim planner.ledger.holds(group)
-    or planner.backlog.is_retired(group)
-    or any set: Combination { planner.is_kept_out_by(group, set) }
-
-  // The set is that of the conflict which blocks the group.
-  prove every conflict in planner.search.conflicts.known {
-    if conflict.group == group
-        and every other in conflict.set { other == group or planner.ledger.holds(other) } {
-      planner.is_kept_out_by(group, planner.backlog.combine(conflict.set))
-    }
-  }
-}
-
-proof fn no_rig_decides_alone(planner: Planner, rig: Str) {
-  require planner.search.is_exhausted(planner.backlog, planner.ledger)
-  require planner.search.has_no_retry_for(rig, planner.backlog, planner.ledger)
-  claim planner.is_finished_for(rig)
-
-  prove every conflict in planner.search.conflicts.known {
-    if every other in conflict.set { other == conflict.group or planner.ledger.holds(other) } {
-      planner.is_kept_out_by(conflict.group, planner.backlog.combine(conflict.set))
-    }
-  }
-}
-
-// **Clashes are found.** Once the work is over, a left-out change that passed alone is reported as
-// a clash, unless the rigs wouldn't run it with its partners.
-pub proof fn clashes_are_found(planner: Planner, group: GroupId) {
-  spec runs = planner.ledger.runs
-
-  require planner.is_finished() and group < planner.backlog.groups.size
-  require not planner.ledger.holds(group) and not planner.backlog.is_retired(group)
-  require standing.ever_passed(runs, planner.backlog.combine([group]))
-
-  claim verdict.explain(group, planner.backlog, planner.ledger).verdict is :clash(_)
-    or any set: Combination {
-      planner.is_kept_out_by(group, set) and standing.rig_faults(runs, set) >= 4
-    }
-
-  prove every set: Combination {
-    if planner.is_kept_out_by(group, set) {
-      not planner.ledger.is_stale(set) and standing.ever_passed(runs, set.without(group))
-    }
-  } by {
-    prove every other: GroupId {
-      if set.has(other) and other != group {
-        set.without(group).has(other) and planner.ledger.holds(other)
-      }
-    }
-  }
-
-  // A set with fewer rig faults was given up for a confirmed failure, which is what a clash takes.
-  prove every set: Combination {
-    if planner.is_kept_out_by(group, set) and standing.rig_faults(runs, set) < 4 {
-      verdict.explain(group, planner.backlog, planner.ledger).verdict is :clash(_)
-    }
   }
 }

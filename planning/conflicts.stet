@@ -2,7 +2,7 @@
 
 import ./backlog { Backlog, Group }
 import ./combination { Combination, GroupId }
-import ./ledger { Run }
+import ./ledger { Ledger, Run }
 import ./standing { Standing }
 
 // A reason to keep one group out: the set fails, and passes without it, or is just that group.
@@ -19,6 +19,11 @@ fn Conflict.blocks(self, group: GroupId, combination: Combination) -> Bool {
 
 pub fn Conflict.keeps_out_of(self, combination: Combination) -> Bool {
   not combination.has(@group) and @blocks(@group, combination)
+}
+
+// The rest of the set is in the release, so adding the group would complete it.
+pub spec fn Conflict.are_others_held(self, ledger: Ledger) -> Bool {
+  every other in @set { other == @group or ledger.holds(other) }
 }
 
 pub type Conflicts { pub readonly known: List<Conflict> }

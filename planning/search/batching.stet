@@ -162,8 +162,7 @@ spec fn has_none_retired(groups: [GroupId], ledger: Ledger) -> Bool {
 pub spec fn Search.is_exhausted(self, backlog: Backlog, ledger: Ledger) -> Bool {
   every group in 0..backlog.groups.size {
     ledger.holds(group) or ledger.retired.has(group) or any conflict in @conflicts.known {
-      conflict.group == group
-        and every other in conflict.set { other == group or ledger.holds(other) }
+      conflict.group == group and conflict.are_others_held(ledger)
     }
   }
 }

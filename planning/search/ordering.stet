@@ -199,7 +199,7 @@ pub spec fn Search.has_no_retry_for(self, rig: Str, backlog: Backlog, ledger: Le
     if not ledger.holds(conflict.group)
         and not ledger.retired.has(conflict.group)
         and backlog.has_groups(conflict.set)
-        and every other in conflict.set { other == conflict.group or ledger.holds(other) } {
+        and conflict.are_others_held(ledger) {
       not trust.is_tried_on_one_other_rig_spec(ledger.runs, backlog.combine(conflict.set), rig)
     }
   }
