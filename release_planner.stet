@@ -5,7 +5,8 @@
 
 pub module
 
-part claims/end_of_work
+// The terms that the claims use, and their lemmas.
+part claims/end_of_work, claims/trials
 
 import ./planning/backlog { Backlog }
 import ./planning/batch
@@ -221,17 +222,7 @@ export fn Planner.next_trial(edit self, rig: Str) -> Trial? fails TrialError {
     return none
   }
 
-  prove every run in @ledger.runs {
-    run.combination == assignment.combination
-      or @backlog.ids_in(run.combination) != @backlog.ids_in(assignment.combination)
-  } by {
-    prove if @backlog.ids_in(run.combination) == @backlog.ids_in(assignment.combination) {
-      run.combination == assignment.combination
-    } by {
-      backlog.same_changes_same_combination(@backlog, assignment.combination, run.combination)
-    }
-  }
-
+  proof other_sets_have_other_changes(self, assignment.combination)
   @hand_out(rig, assignment.purpose, assignment.combination)
 }
 
@@ -445,40 +436,5 @@ export fn Planner.report(self) -> Report {
     release: @release(),
     left_out,
     rigs_out_of_order: rigs.filter(rig => trust.is_out_of_order(runs, rig)),
-  }
-}
-
-// The trial is on record under the next id, and is running on the rig. The others are as they were.
-spec fn Planner.has_handed_out(self, trial: Trial, rig: Str, before: Planner) -> Bool {
-  trial.id == before.ledger.runs.size
-    and trial.rig == rig
-    and trial.outcome is none
-    and @trial(trial.id) == trial
-    and @ledger.runs.size == trial.id + 1
-    and @ledger.runs[..trial.id] == before.ledger.runs
-}
-
-spec fn Planner.releases(self, id: Str) -> Bool {
-  @release() is some(release) and release.changes.has(id)
-}
-
-// Every trial keeps its number, rig, changes and outcome, and so every rig keeps its record.
-spec fn Planner.keeps_the_trials_of(self, before: Planner) -> Bool {
-  @ledger.runs == before.ledger.runs and every id: TrialId { @trial(id) == before.trial(id) }
-}
-
-proof fn trials_last(before: Planner, after: Backlog) {
-  require after.extends(before.backlog)
-  claim every run in before.ledger.runs {
-    after.ids_in(run.combination) == before.backlog.ids_in(run.combination)
-      and after.priority_of_spec(run.combination) == run.priority
-  } by {
-    backlog.combinations_last(before.backlog, after, run.combination)
-  }
-}
-
-proof fn staleness_agrees(planner: Planner) {
-  claim every run in planner.ledger.runs {
-    planner.ledger.is_stale(run.combination) == not planner.backlog.is_current(run.combination)
   }
 }
