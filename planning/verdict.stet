@@ -31,7 +31,7 @@ pub data Fault {
 pub data Clash {
   // Changes that it was shown to fail with. Of several clashes, one whose set has never passed
   // within a larger set is preferred, then one whose partners are all released, then one
-  // whose set has passed without each partner, and then the smallest.
+  // whose set has passed without each partner, then the smallest, and then the first to fail.
   partners: List<Text>,
   // Two trials in which it failed with just the partners.
   failures: Confirmation,
@@ -86,6 +86,11 @@ pub fn explain(group: GroupId, backlog: Backlog, ledger: Ledger) -> LeftOut {
     passed_in: trials_with(members, :passed, ledger.runs),
     failed_in: trials_with(members, :failed, ledger.runs),
     rig_faults_in: trials_with(members, :rig_fault, ledger.runs),
+  }
+
+  // Without this step, the proof that the verdict fits the requests takes a long search.
+  prove if item.verdict is :withdrawn(ids) {
+    every id in ids { item.changes.has(id) }
   }
 
   prove if not backlog.is_retired(group) { rests_on_its_trials(item, backlog, ledger.runs) } by {
@@ -278,11 +283,8 @@ fn judge(group: GroupId, backlog: Backlog, ledger: Ledger) -> Verdict {
 
   alone = backlog.combine([group])
   if has_outcome(group, :passed, ledger.runs) {
-    return if find_clash(group, backlog, ledger) is some(clash) {
-      :clash(clash)
-    } else {
-      :passed_elsewhere
-    }
+    clash = best_clash(find_clashes(group, backlog, ledger), ledger) else return :passed_elsewhere
+    return :clash(clash)
   }
 
   if not has_outcome(group, :failed, ledger.runs) { return :untested }
@@ -295,32 +297,23 @@ fn has_outcome(group: GroupId, outcome: Outcome, runs: [Run]) -> Bool {
   runs.any(run => run.outcome == outcome and run.combination.has(group))
 }
 
-fn find_clash(group: GroupId, backlog: Backlog, ledger: Ledger) -> Clash? {
+// Returns the clashes that the trials show, once for each failure of their sets, in that order.
+fn find_clashes(group: GroupId, backlog: Backlog, ledger: Ledger) -> List<Clash> {
   runs = ledger.runs
-  alone = try trust.first_pass(runs, backlog.combine([group]))
-  var best: Clash? = none, best_rank = (false, false, false, 0)
+  var clashes = List<Clash>()
+  alone = trust.first_pass(runs, backlog.combine([group])) else return clashes
   for id, run in runs {
-    invariant if best is some(clash) {
+    invariant every clash in clashes {
       clash.alone == alone
         and is_clash(group, clash.failures, clash.partners_alone, ledger)
         and clash.partners == backlog.ids_in(runs[clash.partners_alone].combination)
-    } else {
-      every failures: Confirmation {
-        every pass: TrialId {
-          failures.first >= id or not is_clash(group, failures, pass, ledger)
-        }
-      }
     }
 
-    invariant if best is some(clash) {
-      if not best_rank.0 and not best_rank.1 {
-        keeps_out(clash.failures.first, clash.partners_alone, ledger)
-      } else {
-        every failures: Confirmation {
-          every pass: TrialId {
-            not (failures.first < id
-              and is_clash(group, failures, pass, ledger)
-              and keeps_out(failures.first, pass, ledger))
+    invariant every failures: Confirmation {
+      every pass: TrialId {
+        if failures.first < id and is_clash(group, failures, pass, ledger) {
+          any clash in clashes {
+            runs[clash.failures.first].combination == runs[failures.first].combination
           }
         }
       }
@@ -332,24 +325,71 @@ fn find_clash(group: GroupId, backlog: Backlog, ledger: Ledger) -> Clash? {
     others = run.combination.without(group)
     partners_alone = trust.first_pass(runs, others) else continue
     failures = trust.confirmation(runs, run.combination) else continue
-
-    // A set that has passed within a larger one has probably just had two false failures. And
-    // mending a clash gets the group in only if its partners are released.
-    partners = backlog.ids_in(others)
-    is_released = others.groups().all(other => ledger.holds(other))
-    is_disputed = trust.is_within_a_pass(runs, run.combination)
-
-    // A partner may be innocent unless the set has passed without it, as a disputed one has.
-    is_exact = is_disputed
-      or others.groups().all(other => trust.is_within_a_pass(runs, run.combination.without(other)))
-    rank = (is_disputed, not is_released, not is_exact, partners.size)
-    prove keeps_out(failures.first, partners_alone, ledger) == (not rank.0 and not rank.1)
-    if best is not none and best_rank <= rank { continue }
-    best = Clash { partners, failures, alone, partners_alone }
-    best_rank = rank
+    clashes.push(Clash { partners: backlog.ids_in(others), failures, alone, partners_alone })
   }
 
-  best
+  clashes
+}
+
+// Returns the clash that the report names, which is the first of those that no other beats.
+fn best_clash(clashes: [Clash], ledger: Ledger) -> Clash? {
+  proved require every clash in clashes {
+    clash.failures.first < ledger.runs.size and clash.partners_alone < ledger.runs.size
+  }
+
+  claim if result is some(best) { clashes.has(best) } else { clashes.is_empty() }
+  claim every clash in clashes {
+    if keeps_out(clash.failures.first, clash.partners_alone, ledger) {
+      result is some(best) and keeps_out(best.failures.first, best.partners_alone, ledger)
+    }
+  }
+
+  if clashes.is_empty() { return none }
+  merits = clashes.map(clash => Merits.of(clash, ledger))
+  var best = 0
+  for at in 1..clashes.size {
+    if merits[at].beats(merits[best]) { best = at }
+  }
+
+  clashes[best]
+}
+
+data Merits {
+  // The set has never passed within a larger one. If it has, its failures were probably false.
+  is_undisputed: Bool,
+  // Only then would mending the clash get the group in.
+  are_partners_released: Bool,
+  // The set has passed without each partner, so none of them is innocent.
+  is_exact: Bool,
+  partner_count: Size,
+}
+
+// The first merit in which two clashes differ decides between them.
+fn Merits.beats(self, other: Merits) -> Bool {
+  if @is_undisputed != other.is_undisputed { return @is_undisputed }
+  if @are_partners_released != other.are_partners_released { return @are_partners_released }
+  if @is_exact != other.is_exact { return @is_exact }
+  @partner_count < other.partner_count
+}
+
+fn Merits.of(clash: Clash, ledger: Ledger) -> Merits {
+  proved require clash.failures.first < ledger.runs.size
+  proved require clash.partners_alone < ledger.runs.size
+  claim keeps_out(clash.failures.first, clash.partners_alone, ledger)
+    == (result.is_undisputed and result.are_partners_released)
+
+  runs = ledger.runs
+  set = runs[clash.failures.first].combination
+  partners = runs[clash.partners_alone].combination.groups()
+  is_disputed = trust.is_within_a_pass(runs, set)
+  Merits {
+    is_undisputed: not is_disputed,
+    are_partners_released: partners.all(partner => ledger.holds(partner)),
+    // The pass that disputes a set has all of its parts too.
+    is_exact: is_disputed
+      or partners.all(partner => trust.is_within_a_pass(runs, set.without(partner))),
+    partner_count: clash.partners.size,
+  }
 }
 
 spec fn ever(group: GroupId, outcome: Outcome, runs: [Run]) -> Bool {
