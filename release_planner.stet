@@ -214,6 +214,8 @@ export fn Planner.next_trial(edit self, rig: Str) -> Trial? fails TrialError {
   assignment = @search.next_assignment(rig, @backlog, @ledger) else {
     proof if @ledger.is_idle() {
       an_exhausted_search_is_finished(self, none)
+
+      // The same lemma shows that one rig doesn't decide.
       if trust.did_last_trial_pass_spec(@ledger.runs, rig) {
         an_exhausted_search_is_finished(self, rig)
       }
