@@ -103,6 +103,9 @@ data FollowUps {
 fn Search.follow_ups_for(self, rig: Str, backlog: Backlog, ledger: Ledger) -> FollowUps {
   questions =
     @open.map(open => open.question).filter(question => not ledger.is_running(question.combination))
+  if questions.is_empty() {
+    return FollowUps { oldest: none, urgent: none, is_any_waiting: false }
+  }
 
   // It would prove nothing for a rig to repeat its own setback before it has passed something. Nor
   // is a set repeated while the trouble may last, or one outage could be four rig faults. But the
