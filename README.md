@@ -1,28 +1,37 @@
 # release_planner
 
-Chooses which proposed changes to test together on scarce rigs, and which to release. It forms
-batches by priority and risk, splits the ones that fail, retries suspected rig faults, and puts
-innocent changes back in the queue. At the cutoff it returns the best set that has passed as a whole,
-and the evidence for everything that's left out. Changes can be added, withdrawn or fixed while
-testing goes on, and the coordinator can choose a trial of its own.
+You have more software changes waiting than your test rigs can try one at a time before a release.
+This library decides which changes to test together, and finds those that are faulty or that clash
+with each other. At the cutoff it gives you the best set that has passed as a whole, and the
+evidence for everything that's left out.
 
-It's a Stet library for a coordinator in Rust, which keeps the builds, the rigs and the clock.
+It's written in Stet, for a Rust program to call. That program, the *coordinator*, keeps the builds,
+the rigs and the clock.
 
-## Try it
-Build the crate, and run the demo coordinator in hosts/rust. Its argument is the hours until the
-cutoff, so try 3 as well.
+## How it works
+You give each change a *priority*, which is a weight of 1 or more, and a *risk*, which is its chance
+of being faulty, from 0 to 1. Changes that you declare inseparable form a *group*, which is tested
+and judged as one change.
+
+A *trial* tests one set of changes on one rig. The first is of the *baseline*, which is the software
+with no changes. Then the planner tries *batches* of the changes that offer the most priority for
+their risk. The *release* is always the set with the highest total priority that has passed, and
+each batch builds on it. A batch that fails is split to find the cause, and its innocent changes go
+back to the queue.
+
+Rigs go wrong too. A *rig fault* is a trial that gave no answer, because the rig misbehaved or was
+left unusable, or the result was lost. The planner retries those, and repeats a failure before it
+blames a change. When it doubts a rig, it gives it a *check*, which is a trial of the baseline. A
+rig that doesn't pass a check is *out of order*, and gets only checks until it passes one.
+
+## Run a release
+Build the crate, and make a program that uses it:
 
     stet release --lib rust release_planner.stet -o dist/rust
-    cargo run --quiet --manifest-path hosts/rust/Cargo.toml -- 24
+    cargo new tmp/example
+    cargo add --manifest-path tmp/example/Cargo.toml --path dist/rust
 
-Partway through, seat-memory is called faulty, and a fix replaces it. The report ends:
-
-    Left out night-theme: clashes with camera-driver (passed alone in trial 16, failed together in 29 and 33)
-    Left out seat-memory: replaced by seat-memory-2
-    Out of order: old-bench
-
-## Call it
-Add `stet_release_planner = { path = "dist/rust" }` to your dependencies.
+Put this in tmp/example/src/main.rs. It has one rig, and time for ten trials.
 
 ```rust
 use stet_release_planner::{Change, Outcome, Planner};
@@ -33,234 +42,234 @@ fn main() -> Result<(), Box<dyn std::error::Error>> {
     let inseparable = [vec!["battery".into(), "charger".into()]];
     let mut planner = Planner::new(&changes, &inseparable)?;
 
-    // There's time for 20 trials, on one rig.
-    for _ in 0..20 {
+    for trials_left in (1..=10).rev() {
+        if trials_left == 1 {
+            planner.wind_down()?;
+        }
         let Some(trial) = planner.next_trial("bench")? else { break };
+
         // Here you'd build exactly `trial.changes`, and test that build.
         let is_bad = trial.changes.iter().any(|id| id == "radio");
-        planner.record(trial.id, if is_bad { Outcome::Failed } else { Outcome::Passed })?;
+        let outcome = if is_bad { Outcome::Failed } else { Outcome::Passed };
+        println!("Trial {}, {:?} of {:?}: {outcome:?}", trial.id, trial.purpose, trial.changes);
+        planner.record(trial.id, outcome)?;
     }
 
     let report = planner.report()?;
-    println!("{:?}", report.release);
+    let release = report.release.ok_or("nothing has passed")?;
+    println!("Ship the build of trial {}: {:?}", release.trial, release.changes);
     for item in report.left_out {
-        println!("{:?}: {:?}", item.changes, item.verdict);
+        println!("Left out {:?}: {:?}", item.changes, item.verdict);
     }
     Ok(())
 }
 ```
 
-| Call | When |
+Then `cargo run --quiet --manifest-path tmp/example/Cargo.toml` prints:
+
+```text
+Trial 0, Baseline of []: Passed
+Trial 1, Batch of ["brakes", "battery", "charger", "radio"]: Failed
+Trial 2, Split of ["brakes", "battery", "charger"]: Passed
+Trial 3, Isolate of ["radio"]: Failed
+Trial 4, RigCheck of []: Passed
+Trial 5, Retry of ["radio"]: Failed
+Trial 6, RigCheck of []: Passed
+Ship the build of trial 2: ["brakes", "battery", "charger"]
+Left out ["radio"]: Faulty(Fault { failures: Confirmation { first: 3, second: 5 }, baseline: 0 })
+```
+
+The batch failed, so it was split, and the radio was tried by itself. It was called faulty only
+after it had failed twice, on a rig that passed a check each time.
+
+With several rigs, the steps are the same:
+1. Call `next_trial(rig)` whenever a rig is free. Rigs can come and go, but each has to keep its
+   name, since its later passes vouch for its failures.
+2. Call `record(id, outcome)` as trials end, in any order. Then ask again for each idle rig. The
+   work is over when no trial is running and no rig gets one.
+3. Call `wind_down()` when the rigs have time for one more trial each, so that those go to the
+   release.
+4. Call `report()` at the cutoff, or at any time before. `release()` returns just the release, and
+   `trial(id)` looks up a trial that the evidence names.
+
+The planner saves nothing, but the same calls in the same order give the same answers. So a
+coordinator that restarts can replay its log.
+
+hosts/rust/src/lib.rs is such a loop. Its demo has a faulty change, a clash and a broken rig, and
+takes the hours until the cutoff:
+
+    cargo run --quiet --manifest-path hosts/rust/Cargo.toml -- 24
+
+## Change the plan
+You can make these *requests* at any time. After one, ask again for each idle rig, even if the work
+had ended. A request that's refused changes nothing, and its error gives the reason and any id at
+fault.
+
+| Request | What it does |
 |-|-|
-| `Planner::new(changes, inseparable)` | Once. A priority is a weight of 1 or more, and a risk is the chance of a fault, from 0 to 1. |
-| `next_trial(rig)` | Whenever a rig is free. If there's none, ask again after the next `record`. Rigs can come and go, but each has to keep its name, since its later trials vouch for its failures. |
-| `record(id, outcome)` | When a trial ends, in any order. Say `RigFault` if the rig misbehaved or was left unusable, or the result was lost. |
-| `propose(changes, inseparable)` | At any time, to add changes. Their ids have to be new, and the declarations can name only them. |
-| `withdraw(id)` | At any time, to take a change out, with those that are inseparable from it. This alone can make the release worse. |
-| `replace(id, revision)` | At any time, to put a fix with a new id in a change's place. A change that's in the release has to be withdrawn first. |
-| `choose(rig, changes)` | At any time, to start a trial of exactly these changes on a free rig that isn't out of order. Name all or none of those that are inseparable. Its purpose is `Chosen`, and you `record` it as usual. |
-| `wind_down()` | When the rigs have time for one more trial each, so that those go to the release. |
-| `report()` | At the cutoff, or at any time before. `release()` returns just the release. |
-| `trial(id)` | To look up a trial that the evidence names. |
+| `propose(changes, inseparable)` | It adds changes. Their ids have to be new, and the declarations can name only them. |
+| `withdraw(id)` | It takes a change out, with the rest of its group. |
+| `replace(id, revision)` | It puts a fix with a new id in a change's place, and the group starts afresh. A change in the release has to be withdrawn first. |
+| `choose(rig, changes)` | It starts a trial of exactly these changes, in whole groups, on a free rig that isn't out of order. You record it as usual and it counts like any other, but a failure isn't followed up. |
 
-After a request, ask `next_trial` again for each idle rig, even if the work had ended. A request
-that's refused returns a `BacklogError`, or from `choose` a `ChoiceError`, with the reason and any id
-at fault, and changes nothing.
+A trial is *stale* if it has a withdrawn or replaced change. It stays in the evidence, but is never
+released. What's left of a stale pass without those changes and their groups is its *remainder*. The
+best remainder is tried next, if it would be a better release and has never been handed out.
 
-A chosen trial goes ahead of whatever its rig would have been given, and counts like any other. If
-it passes and is the best, it's the release, and later batches build on it. If it fails, it isn't
-followed up, and its changes keep their places in the queue. But a change that's `Faulty` is in no
-new batch until it has passed, whichever trials showed it.
-
-hosts/rust/src/lib.rs is a short loop that does this for several rigs. Each change that's left out
-has one of these verdicts, and the ids of the finished trials that it was in. Inseparable changes are
-a *group*, and are judged as one, by the trials that had them all. So a group starts afresh when one
-of its changes is replaced. The first two verdicts go before the others.
+## Read the report
+Each group that's left out has the finished trials that had all of it, and one verdict. The first
+two verdicts go before the others.
 
 | Verdict | Meaning |
 |-|-|
-| `Replaced` | The revision that's named took its place. It's reported by itself, with its own trials. |
-| `Withdrawn` | The members that are named were withdrawn. The group returns once those are all replaced. |
-| `Faulty` | Its failure by itself was confirmed, it has never passed, and the baseline (no changes) has. |
+| `Replaced` | The revision that's named took this change's place. The change is reported by itself. |
+| `Withdrawn` | The changes that are named were withdrawn. The group returns once those are all replaced. |
+| `Faulty` | Its failure by itself was confirmed, it has never passed, and the baseline has. |
 | `Clash` | It passed by itself, and so did its partners, but their failure together was confirmed. |
 | `PassedElsewhere` | It passed, but not in the set that's released, and no clash was shown. |
 | `Unresolved` | It has failed and never passed, but wasn't shown to be the cause. |
 | `Untested` | No trial that had it passed or failed. |
 
-A clash is *exact* if, for each partner, the failing set without that partner has passed, by itself
-or within a larger set. Of several clashes, the report prefers one whose set has never passed within
-a larger one, then one whose partners are all released, then an exact one, and then the smallest.
-
-A trial is *stale* if it has a withdrawn or replaced change. It's still recorded, and stays in the
-evidence, but it's never released or named in a clash. If the best *remainder* of a stale pass, which
-is its set without those changes and their groups, would be a better release and has never been
-handed out, it's tried next.
-
 A failure is *confirmed* when the same set has failed twice, and all of these hold:
 - A trial that was handed out between the two has passed, on their own rig if they shared one.
-- At least one of the two came straight after a pass on its own rig. A rig's first trial doesn't.
-- Each rig then passed something without first failing a check on the baseline.
+- At least one of the two came straight after a pass on its own rig.
+- Each rig then passed something before it was found to be out of order.
 
-A failure is a *wreck* when it came straight after a pass on its rig, and that rig then failed a
-check, or had a fault in one, before it passed anything. A wreck counts as a rig fault that its set
-caused. It confirms nothing, and the evidence still lists it as a failure.
+A failure is a *wreck* if it came straight after a pass on its rig, and the rig is found to be out
+of order before it passes again. The evidence lists it as a failure, but it counts as a rig fault
+and confirms nothing.
 
-A bad rig may pass the baseline and fail everything else. So if a set that's given up, for failures
-or for rig faults, keeps a change out and has been tried on only one rig, it's due one trial on
-another. That goes, as a `Retry`, to a rig whose last trial passed and that would otherwise get no
-trial. It counts like any other, so a pass brings the change back.
+A set that has never passed is *given up* once its failure is confirmed, or it has caused four rig
+faults. If it has passed within a larger set, that takes four failures or eight rig faults. If a set
+that's given up keeps a change out, and only one rig has tried it, it's due a *second opinion*.
+That's one `Retry` on another rig whose last trial passed, and that would otherwise be idle.
+
+Of several clashes, the report prefers, in this order:
+1. one whose set has never passed within a larger set,
+2. one whose partners are all released,
+3. one that's *exact*, since its set has passed without each partner, alone or within a larger set,
+4. the one with the fewest partners, and then the one that failed first.
 
 ## Limits
-- One bad rig can still blame a good change. The verdict stands until another rig has passed the
-  set, and the work can end if no idle rig whose last trial passed asks. A rig that has just failed
-  a really bad set isn't such a rig, until you choose the baseline for it. And a set gets no more
-  once any second rig has tried it, even if that one was bad too, or the result was lost.
-- A bad rig that asks before the others can also keep taking the repeats of its own failures and rig
-  faults. Sorting that out has taken over 150 rounds among 20 changes, so retire a rig that you know
-  is bad.
-- Two unrelated false failures can still blame a good set, so report `RigFault` whenever you know.
-- So can a change that keeps taking down rigs other than its own. So can one outage, if a slow trial
-  was already running when it began, and a faster one that was handed out later had passed.
-- A set that the rigs keep letting down is given up after four rig faults, or eight if it has passed
-  within a larger set. That's neither a fault nor a clash, so an innocent change may be left out, or
-  a real clash go unreported. Its trials are in the evidence. A real failure counts as a wreck if
-  its rig happens to fail the next check, so very flaky rigs can leave a fault unnamed too.
-- Priority is a weight, so no change is sure to outrank several lesser ones together.
-- A pass is final, so a change that fails only now and then can be released, and retries give even
-  one that fails most of its trials a fair chance. The report has no evidence for what's released,
-  so it doesn't show those failures, or any later ones of the release itself.
+The likeliest come first.
+
+**In any lab**
+- The release may not be the best that could have passed, since changes are weighed one at a time.
+  One change can keep out any number that clash with it, if none is worth more by itself. It does so
+  even if another released change would mend the clash.
+- Priorities add up, so no change is sure to outrank several lesser ones together.
+- A pass is final, so retries can release a change that fails now and then, or even most of the
+  time. The report shows no failures of what's released, whether they came before its pass or after.
 - A change that only works with another may be called faulty, unless the two are declared
-  inseparable. A late change can't be declared inseparable from an earlier one, so propose it once
-  that's released, or choose the two together.
+  inseparable. A late change can't be declared so with an earlier one. Propose it once that's
+  released, or choose the two together.
+- The planner doesn't know the rigs' speeds. A slow rig can hold the best batch until the cutoff,
+  and leave only the baseline to release. The demo winds down when any rig starts its last trial.
 - The baseline has to pass. If it doesn't, no change is called faulty, rigs are listed as out of
-  order, and testing can stop with no release. If a change mends it, build that into the baseline
-  and start again with a new planner.
-- The planner doesn't know the rigs' speeds, so a slow rig can hold the best batch until the cutoff.
-  Adding such a rig can leave only the baseline to release. The Rust coordinator winds down when any
-  rig starts its last trial.
-- Changes are weighed one at a time, so the release may not be the best that could have passed. One
-  change can keep out any number that clash with it, if none of them is worth more by itself. And a
-  change stays out for a clash even if another released change would mend it.
+  order, and there may be no release. Build the change that mends it into the baseline, and start a
+  new planner.
 - Withdrawing a released change can leave just the baseline, or no release, until the remainder has
-  passed. So leave time for one more trial, or choose the release without that change first. If that
-  chosen trial's result is lost, choose it again, since the remainder then counts as handed out.
-- If the first trial is chosen, the baseline may be handed out as a `Batch`, and not as a
-  `Baseline`.
-- A chosen trial doesn't wait for trouble to pass. A good set that's chosen for several rigs during
-  one outage can have four rig faults and be given up, though not blamed. Choose it again afterward.
-- A rig that's out of order when the work ends gets no check until the work resumes, so no trial can
-  be chosen for it meanwhile.
+  passed. Leave time for one more trial, or first choose the release without that change. If that
+  result is lost, choose it again, since the remainder then counts as handed out.
+
+**With unreliable rigs**
+- Two unrelated false failures can blame a good set, so record `RigFault` whenever you know. A
+  change that keeps taking down rigs other than its own can cause such failures.
+- A set that's given up for rig faults is neither faulty nor a clash. So an innocent change may be
+  left out, or a real clash go unreported. A real failure counts as a wreck if its rig happens to
+  fail the next check, so very flaky rigs can leave a faulty change unnamed too.
+- A rig that's out of order when the work ends gets no check until the work resumes, so you can't
+  choose a trial for it meanwhile.
+- A bad rig that passes only the baseline can blame a good change, until another rig passes the set.
+  A rig whose last trial didn't pass gets no check just because a second opinion is due, so the work
+  can end without one. Choose the baseline for such a rig, and ask again.
+- Any trial on a second rig uses up the second opinion, even if that rig was bad too, or the result
+  was lost.
+- A bad rig that asks first can keep taking the repeats of its own failures and rig faults. That has
+  cost over 150 rounds of trials among 20 changes, so stop using a rig that you know is bad.
+- An *outage* is a run of trials in which no rig passes, and it goes by the order in which trials
+  were handed out. If it catches a slow trial after a later and faster one has passed, it counts as
+  two, and can blame a good change.
+
+**With chosen trials**
+- If the first trial is chosen, the baseline's purpose may be `Batch`, and not `Baseline`.
+- A chosen trial doesn't wait for trouble to pass. A good set that you choose for four rigs in one
+  outage can be given up, though not blamed. Choose it again afterward.
 
 ## What's proved
-These hold for any changes, and for any requests, chosen trials and outcomes, in any order. They're
-about calls that return: of the public calls, only `report` is proved never to panic. The claims are
-in release_planner.stet, proved.stet and planning/.
+These hold for any changes, requests and outcomes, in any order. They're about calls that return,
+and of the public calls only `report` is proved never to panic.
 
 **The release**
-- It's exactly the changes of a trial that was recorded as passed, and isn't stale. There is one
-  whenever there's such a trial. It only ever gives way to a better one, unless one of its own
-  changes is withdrawn.
-- Its priority is the total of those that you gave its changes, and no such trial has more.
+- It's exactly the changes of a trial that passed and isn't stale, whenever there's such a trial.
+  Its priority is the total of its changes', and no such trial has more.
+- It only gives way to a better one, unless one of its own changes is withdrawn.
 
-**Proposing, withdrawing and replacing**
-- `propose` is refused exactly when an id isn't new, or a declaration names anything but that
-  request's changes.
+**Trials and requests**
+- A trial lists only proposed changes, each once. Until it's stale, it has all or none of those that
+  were declared inseparable. No new trial has a withdrawn or replaced change.
+- Checks aside, `next_trial` never hands out a set while a trial of that set is running.
+- A chosen trial has exactly the changes and the rig that you named, and the purpose `Chosen`.
+- An outcome goes to its own trial, and is never overwritten. No request alters an earlier trial.
+- New changes and revisions are listed last, and a revision takes its predecessor's place in the
+  declarations.
+
+**Refusals**
+- A request that's refused changes nothing.
+- `new` and `propose` are refused exactly when a change's id isn't new, or a declaration names
+  anything but that call's changes.
 - `withdraw` is refused exactly when the change is unknown or already replaced. `replace` is refused
   then too, and otherwise only when the change is in the release or the revision's id isn't new.
-- A refusal changes nothing.
-- New changes and revisions are listed last, and a revision takes its predecessor's place in the
-  declarations. Every trial keeps its number, rig, changes and outcome.
-- Once a change is withdrawn or replaced, no new trial and no release has it.
-
-**Choosing a trial**
-- The trial has exactly the changes that were named, the rig that was given, the next number and the
-  purpose `Chosen`. Starting it leaves the earlier trials and the release as they were.
-- A choice is refused exactly when the rig is busy or out of order, an id is unknown, given twice,
-  withdrawn or replaced, or it names only some of the changes that were declared inseparable. A
-  refusal changes nothing.
-
-**Changes and trials**
-- `new` returns a `BacklogError` exactly when two changes have one id, or a declaration names an
-  unknown one.
-- Every trial, and so every release, lists only proposed changes, each once. When it's handed out,
-  and until it's stale, it has all or none of the changes that were declared inseparable.
-- Checks aside, `next_trial` never hands out a set while a trial of that set is running, even a
-  chosen one.
-- Changes share a verdict only if the declarations join them.
-- An outcome goes to the trial that it's for, and is never overwritten. `record` is refused exactly
-  when the trial isn't running, and `next_trial` exactly when the rig is busy.
+- `choose` is refused exactly when the rig is busy or out of order, it names only part of a group,
+  or an id is unknown, given twice, withdrawn or replaced.
+- `next_trial` is refused exactly when the rig is busy, and `record` when the trial isn't running.
 
 **The report**
-- Every change that was ever proposed is either released or reported once as left out, with exactly
-  the finished trials that had its whole group. So a revision's evidence is only trials that had it.
-- A left-out group is called `Replaced`, `Withdrawn`, `Faulty` or `Untested` exactly when the table
-  says. So one that wasn't tested, or that ever passed, is never called faulty.
-- The trials that a verdict names had just the changes and the outcome that it says: the change by
-  itself, its partners by themselves, both together, or no changes. The failures are confirmed,
-  and no clash names a stale trial.
-- So one spell of trouble gets no change blamed. A spell is a run of trials with no pass, on one rig
-  or across the lab. It goes by the order in which trials were handed out, so an outage that catches
-  a slow trial may count as two.
-- Nor is a change blamed only for failures that followed other trouble on their rigs.
-- A left-out change that passed alone is reported as a clash whenever the trials show one: a set with
-  it isn't stale and never passed, that failure was confirmed, and the same set without it passed.
-- Of several clashes, it names one whose partners are all released and whose set has never passed
-  within a larger one, if there's such a clash.
-- A rig is listed as out of order exactly when it has failed a check, or had a fault in one, and has
-  passed nothing since. A check has no changes, and such a rig is given nothing else.
+- Every change is either released or reported once, with exactly the finished trials that had its
+  whole group. Changes share a verdict only if the declarations join them.
+- A group is called `Replaced`, `Withdrawn`, `Faulty` or `Untested` exactly when the table says. So
+  one that wasn't tested, or that ever passed, is never called faulty.
+- The trials that a verdict names had just the changes and outcomes that it says, and its failures
+  are confirmed. So no change is blamed for one outage, for one run of trouble on one rig, or only
+  for failures that followed other trouble on their rigs.
+- A left-out change that passed alone is reported as a clash whenever the trials show one, in a set
+  that isn't stale and has never passed. No clash names a stale trial. If any clash meets both of
+  the first two preferences, so does the one that's named.
+- A rig is listed as out of order exactly when it is, and `next_trial` gives it no change to test.
 
-**When the work is over,** which is when `next_trial` returns none with no trial running. Say that a
-set is *given up* if it never passed, and either its failure was confirmed or it had four rig faults,
-counting wrecks.
-- Each change that's left out is `Withdrawn` or `Replaced`, or is in a set that was given up. That set
-  is the change by itself, or with released changes that passed without it. So no change is forgotten,
-  kept out by one that has gone, or dropped just for having been in a failed batch.
+**When `next_trial` returns none with no trial running**
+- Each change that's left out is `Withdrawn` or `Replaced`, or is in a set that was given up. That
+  set is the change by itself, or with released changes that passed without it. The proof counts a
+  set as given up after a confirmed failure or any four rig faults.
+- If such a set keeps out a change that passed alone, that's reported as a clash, unless the set had
+  four rig faults.
 - If the rig that asked passed its last trial, no change is kept out only by sets that were each
   tried on just one other rig.
-- If a change is kept out by such a set but passed alone, it's reported as a clash, unless the set had
-  four rig faults. Then it may be `PassedElsewhere`.
 
-A set that's given up may still be good, as the limits say.
-
-## What's checked on every call
-- A priority is 1 or more, and a risk is from 0 to 1.
-- When a clash can't be narrowed down, the search falls back on wider partners, and checks that they
-  have passed. The rules for when the work is over rest on that check.
+Two things are checked on every call instead. A priority and a risk have to be in range. And when a
+clash can't be narrowed down, the planner names wider partners and checks that they have passed,
+which the proofs about the end of the work rely on.
 
 ## What's only tested
-- That the work ends, and that the other calls don't panic.
-- Which batches are formed, how they're split, which side of a clash is released, and `wind_down`.
-- Which remainder is tried and when, which of two equal passes is released, and that proposing before
-  the first trial is the same as giving the changes at the start.
-- That a chosen trial's changes keep their places in the queue, that a chosen failure isn't followed
-  up, and that later batches build on a chosen pass.
-- That a set which one rig gave up goes to another while trials are still running, that it goes just
-  once, and that a pass there brings the change back.
-- That no new batch has a change that's `Faulty`, and that it returns if it passes.
-- That a set which has passed within a larger one takes twice the evidence to give up, and that rig
-  faults count only against the set that caused them.
-- That four wrecks get a set given up, and that no change is left out for following another's wreck,
-  or, unless it's chosen during it, for one outage, however that's recorded.
-- That a rig which keeps failing gets checked, and when a failure or a rig fault is repeated.
-- The rest of how a clash is chosen from several, such as that an exact one is preferred, the order
-  of the lists, and which error a refusal has.
-- The Rust coordinator.
+- The work ends, and the other calls don't panic.
+- Batches are formed and split as described, and later ones build on a chosen pass. No new batch has
+  a faulty change, which returns if it passes. The better side of a clash is released.
+- Checks, retries, remainders and second opinions are handed out when they're due, and `wind_down`
+  changes that order. A chosen trial isn't followed up, and leaves the queue as it was.
+- Rig faults and wrecks count only against the set that caused them, and a pass within a larger set
+  doubles what it takes to give up. No change is left out for following another's wreck, or for one
+  outage, unless it's chosen during it.
+- The rest of the preferences among clashes, the choice between equal passes, the order of the lists
+  and each refusal's error are right. Proposing before the first trial is the same as giving the
+  changes at the start.
+- The Rust coordinator works, and the example above prints what's shown.
 
-tests/labs/lab.tests compares each answer with its own log, and the last report with what's really wrong.
-tests/labs/campaign.tests runs it on six changes with generated steps and a broken rig, and
-tests/labs/flaky_rigs.tests on up to 40 changes and six rigs, with clashes of up to four and with false
-failures and rig faults throughout. Every verdict has to be true, unless false outcomes were enough
-to get the baseline given up, or a set that has that change. In other labs, changes put their rigs
-out of order, or need others without saying so. The work has to end there too, with no change left
-out that works both alone and with the release. tests/labs/spells.tests has outages of up to 16 rigs,
-recorded as failures, rig faults or both, and changes that set off spells of failures on their own
-rig. No report along the way may blame a good change. tests/labs/requests.tests proposes, withdraws and
-replaces up to 40 changes at drawn moments, on up to six rigs, steady or flaky. tests/labs/choices.tests
-chooses drawn sets at drawn moments, among up to 40 changes on steady rigs, and in smaller labs with
-each of those troubles. tests/labs/bad_rig.tests has two to four rigs, of which one passes only the
-baseline. All of 20 or 200 good changes have to be released there.
+tests/rules/ has written-out cases for each rule. tests/labs/ runs drawn labs of up to 200 changes
+or 16 rigs, with flaky and bad rigs, outages, wrecks and requests. It compares each answer with its
+own log, and the last report with what's really wrong.
 
-In the Rust tests, 40 trials on four rigs release at least 85% of the good priority among 200 changes
-whose risks average 3%. 80 trials release at least 90%, though a released change is withdrawn with 20
-of them left. A good but risky fix that's chosen on top of the release, halfway through 40 trials,
-ships in all of 60 labs. Planning for 5,000 changes takes a few seconds in all.
+In the Rust tests, 40 trials on four rigs release at least 85% of the good priority among 200
+changes whose risks average 3%. Planning for 5,000 changes takes a few seconds in all.
+
+`stet prove --thorough` checks the proofs, and `stet test --thorough --scripts` runs the tests. The
+calls and their claims are in release_planner.stet, and NOTES.md has the finer rules.
