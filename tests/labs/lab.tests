@@ -512,7 +512,7 @@ fn Lab.expect_true_verdict(self, item: LeftOut) {
   }
 }
 
-// Returns true if a set has had enough false outcomes to be given up, by the limits in NOTES.md.
+// Returns true if a set has had enough false outcomes to be given up, by the counts in README.md.
 fn World.is_framed(self, set: [Text], trials: [Trial]) -> Bool {
   own = trials.filter(trial => trial.changes == set)
   if own.any(trial => trial.outcome == :passed) { return false }
